@@ -1,0 +1,32 @@
+// The clients, services and times that the tests share.
+
+import ./visit { ClientId, Service, Span, Stage, StylistId, Time, Visit, minute }
+
+pub const ana = StylistId(1)
+pub const bea = StylistId(2)
+
+// A time of day on 7 January 2027.
+pub fn at(hours: Int, minutes: Int = 0) -> Time { 1_799_280_000 + (hours * 60 + minutes) * minute }
+
+pub fn between(start: Int, end: Int) -> Span { Span { start, end } }
+
+// Makes a service whose stages are hands-on and unattended in turn.
+pub fn service(minutes: [Int]) -> Service {
+  var stages = List<Stage>()
+  for index, length in minutes {
+    stages.push(Stage {
+      attention: if index % 2 == 0 { :hands_on } else { :unattended },
+      minutes: length,
+    })
+  }
+
+  Service { stages }
+}
+
+pub fn color() -> Service { service([30, 40, 50]) }
+pub fn cut() -> Service { service([45]) }
+pub fn trim() -> Service { service([20]) }
+
+pub fn visit_of(client: Int, start: Time, service: Service, stylist: StylistId = ana) -> Visit {
+  Visit { client: ClientId(client), stylist, start, service }
+}

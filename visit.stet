@@ -1,0 +1,98 @@
+// One client's time in the salon, and when it needs the stylist's hands.
+
+must only panic explicitly
+
+pub const minute = 60
+const minutes_per_day = 24 * 60
+
+// Seconds since the start of 1970 (UTC), up to the end of the year 9999.
+pub type Time = Int where 0 <= it <= 253_402_300_799
+pub type Minutes = Int where 0 <= it <= minutes_per_day
+pub type PositiveMinutes = Int where 1 <= it <= minutes_per_day
+
+pub type ClientId = distinct Int
+pub type StylistId = distinct Int
+
+// The times from `start` up to, but not including, `end`.
+pub data Span { start: Int, end: Int } where start < end
+
+pub fn Span.overlaps(self, other: Span) -> Bool { @start < other.end and other.start < @end }
+pub fn Span.contains(self, other: Span) -> Bool { @start <= other.start and other.end <= @end }
+
+pub type Attention = hands_on | unattended
+pub data Stage { attention: Attention, minutes: PositiveMinutes }
+
+// A service's stages follow each other with no break, since color can't be left on for longer.
+pub data Service { stages: List<Stage> }
+  where stages.size <= minutes_per_day and stages.sum(stage => stage.minutes) <= minutes_per_day,
+    "a service can't take more than a day",
+    stages.any(stage => stage.attention == :hands_on), "a service needs a hands-on stage"
+
+pub fn Service.seconds(self) -> Int {
+  claim minute <= result <= minutes_per_day * minute
+
+  @stages.sum(stage => stage.minutes) * minute
+}
+
+pub data Visit { client: ClientId, stylist: StylistId, start: Time, service: Service }
+
+// When the stage with this index begins, which is also when the one before it ends.
+spec fn Visit.stage_start(self, index: Int) -> Int {
+  @start + @service.stages.first_items(max(index, 0)).sum(stage => stage.minutes) * minute
+}
+
+pub spec fn Visit.is_seated_at(self, time: Int) -> Bool {
+  @start <= time < @stage_start(@service.stages.size)
+}
+
+pub spec fn Visit.is_hands_on_at(self, time: Int) -> Bool {
+  any index in 0..@service.stages.size {
+    @service.stages[index].attention == :hands_on
+      and @stage_start(index) <= time < @stage_start(index + 1)
+  }
+}
+
+pub fn Visit.span(self) -> Span {
+  claim every time: Int { @is_seated_at(time) == (result.start <= time < result.end) }
+
+  Span { start: @start, end: @start + @service.seconds() }
+}
+
+// Returns whether the stylist works on this client at any time in `span`.
+fn Visit.is_hands_on_during(self, span: Span) -> Bool {
+  claim result == any time: Int { span.start <= time < span.end and @is_hands_on_at(time) }
+
+  var start: Int = @start
+  for index, stage in @service.stages {
+    invariant start == @stage_start(index)
+
+    end = start + stage.minutes * minute
+    if stage.attention == :hands_on and span.overlaps(Span { start, end }) {
+      prove @is_hands_on_at(max(start, span.start))
+      return true
+    }
+
+    start = end
+  }
+
+  false
+}
+
+// Returns whether the two visits are ever both in a hands-on stage.
+pub fn Visit.is_hands_on_with(self, other: Visit) -> Bool {
+  claim result == any time: Int { @is_hands_on_at(time) and other.is_hands_on_at(time) }
+
+  var start: Int = @start
+  for index, stage in @service.stages {
+    invariant start == @stage_start(index)
+
+    end = start + stage.minutes * minute
+    if stage.attention == :hands_on and other.is_hands_on_during(Span { start, end }) {
+      return true
+    }
+
+    start = end
+  }
+
+  false
+}
