@@ -16,6 +16,7 @@ pub type StylistId = distinct Int
 // The times from `start` up to, but not including, `end`.
 pub data Span { start: Int, end: Int } where start < end
 
+pub fn Span.has(self, time: Int) -> Bool { @start <= time < @end }
 pub fn Span.overlaps(self, other: Span) -> Bool { @start < other.end and other.start < @end }
 pub fn Span.contains(self, other: Span) -> Bool { @start <= other.start and other.end <= @end }
 
@@ -53,7 +54,7 @@ pub spec fn Visit.is_hands_on_at(self, time: Int) -> Bool {
 }
 
 pub fn Visit.span(self) -> Span {
-  claim every time: Int { @is_seated_at(time) == (result.start <= time < result.end) }
+  claim every time: Int { @is_seated_at(time) == result.has(time) }
 
   Span { start: @start, end: @start + @service.seconds() }
 }

@@ -1,0 +1,91 @@
+// Decides whether the salon has room for one more visit, beside those that it has already.
+
+must only panic explicitly
+
+import ./visit { ClientId, StylistId, Visit }
+
+// How many clients the stylist is working on.
+pub spec fn hands_needed(visits: [Visit], stylist: StylistId, time: Int) -> Int {
+  visits.count(visit => visit.stylist == stylist and visit.is_hands_on_at(time))
+}
+
+pub spec fn chairs_needed(visits: [Visit], time: Int) -> Int {
+  visits.count(visit => visit.is_seated_at(time))
+}
+
+spec fn always_has_stylist(visit: Visit, others: [Visit]) -> Bool {
+  every time: Int {
+    if visit.is_hands_on_at(time) { hands_needed(others, visit.stylist, time) == 0 }
+  }
+}
+
+spec fn always_has_chair(visit: Visit, others: [Visit], chairs: Int) -> Bool {
+  every time: Int {
+    if visit.is_seated_at(time) { chairs_needed(others, time) < chairs }
+  }
+}
+
+// Returns whether the visit would have its stylist's hands and a chair whenever it needs them, and
+// its client wouldn't be in two places at once.
+pub fn has_room(visit: Visit, others: [Visit], chairs: Size) -> Bool {
+  claim result
+    == (always_has_stylist(visit, others)
+      and always_has_chair(visit, others, chairs)
+      and is_client_free(visit, others))
+
+  is_stylist_free(visit, others)
+    and is_chair_free(visit, others, chairs)
+    and is_client_free(visit, others)
+}
+
+fn is_stylist_free(visit: Visit, others: [Visit]) -> Bool {
+  claim result == always_has_stylist(visit, others)
+
+  not others.any(other => other.stylist == visit.stylist and visit.is_hands_on_with(other))
+}
+
+fn is_client_free(visit: Visit, others: [Visit]) -> Bool {
+  not others.any(other => other.client == visit.client and other.span().overlaps(visit.span()))
+}
+
+// The salon only gets fuller when someone arrives, so those are the only times to look at.
+fn is_chair_free(visit: Visit, others: [Visit], chairs: Size) -> Bool {
+  claim result == always_has_chair(visit, others, chairs)
+
+  span = visit.span()
+  if count_seated(others, visit.start) >= chairs { return false }
+  for at, other in others {
+    invariant every earlier in others[..at] {
+      if span.has(earlier.start) { chairs_needed(others, earlier.start) < chairs }
+    }
+
+    if span.has(other.start) and count_seated(others, other.start) >= chairs { return false }
+  }
+
+  prove every time in span.start..span.end { chairs_needed(others, time) < chairs } by {
+    peaks_at_an_arrival(others, chairs, span.start, time)
+  }
+
+  true
+}
+
+fn count_seated(visits: [Visit], time: Int) -> Int {
+  claim result == chairs_needed(visits, time)
+
+  visits.count(visit => visit.span().has(time))
+}
+
+proof fn peaks_at_an_arrival(visits: [Visit], chairs: Int, from: Int, time: Int) {
+  require from <= time, chairs_needed(visits, from) < chairs
+  require every visit in visits {
+    if from <= visit.start <= time { chairs_needed(visits, visit.start) < chairs }
+  }
+
+  claim chairs_needed(visits, time) < chairs
+  decreases time - from
+
+  if time > from and not visits.any(visit => visit.start == time) {
+    peaks_at_an_arrival(visits, chairs, from, time - 1)
+    prove chairs_needed(visits, time) <= chairs_needed(visits, time - 1)
+  }
+}
