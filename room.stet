@@ -5,23 +5,34 @@ must only panic explicitly
 import ./visit { ClientId, StylistId, Visit }
 
 // How many clients the stylist is working on.
-pub spec fn hands_needed(visits: [Visit], stylist: StylistId, time: Int) -> Int {
+spec fn hands_needed(visits: [Visit], stylist: StylistId, time: Int) -> Int {
   visits.count(visit => visit.stylist == stylist and visit.is_hands_on_at(time))
 }
 
-pub spec fn chairs_needed(visits: [Visit], time: Int) -> Int {
+spec fn chairs_needed(visits: [Visit], time: Int) -> Int {
   visits.count(visit => visit.is_seated_at(time))
 }
 
-spec fn always_has_stylist(visit: Visit, others: [Visit]) -> Bool {
+pub spec fn always_has_stylist(visit: Visit, others: [Visit]) -> Bool {
   every time: Int {
     if visit.is_hands_on_at(time) { hands_needed(others, visit.stylist, time) == 0 }
   }
 }
 
-spec fn always_has_chair(visit: Visit, others: [Visit], chairs: Int) -> Bool {
+pub spec fn always_has_chair(visit: Visit, others: [Visit], chairs: Int) -> Bool {
   every time: Int {
     if visit.is_seated_at(time) { chairs_needed(others, time) < chairs }
+  }
+}
+
+// In `after`, no stylist has two hands-on stages at once, and everyone has a chair. Where the salon
+// had already overbooked itself, it's no worse than it was.
+pub spec fn is_no_worse(before: [Visit], after: [Visit], chairs: Int) -> Bool {
+  every time: Int {
+    chairs_needed(after, time) <= max(chairs_needed(before, time), chairs)
+      and every stylist: StylistId {
+        hands_needed(after, stylist, time) <= max(hands_needed(before, stylist, time), 1)
+      }
   }
 }
 
@@ -88,4 +99,9 @@ proof fn peaks_at_an_arrival(visits: [Visit], chairs: Int, from: Int, time: Int)
     peaks_at_an_arrival(visits, chairs, from, time - 1)
     prove chairs_needed(visits, time) <= chairs_needed(visits, time - 1)
   }
+}
+
+pub proof fn adding_does_no_harm(visit: Visit, booked: [Visit], held: [Visit], chairs: Int) {
+  require always_has_stylist(visit, booked + held), always_has_chair(visit, booked + held, chairs)
+  claim is_no_worse(booked, booked + [visit], chairs)
 }

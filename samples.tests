@@ -1,5 +1,6 @@
 // The clients, services and times that the tests share.
 
+import ./calendar { Booking, BookingId, Calendar, Shift }
 import ./visit { ClientId, Service, Span, Stage, StylistId, Time, Visit, minute }
 
 pub const ana = StylistId(1)
@@ -29,4 +30,20 @@ pub fn trim() -> Service { service([20]) }
 
 pub fn visit_of(client: Int, start: Time, service: Service, stylist: StylistId = ana) -> Visit {
   Visit { client: ClientId(client), stylist, start, service }
+}
+
+// The booking has the same number as its client, who lives 20 minutes away.
+pub fn booking_of(client: Int, start: Time, service: Service, stylist: StylistId = ana) -> Booking {
+  Booking {
+    id: BookingId(client),
+    visit: visit_of(client, start, service, stylist),
+    travel: 20,
+    may_ask: true,
+  }
+}
+
+// Ana and Bea both work from 9:00 to 18:00.
+pub fn day_with(bookings: [Booking], chairs: Size = 3) -> Calendar {
+  shifts = [ana, bea].map(stylist => Shift { stylist, span: between(at(9), at(18)) })
+  Calendar { chairs, shifts, bookings }
 }

@@ -1,0 +1,84 @@
+// The booking service's calendar, and which changes to it are safe.
+
+must only panic explicitly
+
+import ./room { adding_does_no_harm, has_room, is_no_worse }
+import ./visit { Minutes, Span, StylistId, Time, Visit }
+
+pub type BookingId = distinct Int
+
+pub data Booking {
+  id: BookingId,
+  visit: Visit,
+  // How long the client takes to get to the salon.
+  travel: Minutes,
+  // Whether the client may be asked to come at another time.
+  may_ask: Bool,
+}
+
+// A stretch that a stylist works without a break.
+pub data Shift { stylist: StylistId, span: Span }
+
+pub data Calendar { chairs: Size, shifts: List<Shift>, bookings: List<Booking> }
+
+// A new start for a booking. It holds the whole booking, so that it stops applying if that changes.
+pub data Move { booking: Booking, start: Time }
+
+pub fn Move.visit(self) -> Visit { Visit { ..@booking.visit, start: @start } }
+
+// Returns whether the visit can be booked, once the move is made. `held` has the visits that aren't
+// in the calendar but have been promised to someone.
+pub fn Calendar.allows(self, visit: Visit, move: Move?, held: [Visit]) -> Bool {
+  claim if result { @is_unharmed_by(visit, move) }
+  claim if result and move is some(made) { @bookings.has(made.booking) }
+
+  if move is some(made) and not @allows_move(made, held) { return false }
+  if not @is_in_shift(visit) or not has_room(visit, @visits_after(move) + held, @chairs) {
+    return false
+  }
+
+  proof adding_does_no_harm(visit, @visits_after(move), held, @chairs)
+  true
+}
+
+// Returns whether the booking is still as the move found it, and has room at its new time.
+pub fn Calendar.allows_move(self, move: Move, held: [Visit]) -> Bool {
+  claim if result {
+    is_no_worse(@visits_after(none), @visits_after(move), @chairs)
+  }
+
+  is_unchanged =
+    @bookings.has(move.booking) and @bookings.count(booking => booking.id == move.booking.id) == 1
+  if not is_unchanged or not @is_in_shift(move.visit()) { return false }
+  if not has_room(move.visit(), @visits_except(move.booking.id) + held, @chairs) { return false }
+
+  spec staying = @visits_except(move.booking.id)
+  proof adding_does_no_harm(move.visit(), staying, held, @chairs)
+  prove is_no_worse(@visits_after(none), staying, @chairs)
+  true
+}
+
+pub fn Calendar.is_in_shift(self, visit: Visit) -> Bool {
+  @shifts.any(shift => shift.stylist == visit.stylist and shift.span.contains(visit.span()))
+}
+
+pub fn Calendar.visits_after(self, move: Move?) -> List<Visit> {
+  made = move else return @bookings.map(booking => booking.visit)
+  @visits_except(made.booking.id) + [made.visit()]
+}
+
+fn Calendar.visits_except(self, id: BookingId) -> List<Visit> {
+  @bookings.filter(booking => booking.id != id).map(booking => booking.visit)
+}
+
+// Making the move and then adding the visit takes nobody's stylist or chair.
+pub spec fn Calendar.is_unharmed_by(self, visit: Visit, move: Move?) -> Bool {
+  before = @bookings.map(booking => booking.visit)
+  made = move else return is_no_worse(before, before + [visit], @chairs)
+  staying = @bookings.filter(booking => booking.id != made.booking.id).map(booking => booking.visit)
+  is_no_worse(
+    before,
+    staying + [Visit { ..made.booking.visit, start: made.start }] + [visit],
+    @chairs,
+  )
+}
