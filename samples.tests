@@ -1,6 +1,7 @@
 // The clients, services and times that the tests share.
 
 import ./calendar { Booking, BookingId, Calendar, Shift }
+import ./plan { Request, RequestId }
 import ./visit { ClientId, Service, Span, Stage, StylistId, Time, Visit, minute }
 
 pub const ana = StylistId(1)
@@ -46,4 +47,17 @@ pub fn booking_of(client: Int, start: Time, service: Service, stylist: StylistId
 pub fn day_with(bookings: [Booking], chairs: Size = 3) -> Calendar {
   shifts = [ana, bea].map(stylist => Shift { stylist, span: between(at(9), at(18)) })
   Calendar { chairs, shifts, bookings }
+}
+
+// The request has the same number as its client, who wants Ana at any time of the day, and lives 30
+// minutes away.
+pub fn request_of(client: Int, service: Service) -> Request {
+  Request {
+    id: RequestId(client),
+    client: ClientId(client),
+    service,
+    stylists: [ana],
+    windows: [between(at(0), at(24))],
+    travel: 30,
+  }
 }

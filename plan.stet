@@ -1,0 +1,78 @@
+// A way to fit a waiting client in, and how long there is to agree on it.
+
+must only panic explicitly
+
+import ./calendar { Move }
+import ./visit { ClientId, Minutes, PositiveMinutes, Service, Span, StylistId, Time, Visit, minute }
+
+pub type RequestId = distinct Int
+
+// What a waiting client wants.
+pub data Request {
+  id: RequestId,
+  client: ClientId,
+  service: Service,
+  // The stylists who can do the service, and whom the client would accept.
+  stylists: List<StylistId>,
+  // The whole visit has to be inside one of these.
+  windows: List<Span>,
+  // How long the client takes to get to the salon.
+  travel: Minutes,
+} where not stylists.is_empty() and not windows.is_empty(), "a request needs a stylist and a window"
+
+pub data Plan { request: Request, stylist: StylistId, start: Time, move: Move? }
+
+pub fn Plan.visit(self) -> Visit {
+  Visit { client: @request.client, stylist: @stylist, start: @start, service: @request.service }
+}
+
+// Someone who's told at `time` can still get to the salon. A neighbor hasn't yet had to set out,
+// either for the old time or for the new one.
+pub spec fn Plan.leaves_travel_time(self, time: Int) -> Bool {
+  time + @request.travel * 60 <= @start
+    and if @move is some(move) {
+      time + move.booking.travel * 60 <= min(move.start, move.booking.visit.start)
+    }
+}
+
+// Returns the seconds until the first person that the plan involves has to set out. It's negative
+// if that's past.
+pub fn Plan.time_left(self, now: Time) -> Int {
+  claim every wait: Int { @leaves_travel_time(now + wait) == (wait <= result) }
+
+  for_client = @start - @request.travel * minute - now
+  move = @move else return for_client
+  min(for_client, min(move.start, move.booking.visit.start) - move.booking.travel * minute - now)
+}
+
+// The salon's settings.
+pub data Policy {
+  // Offers start a multiple of this from the gap's start, and neighbors move by multiples of it.
+  step: PositiveMinutes = 5,
+  // How far a neighbor may be asked to move, in either direction.
+  max_move: Minutes = 15,
+  min_reply: PositiveMinutes = 5,
+  max_reply: PositiveMinutes = 120,
+} where min_reply <= max_reply, "the shortest time to reply is over the longest"
+
+// Each person gets a quarter of the time that's left, so that others can be asked after them.
+const reply_share = 4
+
+// Returns how many of the seconds that are left someone gets to reply in, or none if there are too
+// few.
+pub fn Policy.time_to_reply(self, time_left: Int) -> Int? {
+  claim (result is none) == (time_left < @min_reply * 60)
+  claim if result is some(wait) {
+    wait <= time_left and @min_reply * 60 <= wait <= @max_reply * 60
+  }
+
+  if time_left < @min_reply * minute { return none }
+  (time_left / reply_share).clamp(@min_reply * minute, @max_reply * minute)
+}
+
+pub proof fn nearer_is_never_longer(policy: Policy, near: Int, far: Int) {
+  require near <= far
+  claim if policy.time_to_reply(near) is some(short) {
+    policy.time_to_reply(far) is some(long) and short <= long
+  }
+}
