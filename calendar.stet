@@ -58,8 +58,22 @@ pub fn Calendar.allows_move(self, move: Move, held: [Visit]) -> Bool {
   true
 }
 
+// Returns whether the booking's id names this booking, and no other.
+pub fn Calendar.has_exactly(self, booking: Booking) -> Bool {
+  @bookings.has(booking) and @bookings.count(other => other.id == booking.id) == 1
+}
+
 pub fn Calendar.is_in_shift(self, visit: Visit) -> Bool {
   @shifts.any(shift => shift.stylist == visit.stylist and shift.span.contains(visit.span()))
+}
+
+// Returns the part of the calendar that matters to a visit inside `span`.
+pub fn Calendar.during(self, span: Span) -> Calendar {
+  Calendar {
+    chairs: @chairs,
+    shifts: @shifts.filter(shift => shift.span.overlaps(span)),
+    bookings: @bookings.filter(booking => booking.visit.span().overlaps(span)),
+  }
 }
 
 pub fn Calendar.visits_after(self, move: Move?) -> List<Visit> {

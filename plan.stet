@@ -20,6 +20,11 @@ pub data Request {
   travel: Minutes,
 } where not stylists.is_empty() and not windows.is_empty(), "a request needs a stylist and a window"
 
+// Returns whether the visit is at a time that the client can make.
+pub fn Request.is_free_for(self, visit: Visit) -> Bool {
+  @windows.any(window => window.contains(visit.span()))
+}
+
 pub data Plan { request: Request, stylist: StylistId, start: Time, move: Move? }
 
 pub fn Plan.visit(self) -> Visit {

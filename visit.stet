@@ -9,6 +9,7 @@ const minutes_per_day = 24 * 60
 pub type Time = Int where 0 <= it <= 253_402_300_799
 pub type Minutes = Int where 0 <= it <= minutes_per_day
 pub type PositiveMinutes = Int where 1 <= it <= minutes_per_day
+pub type DaySeconds = Int where 0 <= it <= minutes_per_day * minute
 
 pub type ClientId = distinct Int
 pub type StylistId = distinct Int
@@ -29,11 +30,7 @@ pub data Service { stages: List<Stage> }
     "a service can't take more than a day",
     stages.any(stage => stage.attention == :hands_on), "a service needs a hands-on stage"
 
-pub fn Service.seconds(self) -> Int {
-  claim minute <= result <= minutes_per_day * minute
-
-  @stages.sum(stage => stage.minutes) * minute
-}
+pub fn Service.seconds(self) -> DaySeconds { @stages.sum(stage => stage.minutes) * minute }
 
 pub data Visit { client: ClientId, stylist: StylistId, start: Time, service: Service }
 
@@ -96,4 +93,38 @@ pub fn Visit.is_hands_on_with(self, other: Visit) -> Bool {
   }
 
   false
+}
+
+// Returns how many seconds of `span` the stylist spends working on this client.
+pub fn Visit.work_during(self, span: Span) -> Size {
+  var start: Int = @start, work: Size = 0
+  for index, stage in @service.stages {
+    invariant start == @stage_start(index) and work <= start - @start
+
+    end = start + stage.minutes * minute
+    if stage.attention == :hands_on and span.overlaps(Span { start, end }) {
+      work += min(end, span.end) - max(start, span.start)
+    }
+
+    start = end
+  }
+
+  work
+}
+
+// Returns the times that are a whole number of steps from `anchor`, from `before` seconds ahead of
+// it to `after` seconds past it.
+pub fn steps_around(
+  anchor: Time,
+  before: DaySeconds,
+  after: DaySeconds,
+  step: PositiveMinutes,
+) -> List<Time> {
+  seconds = step * minute
+  var times = List<Time>()
+  for count in -(before / seconds)..=after / seconds {
+    if Time.of(anchor + count * seconds) is some(time) { times.push(time) }
+  }
+
+  times
 }
