@@ -1,1 +1,119 @@
-// Offers a salon's canceled time to waiting clients.
+// Offers a salon's canceled time to waiting clients. The booking service reports what happens, and
+// calls `advance` to learn which texts to send. It passes in its calendar and the time.
+
+must only panic explicitly
+
+import ./calendar { Calendar }
+import ./plan { Plan, Policy, Request, RequestId }
+import ./question { Message, Question, QuestionId }
+import ./search { Search }
+import ./visit { Time, Visit }
+
+pub type Filler {
+  // The waiting list, with the longest wait first.
+  requests: List<Request> = [],
+  // The canceled visits, with the earliest first.
+  gaps: List<Visit> = [],
+  questions: List<Question> = [],
+  questions_sent: Size = 0,
+}
+
+export fn Filler.new() -> Filler { Filler {} }
+
+export fn default_policy() -> Policy { Policy {} }
+
+// Puts a request on the waiting list. If its id is there already, it takes that one's place.
+export fn Filler.add_request(edit self, take request: Request) {
+  match @requests.find_where(other => other.id == request.id) {
+    some(index) => @requests[index] = request
+    none => @requests.push(request)
+  }
+}
+
+export fn Filler.remove_request(edit self, id: RequestId) {
+  @requests.retain(request => request.id != id)
+}
+
+// Reports a canceled visit, whose time is then offered until it has passed.
+export fn Filler.add_cancellation(edit self, take visit: Visit) {
+  @gaps.push_unique(visit)
+  @gaps.sort_by(gap => gap.start)
+}
+
+// Closes the questions that have expired or no longer fit, and asks the next ones. Returns the
+// texts to send, in order. Call it after each report or change to the calendar, and every minute or
+// so.
+export fn Filler.advance(
+  edit self,
+  calendar: Calendar,
+  policy: Policy,
+  now: Time,
+) -> List<Message> {
+  claim every message in result { is_well_timed(message, policy, now) }
+
+  var messages = @close_questions(calendar, now)
+  for gap in copy @gaps {
+    invariant every message in messages { is_well_timed(message, policy, now) }
+
+    if @fill(gap, calendar, policy, now) is some(message) { messages.push(message) }
+  }
+
+  @forget_the_past(now)
+  messages
+}
+
+// A question expires when the policy says, and a yes at its last moment leaves time to travel.
+spec fn is_well_timed(message: Message, policy: Policy, now: Time) -> Bool {
+  if message.kind == :offer {
+    policy.time_to_reply(message.plan.time_left(now)) == message.expires - now
+      and message.plan.leaves_travel_time(message.expires)
+  }
+}
+
+fn Filler.close_questions(edit self, calendar: Calendar, now: Time) -> List<Message> {
+  claim every message in result { message.kind == :offer_withdrawn }
+
+  var messages = List<Message>()
+  for edit question in @questions {
+    if question.state != :open { continue }
+    if now >= question.expires {
+      question.state = :lapsed
+    } else if not is_possible(question.plan, @requests, calendar, []) {
+      question.state = :withdrawn
+      messages.push(question.message(:offer_withdrawn))
+    }
+  }
+
+  messages
+}
+
+fn is_possible(plan: Plan, requests: [Request], calendar: Calendar, held: [Visit]) -> Bool {
+  requests.has(plan.request) and calendar.allows(plan.visit(), plan.move, held)
+}
+
+// Asks the next question about a gap. They go one at a time, so that a short service doesn't break
+// up the gap while a long one may still take it.
+fn Filler.fill(edit self, gap: Visit, calendar: Calendar, policy: Policy, now: Time) -> Message? {
+  claim if result is some(message) { is_well_timed(message, policy, now) }
+
+  if @questions.any(question => question.state == :open and question.is_about(gap)) { return none }
+
+  requests =
+    @requests.filter(request => not @questions.any(question => question.rules_out(request, gap)))
+  held =
+    @questions.filter(question => question.state == :open).map(question => question.plan.visit())
+  search = Search { gap, canceled: @gaps, held, policy, now }
+  plan = try search.best_plan(calendar, requests)
+  wait = policy.time_to_reply(plan.time_left(now)) else panic("the search leaves time to reply")
+
+  @questions_sent += 1
+  question = Question { id: QuestionId(@questions_sent), gap, plan, expires: now + wait }
+  @questions.push(question)
+  question.message(:offer)
+}
+
+fn Filler.forget_the_past(edit self, now: Time) {
+  @gaps.retain(gap => now < gap.span().end)
+  @requests.retain(request => request.windows.any(window => now < window.end))
+  @questions.retain(question => not question.is_history(now))
+}
