@@ -14,10 +14,24 @@ pub type State =
   | lapsed
   // Its plan stopped being possible.
   | withdrawn
+  | declined
+  // Its plan went into the calendar.
+  | confirmed
 
 pub data Question { id: QuestionId, gap: Visit, plan: Plan, expires: Time, state: State = :open }
+  where plan.time_left(expires) >= 0, "a question can't outlast the time to travel"
 
 pub fn Question.recipient(self) -> ClientId { @plan.request.client }
+
+pub type Answer = yes | no
+pub data Reply { question: QuestionId, from: ClientId, answer: Answer }
+
+// Only the client who was asked can answer.
+pub fn Question.is_answered_by(self, reply: Reply) -> Bool {
+  @id == reply.question and @recipient() == reply.from
+}
+
+pub fn Question.is_in_time(self, now: Time) -> Bool { @state == :open and now < @expires }
 
 // Gaps overlap when a booking that filled one is canceled in turn, and then they count as one.
 pub fn Question.is_about(self, gap: Visit) -> Bool {
@@ -28,8 +42,8 @@ pub fn Question.is_about(self, gap: Visit) -> Bool {
 pub fn Question.rules_out(self, request: Request, gap: Visit) -> Bool {
   match @state {
     :open => @plan.request.client == request.client
-    :lapsed => @plan.request == request and @is_about(gap)
-    :withdrawn => false
+    :lapsed | :declined => @plan.request == request and @is_about(gap)
+    :withdrawn | :confirmed => false
   }
 }
 

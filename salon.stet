@@ -5,7 +5,7 @@ must only panic explicitly
 
 import ./calendar { Calendar }
 import ./plan { Plan, Policy, Request, RequestId }
-import ./question { Message, Question, QuestionId }
+import ./question { Message, Question, QuestionId, Reply }
 import ./search { Search }
 import ./visit { Time, Visit }
 
@@ -100,8 +100,7 @@ fn Filler.fill(edit self, gap: Visit, calendar: Calendar, policy: Policy, now: T
 
   requests =
     @requests.filter(request => not @questions.any(question => question.rules_out(request, gap)))
-  held =
-    @questions.filter(question => question.state == :open).map(question => question.plan.visit())
+  held = @held_visits(now, except: none)
   search = Search { gap, canceled: @gaps, held, policy, now }
   plan = try search.best_plan(calendar, requests)
   wait = policy.time_to_reply(plan.time_left(now)) else panic("the search leaves time to reply")
@@ -112,8 +111,86 @@ fn Filler.fill(edit self, gap: Visit, calendar: Calendar, policy: Policy, now: T
   question.message(:offer)
 }
 
+// Returns the visits that open questions have promised, apart from those for one request.
+fn Filler.held_visits(self, now: Time, except: RequestId?) -> List<Visit> {
+  @questions
+    .filter(question => question.is_in_time(now) and question.plan.request.id != except)
+    .map(question => question.plan.visit())
+}
+
 fn Filler.forget_the_past(edit self, now: Time) {
   @gaps.retain(gap => now < gap.span().end)
   @requests.retain(request => request.windows.any(window => now < window.end))
   @questions.retain(question => not question.is_history(now))
+}
+
+pub type Outcome =
+  // The service has to put this plan in its calendar before it calls again.
+  | booked(Plan)
+  | declined
+  // The plan is in the calendar already, and a reply can't change that.
+  | already_booked
+  // There's no longer time to get to the salon.
+  | too_late
+  // The time has gone, or the client is no longer waiting for it.
+  | unavailable
+  // No such question was sent to this client, or its gap is over.
+  | unknown_question
+
+// Handles a client's reply. Call `advance` next, so that the gap goes on to someone else.
+export fn Filler.reply(edit self, reply: Reply, calendar: Calendar, now: Time) -> Outcome {
+  spec asked = (old @questions).first_where(question => question.is_answered_by(reply))
+
+  // **Nobody is displaced,** and everyone can get there.
+  claim if result is :booked(plan) {
+    calendar.is_unharmed_by(plan.visit(), plan.move) and plan.leaves_travel_time(now)
+  }
+
+  // A client is booked only by their own yes, for what they were offered, and then stops waiting.
+  claim if result is :booked(plan) {
+    reply.answer == :yes
+      and reply.from == plan.request.client
+      and asked?.plan == plan
+      and (old @requests).has(plan.request)
+      and not @requests.has(plan.request)
+  }
+
+  // A yes that's in time is honored, unless the calendar or the request has changed against it.
+  claim if asked is some(offer) and reply.answer == :yes and offer.is_in_time(now) {
+    (result is :booked(_)) == is_possible(offer.plan, old @requests, calendar, [])
+  }
+
+  index =
+    @questions.find_where(question => question.is_answered_by(reply)) else return :unknown_question
+  if @questions[index].state == :confirmed { return :already_booked }
+  if reply.answer == :no {
+    @questions[index].state = :declined
+    return :declined
+  }
+
+  @accept(index, calendar, now)
+}
+
+fn Filler.accept(edit self, index: Size, calendar: Calendar, now: Time) -> Outcome {
+  require index < @questions.size
+
+  offer = @questions[index]
+  if offer.state is not :open | :lapsed { return :unavailable }
+  if offer.plan.time_left(now) <= 0 { return :too_late }
+
+  // A late yes still fills the gap if it can, but those who were asked since come first.
+  held: List<Visit> = if offer.is_in_time(now) {
+    []
+  } else {
+    @held_visits(now, except: offer.plan.request.id)
+  }
+
+  if not is_possible(offer.plan, @requests, calendar, held) {
+    @questions[index].state = :withdrawn
+    return :unavailable
+  }
+
+  @questions[index].state = :confirmed
+  @remove_request(offer.plan.request.id)
+  :booked(offer.plan)
 }

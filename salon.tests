@@ -1,5 +1,6 @@
 import ./calendar { Booking }
-import ./question { MessageKind }
+import ./question { Answer, MessageKind }
+import ./visit { ClientId }
 import ./samples { at, bea, booking_of, color, cut, day_with, request_of, trim, visit_of }
 
 // Client 9 has canceled a coloring from 14:00 to 16:00.
@@ -13,6 +14,21 @@ fn filler_with(requests: [Request]) -> Filler {
 // Returns the kind of each text, and the number of the client that it's for.
 fn Filler.texts(edit self, now: Time, bookings: [Booking] = []) -> List<(MessageKind, Int)> {
   @advance(day_with(bookings), Policy {}, now).map(message => (message.kind, Int(message.to)))
+}
+
+fn Filler.answer(
+  edit self,
+  question: Int,
+  client: Int,
+  answer: Answer,
+  now: Time,
+  bookings: [Booking] = [],
+) -> Outcome {
+  @reply(
+    Reply { question: QuestionId(question), from: ClientId(client), answer },
+    day_with(bookings),
+    now,
+  )
 }
 
 test "a gap is offered to one client at a time, and once to each" {
@@ -73,4 +89,75 @@ test "nothing is kept once its time has passed" {
   expect filler.texts(at(9)) == [(:offer, 1)]
   expect filler.texts(at(24)) == []
   expect filler == Filler { questions_sent: 1 }
+}
+
+test "a coloring takes the gap, and then a trim takes its pause" {
+  var filler = filler_with([request_of(1, trim()), request_of(2, color())])
+  expect filler.texts(at(9)) == [(:offer, 2)]
+  expect filler.answer(1, 2, :yes, at(9)) is :booked(plan) and plan.start == at(14)
+
+  bookings = [booking_of(2, at(14), color())]
+  expect filler.texts(at(9), bookings) == [(:offer, 1)]
+  expect filler.answer(2, 1, :yes, at(9), bookings) is :booked(plan) and plan.start == at(14, 30)
+  expect filler.requests.is_empty()
+}
+
+test "a no passes the gap on, and the client keeps waiting for another" {
+  var filler = filler_with([request_of(1, cut()), request_of(2, cut())])
+  expect filler.texts(at(9)) == [(:offer, 1)]
+  expect filler.answer(1, 1, :no, at(9)) == :declined
+  expect filler.texts(at(9)) == [(:offer, 2)]
+  expect filler.answer(1, 1, :yes, at(9)) == :unavailable
+
+  filler.add_cancellation(visit_of(8, at(17), cut()))
+  expect filler.texts(at(9)) == [(:offer, 1)]
+}
+
+test "only the client who was asked can reply, and only once" {
+  var filler = filler_with([request_of(1, cut())])
+  expect filler.texts(at(9)) == [(:offer, 1)]
+  expect filler.answer(1, 2, :yes, at(9)) == :unknown_question
+  expect filler.answer(2, 1, :yes, at(9)) == :unknown_question
+  expect filler.answer(1, 1, :yes, at(9)) is :booked(_)
+  expect filler.answer(1, 1, each(:yes, :no), at(9)) == :already_booked
+}
+
+test "a yes doesn't displace what the desk booked a moment before" {
+  var filler = filler_with([request_of(1, cut())])
+  expect filler.texts(at(9)) == [(:offer, 1)]
+  expect filler.answer(1, 1, :yes, at(9), [booking_of(5, at(14, 40), trim())]) == :unavailable
+}
+
+test "a late yes doesn't displace the next client, whether they're booked or still deciding" {
+  var filler = filler_with([request_of(1, cut()), request_of(2, cut())])
+  expect filler.texts(at(9)) == [(:offer, 1)]
+  expect filler.texts(at(11)) == [(:offer, 2)]
+
+  var deciding = copy filler
+  expect deciding.answer(1, 1, :yes, at(11)) == :unavailable
+  expect deciding.answer(2, 2, :no, at(11)) == :declined
+  expect deciding.texts(at(11)) == [(:offer, 1)]
+
+  expect filler.answer(2, 2, :yes, at(11)) is :booked(_)
+  expect filler.answer(1, 1, :yes, at(11), [booking_of(2, at(14), cut())]) == :unavailable
+}
+
+test "a late yes takes time that nobody else wants, while there's time to travel" {
+  var filler = filler_with([request_of(1, cut())])
+  expect filler.texts(at(9)) == [(:offer, 1)]
+  if each(true, false) { expect filler.texts(at(12)) == [] }
+
+  var slower = copy filler
+  expect slower.answer(1, 1, :yes, at(13, 30)) == :too_late
+  expect filler.answer(1, 1, :yes, at(13, 30) - 1) is :booked(_)
+}
+
+test "a late yes for one gap withdraws the client's offer of another" {
+  var filler = filler_with([request_of(1, cut())])
+  filler.add_cancellation(visit_of(8, at(17), cut()))
+  expect filler.texts(at(9)) == [(:offer, 1)]
+  expect filler.texts(at(11)) == [(:offer, 1)]
+  expect filler.answer(1, 1, :yes, at(11)) is :booked(_)
+  expect filler.texts(at(11), [booking_of(1, at(14), cut())]) == [(:offer_withdrawn, 1)]
+  expect filler.answer(2, 1, :yes, at(11)) == :unavailable
 }
