@@ -1,0 +1,3 @@
+module salonfiller
+
+go 1.24

@@ -1,0 +1,129 @@
+package salon
+
+import (
+	"errors"
+	"reflect"
+	"testing"
+	"time"
+)
+
+const ana StylistID = 7
+
+var (
+	color = []Stage{HandsOn(30), Unattended(40), HandsOn(50)}
+	cut   = []Stage{HandsOn(45)}
+)
+
+func at(hour, minute int) time.Time { return time.Date(2027, 1, 7, hour, minute, 0, 0, time.UTC) }
+
+func dayWith(bookings ...Booking) Calendar {
+	return Calendar{Chairs: 2, Shifts: []Shift{{ana, Span{at(9, 0), at(18, 0)}}}, Bookings: bookings}
+}
+
+func requestOf(client ClientID, stages []Stage) Request {
+	return Request{
+		ID: RequestID(100 + client), Client: client, Stages: stages,
+		Stylists: []StylistID{3, ana}, Windows: []Span{{at(14, 0), at(18, 0)}}, Travel: 30,
+	}
+}
+
+// fillerWith returns a Filler in which a coloring from 14:00 to 16:00 has been canceled.
+func fillerWith(t *testing.T, requests ...Request) *Filler {
+	filler := New()
+	t.Cleanup(filler.Close)
+	for _, request := range requests {
+		expect(t, filler.AddRequest(request), nil)
+	}
+	expect(t, filler.AddCancellation(Visit{Client: 9, Stylist: ana, Start: at(14, 0), Stages: color}), nil)
+	return filler
+}
+
+func expect[T any](t *testing.T, got, want T) {
+	t.Helper()
+	if !reflect.DeepEqual(got, want) {
+		t.Fatalf("got  %+v\nwant %+v", got, want)
+	}
+}
+
+func expectMessages(t *testing.T, filler *Filler, calendar Calendar, now time.Time, want ...Message) {
+	t.Helper()
+	got, err := filler.Advance(calendar, DefaultPolicy(), now)
+	expect(t, err, nil)
+	expect(t, got, append([]Message{}, want...))
+}
+
+func expectOutcome(t *testing.T, filler *Filler, reply Reply, calendar Calendar, now time.Time, want Outcome) *Plan {
+	t.Helper()
+	got, plan, err := filler.Reply(reply, calendar, now)
+	expect(t, err, nil)
+	expect(t, got, want)
+	expect(t, plan != nil, want == Booked)
+	return plan
+}
+
+func TestAnOfferIsMadeAndTaken(t *testing.T) {
+	plan := Plan{Request: requestOf(1, color), Stylist: ana, Start: at(14, 0)}
+	filler := fillerWith(t, plan.Request)
+	expectMessages(t, filler, dayWith(), at(9, 30), Message{Offer, 1, 1, plan, at(10, 30)})
+
+	expectOutcome(t, filler, Reply{1, 2, true}, dayWith(), at(10, 0), UnknownQuestion)
+	expectOutcome(t, filler, Reply{1, 1, true}, dayWith(), at(13, 30), TooLate)
+	expect(t, expectOutcome(t, filler, Reply{1, 1, true}, dayWith(), at(10, 0), Booked), &plan)
+	expectOutcome(t, filler, Reply{1, 1, true}, dayWith(), at(10, 0), AlreadyBooked)
+}
+
+func TestAnOfferIsWithdrawn(t *testing.T) {
+	plan := Plan{Request: requestOf(1, cut), Stylist: ana, Start: at(14, 0)}
+	filler := fillerWith(t, plan.Request)
+	expectMessages(t, filler, dayWith(), at(9, 30), Message{Offer, 1, 1, plan, at(10, 30)})
+	expect(t, filler.RemoveRequest(plan.Request.ID), nil)
+	expectMessages(t, filler, dayWith(), at(9, 40), Message{OfferWithdrawn, 1, 1, plan, at(10, 30)})
+
+	expectOutcome(t, filler, Reply{1, 1, true}, dayWith(), at(10, 0), Unavailable)
+	expectOutcome(t, filler, Reply{1, 1, false}, dayWith(), at(10, 0), Declined)
+}
+
+func TestABadArgumentChangesNothing(t *testing.T) {
+	plan := Plan{Request: requestOf(1, cut), Stylist: ana, Start: at(14, 0)}
+	filler := fillerWith(t, plan.Request)
+
+	add := func(change func(*Request)) error {
+		request := requestOf(1, color)
+		change(&request)
+		return filler.AddRequest(request)
+	}
+	advance := func(calendar Calendar, policy Policy, now time.Time) error {
+		_, err := filler.Advance(calendar, policy, now)
+		return err
+	}
+	_, _, replyErr := filler.Reply(Reply{1, 1, true}, dayWith(Booking{}), at(9, 0))
+
+	for name, err := range map[string]error{
+		"no stages":        add(func(r *Request) { r.Stages = nil }),
+		"nothing hands-on": add(func(r *Request) { r.Stages = []Stage{Unattended(5)} }),
+		"an empty stage":   add(func(r *Request) { r.Stages = []Stage{HandsOn(0)} }),
+		"a huge stage":     add(func(r *Request) { r.Stages = []Stage{HandsOn(1 << 62), HandsOn(1 << 62)} }),
+		"over a day":       add(func(r *Request) { r.Stages = []Stage{HandsOn(1440), HandsOn(1)} }),
+		"no stylist":       add(func(r *Request) { r.Stylists = nil }),
+		"no window":        add(func(r *Request) { r.Windows = nil }),
+		"a window's order": add(func(r *Request) { r.Windows = []Span{{at(15, 0), at(14, 0)}} }),
+		"negative travel":  add(func(r *Request) { r.Travel = -1 }),
+		"no start":         filler.AddCancellation(Visit{Stages: cut}),
+		"negative chairs":  advance(Calendar{Chairs: -1}, DefaultPolicy(), at(9, 0)),
+		"no policy":        advance(dayWith(), Policy{}, at(9, 0)),
+		"a policy's order": advance(dayWith(), Policy{Step: 5, MinReply: 9, MaxReply: 8}, at(9, 0)),
+		"no time":          advance(dayWith(), DefaultPolicy(), time.Time{}),
+		"an empty booking": replyErr,
+	} {
+		if !errors.Is(err, ErrInvalid) {
+			t.Errorf("%s: got %v", name, err)
+		}
+	}
+	expectMessages(t, filler, dayWith(), at(9, 30), Message{Offer, 1, 1, plan, at(10, 30)})
+}
+
+func TestAClosedFillerRefusesCalls(t *testing.T) {
+	filler := fillerWith(t)
+	filler.Close()
+	expect(t, filler.RemoveRequest(1), ErrClosed)
+}

@@ -1,0 +1,2 @@
+#include "lib/salon_rt.c"
+#include "lib/salon_try.c"
