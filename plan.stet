@@ -81,3 +81,10 @@ pub proof fn nearer_is_never_longer(policy: Policy, near: Int, far: Int) {
     policy.time_to_reply(far) is some(long) and short <= long
   }
 }
+
+// Returns how many seconds the next question about a plan stays open for. If that's to a neighbor,
+// it keeps back enough for the offer that follows their yes.
+pub fn Policy.time_for_question(self, plan: Plan, is_to_neighbor: Bool, now: Time) -> Int? {
+  kept_back = if is_to_neighbor { @min_reply * minute } else { 0 }
+  @time_to_reply(plan.time_left(now) - kept_back)
+}

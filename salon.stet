@@ -101,7 +101,7 @@ fn Filler.fill(edit self, gap: Visit, calendar: Calendar, policy: Policy, now: T
   requests =
     @requests.filter(request => not @questions.any(question => question.rules_out(request, gap)))
   held = @held_visits(now, except: none)
-  search = Search { gap, canceled: @gaps, held, policy, now }
+  search = Search { gap, canceled: @gaps, held, policy: Policy { ..policy, max_move: 0 }, now }
   plan = try search.best_plan(calendar, requests)
   wait = policy.time_to_reply(plan.time_left(now)) else panic("the search leaves time to reply")
 

@@ -50,3 +50,64 @@ test "there has to be time to reply and then to travel" {
 
 expect best([], [request_of(9, cut())]) is none
 expect best([], []) is none
+
+// The stylist is free from 14:00 until the neighbor's cut, and the client can't come before then.
+fn best_beside(neighbor: Booking, minutes: Int, now: Time = at(9)) -> Plan? {
+  request = Request { ..request_of(1, service([minutes])), windows: [between(at(14), at(18))] }
+  best([neighbor], [request], now)
+}
+
+test "a neighbor moves as little as will do, and only slightly" {
+  booking = booking_of(2, at(16), cut())
+  expect best_beside(booking, 120) is some(plan) and plan.move is none
+  expect best_beside(booking, 126)?.move == Move { booking, start: at(16, 10) }
+  expect best_beside(booking, 135)?.move == Move { booking, start: at(16, 15) }
+  expect best_beside(booking, 136) is none
+  expect best_beside(Booking { ..booking, may_ask: false }, 125) is none
+}
+
+test "a neighbor may come earlier, but only one is asked" {
+  before = booking_of(2, at(13, 15), cut())
+  after = Booking { ..booking_of(3, at(16), cut()), may_ask: false }
+  expect best([before, after], [request_of(1, service([130]))])?.move
+    == Move { booking: before, start: at(13, 5) }
+  expect best([before, booking_of(3, at(16), cut())], [request_of(1, service([140]))]) is none
+}
+
+test "another stylist's client may move to free the chair" {
+  booking = booking_of(2, at(15, 50), cut(), bea)
+  request = Request { ..request_of(1, color()), windows: [between(at(14), at(18))] }
+  expect best([booking], [request], chairs: 1)?.move == Move { booking, start: at(16) }
+}
+
+test "a neighbor isn't moved past closing time, or onto another booking" {
+  request = Request { ..request_of(1, service([125])), windows: [between(at(14), at(18))] }
+  expect best([booking_of(2, at(16), service([110]))], [request]) is not none
+  expect best([booking_of(2, at(16), service([120]))], [request]) is none
+  expect best([booking_of(2, at(16), trim()), booking_of(3, at(16, 20), trim())], [request]) is none
+}
+
+test "there has to be time for the neighbor's reply as well" {
+  booking = booking_of(2, at(16), cut())
+  expect best_beside(booking, 135, now: at(13, 20)) is not none
+  expect best_beside(booking, 135, now: at(13, 20) + 1) is none
+  expect best_beside(Booking { ..booking, travel: 180 }, 135, now: at(13)) is none
+}
+
+test "of two clients who fill the gap, the one who needs no move wins" {
+  windows = [between(at(14), at(18))]
+  requests = [Request { ..request_of(1, service([130])), windows }, request_of(2, service([120]))]
+  expect best([booking_of(3, at(16), cut())], requests)?.request.client == ClientId(2)
+}
+
+test "a client who rebooked isn't asked to move back into the time that they gave up" {
+  // The trim fits the pause only if the coloring comes 10 minutes earlier.
+  long_color = service([10, 20, 150])
+  request = Request { ..request_of(1, trim()), windows: [between(at(14), at(14, 20))] }
+  expect best([booking_of(2, at(14), long_color)], [request])?.move?.start == at(13, 50)
+  expect best([booking_of(9, at(14), long_color)], [request]) is none
+}
+
+test "a neighbor isn't asked to leave the gap just so that someone else can take their part of it" {
+  expect best([booking_of(1, at(14), service([120]))], [request_of(2, cut())]) is none
+}

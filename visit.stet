@@ -96,7 +96,7 @@ pub fn Visit.is_hands_on_with(self, other: Visit) -> Bool {
 }
 
 // Returns how many seconds of `span` the stylist spends working on this client.
-pub fn Visit.work_during(self, span: Span) -> Size {
+pub fn Visit.work_during(self, span: Span) -> DaySeconds {
   var start: Int = @start, work: Size = 0
   for index, stage in @service.stages {
     invariant start == @stage_start(index) and work <= start - @start
