@@ -31,6 +31,12 @@ pub fn Plan.visit(self) -> Visit {
   Visit { client: @request.client, stylist: @stylist, start: @start, service: @request.service }
 }
 
+// Returns the visits that the plan needs room for.
+pub fn Plan.visits(self) -> List<Visit> {
+  move = @move else return [@visit()]
+  [@visit(), move.visit()]
+}
+
 // Someone who's told at `time` can still get to the salon. A neighbor hasn't yet had to set out,
 // either for the old time or for the new one.
 pub spec fn Plan.leaves_travel_time(self, time: Int) -> Bool {

@@ -2,26 +2,51 @@
 
 must only panic explicitly
 
+import ./calendar { Move }
 import ./plan { Plan, Request }
 import ./visit { ClientId, Time, Visit }
 
 pub type QuestionId = distinct Int
+
+// An offer goes to the waiting client. If its plan has a move, the neighbor is asked that first.
+pub type Topic = offer | move
 
 pub type State =
   // It holds its plan's time while it waits for a reply.
   | open
   // It expired without a reply.
   | lapsed
-  // Its plan stopped being possible.
+  // Its plan stopped being possible, or its move wasn't needed.
   | withdrawn
   | declined
+  // The neighbor is willing to move, and is waiting to hear whether to.
+  | agreed
   // Its plan went into the calendar.
   | confirmed
 
-pub data Question { id: QuestionId, gap: Visit, plan: Plan, expires: Time, state: State = :open }
-  where plan.time_left(expires) >= 0, "a question can't outlast the time to travel"
+pub data Question {
+  id: QuestionId,
+  topic: Topic,
+  gap: Visit,
+  plan: Plan,
+  expires: Time,
+  state: State = :open,
+}
+  where plan.time_left(expires) >= 0, "a question can't outlast the time to travel",
+    topic == :offer or plan.move is not none, "only a plan with a move has a neighbor to ask"
 
-pub fn Question.recipient(self) -> ClientId { @plan.request.client }
+// Returns the move that this question asks for, or none if it's an offer.
+pub fn Question.asked_move(self) -> Move? {
+  if @topic == :move { @plan.move } else { none }
+}
+
+pub fn Question.is_consent_to(self, move: Move) -> Bool {
+  @state == :agreed and @asked_move() == move
+}
+
+pub fn Question.recipient(self) -> ClientId {
+  @asked_move()?.booking.visit.client else @plan.request.client
+}
 
 pub type Answer = yes | no
 pub data Reply { question: QuestionId, from: ClientId, answer: Answer }
@@ -42,18 +67,29 @@ pub fn Question.is_about(self, gap: Visit) -> Bool {
 pub fn Question.rules_out(self, request: Request, gap: Visit) -> Bool {
   match @state {
     :open => @plan.request.client == request.client
-    :lapsed | :declined => @plan.request == request and @is_about(gap)
-    :withdrawn | :confirmed => false
+    :lapsed | :declined => @topic == :offer and @plan.request == request and @is_about(gap)
+    :withdrawn | :agreed | :confirmed => false
   }
 }
 
-pub fn Question.is_history(self, now: Time) -> Bool { @gap.span().end <= now }
+// A question to a neighbor is kept until their visit has begun, so that they aren't asked again.
+pub fn Question.is_history(self, now: Time) -> Bool {
+  if @asked_move() is some(move) and now < max(move.start, move.booking.visit.start) {
+    return false
+  }
+
+  @gap.span().end <= now
+}
 
 pub type MessageKind =
   // "We can fit you in. Please reply before this expires."
   | offer
   // "Sorry, that time has gone."
   | offer_withdrawn
+  // "Could you come at this time instead? If you can, we'll confirm it before you set out."
+  | move_request
+  // "There's no need to move after all."
+  | move_not_needed
 
 // A text for the booking service to word and send.
 pub data Message {
@@ -64,6 +100,16 @@ pub data Message {
   expires: Time,
 }
 
-pub fn Question.message(self, kind: MessageKind) -> Message {
+pub fn Question.opening_message(self) -> Message {
+  @message(if @topic == :offer { :offer } else { :move_request })
+}
+
+// Closes the question, and returns the text that says so.
+pub fn Question.withdraw(edit self) -> Message {
+  @state = :withdrawn
+  @message(if @topic == :offer { :offer_withdrawn } else { :move_not_needed })
+}
+
+fn Question.message(self, kind: MessageKind) -> Message {
   Message { kind, to: @recipient(), question: @id, plan: @plan, expires: @expires }
 }

@@ -3,9 +3,9 @@
 
 must only panic explicitly
 
-import ./calendar { Calendar }
+import ./calendar { Calendar, Move }
 import ./plan { Plan, Policy, Request, RequestId }
-import ./question { Message, Question, QuestionId, Reply }
+import ./question { Message, Question, QuestionId, Reply, State }
 import ./search { Search }
 import ./visit { Time, Visit }
 
@@ -17,6 +17,12 @@ pub type Filler {
   questions: List<Question> = [],
   questions_sent: Size = 0,
 }
+  // **Consent** only ever comes from a reply.
+  claim every pub method except [reply] {
+    every move: Move {
+      if @has_consent(move) { (old self).has_consent(move) }
+    }
+  }
 
 export fn Filler.new() -> Filler { Filler {} }
 
@@ -58,37 +64,48 @@ export fn Filler.advance(
     if @fill(gap, calendar, policy, now) is some(message) { messages.push(message) }
   }
 
+  messages.append(@release_neighbors())
   @forget_the_past(now)
   messages
 }
 
 // A question expires when the policy says, and a yes at its last moment leaves time to travel.
 spec fn is_well_timed(message: Message, policy: Policy, now: Time) -> Bool {
-  if message.kind == :offer {
-    policy.time_to_reply(message.plan.time_left(now)) == message.expires - now
+  if message.kind is :offer | :move_request {
+    policy.time_for_question(message.plan, message.kind == :move_request, now)
+        == message.expires - now
       and message.plan.leaves_travel_time(message.expires)
   }
 }
 
 fn Filler.close_questions(edit self, calendar: Calendar, now: Time) -> List<Message> {
-  claim every message in result { message.kind == :offer_withdrawn }
+  claim every message in result { message.kind is :offer_withdrawn | :move_not_needed }
 
   var messages = List<Message>()
-  for edit question in @questions {
-    if question.state != :open { continue }
-    if now >= question.expires {
-      question.state = :lapsed
-    } else if not is_possible(question.plan, @requests, calendar, []) {
-      question.state = :withdrawn
-      messages.push(question.message(:offer_withdrawn))
+  for index in 0..@questions.size {
+    if @questions[index].state != :open { continue }
+    if now >= @questions[index].expires {
+      @questions[index].state = :lapsed
+    } else if not @is_possible(@questions[index], calendar, []) {
+      messages.push(@questions[index].withdraw())
     }
   }
 
   messages
 }
 
-fn is_possible(plan: Plan, requests: [Request], calendar: Calendar, held: [Visit]) -> Bool {
-  requests.has(plan.request) and calendar.allows(plan.visit(), plan.move, held)
+// Returns whether a yes to this question could be acted on.
+fn Filler.is_possible(self, question: Question, calendar: Calendar, held: [Visit]) -> Bool {
+  plan = question.plan
+  if question.topic == :offer and plan.move is some(move) and not @has_consent(move) {
+    return false
+  }
+
+  @requests.has(plan.request) and calendar.allows(plan.visit(), plan.move, held)
+}
+
+fn Filler.has_consent(self, move: Move) -> Bool {
+  @questions.any(question => question.is_consent_to(move))
 }
 
 // Asks the next question about a gap. They go one at a time, so that a short service doesn't break
@@ -98,24 +115,56 @@ fn Filler.fill(edit self, gap: Visit, calendar: Calendar, policy: Policy, now: T
 
   if @questions.any(question => question.state == :open and question.is_about(gap)) { return none }
 
-  requests =
-    @requests.filter(request => not @questions.any(question => question.rules_out(request, gap)))
-  held = @held_visits(now, except: none)
-  search = Search { gap, canceled: @gaps, held, policy: Policy { ..policy, max_move: 0 }, now }
-  plan = try search.best_plan(calendar, requests)
-  wait = policy.time_to_reply(plan.time_left(now)) else panic("the search leaves time to reply")
+  plan = try @best_plan(gap, calendar, policy, now)
+  must_ask = plan.move is some(move) and not @has_consent(move)
+  wait = policy.time_for_question(plan, must_ask, now) else panic("the search leaves time to reply")
 
   @questions_sent += 1
-  question = Question { id: QuestionId(@questions_sent), gap, plan, expires: now + wait }
+  id = QuestionId(@questions_sent)
+  question = Question {
+    id,
+    topic: if must_ask { :move } else { :offer },
+    gap,
+    plan,
+    expires: now + wait,
+  }
+
   @questions.push(question)
-  question.message(:offer)
+  question.opening_message()
+}
+
+fn Filler.best_plan(self, gap: Visit, calendar: Calendar, policy: Policy, now: Time) -> Plan? {
+  held = @held_visits(now, except: none)
+  asked = @questions.filter_map(question => question.asked_move()?.booking.id)
+  agreed = @questions
+    .filter(question => question.state == :agreed)
+    .filter_map(question => question.asked_move())
+  requests =
+    @requests.filter(request => not @questions.any(question => question.rules_out(request, gap)))
+  Search { gap, canceled: @gaps, held, asked, agreed, policy, now }.best_plan(calendar, requests)
+}
+
+// Tells each neighbor who agreed to move that there's no need, unless an offer depends on it.
+fn Filler.release_neighbors(edit self) -> List<Message> {
+  claim every message in result { message.kind is :offer_withdrawn | :move_not_needed }
+
+  needed =
+    @questions.filter(question => question.state == :open).map(question => question.plan.move)
+  var messages = List<Message>()
+  for edit question in @questions {
+    if question.state == :agreed and not needed.has(question.plan.move) {
+      messages.push(question.withdraw())
+    }
+  }
+
+  messages
 }
 
 // Returns the visits that open questions have promised, apart from those for one request.
 fn Filler.held_visits(self, now: Time, except: RequestId?) -> List<Visit> {
   @questions
     .filter(question => question.is_in_time(now) and question.plan.request.id != except)
-    .map(question => question.plan.visit())
+    .flat_map(question => question.plan.visits())
 }
 
 fn Filler.forget_the_past(edit self, now: Time) {
@@ -127,6 +176,8 @@ fn Filler.forget_the_past(edit self, now: Time) {
 pub type Outcome =
   // The service has to put this plan in its calendar before it calls again.
   | booked(Plan)
+  // A neighbor is willing to move. Their booking stays where it is until a plan is booked.
+  | agreed
   | declined
   // The plan is in the calendar already, and a reply can't change that.
   | already_booked
@@ -146,6 +197,24 @@ export fn Filler.reply(edit self, reply: Reply, calendar: Calendar, now: Time) -
     calendar.is_unharmed_by(plan.visit(), plan.move) and plan.leaves_travel_time(now)
   }
 
+  // **Consent.** A booking moves only as its client agreed, and only if it hasn't changed since.
+  claim if result is :booked(plan) and plan.move is some(move) {
+    (old self).has_consent(move) and calendar.has_exactly(move.booking)
+  }
+
+  // That consent is their own yes, to a question about that very move, and their no takes it back.
+  claim every move: Move {
+    if @has_consent(move) and not (old self).has_consent(move) {
+      reply.answer == :yes
+        and reply.from == move.booking.visit.client
+        and asked?.asked_move() == move
+    }
+  }
+
+  claim if reply.answer == :no and asked is some(question) and question.state != :confirmed {
+    if question.asked_move() is some(move) { not @has_consent(move) }
+  }
+
   // A client is booked only by their own yes, for what they were offered, and then stops waiting.
   claim if result is :booked(plan) {
     reply.answer == :yes
@@ -155,42 +224,60 @@ export fn Filler.reply(edit self, reply: Reply, calendar: Calendar, now: Time) -
       and not @requests.has(plan.request)
   }
 
-  // A yes that's in time is honored, unless the calendar or the request has changed against it.
-  claim if asked is some(offer) and reply.answer == :yes and offer.is_in_time(now) {
-    (result is :booked(_)) == is_possible(offer.plan, old @requests, calendar, [])
+  // A yes that's in time is honored, unless something that the offer depends on has changed.
+  claim if asked is some(offer)
+      and offer.topic == :offer
+      and reply.answer == :yes
+      and offer.is_in_time(now) {
+    (result is :booked(_)) == (old self).is_possible(offer, calendar, [])
   }
 
   index =
     @questions.find_where(question => question.is_answered_by(reply)) else return :unknown_question
-  if @questions[index].state == :confirmed { return :already_booked }
+  question = @questions[index]
+  if question.state == :confirmed { return :already_booked }
+
   if reply.answer == :no {
+    if question.asked_move() is some(move) { @end_consent(move, :declined) }
     @questions[index].state = :declined
     return :declined
   }
 
-  @accept(index, calendar, now)
+  if question.state is :declined | :withdrawn { return :unavailable }
+  if question.state == :agreed { return :agreed }
+  if question.plan.time_left(now) <= 0 { return :too_late }
+  if question.topic == :offer { return @book(index, calendar, now) }
+
+  @questions[index].state = :agreed
+  :agreed
 }
 
-fn Filler.accept(edit self, index: Size, calendar: Calendar, now: Time) -> Outcome {
+fn Filler.book(edit self, index: Size, calendar: Calendar, now: Time) -> Outcome {
   require index < @questions.size
 
-  offer = @questions[index]
-  if offer.state is not :open | :lapsed { return :unavailable }
-  if offer.plan.time_left(now) <= 0 { return :too_late }
-
   // A late yes still fills the gap if it can, but those who were asked since come first.
+  offer = @questions[index]
   held: List<Visit> = if offer.is_in_time(now) {
     []
   } else {
     @held_visits(now, except: offer.plan.request.id)
   }
 
-  if not is_possible(offer.plan, @requests, calendar, held) {
+  if not @is_possible(offer, calendar, held) {
     @questions[index].state = :withdrawn
     return :unavailable
   }
 
   @questions[index].state = :confirmed
+  if offer.plan.move is some(move) { @end_consent(move, :confirmed) }
   @remove_request(offer.plan.request.id)
   :booked(offer.plan)
+}
+
+fn Filler.end_consent(edit self, move: Move, state: State) {
+  require state != :agreed
+
+  for edit question in @questions {
+    if question.is_consent_to(move) { question.state = state }
+  }
 }

@@ -1,7 +1,9 @@
 import ./calendar { Booking }
 import ./question { Answer, MessageKind }
 import ./visit { ClientId }
-import ./samples { at, bea, booking_of, color, cut, day_with, request_of, trim, visit_of }
+import ./samples {
+  at, bea, between, booking_of, color, cut, day_with, request_of, service, trim, visit_of,
+}
 
 // Client 9 has canceled a coloring from 14:00 to 16:00.
 fn filler_with(requests: [Request]) -> Filler {
@@ -160,4 +162,96 @@ test "a late yes for one gap withdraws the client's offer of another" {
   expect filler.answer(1, 1, :yes, at(11)) is :booked(_)
   expect filler.texts(at(11), [booking_of(1, at(14), cut())]) == [(:offer_withdrawn, 1)]
   expect filler.answer(2, 1, :yes, at(11)) == :unavailable
+}
+
+// The gap is 10 minutes too short for this, unless the neighbor at 16:00 moves.
+fn long_request(client: Int) -> Request {
+  Request { ..request_of(client, service([130])), windows: [between(at(14), at(18))] }
+}
+
+fn neighbor() -> Booking { booking_of(5, at(16), cut()) }
+
+// Returns a filler whose first question the neighbor said yes to, and whose second is an offer.
+fn filler_with_consent(requests: [Request]) -> Filler {
+  var filler = filler_with(requests)
+  expect filler.texts(at(9), [neighbor()]) == [(:move_request, 5)]
+  expect filler.answer(1, 5, :yes, at(9), [neighbor()]) == :agreed
+  expect filler.texts(at(9), [neighbor()]) == [(:offer, 1)]
+  filler
+}
+
+test "a neighbor moves once both they and the waiting client have said yes" {
+  var filler = filler_with_consent([long_request(1)])
+  expect filler.answer(1, 5, :yes, at(9), [neighbor()]) == :agreed
+  expect filler.answer(2, 1, :yes, at(9), [neighbor()]) is :booked(plan)
+    and plan.move == Move { booking: neighbor(), start: at(16, 10) }
+
+  bookings = [booking_of(1, at(14), service([130])), booking_of(5, at(16, 10), cut())]
+  expect filler.texts(at(9), bookings) == []
+  expect filler.answer(1, 5, :no, at(9), bookings) == :already_booked
+}
+
+test "the waiting client can't agree for the neighbor" {
+  var filler = filler_with([long_request(1)])
+  expect filler.texts(at(9), [neighbor()]) == [(:move_request, 5)]
+  expect filler.answer(1, 1, :yes, at(9), [neighbor()]) == :unknown_question
+  expect filler.texts(at(9), [neighbor()]) == []
+}
+
+test "a neighbor who says no, or nothing, isn't asked again" {
+  var filler = filler_with([long_request(1), long_request(2), request_of(3, cut())])
+  expect filler.texts(at(9), [neighbor()]) == [(:move_request, 5)]
+  if each(true, false) {
+    expect filler.answer(1, 5, :no, at(9), [neighbor()]) == :declined
+  }
+
+  expect filler.texts(at(11), [neighbor()]) == [(:offer, 3)]
+}
+
+test "a neighbor can take their yes back" {
+  var filler = filler_with_consent([long_request(1)])
+  expect filler.answer(1, 5, :no, at(9), [neighbor()]) == :declined
+  if each(true, false) {
+    expect filler.texts(at(9), [neighbor()]) == [(:offer_withdrawn, 1)]
+  }
+
+  expect filler.answer(2, 1, :yes, at(9), [neighbor()]) == :unavailable
+}
+
+test "a yes doesn't cover a booking that has changed since" {
+  var filler = filler_with_consent([long_request(1)])
+  changed = [booking_of(5, at(16), color())]
+  expect filler.answer(2, 1, :yes, at(9), changed) == :unavailable
+  expect filler.texts(at(9), changed) == [(:move_not_needed, 5)]
+}
+
+test "a neighbor's yes serves the next client too, and they're told if nobody takes it" {
+  var filler = filler_with_consent([long_request(1), long_request(2)])
+  expect filler.answer(2, 1, :no, at(9), [neighbor()]) == :declined
+  expect filler.texts(at(9), [neighbor()]) == [(:offer, 2)]
+  expect filler.texts(at(11), [neighbor()]) == [(:move_not_needed, 5)]
+  expect filler.answer(3, 2, :yes, at(11), [neighbor()]) == :unavailable
+}
+
+test "a neighbor is told if the client stops waiting" {
+  var filler = filler_with([long_request(1)])
+  expect filler.texts(at(9), [neighbor()]) == [(:move_request, 5)]
+  filler.remove_request(RequestId(1))
+  expect filler.texts(at(9), [neighbor()]) == [(:move_not_needed, 5)]
+  expect filler.answer(1, 5, :yes, at(9), [neighbor()]) == :unavailable
+}
+
+test "a neighbor's yes at the last moment still leaves time for the offer" {
+  var filler = filler_with([long_request(1)])
+  expect filler.texts(at(13, 20), [neighbor()]) == [(:move_request, 5)]
+  expect filler.answer(1, 5, :yes, at(13, 25) - 1, [neighbor()]) == :agreed
+  expect filler.texts(at(13, 25) - 1, [neighbor()]) == [(:offer, 1)]
+}
+
+test "a neighbor's late yes is used if it still helps" {
+  var filler = filler_with([long_request(1)])
+  expect filler.texts(at(9), [neighbor()]) == [(:move_request, 5)]
+  expect filler.texts(at(12), [neighbor()]) == []
+  expect filler.answer(1, 5, :yes, at(12), [neighbor()]) == :agreed
+  expect filler.texts(at(12), [neighbor()]) == [(:offer, 1)]
 }

@@ -1,6 +1,6 @@
 package salon
 
-// #include "lib/salon.h"
+// #include <salon.h>
 import "C"
 
 import (
@@ -150,6 +150,8 @@ func readPlan(plan C.salon_Plan) Plan {
 var messageKinds = [...]MessageKind{
 	C.salon_MessageKind_offer:           Offer,
 	C.salon_MessageKind_offer_withdrawn: OfferWithdrawn,
+	C.salon_MessageKind_move_request:    MoveRequest,
+	C.salon_MessageKind_move_not_needed: MoveNotNeeded,
 }
 
 func readMessage(message C.salon_Message) Message {
@@ -164,6 +166,7 @@ func readMessage(message C.salon_Message) Message {
 
 var outcomes = [...]Outcome{
 	C.salon_Outcome_booked:           Booked,
+	C.salon_Outcome_agreed:           Agreed,
 	C.salon_Outcome_declined:         Declined,
 	C.salon_Outcome_already_booked:   AlreadyBooked,
 	C.salon_Outcome_too_late:         TooLate,

@@ -2,8 +2,9 @@
 // the text messages and the clock. Times are rounded down to a second, and come back in UTC.
 package salon
 
+// #cgo CFLAGS: -I${SRCDIR}/lib
 // #cgo LDFLAGS: ${SRCDIR}/lib/libsalon.a
-// #include "lib/salon.h"
+// #include <salon.h>
 import "C"
 
 import (

@@ -83,6 +83,25 @@ func TestAnOfferIsWithdrawn(t *testing.T) {
 	expectOutcome(t, filler, Reply{1, 1, false}, dayWith(), at(10, 0), Declined)
 }
 
+func TestANeighborIsAskedToMove(t *testing.T) {
+	neighbor := Booking{ID: 50, Visit: Visit{5, ana, at(16, 0), color}, Travel: 20, MayAsk: true}
+	day := dayWith(neighbor)
+	plan := Plan{requestOf(1, []Stage{HandsOn(125)}), ana, at(14, 0), &Move{neighbor, at(16, 5)}}
+	day.Shifts[0].End = at(19, 0)
+
+	for _, takesIt := range []bool{true, false} {
+		filler := fillerWith(t, plan.Request)
+		expectMessages(t, filler, day, at(9, 25), Message{MoveRequest, 5, 1, plan, at(10, 25)})
+		expectOutcome(t, filler, Reply{1, 5, true}, day, at(9, 30), Agreed)
+		expectMessages(t, filler, day, at(9, 30), Message{Offer, 1, 2, plan, at(10, 30)})
+		if takesIt {
+			expect(t, expectOutcome(t, filler, Reply{2, 1, true}, day, at(10, 0), Booked), &plan)
+		} else {
+			expectMessages(t, filler, day, at(10, 30), Message{MoveNotNeeded, 5, 1, plan, at(10, 25)})
+		}
+	}
+}
+
 func TestABadArgumentChangesNothing(t *testing.T) {
 	plan := Plan{Request: requestOf(1, cut), Stylist: ana, Start: at(14, 0)}
 	filler := fillerWith(t, plan.Request)

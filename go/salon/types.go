@@ -112,6 +112,10 @@ const (
 	Offer MessageKind = "offer"
 	// OfferWithdrawn says "Sorry, that time has gone."
 	OfferWithdrawn MessageKind = "offer withdrawn"
+	// MoveRequest says "Could you come at this time instead? If you can, we'll confirm it before you set out."
+	MoveRequest MessageKind = "move request"
+	// MoveNotNeeded says "There's no need to move after all."
+	MoveNotNeeded MessageKind = "move not needed"
 )
 
 // Reply is a client's answer to a Message.
@@ -127,6 +131,8 @@ type Outcome string
 const (
 	// Booked comes with a Plan, which has to go into the calendar before the next call.
 	Booked Outcome = "booked"
+	// Agreed means that a neighbor is willing to move. Their booking stays put until a plan is Booked.
+	Agreed Outcome = "agreed"
 	// Declined means that the no was noted.
 	Declined Outcome = "declined"
 	// AlreadyBooked means that the plan is in the calendar, and a reply can't change that.
