@@ -1,0 +1,108 @@
+// Compares the search with one that tries every client, start and move.
+
+import random
+import ./calendar { Calendar, Move }
+import ./model { end_of, is_wanted, is_workable, random_day, random_request, slots_of }
+import ./plan { Plan, Policy, Request }
+import ./samples { at }
+import ./search { Search }
+import ./visit { Time, Visit }
+
+type Case { day: Calendar, gap: Visit, policy: Policy, now: Time }
+
+fn Case.work_in_gap(self, visit: Visit) -> Int {
+  if visit.stylist != @gap.stylist { return 0 }
+  slots_of(visit).count(((time, is_hands_on)) => is_hands_on and @gap.start <= time < end_of(@gap))
+}
+
+fn Case.every_move(self) -> List<Move?> {
+  var moves: List<Move?> = [none]
+  for booking in @day.bookings {
+    for minutes in -@policy.max_move..=@policy.max_move {
+      if booking.may_ask and minutes != 0 and minutes % @policy.step == 0 {
+        moves.push(Move { booking, start: booking.visit.start + minutes * 60 })
+      }
+    }
+  }
+
+  moves
+}
+
+// Returns how far the plan moves a neighbor and how much work it adds, or none if it isn't allowed.
+fn Case.judge(self, plan: Plan) -> (Int, Int)? {
+  visit = Visit {
+    client: plan.request.client,
+    stylist: plan.stylist,
+    start: plan.start,
+    service: plan.request.service,
+  }
+
+  var gain = @work_in_gap(visit), distance = 0, questions = 1
+  var sets_out = plan.start - plan.request.travel * 60
+  if gain == 0 or not is_wanted(visit, plan.request) { return none }
+
+  var visits =
+    @day.bookings.filter(booking => booking != plan.move?.booking).map(booking => booking.visit)
+  if plan.move is some(move) {
+    before = move.booking.visit
+    after = Visit { ..before, start: move.start }
+    visits.push(after)
+    gain += @work_in_gap(after) - @work_in_gap(before)
+    distance = (after.start - before.start).abs()
+    questions = 2
+    sets_out = min(sets_out, min(before.start, after.start) - move.booking.travel * 60)
+  }
+
+  visits.push(visit)
+  has_time = @now + questions * @policy.min_reply * 60 <= sets_out
+  if gain > 0 and has_time and is_workable(visits, @day.chairs) { (distance, gain) } else { none }
+}
+
+// Returns the request's best plan, as its distance, its gain negated, and its start.
+fn Case.best_for(self, request: Request) -> (Int, Int, Int)? {
+  var ranks = List<(Int, Int, Int)>()
+  moves = @every_move()
+  for start in at(9)..at(18) by 300 {
+    if (start - @gap.start) % (@policy.step * 60) != 0 { continue }
+    visit = Visit { client: request.client, stylist: @gap.stylist, start, service: request.service }
+    if @work_in_gap(visit) == 0 { continue }
+    for move in moves {
+      if @judge(Plan { request, stylist: @gap.stylist, start, move }) is some((distance, gain)) {
+        ranks.push((distance, -gain, start))
+      }
+    }
+  }
+
+  ranks.min()
+}
+
+test "the search finds the best of all plans" {
+  set_time_limit(120s)
+  var found = 0, moved = 0
+  for seed in 0..1000 {
+    var rng = random.new(u64(seed))
+    var day = random_day(edit rng)
+    gap = day.bookings.remove(rng.below(day.bookings.size)).visit
+    requests = [100, 101, 102].map(client => random_request(edit rng, client))
+    policy = Policy { step: [5, 5, 10, 15][rng.below(4)], max_move: 5 * rng.below(6) }
+    case = Case { day, gap, policy, now: gap.start - 300 * rng.below(40) }
+
+    ranked = requests.filter_map(request => case.best_for(request).map(rank => (request.id, rank)))
+    expected = ranked.min_by(((_, rank)) => (rank.1, rank.0 > 0))
+
+    search = Search { gap, canceled: [gap], held: [], policy, now: case.now }
+    plan = search.best_plan(day, requests) else {
+      expect expected is none
+      continue
+    }
+
+    (distance, gain) = case.judge(plan) else panic("the plan isn't allowed")
+    expect expected == (plan.request.id, (distance, -gain, Int(plan.start)))
+    expect case.every_move().has(plan.move)
+    found += 1
+    if plan.move is not none { moved += 1 }
+  }
+
+  // The random days have to keep reaching both kinds of plan.
+  expect found - moved >= 50 and moved >= 20
+}
