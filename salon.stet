@@ -170,7 +170,11 @@ fn Filler.held_visits(self, now: Time, except: RequestId?) -> List<Visit> {
 fn Filler.forget_the_past(edit self, now: Time) {
   @gaps.retain(gap => now < gap.span().end)
   @requests.retain(request => request.windows.any(window => now < window.end))
-  @questions.retain(question => not question.is_history(now))
+
+  // A question still counts while any gap that overlaps its own is being filled.
+  @questions.retain(
+    question => not question.is_history(now) or @gaps.any(gap => question.is_about(gap))
+  )
 }
 
 pub type Outcome =
