@@ -76,6 +76,14 @@ pub fn Calendar.during(self, span: Span) -> Calendar {
   }
 }
 
+pub fn Calendar.of_stylist(self, stylist: StylistId) -> Calendar {
+  Calendar {
+    chairs: @chairs,
+    shifts: @shifts.filter(shift => shift.stylist == stylist),
+    bookings: @bookings.filter(booking => booking.visit.stylist == stylist),
+  }
+}
+
 pub fn Calendar.visits_after(self, move: Move?) -> List<Visit> {
   made = move else return @bookings.map(booking => booking.visit)
   @visits_except(made.booking.id) + [made.visit()]

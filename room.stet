@@ -2,7 +2,7 @@
 
 must only panic explicitly
 
-import ./visit { ClientId, StylistId, Visit }
+import ./visit { StylistId, Time, Visit }
 
 // How many clients the stylist is working on.
 spec fn hands_needed(visits: [Visit], stylist: StylistId, time: Int) -> Int {
@@ -78,6 +78,13 @@ fn is_chair_free(visit: Visit, others: [Visit], chairs: Size) -> Bool {
   }
 
   true
+}
+
+// Returns the times at which someone's arrival leaves no chair free.
+pub fn filling_times(visits: [Visit], chairs: Size) -> List<Time> {
+  Set.of(visits.map(visit => visit.start))
+    .keys()
+    .filter(time => count_seated(visits, time) >= chairs)
 }
 
 fn count_seated(visits: [Visit], time: Int) -> Int {

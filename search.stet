@@ -4,7 +4,7 @@ must only panic explicitly
 
 import ./calendar { Booking, BookingId, Calendar, Move }
 import ./plan { Plan, Policy, Request }
-import ./room { has_room }
+import ./room { filling_times, has_room }
 import ./visit { DaySeconds, Span, Time, Visit, minute, steps_around }
 
 pub data Search {
@@ -33,6 +33,26 @@ type Layout {
   visits: List<Visit>,
 }
 
+// Returns whether the layout moves each of these bookings, and frees a chair at each of these
+// times. It's a quick way to skip most layouts, and `has_room` has the last word.
+fn Layout.clears(self, in_the_way: [BookingId], full_at: [Time]) -> Bool {
+  move = @move else return in_the_way.is_empty() and full_at.is_empty()
+  if in_the_way.any(id => id != move.booking.id) { return false }
+
+  before = move.booking.visit.span()
+  after = Span { start: move.start, end: move.start + move.booking.visit.service.seconds() }
+  full_at.all(time => before.has(time) and not after.has(time))
+}
+
+// What's worked out once for a gap, and used for every request.
+type Setting {
+  // The stylist's part of the calendar, near the gap.
+  own: Calendar,
+  // When someone takes the last chair.
+  full_at: List<Time>,
+  layouts: List<Layout>,
+}
+
 // A plan, and the seconds of work that it adds to the gap.
 type Candidate { plan: Plan, work: Size, must_ask: Bool, bother: Int }
 
@@ -44,21 +64,27 @@ pub fn Search.best_plan(self, calendar: Calendar, requests: [Request]) -> Plan? 
 
   // Any visit that touches the gap is inside this.
   reach = Span { start: @gap.start - longest, end: @gap.span().end + longest }
-  nearby = calendar.during(reach)
-  layouts = @layouts(calendar, nearby)
+  setting = @setting(calendar, calendar.during(reach))
 
-  candidates = suited.filter_map(request => @best_for(request, nearby, layouts))
+  candidates = suited.filter_map(request => @best_for(request, setting))
   best = try candidates.min_by(candidate => (-candidate.work, candidate.must_ask))
   best.plan
 }
 
-// Returns each layout of the nearby bookings that's possible, with the least bother first.
-fn Search.layouts(self, calendar: Calendar, nearby: Calendar) -> List<Layout> {
+fn Search.setting(self, calendar: Calendar, nearby: Calendar) -> Setting {
   visits = nearby.visits_after(none) + @held
+  full_at = filling_times(visits, nearby.chairs)
+
+  // Another stylist's client can only help by freeing a chair.
+  neighbors = nearby.bookings.filter(
+    booking => booking.visit.stylist == @gap.stylist
+      or full_at.any(time => booking.visit.span().has(time))
+  )
+
   var layouts: List<Layout> = [
     Layout { move: none, must_ask: false, bother: 0, work_lost: 0, visits },
   ]
-  for move in nearby.bookings.flat_map(booking => @moves_of(booking, calendar)) {
+  for move in neighbors.flat_map(booking => @moves_of(booking, calendar)) {
     must_ask = not @agreed.has(move)
     layouts.push(Layout {
       move,
@@ -69,8 +95,7 @@ fn Search.layouts(self, calendar: Calendar, nearby: Calendar) -> List<Layout> {
     })
   }
 
-  layouts.sort_by(layout => layout.bother)
-  layouts
+  Setting { own: nearby.of_stylist(@gap.stylist), full_at, layouts }
 }
 
 // Returns the slight moves that this booking has room for, and has agreed to or may be asked for.
@@ -93,26 +118,30 @@ fn Search.moves_of(self, booking: Booking, calendar: Calendar) -> List<Move> {
 
 // Returns the plan for this request that bothers a neighbor least, and then puts the most work into
 // the gap. In a tie it's the earliest, which leaves the rest of the gap in one piece.
-fn Search.best_for(self, request: Request, nearby: Calendar, layouts: [Layout]) -> Candidate? {
+fn Search.best_for(self, request: Request, setting: Setting) -> Candidate? {
+  starts = steps_around(@gap.start, request.service.seconds(), @gap.service.seconds(), @policy.step)
   var best: Candidate? = none
   var visit = Visit { ..@gap, client: request.client, service: request.service }
-  for start in steps_around(
-    @gap.start,
-    request.service.seconds(),
-    @gap.service.seconds(),
-    @policy.step,
-  ) {
+  for start in starts {
     visit.start = start
     own_work = @work_in_gap(visit)
     is_wanted = own_work > 0 and request.is_free_for(visit) and not @was_given_up(visit)
-    if not is_wanted or not nearby.is_in_shift(visit) { continue }
+    if not is_wanted or not setting.own.is_in_shift(visit) { continue }
 
-    for layout in layouts {
+    span = visit.span()
+    full_at = setting.full_at.filter(time => span.has(time))
+    in_the_way = setting.own.bookings.filter_map(
+      booking => if visit.is_hands_on_with(booking.visit) { booking.id } else { none }
+    )
+
+    for layout in setting.layouts {
+      if not layout.clears(in_the_way, full_at) { continue }
+
       // A move is no help if it takes as much work out of the gap as it lets in.
       work = own_work - layout.work_lost
       if work <= 0 { continue }
       if best is some(found) and (layout.bother, -work) >= (found.bother, -found.work) { continue }
-      if not has_room(visit, layout.visits, nearby.chairs) { continue }
+      if not has_room(visit, layout.visits, setting.own.chairs) { continue }
 
       plan = Plan { request, stylist: @gap.stylist, start, move: layout.move }
       if @policy.time_for_question(plan, layout.must_ask, @now) is none { continue }

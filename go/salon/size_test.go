@@ -1,0 +1,55 @@
+package salon
+
+import (
+	"testing"
+	"time"
+)
+
+// These tests make every search run to its end. Twelve stylists are booked every hour for 8 weeks,
+// and 500 clients would take any of them at any time, but fit into none of the 60 gaps.
+
+func TestALargeSalonWhoseGapsAreTooShort(t *testing.T) {
+	advanceLargeSalon(t, 14, func(stylist StylistID, day, hour int) bool { return day < 5 && hour == 4 })
+}
+
+func TestALargeSalonWithNoChairToSpare(t *testing.T) {
+	advanceLargeSalon(t, 11, func(stylist StylistID, day, hour int) bool { return stylist == 0 && day < 7 && day*9+hour < 60 })
+}
+
+func advanceLargeSalon(t *testing.T, chairs int, isCanceled func(stylist StylistID, day, hour int) bool) {
+	filler := New()
+	defer filler.Close()
+
+	calendar := Calendar{Chairs: chairs}
+	var stylists []StylistID
+	var id BookingID
+	for stylist := range StylistID(12) {
+		stylists = append(stylists, stylist)
+		for day := range 56 {
+			opens := at(9, 0).AddDate(0, 0, day)
+			calendar.Shifts = append(calendar.Shifts, Shift{stylist, Span{opens, opens.Add(9 * time.Hour)}})
+			for hour := range 9 {
+				id++
+				stages := []Stage{HandsOn(20), Unattended(15), HandsOn(15)}
+				visit := Visit{ClientID(id), stylist, opens.Add(time.Duration(hour) * time.Hour), stages}
+				if isCanceled(stylist, day, hour) {
+					expect(t, filler.AddCancellation(visit), nil)
+				} else {
+					calendar.Bookings = append(calendar.Bookings, Booking{id, visit, 20, true})
+				}
+			}
+		}
+	}
+
+	for number := range 500 {
+		stages := []Stage{HandsOn(Minutes(90 + number%60)), Unattended(30), HandsOn(20)}
+		request := requestOf(ClientID(10_000+number), stages)
+		request.Stylists = stylists
+		request.Windows = []Span{{at(0, 0), at(0, 0).AddDate(0, 0, 56)}}
+		expect(t, filler.AddRequest(request), nil)
+	}
+
+	began := time.Now()
+	expectMessages(t, filler, calendar, at(8, 0))
+	t.Log("Advance took", time.Since(began))
+}
