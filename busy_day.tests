@@ -1,0 +1,195 @@
+// Plays random days against the library, with cancellations, walk-ins, and replies that come late,
+// twice or from the wrong person. It watches the rules from outside, as the clients would.
+
+import random
+import ./calendar { Booking, BookingId, Calendar, Move }
+import ./model { is_wanted, is_workable, random_booking, random_day, random_request }
+import ./plan { Plan, Policy }
+import ./question { Message, QuestionId, Reply }
+import ./salon { Filler }
+import ./samples { at }
+import ./visit { ClientId, Time, Visit }
+
+type Tally { on_time: Int = 0, late: Int = 0, late_refused: Int = 0, moved: Int = 0 }
+
+type World {
+  rng: random.Rng,
+  day: Calendar,
+  filler: Filler = Filler.new(),
+  now: Time = at(7),
+  next_client: Int = 100,
+  // Every offer and request to move.
+  sent: List<Message> = [],
+  // The questions that are still open, as far as their recipients know.
+  open: List<QuestionId> = [],
+  // The moves that neighbors have said yes to, and are waiting to hear about.
+  willing: List<Move> = [],
+  placed: List<ClientId> = [],
+}
+
+fn is_sound(day: Calendar) -> Bool {
+  is_workable(day.bookings.map(booking => booking.visit), day.chairs)
+}
+
+fn World.step(edit self, edit tally: Tally) {
+  match @rng.below(12) {
+    0 => @cancel()
+    1 | 2 => {
+      @next_client += 1
+      @filler.add_request(random_request(edit @rng, @next_client))
+    }
+    3 => @book_at_desk()
+    4 | 5 => @now += 60 * @rng.below(40)
+    else => @reply(edit tally)
+  }
+
+  @advance()
+}
+
+fn World.cancel(edit self) {
+  if @day.bookings.is_empty() { return }
+  @filler.add_cancellation(@day.bookings.remove(@rng.below(@day.bookings.size)).visit)
+}
+
+// The desk doesn't know what's on offer.
+fn World.book_at_desk(edit self) {
+  @next_client += 1
+  @day.bookings.push(random_booking(edit @rng, @next_client))
+  if not is_sound(@day) { _ = @day.bookings.pop() }
+}
+
+fn World.advance(edit self) {
+  for message in @filler.advance(@day, Policy {}, @now) {
+    match message.kind {
+      :offer | :move_request => @receive(message)
+      :offer_withdrawn | :move_not_needed => {
+        expect @sent.any(sent => sent.question == message.question and sent.to == message.to)
+        @open.retain(id => id != message.question)
+        if message.kind == :move_not_needed { @willing.retain(move => move != message.plan.move) }
+      }
+    }
+  }
+
+  expect @filler.advance(@day, Policy {}, @now).is_empty()
+
+  // No neighbor is left wondering past the time when they'd set out.
+  for move in @willing {
+    expect @now + move.booking.travel * 60 < min(move.start, move.booking.visit.start)
+  }
+}
+
+fn World.receive(edit self, message: Message) {
+  plan = message.plan
+  expect not @sent.any(sent => sent.question == message.question)
+  expect not @placed.has(plan.request.client)
+  expect is_wanted(plan.visit(), plan.request) and is_sound(with_plan(@day, plan))
+  expect @now + 5 * 60 <= message.expires <= plan.start - plan.request.travel * 60
+
+  if message.kind == :offer {
+    expect message.to == plan.request.client
+    if plan.move is some(move) { expect @willing.has(move) }
+  } else {
+    move = plan.move else panic("there's no move to ask for")
+    expect message.to == move.booking.visit.client and move.booking.may_ask
+    expect 0 < (move.start - move.booking.visit.start).abs() <= 15 * 60
+    expect not @sent.any(sent => sent.kind == :move_request and sent.to == message.to)
+  }
+
+  @sent.push(message)
+  @open.push(message.question)
+}
+
+fn World.reply(edit self, edit tally: Tally) {
+  recent = @sent.last_items([1, 2, 8][@rng.below(3)])
+  if recent.is_empty() { return }
+  message = recent[@rng.below(recent.size)]
+  is_yes = @rng.below(4) > 0
+  reply = Reply {
+    question: message.question,
+    from: message.to,
+    answer: if is_yes { :yes } else { :no },
+  }
+
+  expect @filler.reply(Reply { ..reply, from: ClientId(-1) }, @day, @now) == :unknown_question
+
+  is_in_time = @open.has(message.question) and @now < message.expires
+  @open.retain(id => id != message.question)
+  if not is_yes and message.kind == :move_request {
+    @willing.retain(move => move != message.plan.move)
+  }
+
+  match @filler.reply(reply, @day, @now) {
+    :booked(plan) => {
+      expect is_yes and message.kind == :offer and plan == message.plan
+      @book(plan)
+      if is_in_time { tally.on_time += 1 } else { tally.late += 1 }
+      if plan.move is not none { tally.moved += 1 }
+    }
+    :agreed => {
+      expect is_yes and message.kind == :move_request
+      @willing.push_unique(message.plan.move else panic("there's no move to agree to"))
+    }
+    :unavailable => {
+      expect not is_in_time
+      if @now >= message.expires { tally.late_refused += 1 }
+    }
+    :declined => expect not is_yes
+    :already_booked | :too_late | :unknown_question => expect not is_in_time
+  }
+}
+
+fn World.book(edit self, plan: Plan) {
+  expect @now + plan.request.travel * 60 <= plan.start
+  expect not @placed.has(plan.request.client)
+  @placed.push(plan.request.client)
+  if plan.move is some(move) {
+    expect @willing.has(move) and @day.bookings.has(move.booking)
+    @willing.retain(other => other != move)
+  }
+
+  @day = with_plan(@day, plan)
+  expect is_sound(@day)
+}
+
+// Does what the booking service does with a plan.
+fn with_plan(take day: Calendar, plan: Plan) -> Calendar {
+  for edit booking in day.bookings {
+    if plan.move is some(move) and booking.id == move.booking.id {
+      booking.visit.start = move.start
+    }
+  }
+
+  request = plan.request
+  visit = Visit {
+    client: request.client,
+    stylist: plan.stylist,
+    start: plan.start,
+    service: request.service,
+  }
+
+  day.bookings.push(Booking {
+    id: BookingId(Int(request.client)),
+    visit,
+    travel: request.travel,
+    may_ask: true,
+  })
+
+  day
+}
+
+test "the rules hold all day" {
+  set_time_limit(120s)
+  var tally = Tally {}
+  for seed in 0..40 {
+    var rng = random.new(u64(seed))
+    day = random_day(edit rng)
+    var world = World { rng, day }
+    while world.now < at(18) { world.step(edit tally) }
+  }
+
+  // The random days have to keep reaching each of these.
+  expect tally.on_time >= 100
+    and tally.late >= 10
+    and tally.late_refused >= 100
+    and tally.moved >= 10
+}
