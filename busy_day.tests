@@ -1,5 +1,6 @@
-// Plays random days against the library, with cancellations, walk-ins, and replies that come late,
-// twice or from the wrong person. It watches the rules from outside, as the clients would.
+// Plays random days against the library, with cancellations, walk-ins, restarts, and replies that
+// come late, twice or from the wrong person. It watches the rules from outside, as the clients
+// would.
 
 import random
 import ./calendar { Booking, BookingId, Calendar, Move }
@@ -32,7 +33,7 @@ fn is_sound(day: Calendar) -> Bool {
 }
 
 fn World.step(edit self, edit tally: Tally) {
-  match @rng.below(12) {
+  match @rng.below(13) {
     0 => @cancel()
     1 | 2 => {
       @next_client += 1
@@ -40,6 +41,7 @@ fn World.step(edit self, edit tally: Tally) {
     }
     3 => @book_at_desk()
     4 | 5 => @now += 60 * @rng.below(40)
+    6 => @filler = Filler.restore(@filler.save()) else panic("the save can't be read")
     else => @reply(edit tally)
   }
 

@@ -30,7 +30,7 @@ pub data Question {
   gap: Visit,
   plan: Plan,
   expires: Time,
-  state: State = :open,
+  state: State,
 }
   where plan.time_left(expires) >= 0, "a question can't outlast the time to travel",
     topic == :offer or plan.move is not none, "only a plan with a move has a neighbor to ask"

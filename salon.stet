@@ -3,6 +3,7 @@
 
 must only panic explicitly
 
+import json { Json }
 import ./calendar { Calendar, Move }
 import ./plan { Plan, Policy, Request, RequestId }
 import ./question { Message, Question, QuestionId, Reply, State }
@@ -11,11 +12,11 @@ import ./visit { Time, Visit }
 
 pub type Filler {
   // The waiting list, with the longest wait first.
-  requests: List<Request> = [],
+  requests: List<Request>,
   // The canceled visits, with the earliest first.
-  gaps: List<Visit> = [],
-  questions: List<Question> = [],
-  questions_sent: Size = 0,
+  gaps: List<Visit>,
+  questions: List<Question>,
+  questions_sent: Size,
 }
   // **Consent** only ever comes from a reply.
   claim every pub method except [reply] {
@@ -24,7 +25,21 @@ pub type Filler {
     }
   }
 
-export fn Filler.new() -> Filler { Filler {} }
+export fn Filler.new() -> Filler {
+  Filler { requests: [], gaps: [], questions: [], questions_sent: 0 }
+}
+
+Filler is Json { is_saved = true }
+
+// Returns all that the filler knows, for the service to store beside its calendar.
+export fn Filler.save(self) -> Text {
+  claim json.try_decode<Filler>(result) == self
+
+  json.encode(self)
+}
+
+// Returns none unless `saved` is a whole filler.
+export fn Filler.restore(saved: [u8]) -> Filler? { json.try_decode<Filler>(try saved.utf8()) }
 
 export fn default_policy() -> Policy { Policy {} }
 
@@ -127,6 +142,7 @@ fn Filler.fill(edit self, gap: Visit, calendar: Calendar, policy: Policy, now: T
     gap,
     plan,
     expires: now + wait,
+    state: :open,
   }
 
   @questions.push(question)

@@ -90,7 +90,7 @@ test "nothing is kept once its time has passed" {
   var filler = filler_with([request_of(1, cut())])
   expect filler.texts(at(9)) == [(:offer, 1)]
   expect filler.texts(at(24)) == []
-  expect filler == Filler { questions_sent: 1 }
+  expect filler == Filler { ..Filler.new(), questions_sent: 1 }
 }
 
 test "a coloring takes the gap, and then a trim takes its pause" {
@@ -264,4 +264,18 @@ test "a no still counts for an overlapping gap, once the first is over" {
   expect filler.texts(at(13)) == [(:offer, 1)]
   expect filler.answer(1, 1, :no, at(13)) == :declined
   expect filler.texts(at(14, 45)) == [] and filler.texts(at(14, 46)) == []
+}
+
+test "a restored filler carries on with its offers and consents" {
+  var filler =
+    Filler.restore(filler_with_consent([long_request(1)]).save()) else panic("unreadable")
+  expect filler.texts(at(9), [neighbor()]) == []
+  expect filler.answer(2, 1, :yes, at(9), [neighbor()]) is :booked(_)
+}
+
+test "a damaged save is refused, and not read as an empty filler" {
+  saved = filler_with_consent([long_request(1)]).save()
+  for size in 0..saved.size { expect Filler.restore(saved[..size]) is none }
+  expect Filler.restore("\{}") is none
+  expect Filler.restore(saved.replace(`"travel":30`, `"travel":300`)) is none
 }

@@ -8,6 +8,7 @@ package salon
 import "C"
 
 import (
+	"bytes"
 	_ "embed"
 	"errors"
 	"fmt"
@@ -15,6 +16,7 @@ import (
 	"strings"
 	"sync"
 	"time"
+	"unsafe"
 )
 
 // Go's build cache doesn't look at an archive in LDFLAGS, so this makes it notice a new one.
@@ -42,6 +44,33 @@ func New() *Filler {
 	handle := new(C.salon_Filler)
 	C.salon_Filler_new(handle)
 	return &Filler{handle: handle}
+}
+
+// Restore returns the Filler that Save described, which the caller has to Close.
+func Restore(saved []byte) (*Filler, error) {
+	var result C.salon_FillerOrNone
+	filler := &Filler{handle: &result.value}
+	input := C.salon_Bytes{data: (*C.uint8_t)(unsafe.SliceData(saved)), size: C.size_t(len(saved))}
+	err := filler.call(func(*lender) C.salon_TryStatus { return C.salon_try_Filler_restore(nil, input, &result) })
+	if err != nil {
+		return nil, err
+	}
+	if !result.is_some {
+		return nil, fmt.Errorf("%w: this isn't a saved filler", ErrInvalid)
+	}
+	return filler, nil
+}
+
+// Save returns all that the Filler knows. Store it along with any change to the calendar, and before
+// sending any texts, since an older save would give new questions the ids that those texts have.
+func (f *Filler) Save() ([]byte, error) {
+	var text C.salon_Text
+	err := f.call(func(*lender) C.salon_TryStatus { return C.salon_try_Filler_save(nil, f.handle, &text) })
+	if err != nil {
+		return nil, err
+	}
+	defer C.salon_drop_Text(&text)
+	return bytes.Clone(unsafe.Slice((*byte)(unsafe.Pointer(text.data)), text.size)), nil
 }
 
 // Close frees the Filler's memory.

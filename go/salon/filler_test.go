@@ -102,6 +102,26 @@ func TestANeighborIsAskedToMove(t *testing.T) {
 	}
 }
 
+func TestAnOfferOutlivesARestart(t *testing.T) {
+	plan := Plan{Request: requestOf(1, cut), Stylist: ana, Start: at(14, 0)}
+	filler := fillerWith(t, plan.Request)
+	expectMessages(t, filler, dayWith(), at(9, 30), Message{Offer, 1, 1, plan, at(10, 30)})
+	saved, err := filler.Save()
+	expect(t, err, nil)
+	filler.Close()
+
+	for _, damaged := range [][]byte{nil, saved[:len(saved)-1], {0xff}} {
+		_, err := Restore(damaged)
+		expect(t, errors.Is(err, ErrInvalid), true)
+	}
+
+	restored, err := Restore(saved)
+	expect(t, err, nil)
+	defer restored.Close()
+	clear(saved)
+	expect(t, expectOutcome(t, restored, Reply{1, 1, true}, dayWith(), at(10, 0), Booked), &plan)
+}
+
 func TestABadArgumentChangesNothing(t *testing.T) {
 	plan := Plan{Request: requestOf(1, cut), Stylist: ana, Start: at(14, 0)}
 	filler := fillerWith(t, plan.Request)
