@@ -1,3 +1,3 @@
 module salonfiller
 
-go 1.24
+go 1.25
