@@ -81,16 +81,23 @@ pub fn Policy.time_to_reply(self, time_left: Int) -> Int? {
   (time_left / reply_share).clamp(@min_reply * minute, @max_reply * minute)
 }
 
-pub proof fn nearer_is_never_longer(policy: Policy, near: Int, far: Int) {
-  require near <= far
-  claim if policy.time_to_reply(near) is some(short) {
-    policy.time_to_reply(far) is some(long) and short <= long
-  }
-}
-
 // Returns how many seconds the next question about a plan stays open for. If that's to a neighbor,
 // it keeps back enough for the offer that follows their yes.
 pub fn Policy.time_for_question(self, plan: Plan, is_to_neighbor: Bool, now: Time) -> Int? {
   kept_back = if is_to_neighbor { @min_reply * minute } else { 0 }
   @time_to_reply(plan.time_left(now) - kept_back)
+}
+
+// Asked later, the same question never gets longer to reply in.
+pub proof fn nearer_is_never_longer(
+  policy: Policy,
+  plan: Plan,
+  is_to_neighbor: Bool,
+  earlier: Time,
+  later: Time,
+) {
+  require earlier <= later
+  claim if policy.time_for_question(plan, is_to_neighbor, later) is some(short) {
+    policy.time_for_question(plan, is_to_neighbor, earlier) is some(long) and short <= long
+  }
 }

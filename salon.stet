@@ -26,6 +26,8 @@ pub type Filler {
   }
 
 export fn Filler.new() -> Filler {
+  claim every move: Move { not result.has_consent(move) }
+
   Filler { requests: [], gaps: [], questions: [], questions_sent: 0 }
 }
 
@@ -89,6 +91,7 @@ spec fn is_well_timed(message: Message, policy: Policy, now: Time) -> Bool {
   if message.kind is :offer | :move_request {
     policy.time_for_question(message.plan, message.kind == :move_request, now)
         == message.expires - now
+      and policy.min_reply * 60 <= message.expires - now <= policy.max_reply * 60
       and message.plan.leaves_travel_time(message.expires)
   }
 }
@@ -219,7 +222,9 @@ export fn Filler.reply(edit self, reply: Reply, calendar: Calendar, now: Time) -
 
   // **Consent.** A booking moves only as its client agreed, and only if it hasn't changed since.
   claim if result is :booked(plan) and plan.move is some(move) {
-    (old self).has_consent(move) and calendar.has_exactly(move.booking)
+    (old self).has_consent(move)
+      and calendar.bookings.has(move.booking)
+      and calendar.bookings.count(booking => booking.id == move.booking.id) == 1
   }
 
   // That consent is their own yes, to a question about that very move, and their no takes it back.
