@@ -1,3 +1,93 @@
 # Salon Cancellation Filler
-A library that offers a salon's canceled time to waiting clients, for a booking service in Go.
-SPEC.md describes it, and NOTES.md has the rules that it keeps.
+A library that offers a salon's canceled time to waiting clients, for a booking service in Go. It
+fits short services into the pauses while color develops, and asks one neighbor to move slightly
+when that lets someone in. The service keeps the calendar, the texts and the clock.
+
+## Try it
+You need Stet, Go 1.25 and a C compiler.
+
+    stet release --lib c salon.stet -o go/salon/lib
+    cd go
+    go run ./demo
+    go test ./...
+
+The demo prints one morning's texts. A coloring is canceled, a neighbor agrees to come 10 minutes
+later, and the afternoon ends up like this (`#` is hands-on, and `.` is waiting):
+
+    | Quinn 14:00 ##########.......#########
+    | Olga  14:50           ####
+    | Noor  16:10                           ############
+
+## Call it from Go
+Import `salonfiller/salon`. go/demo/service.go is a whole caller to start from.
+
+```go
+at := func(hour int) time.Time { return time.Date(2027, 1, 7, hour, 0, 0, 0, time.UTC) }
+check := func(err error) {
+	if err != nil {
+		log.Fatal(err)
+	}
+}
+afternoon := salon.Span{Start: at(12), End: at(18)}
+calendar := salon.Calendar{Chairs: 2, Shifts: []salon.Shift{{Stylist: 1, Span: afternoon}}}
+color := []salon.Stage{salon.HandsOn(30), salon.Unattended(40), salon.HandsOn(50)}
+
+filler := salon.New()
+defer filler.Close()
+check(filler.AddRequest(salon.Request{
+	ID: 1, Client: 7, Stages: color, Travel: 30,
+	Stylists: []salon.StylistID{1}, Windows: []salon.Span{afternoon},
+}))
+check(filler.AddCancellation(salon.Visit{Client: 3, Stylist: 1, Start: at(14), Stages: color}))
+
+messages, err := filler.Advance(calendar, salon.DefaultPolicy(), at(9))
+check(err)
+offer := messages[0] // Text this to offer.To.
+
+// Hold the calendar's lock from here until the plan, and its Move if it has one, are in it.
+outcome, plan, err := filler.Reply(salon.Reply{Question: offer.Question, From: 7, Yes: true}, calendar, at(10))
+check(err)
+if outcome == salon.Booked {
+	fmt.Println("book client", plan.Request.Client, "at", plan.Start.Format("15:04"))
+}
+```
+
+The rules depend on the service doing its part:
+- **Pass the current calendar and time.** Keep the calendar locked from `Reply` until the plan that
+  it returns, with any move, is in it. Pass the reply's real sender as `From`.
+- **Call `Advance`** after every report, reply or change to the calendar, and every minute or so.
+  Only it produces offers, so skip it during hours when you don't text clients.
+- **Store `Save()` before you send texts,** along with the calendar's change, and `Restore` it after
+  a restart. A new or older filler would use question ids again.
+
+A bad argument returns `ErrInvalid`, and changes nothing. `Policy` has the settings. By default,
+offers start on 5-minute steps, a neighbor moves by at most 15 minutes, and each person gets a
+quarter of the time that's left to reply in, from 5 minutes to 2 hours. NOTES.md has the other rules.
+
+`Advance` searches every unfilled gap again. With 6,000 bookings, 60 gaps and 500 waiting clients of
+whom none fits, it took 0.5 s, or 4 s with no chair to spare.
+
+## What's proved
+Whenever a yes is booked, on time or late, these hold for the calendar and the time that were passed:
+- The booking and its move never give a stylist two hands-on stages at once, or leave anyone without
+  a chair, waiting or not. If the salon had overbooked itself already, they make it no worse.
+- The client can still get there, and a neighbor who moves hasn't yet had to set out.
+- A booking moves only if its own client said yes to a question about that very move, hasn't since
+  said no to it, and the booking is unchanged. Nothing but a reply gives consent, though a restored
+  save is trusted.
+- The yes came from the client who's booked, for the plan of the offer that it names, and their
+  request leaves the waiting list.
+
+Every offer, and every request to move, expires early enough to leave time to travel, and within the
+policy's limits. Sent later, the same question never gets longer to reply in.
+
+## What's only tested
+- That gaps get filled at all, and by the best plan. The search is compared with one that tries
+  every client, start and move, on 1,000 random days.
+- That what's offered fits the calendar, the shift, the client's wishes and the other open offers,
+  that a yes in time is honored, and that moves are slight.
+- That each text matches the question that's stored for it, that nobody is asked twice, and that a
+  neighbor who agreed hears back. Random days with late replies and restarts watch for these.
+- All the Go code, including many replies at once.
+
+That the search left time to reply is checked on every call.
