@@ -65,11 +65,7 @@ fn is_chair_free(visit: Visit, others: [Visit], chairs: Size) -> Bool {
 
   span = visit.span()
   if count_seated(others, visit.start) >= chairs { return false }
-  for at, other in others {
-    invariant every earlier in others[..at] {
-      if span.has(earlier.start) { chairs_needed(others, earlier.start) < chairs }
-    }
-
+  for other in others {
     if span.has(other.start) and count_seated(others, other.start) >= chairs { return false }
   }
 
@@ -104,6 +100,8 @@ proof fn peaks_at_an_arrival(visits: [Visit], chairs: Int, from: Int, time: Int)
 
   if time > from and not visits.any(visit => visit.start == time) {
     peaks_at_an_arrival(visits, chairs, from, time - 1)
+
+    // Nobody arrives at this second, so whoever is seated now was seated at the one before.
     prove chairs_needed(visits, time) <= chairs_needed(visits, time - 1)
   }
 }

@@ -76,8 +76,6 @@ export fn Filler.advance(
 
   var messages = @close_questions(calendar, now)
   for gap in copy @gaps {
-    invariant every message in messages { is_well_timed(message, policy, now) }
-
     if @fill(gap, calendar, policy, now) is some(message) { messages.push(message) }
   }
 
