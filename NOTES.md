@@ -1,16 +1,5 @@
 # Notes
 
-## Open questions
-- **Does a late yes ever count?** The spec only says that it displaces nobody. Here it's honored if
-  the time is still free, isn't on offer to someone else, and the client can still get there.
-- **Are chairs shared?** Here the salon has one pool of chairs, and any client can use any of them.
-- **Is a chair "freed time" for other stylists?** Here a cancellation is only filled with work for
-  the stylist who lost it.
-- **Who is offered a gap first?** Here it's whoever gives the stylist the most hands-on work in it,
-  so a long service can go ahead of a client who has waited longer.
-- **Does a stylist's break end a shift?** Here a whole visit has to be inside one shift, so color
-  can't develop over lunch.
-
 ## Rules that must always hold
 1. My stylist is never given two hands-on stages at once.
 2. I have a chair for my whole visit, even while my color develops.
@@ -20,10 +9,16 @@
 6. The nearer the gap, the sooner an offer of it expires.
 
 ## Other rules
+- A late yes is honored if the time is still free, isn't on offer to someone else, and the client
+  can still get there.
+- The salon has one pool of chairs, and any client can use any of them.
+- A gap is filled only with work for the stylist who lost it.
+- A whole visit has to be inside one shift, so color can't develop over a stylist's break.
 - A gap is offered to one client at a time, and a client has one offer at a time. Earlier gaps go
   first. What's left of a gap, including a new booking's pauses, is offered until the gap is over.
 - A visit needs some hands-on work inside the gap, and may run on into time that was already free.
-- Between equal fits, one that needs no neighbor to be asked wins, and then the longest wait.
+- A gap goes first to whoever gives the stylist the most hands-on work in it. Between equal fits,
+  one that needs no neighbor to be asked wins, and then the longest wait.
 - An open question keeps its time from other offers, but not from the desk. If the desk takes it,
   the client is told.
 - A client who says no or nothing stays on the list, and isn't offered that gap again for the same
