@@ -2,13 +2,15 @@
 
 import random
 import ./calendar { Calendar, Move }
-import ./model { end_of, is_wanted, is_workable, random_day, random_request, slots_of }
+import ./model { end_of, is_wanted, is_workable, random_day, random_request, shares_time, slots_of }
 import ./plan { Plan, Policy, Request }
+import ./question { Reply }
+import ./salon { Filler }
 import ./samples { at }
 import ./search { Search }
 import ./visit { Time, Visit }
 
-type Case { day: Calendar, gap: Visit, policy: Policy, now: Time }
+type Case { day: Calendar, gap: Visit, policy: Policy, now: Time, passed_up: List<Visit> = [] }
 
 fn Case.work_in_gap(self, visit: Visit) -> Int {
   if visit.stylist != @gap.stylist { return 0 }
@@ -40,6 +42,7 @@ fn Case.judge(self, plan: Plan) -> (Int, Int)? {
   var gain = @work_in_gap(visit), distance = 0, questions = 1
   var sets_out = plan.start - plan.request.travel * 60
   if gain == 0 or not is_wanted(visit, plan.request) { return none }
+  if @passed_up.any(other => shares_time(visit, other)) { return none }
 
   var visits =
     @day.bookings.filter(booking => booking != plan.move?.booking).map(booking => booking.visit)
@@ -105,4 +108,87 @@ test "the search finds the best of all plans" {
 
   // The random days have to keep reaching both kinds of plan.
   expect found - moved >= 50 and moved >= 20
+}
+
+// A day with one waiting client, who passes up every offer.
+type FussyDay {
+  day: Calendar,
+  request: Request,
+  filler: Filler = Filler.new(),
+  now: Time = at(7),
+  gaps: List<Visit> = [],
+  offered_gaps: List<Visit> = [],
+  passed_up: List<Visit> = [],
+  // How many questions were about a gap whose best time had been passed up.
+  second_bests: Int = 0,
+}
+
+fn FussyDay.cancel(edit self, edit rng: random.Rng) {
+  booking = rng.choice(@day.bookings.filter(other => @now <= other.visit.start)) else return
+  @day.bookings.retain(other => other != booking)
+  @gaps.push(booking.visit)
+  @filler.add_cancellation(booking.visit)
+}
+
+// Returns the earliest gap that the client hasn't been offered, and still fits.
+fn FussyDay.next_case(self) -> Case? {
+  @gaps
+    .sorted_by(gap => gap.start)
+    .filter(gap => not @offered_gaps.any(offered => shares_time(gap, offered)))
+    .map(gap => Case { day: @day, gap, policy: Policy {}, now: @now, passed_up: @passed_up })
+    .first_where(case => case.best_for(@request) is not none)
+}
+
+// Checks the next question, and says no to it or lets it expire. Returns false if there's none.
+fn FussyDay.pass_up_next(edit self, says_no: Bool) -> Bool {
+  @filler = Filler.restore(@filler.save()) else panic("the save can't be read")
+  texts = @filler.advance(@day, Policy {}, @now)
+  case = @next_case() else {
+    expect texts == []
+    return false
+  }
+
+  [text] = texts else panic("the client fits, so there should be one text")
+  (distance, gain) = case.judge(text.plan) else panic("the plan isn't allowed")
+  best = case.best_for(@request)
+  expect best == (distance, -gain, Int(text.plan.start))
+  if best != (Case { ..case, passed_up: [] }).best_for(@request) { @second_bests += 1 }
+
+  if text.plan.move is some(move) {
+    for edit booking in @day.bookings {
+      if booking == move.booking { booking.may_ask = false }
+    }
+  } else {
+    @offered_gaps.push(case.gap)
+    @passed_up.push(text.plan.visit())
+  }
+
+  if says_no {
+    reply = Reply { question: text.question, from: text.to, answer: :no }
+    expect @filler.reply(reply, @day, @now) == :declined
+  } else {
+    @now = text.expires
+  }
+
+  true
+}
+
+test "a client who passes up every offer gets the best of the times that remain in each gap" {
+  set_time_limit(120s)
+  var second_bests = 0
+  for seed in 0..150 {
+    var rng = random.new(u64(seed))
+    var fussy = FussyDay { day: random_day(edit rng), request: random_request(edit rng, 100) }
+    fussy.filler.add_request(fussy.request)
+    while fussy.now < at(18) {
+      for _ in 0..rng.below(4) { fussy.cancel(edit rng) }
+      while fussy.pass_up_next(says_no: rng.below(3) > 0) {}
+      fussy.now += 60 * rng.below(150)
+    }
+
+    second_bests += fussy.second_bests
+  }
+
+  // The random days have to keep reaching gaps where passing up makes a difference.
+  expect second_bests >= 30
 }

@@ -4,8 +4,8 @@
 
 import random
 import ./calendar { Booking, BookingId, Calendar, Move }
-import ./model { is_wanted, is_workable, random_booking, random_day, random_request }
-import ./plan { Plan, Policy }
+import ./model { is_wanted, is_workable, random_booking, random_day, random_request, shares_time }
+import ./plan { Plan, Policy, Request }
 import ./question { Message, QuestionId, Reply }
 import ./salon { Filler }
 import ./samples { at }
@@ -23,6 +23,9 @@ type World {
   sent: List<Message> = [],
   // The questions that are still open, as far as their recipients know.
   open: List<QuestionId> = [],
+  declined: List<QuestionId> = [],
+  // The questions that expired, unless a late yes has since found their time unavailable.
+  ignored: List<QuestionId> = [],
   // The moves that neighbors have said yes to, and are waiting to hear about.
   willing: List<Move> = [],
   placed: List<ClientId> = [],
@@ -61,6 +64,10 @@ fn World.book_at_desk(edit self) {
 }
 
 fn World.advance(edit self) {
+  for sent in @sent {
+    if @open.has(sent.question) and @now >= sent.expires { @ignored.push_unique(sent.question) }
+  }
+
   for message in @filler.advance(@day, Policy {}, @now) {
     match message.kind {
       :offer | :move_request => @receive(message)
@@ -86,6 +93,7 @@ fn World.receive(edit self, message: Message) {
   expect not @placed.has(plan.request.client)
   expect is_wanted(plan.visit(), plan.request) and is_sound(with_plan(@day, plan))
   expect @now + 5 * 60 <= message.expires <= plan.start - plan.request.travel * 60
+  expect not @passed_up(plan.request).any(visit => shares_time(visit, plan.visit()))
 
   if message.kind == :offer {
     expect message.to == plan.request.client
@@ -99,6 +107,13 @@ fn World.receive(edit self, message: Message) {
 
   @sent.push(message)
   @open.push(message.question)
+}
+
+fn World.passed_up(self, request: Request) -> List<Visit> {
+  @sent
+    .filter(sent => sent.kind == :offer and sent.plan.request == request)
+    .filter(sent => @declined.has(sent.question) or @ignored.has(sent.question))
+    .map(sent => sent.plan.visit())
 }
 
 fn World.reply(edit self, edit tally: Tally) {
@@ -133,9 +148,13 @@ fn World.reply(edit self, edit tally: Tally) {
     }
     :unavailable => {
       expect not is_in_time
+      @ignored.retain(id => id != message.question)
       if @now >= message.expires { tally.late_refused += 1 }
     }
-    :declined => expect not is_yes
+    :declined => {
+      expect not is_yes
+      @declined.push(message.question)
+    }
     :already_booked | :too_late | :unknown_question => expect not is_in_time
   }
 }

@@ -29,6 +29,12 @@ pub fn is_inside(visit: Visit, span: Span) -> Bool {
   span.start <= visit.start and end_of(visit) <= span.end
 }
 
+// Returns whether the visits have the same stylist and a slot in common, hands-on or not.
+pub fn shares_time(visit: Visit, other: Visit) -> Bool {
+  visit.stylist == other.stylist
+    and slots_of(visit).any(((time, _)) => other.start <= time < end_of(other))
+}
+
 pub fn is_wanted(visit: Visit, request: Request) -> Bool {
   request.stylists.has(visit.stylist) and request.windows.any(window => is_inside(visit, window))
 }

@@ -37,6 +37,13 @@ pub fn Plan.visits(self) -> List<Visit> {
   [@visit(), move.visit()]
 }
 
+// The two plans are for the same request, and have some of the same time with the same stylist.
+pub spec fn Plan.repeats(self, other: Plan) -> Bool {
+  @request == other.request and @stylist == other.stylist and any time: Int {
+    @visit().is_seated_at(time) and other.visit().is_seated_at(time)
+  }
+}
+
 // Someone who's told at `time` can still get to the salon. A neighbor hasn't yet had to set out,
 // either for the old time or for the new one.
 pub spec fn Plan.leaves_travel_time(self, time: Int) -> Bool {

@@ -24,6 +24,12 @@ pub type Filler {
       if @has_consent(move) { (old self).has_consent(move) }
     }
   }
+  // No report makes it forget what was **passed up.** `advance` and `reply` say when they may.
+  claim every pub method except [advance, reply] {
+    every plan: Plan, now: Time {
+      if (old self).is_passed_up(plan, now) { @is_passed_up(plan, now) }
+    }
+  }
 
 export fn Filler.new() -> Filler {
   claim every move: Move { not result.has_consent(move) }
@@ -74,6 +80,19 @@ export fn Filler.advance(
 ) -> List<Message> {
   claim every message in result { is_well_timed(message, policy, now) }
 
+  // Nobody is asked about a time that was **passed up,** and it's remembered until it's over.
+  claim every plan: Plan {
+    if (old self).is_passed_up(plan, now) {
+      every message in result { not asks_again(message, plan) }
+    }
+  }
+
+  claim every plan: Plan {
+    if (old self).is_passed_up(plan, now) and now < plan.visit().span().end {
+      @is_passed_up(plan, now)
+    }
+  }
+
   var messages = @close_questions(calendar, now)
   for gap in copy @gaps {
     if @fill(gap, calendar, policy, now) is some(message) { messages.push(message) }
@@ -92,6 +111,20 @@ spec fn is_well_timed(message: Message, policy: Policy, now: Time) -> Bool {
       and policy.min_reply * 60 <= message.expires - now <= policy.max_reply * 60
       and message.plan.leaves_travel_time(message.expires)
   }
+}
+
+// The plan was offered, and its client has said no, or let the offer expire.
+spec fn Filler.is_passed_up(self, plan: Plan, now: Time) -> Bool {
+  any question in @questions {
+    question.topic == :offer
+      and question.plan == plan
+      and (question.state is :declined | :lapsed
+        or question.state == :open and question.expires <= now)
+  }
+}
+
+spec fn asks_again(message: Message, plan: Plan) -> Bool {
+  message.kind is :offer | :move_request and message.plan.repeats(plan)
 }
 
 fn Filler.close_questions(edit self, calendar: Calendar, now: Time) -> List<Message> {
@@ -253,6 +286,20 @@ export fn Filler.reply(edit self, reply: Reply, calendar: Calendar, now: Time) -
       and reply.answer == :yes
       and offer.is_in_time(now) {
     (result is :booked(_)) == (old self).is_possible(offer, calendar, [])
+  }
+
+  // A no **passes up** an offer. Only a yes to an offer of that very plan can undo that.
+  claim if reply.answer == :no and asked is some(offer) and offer.topic == :offer {
+    offer.state == :confirmed or @is_passed_up(offer.plan, now)
+  }
+
+  claim every plan: Plan {
+    if (old self).is_passed_up(plan, now) and not @is_passed_up(plan, now) {
+      reply.answer == :yes
+        and reply.from == plan.request.client
+        and asked?.plan == plan
+        and result is :booked(_) | :unavailable
+    }
   }
 
   index =
