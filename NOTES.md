@@ -1,5 +1,10 @@
 # Notes
 
+## Open questions
+- **Are two cancellations that overlap the same gap?** Here they are, if they have the same stylist,
+  as when a booking that filled a gap is canceled in turn. So a client who passes up a time in one
+  isn't offered the other, unless it's reported after the first is over.
+
 ## Rules that must always hold
 1. My stylist is never given two hands-on stages at once.
 2. I have a chair for my whole visit, even while my color develops.
@@ -7,6 +12,9 @@
 4. If I take an offer, I still have time to get to the salon.
 5. Once I'm booked, nobody's yes takes my place, however late it comes.
 6. The nearer the gap, the sooner an offer of it expires.
+7. Once I've passed up a time with a stylist, I'm not offered any part of it with that stylist again
+   for the same request.
+8. Passing up one time doesn't cost me a different time in another gap.
 
 ## Other rules
 - A late yes is honored if the time is still free, isn't on offer to someone else, and the client
@@ -21,8 +29,15 @@
   one that needs no neighbor to be asked wins, and then the longest wait.
 - An open question keeps its time from other offers, but not from the desk. If the desk takes it,
   the client is told.
-- A client who says no or nothing stays on the list, and isn't offered that gap again for the same
-  request. A no is final for that question.
+- A client passes up an offer by saying no, even after it's withdrawn, or by letting it expire. They
+  stay on the list. A no is final for that question.
+- For that request, they aren't offered that gap again, or any visit with that stylist that overlaps
+  the one they passed up, pauses included. No neighbor is asked to move for such a visit. One that
+  starts just as the other ends doesn't overlap it.
+- A visit stays passed up until it would have ended, across restarts. Once its gap is over, a reply
+  to its offer is treated as one to an unknown question.
+- A changed request starts afresh, and a client whose late yes found the time unavailable may be
+  offered it again.
 - Nobody is offered, or asked to move into, a time that they canceled.
 - A request is dropped, with no text, once its last window has ended.
 - A neighbor is asked only if the client doesn't fit otherwise, for the smallest move that adds work

@@ -81,13 +81,20 @@ Whenever a yes is booked, on time or late, these hold for the calendar and the t
 Every offer, and every request to move, expires early enough to leave time to travel, and within the
 policy's limits. Sent later, the same question never gets longer to reply in.
 
+Once a client has said no to an offer or let it expire, no offer or request to move is for any part
+of that visit's time, with that stylist and for the same request. That lasts until the visit would
+have ended, unless their own late yes to it is booked or finds it unavailable.
+
 ## What's only tested
 - That gaps get filled at all, and by the best plan. The search is compared with one that tries
   every client, start and move, on 1,000 random days.
+- That a client who passes up an offer isn't offered the same gap again, and gets the best of the
+  times that remain in other gaps. That's compared with the same search, on 150 random days.
 - That what's offered fits the calendar, the shift, the client's wishes and the other open offers,
   that a yes in time is honored, and that moves are slight.
-- That each text matches the question that's stored for it, that nobody is asked twice, and that a
-  neighbor who agreed hears back. Random days with late replies and restarts watch for these.
+- That each text matches the question that's stored for it, that an open question is kept until
+  it's closed, that no neighbor is asked twice, and that one who agreed hears back. Random days with
+  late replies and restarts watch for these.
 - All the Go code, including many replies at once.
 
 That the search left time to reply is checked on every call.

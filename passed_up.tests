@@ -139,6 +139,17 @@ test "a visit stays passed up after its gap is over" {
   salon.expect_offer(at(14, 35), visit_of(priya, at(16), service([120])))
 }
 
+// `half_an_hour_canceled()` after Priya's no, as the first release saved it.
+const first_format: [u8] = embed "golden/first_format.json"
+
+test "a no in an older save counts" {
+  var salon = half_an_hour_canceled()
+  salon.filler = Filler.restore(first_format) else panic("the save can't be read")
+  expect salon.texts(at(14, 31)) == []
+  salon.filler.add_cancellation(salon.day.bookings.remove(1).visit)
+  salon.expect_offer(at(14, 35), visit_of(priya, at(16), service([120])))
+}
+
 test "once its gap is over, a no rules out only the visit that was passed up" {
   var salon = half_an_hour_canceled()
   expect salon.answer(:no, at(9, 10)) == :declined

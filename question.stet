@@ -63,22 +63,20 @@ pub fn Question.is_about(self, gap: Visit) -> Bool {
   @gap.stylist == gap.stylist and @gap.span().overlaps(gap.span())
 }
 
+pub fn Question.is_passed_up(self) -> Bool { @topic == :offer and @state is :lapsed | :declined }
+
 // Returns whether this question is a reason not to offer the gap for this request.
 pub fn Question.rules_out(self, request: Request, gap: Visit) -> Bool {
-  match @state {
-    :open => @plan.request.client == request.client
-    :lapsed | :declined => @topic == :offer and @plan.request == request and @is_about(gap)
-    :withdrawn | :agreed | :confirmed => false
-  }
+  if @state == :open { return @plan.request.client == request.client }
+  @is_passed_up() and @plan.request == request and @is_about(gap)
 }
 
-// A question to a neighbor is kept until their visit has begun, so that they aren't asked again.
-pub fn Question.is_history(self, now: Time) -> Bool {
-  if @asked_move() is some(move) and now < max(move.start, move.booking.visit.start) {
-    return false
-  }
+// A question counts while its gap, or any that overlaps it, is being filled. One to a neighbor is
+// kept until their visit has begun too, so that they aren't asked again.
+pub fn Question.still_counts(self, gaps: [Visit], now: Time) -> Bool {
+  if @asked_move() is some(move) and now < max(move.start, move.booking.visit.start) { return true }
 
-  @gap.span().end <= now
+  now < @gap.span().end or gaps.any(gap => @is_about(gap))
 }
 
 pub type MessageKind =

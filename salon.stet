@@ -8,7 +8,7 @@ import ./calendar { Calendar, Move }
 import ./plan { Plan, Policy, Request, RequestId }
 import ./question { Message, Question, QuestionId, Reply, State }
 import ./search { Search }
-import ./visit { Time, Visit }
+import ./visit { StylistId, Time, Visit }
 
 pub type Filler {
   // The waiting list, with the longest wait first.
@@ -17,6 +17,8 @@ pub type Filler {
   gaps: List<Visit>,
   questions: List<Question>,
   questions_sent: Size,
+  // The passed-up offers whose questions have been forgotten, but whose visits aren't over yet.
+  still_passed_up: List<Plan> = [],
 }
   // **Consent** only ever comes from a reply.
   claim every pub method except [reply] {
@@ -95,6 +97,12 @@ export fn Filler.advance(
 
   var messages = @close_questions(calendar, now)
   for gap in copy @gaps {
+    invariant every plan: Plan {
+      if (old self).is_passed_up(plan, now) {
+        @is_known_passed_up(plan) and every message in messages { not asks_again(message, plan) }
+      }
+    }
+
     if @fill(gap, calendar, policy, now) is some(message) { messages.push(message) }
   }
 
@@ -115,12 +123,18 @@ spec fn is_well_timed(message: Message, policy: Policy, now: Time) -> Bool {
 
 // The plan was offered, and its client has said no, or let the offer expire.
 spec fn Filler.is_passed_up(self, plan: Plan, now: Time) -> Bool {
-  any question in @questions {
+  @still_passed_up.has(plan) or any question in @questions {
     question.topic == :offer
       and question.plan == plan
       and (question.state is :declined | :lapsed
         or question.state == :open and question.expires <= now)
   }
+}
+
+// The same, leaving out the expired offers that haven't been closed yet.
+spec fn Filler.is_known_passed_up(self, plan: Plan) -> Bool {
+  @still_passed_up.has(plan)
+    or any question in @questions { question.is_passed_up() and question.plan == plan }
 }
 
 spec fn asks_again(message: Message, plan: Plan) -> Bool {
@@ -129,6 +143,9 @@ spec fn asks_again(message: Message, plan: Plan) -> Bool {
 
 fn Filler.close_questions(edit self, calendar: Calendar, now: Time) -> List<Message> {
   claim every message in result { message.kind is :offer_withdrawn | :move_not_needed }
+  claim every plan: Plan {
+    if (old self).is_passed_up(plan, now) { @is_known_passed_up(plan) }
+  }
 
   var messages = List<Message>()
   for index in 0..@questions.size {
@@ -161,6 +178,11 @@ fn Filler.has_consent(self, move: Move) -> Bool {
 // up the gap while a long one may still take it.
 fn Filler.fill(edit self, gap: Visit, calendar: Calendar, policy: Policy, now: Time) -> Message? {
   claim if result is some(message) { is_well_timed(message, policy, now) }
+  claim every plan: Plan {
+    if (old self).is_known_passed_up(plan) {
+      @is_known_passed_up(plan) and if result is some(message) { not asks_again(message, plan) }
+    }
+  }
 
   if @questions.any(question => question.state == :open and question.is_about(gap)) { return none }
 
@@ -184,6 +206,12 @@ fn Filler.fill(edit self, gap: Visit, calendar: Calendar, policy: Policy, now: T
 }
 
 fn Filler.best_plan(self, gap: Visit, calendar: Calendar, policy: Policy, now: Time) -> Plan? {
+  claim if result is some(plan) {
+    every other: Plan {
+      if @is_known_passed_up(other) { not plan.repeats(other) }
+    }
+  }
+
   held = @held_visits(now, except: none)
   asked = @questions.filter_map(question => question.asked_move()?.booking.id)
   agreed = @questions
@@ -191,12 +219,24 @@ fn Filler.best_plan(self, gap: Visit, calendar: Calendar, policy: Policy, now: T
     .filter_map(question => question.asked_move())
   requests =
     @requests.filter(request => not @questions.any(question => question.rules_out(request, gap)))
-  Search { gap, canceled: @gaps, held, asked, agreed, policy, now }.best_plan(calendar, requests)
+  passed_up = @passed_up_with(gap.stylist)
+  search = Search { gap, canceled: @gaps, held, asked, agreed, passed_up, policy, now }
+  search.best_plan(calendar, requests)
+}
+
+fn Filler.passed_up_with(self, stylist: StylistId) -> List<Plan> {
+  recent = @questions
+    .filter(question => question.is_passed_up() and question.plan.stylist == stylist)
+    .map(question => question.plan)
+  recent + @still_passed_up.filter(plan => plan.stylist == stylist)
 }
 
 // Tells each neighbor who agreed to move that there's no need, unless an offer depends on it.
 fn Filler.release_neighbors(edit self) -> List<Message> {
   claim every message in result { message.kind is :offer_withdrawn | :move_not_needed }
+  claim every plan: Plan {
+    if (old self).is_known_passed_up(plan) { @is_known_passed_up(plan) }
+  }
 
   needed =
     @questions.filter(question => question.state == :open).map(question => question.plan.move)
@@ -218,13 +258,22 @@ fn Filler.held_visits(self, now: Time, except: RequestId?) -> List<Visit> {
 }
 
 fn Filler.forget_the_past(edit self, now: Time) {
+  claim every plan: Plan {
+    if (old self).is_known_passed_up(plan) and now < plan.visit().span().end {
+      @is_known_passed_up(plan)
+    }
+  }
+
   @gaps.retain(gap => now < gap.span().end)
   @requests.retain(request => request.windows.any(window => now < window.end))
 
-  // A question still counts while any gap that overlaps its own is being filled.
-  @questions.retain(
-    question => not question.is_history(now) or @gaps.any(gap => question.is_about(gap))
-  )
+  // A passed-up visit can outlast its gap. Only its plan is kept, since its question would rule out
+  // the whole of any new gap that overlapped the old one.
+  leaving =
+    @questions.filter(question => question.is_passed_up() and not question.still_counts(@gaps, now))
+  @still_passed_up.append(leaving.map(question => question.plan))
+  @still_passed_up.retain(plan => now < plan.visit().span().end)
+  @questions.retain(question => question.still_counts(@gaps, now))
 }
 
 pub type Outcome =

@@ -18,6 +18,8 @@ pub data Search {
   asked: [BookingId] = [],
   // The moves that their clients have said yes to.
   agreed: [Move] = [],
+  // The offers of the gap's stylist that were passed up. Each rules out its time for its request.
+  passed_up: [Plan] = [],
   policy: Policy,
   now: Time,
 }
@@ -59,6 +61,8 @@ type Candidate { plan: Plan, work: Size, must_ask: Bool, bother: Int }
 // Returns the plan that puts the most work into the gap. In a tie, it's one that can be offered
 // without asking a neighbor, and then the one for the earlier request.
 pub fn Search.best_plan(self, calendar: Calendar, requests: [Request]) -> Plan? {
+  claim if result is some(plan) { @is_fresh(plan) }
+
   suited = requests.filter(request => request.stylists.has(@gap.stylist))
   longest = try suited.map(request => request.service.seconds()).max()
 
@@ -69,6 +73,11 @@ pub fn Search.best_plan(self, calendar: Calendar, requests: [Request]) -> Plan? 
   candidates = suited.filter_map(request => @best_for(request, setting))
   best = try candidates.min_by(candidate => (-candidate.work, candidate.must_ask))
   best.plan
+}
+
+// The plan is with the gap's stylist, at a time that wasn't passed up.
+pub spec fn Search.is_fresh(self, plan: Plan) -> Bool {
+  plan.stylist == @gap.stylist and every other in @passed_up { not plan.repeats(other) }
 }
 
 fn Search.setting(self, calendar: Calendar, nearby: Calendar) -> Setting {
@@ -119,7 +128,10 @@ fn Search.moves_of(self, booking: Booking, calendar: Calendar) -> List<Move> {
 // Returns the plan for this request that bothers a neighbor least, and then puts the most work into
 // the gap. In a tie it's the earliest, which leaves the rest of the gap in one piece.
 fn Search.best_for(self, request: Request, setting: Setting) -> Candidate? {
+  claim if result is some(found) { @is_fresh(found.plan) }
+
   starts = steps_around(@gap.start, request.service.seconds(), @gap.service.seconds(), @policy.step)
+  unwanted = @passed_up.filter(plan => plan.request == request).map(plan => plan.visit().span())
   var best: Candidate? = none
   var visit = Visit { ..@gap, client: request.client, service: request.service }
   for start in starts {
@@ -129,6 +141,8 @@ fn Search.best_for(self, request: Request, setting: Setting) -> Candidate? {
     if not is_wanted or not setting.own.is_in_shift(visit) { continue }
 
     span = visit.span()
+    if unwanted.any(other => other.overlaps(span)) { continue }
+
     full_at = setting.full_at.filter(time => span.has(time))
     in_the_way = setting.own.bookings.filter_map(
       booking => if visit.is_hands_on_with(booking.visit) { booking.id } else { none }
