@@ -2,7 +2,10 @@
 
 import random
 import ./calendar { Calendar, Move }
-import ./model { end_of, is_wanted, is_workable, random_day, random_request, shares_time, slots_of }
+import ./model {
+  DayKind, is_wanted, is_workable, random_day, random_policy, random_request, seconds_shared,
+  shares_time, span_of, work_of,
+}
 import ./plan { Plan, Policy, Request }
 import ./question { Reply }
 import ./salon { Filler }
@@ -14,7 +17,7 @@ type Case { day: Calendar, gap: Visit, policy: Policy, now: Time, passed_up: Lis
 
 fn Case.work_in_gap(self, visit: Visit) -> Int {
   if visit.stylist != @gap.stylist { return 0 }
-  slots_of(visit).count(((time, is_hands_on)) => is_hands_on and @gap.start <= time < end_of(@gap))
+  work_of(visit).sum(span => seconds_shared(span, span_of(@gap)))
 }
 
 fn Case.every_move(self) -> List<Move?> {
@@ -58,14 +61,14 @@ fn Case.judge(self, plan: Plan) -> (Int, Int)? {
 
   visits.push(visit)
   has_time = @now + questions * @policy.min_reply * 60 <= sets_out
-  if gain > 0 and has_time and is_workable(visits, @day.chairs) { (distance, gain) } else { none }
+  if gain > 0 and has_time and is_workable(visits, @day) { (distance, gain) } else { none }
 }
 
 // Returns the request's best plan, as its distance, its gain negated, and its start.
 fn Case.best_for(self, request: Request) -> (Int, Int, Int)? {
   var ranks = List<(Int, Int, Int)>()
   moves = @every_move()
-  for start in at(9)..at(18) by 300 {
+  for start in at(8) + @gap.start % 60..at(18) by 60 {
     if (start - @gap.start) % (@policy.step * 60) != 0 { continue }
     visit = Visit { client: request.client, stylist: @gap.stylist, start, service: request.service }
     if @work_in_gap(visit) == 0 { continue }
@@ -81,14 +84,20 @@ fn Case.best_for(self, request: Request) -> (Int, Int, Int)? {
 
 test "the search finds the best of all plans" {
   set_time_limit(120s)
+  kind = each(DayKind.all)
   var found = 0, moved = 0
   for seed in 0..1000 {
     var rng = random.new(u64(seed))
-    var day = random_day(edit rng)
+    var day = random_day(edit rng, kind)
     gap = day.bookings.remove(rng.below(day.bookings.size)).visit
-    requests = [100, 101, 102].map(client => random_request(edit rng, client))
-    policy = Policy { step: [5, 5, 10, 15][rng.below(4)], max_move: 5 * rng.below(6) }
-    case = Case { day, gap, policy, now: gap.start - 300 * rng.below(40) }
+    requests = [100, 101, 102].map(client => random_request(edit rng, kind, client))
+    policy = match kind {
+      :tidy => Policy { step: [5, 5, 10, 15][rng.below(4)], max_move: 5 * rng.below(6) }
+      :ragged => random_policy(edit rng)
+    }
+
+    notice = if kind == :tidy { 300 * rng.below(40) } else { rng.below(12_000) }
+    case = Case { day, gap, policy, now: gap.start - notice }
 
     ranked = requests.filter_map(request => case.best_for(request).map(rank => (request.id, rank)))
     expected = ranked.min_by(((_, rank)) => (rank.1, rank.0 > 0))
@@ -175,10 +184,15 @@ fn FussyDay.pass_up_next(edit self, says_no: Bool) -> Bool {
 
 test "a client who passes up every offer gets the best of the times that remain in each gap" {
   set_time_limit(120s)
+  kind = each(DayKind.all)
   var second_bests = 0
   for seed in 0..150 {
     var rng = random.new(u64(seed))
-    var fussy = FussyDay { day: random_day(edit rng), request: random_request(edit rng, 100) }
+    var fussy = FussyDay {
+      day: random_day(edit rng, kind),
+      request: random_request(edit rng, kind, 100),
+    }
+
     fussy.filler.add_request(fussy.request)
     while fussy.now < at(18) {
       for _ in 0..rng.below(4) { fussy.cancel(edit rng) }

@@ -31,16 +31,14 @@ type World {
   placed: List<ClientId> = [],
 }
 
-fn is_sound(day: Calendar) -> Bool {
-  is_workable(day.bookings.map(booking => booking.visit), day.chairs)
-}
+fn is_sound(day: Calendar) -> Bool { is_workable(day.bookings.map(booking => booking.visit), day) }
 
 fn World.step(edit self, edit tally: Tally) {
   match @rng.below(13) {
     0 => @cancel()
     1 | 2 => {
       @next_client += 1
-      @filler.add_request(random_request(edit @rng, @next_client))
+      @filler.add_request(random_request(edit @rng, :tidy, @next_client))
     }
     3 => @book_at_desk()
     4 | 5 => @now += 60 * @rng.below(40)
@@ -59,7 +57,7 @@ fn World.cancel(edit self) {
 // The desk doesn't know what's on offer.
 fn World.book_at_desk(edit self) {
   @next_client += 1
-  @day.bookings.push(random_booking(edit @rng, @next_client))
+  @day.bookings.push(random_booking(edit @rng, :tidy, @next_client))
   if not is_sound(@day) { _ = @day.bookings.pop() }
 }
 
@@ -203,7 +201,7 @@ test "the rules hold all day" {
   var tally = Tally {}
   for seed in 0..40 {
     var rng = random.new(u64(seed))
-    day = random_day(edit rng)
+    day = random_day(edit rng, :tidy)
     var world = World { rng, day }
     while world.now < at(18) { world.step(edit tally) }
   }

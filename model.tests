@@ -1,101 +1,153 @@
 // A slow, plain version of the salon's rules, and random days to try it on. It calls none of the
-// library's logic. Every time in it is a multiple of five minutes, which it calls a slot.
+// library's logic.
 
 import random
-import ./calendar { Booking, Calendar }
-import ./plan { Request }
+import ./calendar { Booking, Calendar, Shift }
+import ./plan { Policy, Request }
 import ./samples { ana, at, bea, between, booking_of, day_with, request_of, service }
-import ./visit { Service, Span, Visit }
+import ./visit { Attention, Service, Span, Stage, StylistId, Time, Visit }
 
-pub const slot = 300
+pub fn span_of(visit: Visit) -> Span {
+  between(visit.start, visit.start + visit.service.stages.sum(stage => stage.minutes) * 60)
+}
 
-// Returns the start of each slot that the visit takes, and whether it's hands-on.
-pub fn slots_of(visit: Visit) -> List<(Int, Bool)> {
-  var slots = List<(Int, Bool)>()
+// Returns the times of the visit's hands-on stages.
+pub fn work_of(visit: Visit) -> List<Span> {
+  var work = List<Span>(), start: Int = visit.start
   for stage in visit.service.stages {
-    for _ in 0..stage.minutes / 5 {
-      slots.push((visit.start + slots.size * slot, stage.attention == :hands_on))
-    }
+    if stage.attention == :hands_on { work.push(between(start, start + stage.minutes * 60)) }
+    start += stage.minutes * 60
   }
 
-  slots
+  work
 }
 
-pub fn end_of(visit: Visit) -> Int {
-  visit.start + visit.service.stages.sum(stage => stage.minutes) * 60
+pub fn seconds_shared(span: Span, other: Span) -> Int {
+  max(0, min(span.end, other.end) - max(span.start, other.start))
 }
 
-pub fn is_inside(visit: Visit, span: Span) -> Bool {
-  span.start <= visit.start and end_of(visit) <= span.end
+fn is_inside(visit: Visit, span: Span) -> Bool {
+  span.start <= visit.start and span_of(visit).end <= span.end
 }
 
-// Returns whether the visits have the same stylist and a slot in common, hands-on or not.
+// Returns whether the visits have the same stylist and some time in common, hands-on or not.
 pub fn shares_time(visit: Visit, other: Visit) -> Bool {
-  visit.stylist == other.stylist
-    and slots_of(visit).any(((time, _)) => other.start <= time < end_of(other))
+  visit.stylist == other.stylist and seconds_shared(span_of(visit), span_of(other)) > 0
+}
+
+// Returns whether the visits have the same client and some time in common.
+pub fn shares_client(visit: Visit, other: Visit) -> Bool {
+  visit.client == other.client and seconds_shared(span_of(visit), span_of(other)) > 0
 }
 
 pub fn is_wanted(visit: Visit, request: Request) -> Bool {
   request.stylists.has(visit.stylist) and request.windows.any(window => is_inside(visit, window))
 }
 
-// Returns whether Ana and Bea could really get through these visits between 9:00 and 18:00.
-pub fn is_workable(visits: [Visit], chairs: Int) -> Bool {
-  var seated = [0; 108], hands = [[false; 108]; 2]
-  for index, visit in visits {
-    if not is_inside(visit, between(at(9), at(18))) { return false }
-    if visits[..index].any(
-      other => other.client == visit.client
-        and other.start < end_of(visit)
-        and visit.start < end_of(other)
-    ) {
-      return false
-    }
+fn most_at_once(spans: [Span]) -> Int {
+  starts = spans.map(span => span.start).sorted()
+  ends = spans.map(span => span.end).sorted()
+  var ended = 0, most = 0
+  for index, start in starts {
+    while ends[ended] <= start { ended += 1 }
+    most = max(most, index + 1 - ended)
+  }
 
-    for (time, is_hands_on) in slots_of(visit) {
-      place = (time - at(9)) / slot
-      seated[place] += 1
-      if seated[place] > chairs { return false }
-      if is_hands_on and replace(edit hands[Int(visit.stylist) - 1][place], true) { return false }
-    }
+  most
+}
+
+// Returns whether Ana and Bea could really get through these visits, with the day's shifts and
+// chairs.
+pub fn is_workable(visits: [Visit], day: Calendar) -> Bool {
+  if most_at_once(visits.map(span_of)) > day.chairs { return false }
+
+  var work: List<List<Span>> = [[], []]
+  for visit in visits { work[Int(visit.stylist) - 1].append(work_of(visit)) }
+  if work.any(spans => most_at_once(spans) > 1) { return false }
+
+  for index, visit in visits {
+    is_in_shift =
+      day.shifts.any(shift => shift.stylist == visit.stylist and is_inside(visit, shift.span))
+    if not is_in_shift or visits[..index].any(other => shares_client(visit, other)) { return false }
   }
 
   true
 }
 
-pub fn random_service(edit rng: random.Rng) -> Service {
-  stage_count = [1, 1, 1, 2, 3, 3, 5][rng.below(7)]
-  var minutes = List<Int>()
-  for _ in 0..stage_count { minutes.push(10 + 5 * rng.below(8)) }
-  service(minutes)
+pub type DayKind =
+  // Every time is a multiple of five minutes, so visits often just touch, and plans often tie.
+  | tidy
+  // Times are any minute, or a second off it, and the stylists take breaks.
+  | ragged
+
+// Returns a ragged time in the `minutes` after `hour`.
+fn ragged_time(edit rng: random.Rng, hour: Int, minutes: Int) -> Time {
+  at(hour, rng.below(minutes)) + [0, 0, 0, -1, 1][rng.below(5)]
 }
 
-pub fn random_booking(edit rng: random.Rng, client: Int) -> Booking {
+pub fn random_service(edit rng: random.Rng, kind: DayKind) -> Service {
+  stage_count = [1, 1, 1, 2, 3, 3, 5][rng.below(7)]
+  var minutes = List<Int>()
+  for _ in 0..stage_count {
+    minutes.push(if kind == :tidy { 10 + 5 * rng.below(8) } else { 1 + rng.below(45) })
+  }
+
+  var stages = service(minutes).stages
+
+  // It may then begin with a wait, or have two stages of a kind in a row.
+  if kind == :ragged and rng.below(4) == 0 {
+    attention = if rng.below(2) == 0 { Attention.hands_on } else { :unattended }
+    stages.insert(0, Stage { attention, minutes: 1 + rng.below(20) })
+  }
+
+  Service { stages }
+}
+
+fn random_travel(edit rng: random.Rng, kind: DayKind) -> Int {
+  if kind == :tidy { 15 * rng.below(5) } else { rng.below(61) }
+}
+
+pub fn random_booking(edit rng: random.Rng, kind: DayKind, client: Int) -> Booking {
   booking = booking_of(
     client,
-    at(9, 5 * rng.below(105)),
-    random_service(edit rng),
+    if kind == :tidy { at(9, 5 * rng.below(105)) } else { ragged_time(edit rng, 9, 525) },
+    random_service(edit rng, kind),
     [ana, bea][rng.below(2)],
   )
-  Booking { ..booking, travel: 15 * rng.below(5), may_ask: rng.below(5) > 0 }
+  Booking { ..booking, travel: random_travel(edit rng, kind), may_ask: rng.below(5) > 0 }
+}
+
+// The shifts are out of order, and one may end just as the next begins.
+fn broken_shifts(edit rng: random.Rng, stylist: StylistId) -> List<Shift> {
+  lunch = ragged_time(edit rng, 11, 120)
+  tea = ragged_time(edit rng, 15, 90)
+  spans = [
+    between(lunch + [0, 1, 20 * 60, 47 * 60][rng.below(4)], tea),
+    between(ragged_time(edit rng, 9, 30), lunch),
+    between(tea + 60 * rng.below(15), ragged_time(edit rng, 17, 60)),
+  ]
+
+  spans.map(span => Shift { stylist, span })
 }
 
 // Its clients have numbers below 100.
-pub fn random_day(edit rng: random.Rng) -> Calendar {
+pub fn random_day(edit rng: random.Rng, kind: DayKind) -> Calendar {
   var day = day_with([], chairs: 1 + rng.below(3))
+  if kind == :ragged {
+    day.shifts = broken_shifts(edit rng, ana) + broken_shifts(edit rng, bea)
+  }
+
   for client in 0..20 + rng.below(80) {
-    day.bookings.push(random_booking(edit rng, client))
-    if not is_workable(day.bookings.map(booking => booking.visit), day.chairs) {
-      _ = day.bookings.pop()
-    }
+    day.bookings.push(random_booking(edit rng, kind, client))
+    if not is_workable(day.bookings.map(booking => booking.visit), day) { _ = day.bookings.pop() }
   }
 
   day
 }
 
-pub fn random_request(edit rng: random.Rng, client: Int) -> Request {
-  var request = request_of(client, random_service(edit rng))
-  request.travel = 15 * rng.below(5)
+pub fn random_request(edit rng: random.Rng, kind: DayKind, client: Int) -> Request {
+  var request = request_of(client, random_service(edit rng, kind))
+  request.travel = random_travel(edit rng, kind)
   if rng.below(4) == 0 {
     request.stylists = [bea]
   } else if rng.below(3) > 0 {
@@ -103,11 +155,24 @@ pub fn random_request(edit rng: random.Rng, client: Int) -> Request {
   }
 
   if rng.below(3) == 0 {
-    request.windows = [
-      between(at(9), at(11 + rng.below(3))),
-      between(at(14 + rng.below(3)), at(18)),
-    ]
+    request.windows = match kind {
+      :tidy => [between(at(9), at(11 + rng.below(3))), between(at(14 + rng.below(3)), at(18))]
+      :ragged => [
+        between(ragged_time(edit rng, 13, 180), ragged_time(edit rng, 17, 60)),
+        between(at(9), ragged_time(edit rng, 11, 180)),
+      ]
+    }
   }
 
   request
+}
+
+pub fn random_policy(edit rng: random.Rng) -> Policy {
+  min_reply = [1, 2, 5, 13, 30][rng.below(5)]
+  Policy {
+    step: [1, 3, 5, 7, 10, 15][rng.below(6)],
+    max_move: [0, 4, 15, 22, 30][rng.below(5)],
+    min_reply,
+    max_reply: min_reply + [0, 1, 20, 115, 1000][rng.below(5)],
+  }
 }
