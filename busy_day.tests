@@ -4,7 +4,10 @@
 
 import random
 import ./calendar { Booking, BookingId, Calendar, Move }
-import ./model { is_wanted, is_workable, random_booking, random_day, random_request, shares_time }
+import ./model {
+  DayKind, is_clear_of, is_wanted, is_workable, random_booking, random_day, random_policy,
+  random_request, shares_time,
+}
 import ./plan { Plan, Policy, Request }
 import ./question { Message, QuestionId, Reply }
 import ./salon { Filler }
@@ -15,7 +18,11 @@ type Tally { on_time: Int = 0, late: Int = 0, late_refused: Int = 0, moved: Int 
 
 type World {
   rng: random.Rng,
+  kind: DayKind,
   day: Calendar,
+  // Whether the salon draws its own policy, and changes it now and then.
+  changes_policy: Bool,
+  policy: Policy = Policy {},
   filler: Filler = Filler.new(),
   now: Time = at(7),
   next_client: Int = 100,
@@ -34,19 +41,34 @@ type World {
 fn is_sound(day: Calendar) -> Bool { is_workable(day.bookings.map(booking => booking.visit), day) }
 
 fn World.step(edit self, edit tally: Tally) {
+  if @changes_policy and (@sent.is_empty() or @rng.below(40) == 0) {
+    @policy = random_policy(edit @rng)
+  }
+
   match @rng.below(13) {
     0 => @cancel()
     1 | 2 => {
       @next_client += 1
-      @filler.add_request(random_request(edit @rng, :tidy, @next_client))
+      @filler.add_request(random_request(edit @rng, @kind, @next_client))
     }
     3 => @book_at_desk()
-    4 | 5 => @now += 60 * @rng.below(40)
+    4 | 5 => @wait()
     6 => @filler = Filler.restore(@filler.save()) else panic("the save can't be read")
     else => @reply(edit tally)
   }
 
   @advance()
+}
+
+// The clock often stops just as a question expires, or a second before.
+fn World.wait(edit self) {
+  later = @now + if @kind == :tidy { 60 * @rng.below(40) } else { @rng.below(40 * 60) }
+  deadline = @open_texts().map(text => text.expires).min() else later
+  @now = if @rng.below(3) == 0 { max(@now, min(later, deadline - @rng.below(2))) } else { later }
+}
+
+fn World.open_texts(self) -> List<Message> {
+  @sent.filter(sent => @open.has(sent.question) and @now < sent.expires)
 }
 
 fn World.cancel(edit self) {
@@ -57,7 +79,7 @@ fn World.cancel(edit self) {
 // The desk doesn't know what's on offer.
 fn World.book_at_desk(edit self) {
   @next_client += 1
-  @day.bookings.push(random_booking(edit @rng, :tidy, @next_client))
+  @day.bookings.push(random_booking(edit @rng, @kind, @next_client))
   if not is_sound(@day) { _ = @day.bookings.pop() }
 }
 
@@ -66,7 +88,7 @@ fn World.advance(edit self) {
     if @open.has(sent.question) and @now >= sent.expires { @ignored.push_unique(sent.question) }
   }
 
-  for message in @filler.advance(@day, Policy {}, @now) {
+  for message in @filler.advance(@day, @policy, @now) {
     match message.kind {
       :offer | :move_request => @receive(message)
       :offer_withdrawn | :move_not_needed => {
@@ -77,7 +99,7 @@ fn World.advance(edit self) {
     }
   }
 
-  expect @filler.advance(@day, Policy {}, @now).is_empty()
+  expect @filler.advance(@day, @policy, @now).is_empty()
 
   // No neighbor is left wondering past the time when they'd set out.
   for move in @willing {
@@ -90,8 +112,21 @@ fn World.receive(edit self, message: Message) {
   expect not @sent.any(sent => sent.question == message.question)
   expect not @placed.has(plan.request.client)
   expect is_wanted(plan.visit(), plan.request) and is_sound(with_plan(@day, plan))
-  expect @now + 5 * 60 <= message.expires <= plan.start - plan.request.travel * 60
   expect not @passed_up(plan.request).any(visit => shares_time(visit, plan.visit()))
+  @expect_well_timed(message)
+
+  // It takes nothing from an open question, so everyone could still say yes.
+  others = @open_texts().map(text => text.plan)
+  expect fits(plan, @day, others)
+  expect not others.any(other => other.request.client == plan.request.client)
+  var if_all_agree = copy @day
+  for other in others { if_all_agree = with_plan(if_all_agree, other) }
+  if is_sound(if_all_agree) { expect is_sound(with_plan(if_all_agree, plan)) }
+
+  if plan.move is some(move) {
+    distance = (move.start - move.booking.visit.start).abs()
+    expect 0 < distance <= @policy.max_move * 60 and distance % (@policy.step * 60) == 0
+  }
 
   if message.kind == :offer {
     expect message.to == plan.request.client
@@ -99,12 +134,53 @@ fn World.receive(edit self, message: Message) {
   } else {
     move = plan.move else panic("there's no move to ask for")
     expect message.to == move.booking.visit.client and move.booking.may_ask
-    expect 0 < (move.start - move.booking.visit.start).abs() <= 15 * 60
     expect not @sent.any(sent => sent.kind == :move_request and sent.to == message.to)
   }
 
   @sent.push(message)
   @open.push(message.question)
+}
+
+// The recipient gets a quarter of the time that's left, within the policy's limits.
+fn World.expect_well_timed(self, message: Message) {
+  shortest = @policy.min_reply * 60
+  left = sets_out(message.plan) - @now - if message.kind == :offer { 0 } else { shortest }
+  expect left >= shortest
+  expect message.expires == @now + max(shortest, min(left / 4, @policy.max_reply * 60))
+}
+
+// Returns when the first person that the plan involves has to leave for the salon.
+fn sets_out(plan: Plan) -> Int {
+  client = plan.start - plan.request.travel * 60
+  move = plan.move else return client
+  min(client, min(move.start, move.booking.visit.start) - move.booking.travel * 60)
+}
+
+// Returns whether the plan could go into the calendar, leaving the other plans their times.
+fn fits(plan: Plan, day: Calendar, others: [Plan]) -> Bool {
+  if plan.move is some(move) and not day.bookings.has(move.booking) { return false }
+
+  staying = day.bookings.filter(booking => booking != plan.move?.booking)
+  var taken = staying.map(booking => booking.visit) + others.flat_map(other => visits_of(other))
+  for visit in visits_of(plan) {
+    if not is_clear_of(visit, taken, day.chairs) { return false }
+    taken.push(visit)
+  }
+
+  true
+}
+
+// Returns the client's visit, and then the moved neighbor's.
+fn visits_of(plan: Plan) -> List<Visit> {
+  visit = Visit {
+    client: plan.request.client,
+    stylist: plan.stylist,
+    start: plan.start,
+    service: plan.request.service,
+  }
+
+  move = plan.move else return [visit]
+  [visit, Visit { ..move.booking.visit, start: move.start }]
 }
 
 fn World.passed_up(self, request: Request) -> List<Visit> {
@@ -178,18 +254,10 @@ fn with_plan(take day: Calendar, plan: Plan) -> Calendar {
     }
   }
 
-  request = plan.request
-  visit = Visit {
-    client: request.client,
-    stylist: plan.stylist,
-    start: plan.start,
-    service: request.service,
-  }
-
   day.bookings.push(Booking {
-    id: BookingId(Int(request.client)),
-    visit,
-    travel: request.travel,
+    id: BookingId(Int(plan.request.client)),
+    visit: visits_of(plan)[0],
+    travel: plan.request.travel,
     may_ask: true,
   })
 
@@ -198,11 +266,13 @@ fn with_plan(take day: Calendar, plan: Plan) -> Calendar {
 
 test "the rules hold all day" {
   set_time_limit(120s)
+  kind = each(DayKind.all)
+  changes_policy = each(false, true)
   var tally = Tally {}
   for seed in 0..40 {
     var rng = random.new(u64(seed))
-    day = random_day(edit rng, :tidy)
-    var world = World { rng, day }
+    day = random_day(edit rng, kind)
+    var world = World { rng, kind, day, changes_policy }
     while world.now < at(18) { world.step(edit tally) }
   }
 

@@ -74,6 +74,18 @@ pub fn is_workable(visits: [Visit], day: Calendar) -> Bool {
   true
 }
 
+// Returns whether the visit is clear of the others, which needn't be workable themselves.
+pub fn is_clear_of(visit: Visit, others: [Visit], chairs: Int) -> Bool {
+  span = span_of(visit)
+  near = others.filter(other => seconds_shared(span_of(other), span) > 0)
+  seated =
+    near.map(other => between(max(other.start, span.start), min(span_of(other).end, span.end)))
+  busy = near.filter(other => other.stylist == visit.stylist).flat_map(work_of)
+  most_at_once(seated) < chairs
+    and not work_of(visit).any(work => busy.any(other => seconds_shared(work, other) > 0))
+    and not near.any(other => other.client == visit.client)
+}
+
 pub type DayKind =
   // Every time is a multiple of five minutes, so visits often just touch, and plans often tie.
   | tidy
