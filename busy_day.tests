@@ -1,20 +1,29 @@
-// Plays random days against the library, with cancellations, walk-ins, restarts, and replies that
-// come late, twice or from the wrong person. It watches the rules from outside, as the clients
-// would.
+// Plays random days against the library, with cancellations, walk-ins, restarts, requests that
+// change or go, and replies that come late, twice or from the wrong person. It watches the rules
+// from outside, as the clients would.
 
 import random
 import ./calendar { Booking, BookingId, Calendar, Move }
 import ./model {
   DayKind, is_clear_of, is_wanted, is_workable, random_booking, random_day, random_policy,
-  random_request, shares_time,
+  random_request, shares_client, shares_time,
 }
-import ./plan { Plan, Policy, Request }
-import ./question { Message, QuestionId, Reply }
+import ./plan { Plan, Policy, Request, RequestId }
+import ./question { Message, MessageKind, QuestionId, Reply }
 import ./salon { Filler }
 import ./samples { at }
 import ./visit { ClientId, Time, Visit }
 
-type Tally { on_time: Int = 0, late: Int = 0, late_refused: Int = 0, moved: Int = 0 }
+type Tally {
+  on_time: Int = 0,
+  late: Int = 0,
+  late_refused: Int = 0,
+  moved: Int = 0,
+  // Yeses to an offer whose request had changed or gone.
+  unwanted: Int = 0,
+  // Bookings for a client who's still waiting for something else.
+  still_waiting: Int = 0,
+}
 
 type World {
   rng: random.Rng,
@@ -25,17 +34,21 @@ type World {
   policy: Policy = Policy {},
   filler: Filler = Filler.new(),
   now: Time = at(7),
-  next_client: Int = 100,
+  // The last number that a client or a request was given.
+  last_number: Int = 100,
+  waiting: List<Request> = [],
+  canceled: List<Visit> = [],
   // Every offer and request to move.
   sent: List<Message> = [],
   // The questions that are still open, as far as their recipients know.
   open: List<QuestionId> = [],
   declined: List<QuestionId> = [],
+  // The questions that were withdrawn, or whose yes was booked or found unavailable.
+  settled: List<QuestionId> = [],
   // The questions that expired, unless a late yes has since found their time unavailable.
   ignored: List<QuestionId> = [],
   // The moves that neighbors have said yes to, and are waiting to hear about.
   willing: List<Move> = [],
-  placed: List<ClientId> = [],
 }
 
 fn is_sound(day: Calendar) -> Bool { is_workable(day.bookings.map(booking => booking.visit), day) }
@@ -45,18 +58,21 @@ fn World.step(edit self, edit tally: Tally) {
     @policy = random_policy(edit @rng)
   }
 
-  match @rng.below(13) {
+  match @rng.below(14) {
     0 => @cancel()
-    1 | 2 => {
-      @next_client += 1
-      @filler.add_request(random_request(edit @rng, @kind, @next_client))
-    }
+    1 | 2 => @add_request()
     3 => @book_at_desk()
     4 | 5 => @wait()
     6 => @filler = Filler.restore(@filler.save()) else panic("the save can't be read")
+    7 => {
+      @change_request()
+      @reply(edit tally)
+    }
     else => @reply(edit tally)
   }
 
+  // A reply may get in before the service calls `advance`.
+  if @rng.below(6) == 0 { @reply(edit tally) }
   @advance()
 }
 
@@ -65,6 +81,9 @@ fn World.wait(edit self) {
   later = @now + if @kind == :tidy { 60 * @rng.below(40) } else { @rng.below(40 * 60) }
   deadline = @open_texts().map(text => text.expires).min() else later
   @now = if @rng.below(3) == 0 { max(@now, min(later, deadline - @rng.below(2))) } else { later }
+  for sent in @sent {
+    if @open.has(sent.question) and @now >= sent.expires { @ignored.push_unique(sent.question) }
+  }
 }
 
 fn World.open_texts(self) -> List<Message> {
@@ -73,33 +92,66 @@ fn World.open_texts(self) -> List<Message> {
 
 fn World.cancel(edit self) {
   if @day.bookings.is_empty() { return }
-  @filler.add_cancellation(@day.bookings.remove(@rng.below(@day.bookings.size)).visit)
+  visit = @day.bookings.remove(@rng.below(@day.bookings.size)).visit
+  @canceled.push(visit)
+  @filler.add_cancellation(visit)
+}
+
+// Its client may be waiting for something else too, be booked already, or have canceled.
+fn World.add_request(edit self) {
+  @last_number += 1
+  var request = random_request(edit @rng, @kind, @last_number)
+  known: List<ClientId> = match @rng.below(6) {
+    0 | 1 => @waiting.last_items(2).map(other => other.client)
+    2 => @day.bookings.map(booking => booking.visit.client) + @canceled.map(visit => visit.client)
+    else => []
+  }
+
+  if @rng.choice(known) is some(client) { request.client = client }
+  @waiting.push(request)
+  @filler.add_request(request)
+}
+
+// Removes or changes a request, which is often one that has an open question.
+fn World.change_request(edit self) {
+  in_question = @open_texts().map(text => text.plan.request)
+  request = @rng.choice(in_question + @waiting.last_items(1)) else return
+  @waiting.retain(other => other.id != request.id)
+  if @rng.below(3) == 0 {
+    @filler.remove_request(request.id)
+    return
+  }
+
+  drawn = random_request(edit @rng, @kind, @last_number)
+  changed = match @rng.below(4) {
+    0 => Request { ..request, service: drawn.service }
+    1 => Request { ..request, travel: drawn.travel }
+    2 => Request { ..request, stylists: drawn.stylists, windows: drawn.windows }
+    else => Request { ..request, client: drawn.client }
+  }
+
+  @waiting.push(changed)
+  @filler.add_request(changed)
 }
 
 // The desk doesn't know what's on offer.
 fn World.book_at_desk(edit self) {
-  @next_client += 1
-  @day.bookings.push(random_booking(edit @rng, @kind, @next_client))
+  @last_number += 1
+  @day.bookings.push(random_booking(edit @rng, @kind, @last_number))
   if not is_sound(@day) { _ = @day.bookings.pop() }
 }
 
 fn World.advance(edit self) {
-  for sent in @sent {
-    if @open.has(sent.question) and @now >= sent.expires { @ignored.push_unique(sent.question) }
-  }
-
   for message in @filler.advance(@day, @policy, @now) {
     match message.kind {
       :offer | :move_request => @receive(message)
-      :offer_withdrawn | :move_not_needed => {
-        expect @sent.any(sent => sent.question == message.question and sent.to == message.to)
-        @open.retain(id => id != message.question)
-        if message.kind == :move_not_needed { @willing.retain(move => move != message.plan.move) }
-      }
+      :offer_withdrawn | :move_not_needed => @receive_withdrawal(message)
     }
   }
 
   expect @filler.advance(@day, @policy, @now).is_empty()
+
+  for text in @open_texts() { expect @could_book(text, []) }
 
   // No neighbor is left wondering past the time when they'd set out.
   for move in @willing {
@@ -107,10 +159,34 @@ fn World.advance(edit self) {
   }
 }
 
+fn World.receive_withdrawal(edit self, message: Message) {
+  kind = if message.kind == :offer_withdrawn { MessageKind.offer } else { :move_request }
+  opening = Message { ..message, kind }
+  expect @sent.has(opening) and not @settled.has(message.question)
+  if @open_texts().has(opening) {
+    expect not @could_book(opening, [])
+  } else {
+    expect kind == :move_request and @willing.any(move => move == message.plan.move)
+    expect not @open_texts().any(text => text.plan.move == message.plan.move)
+  }
+
+  @open.retain(id => id != message.question)
+  @settled.push(message.question)
+  if kind == :move_request { @willing.retain(move => move != message.plan.move) }
+}
+
+// Returns whether the text's plan is still wanted and free, and an offer still has its consent.
+fn World.could_book(self, text: Message, others: [Plan]) -> Bool {
+  plan = text.plan
+  if text.kind == :offer and plan.move is some(move) and not @willing.has(move) { return false }
+  @waiting.has(plan.request) and fits(plan, @day, others)
+}
+
 fn World.receive(edit self, message: Message) {
   plan = message.plan
   expect not @sent.any(sent => sent.question == message.question)
-  expect not @placed.has(plan.request.client)
+  expect @waiting.has(plan.request)
+  expect not visits_of(plan).any(visit => @canceled.any(gap => shares_client(visit, gap)))
   expect is_wanted(plan.visit(), plan.request) and is_sound(with_plan(@day, plan))
   expect not @passed_up(plan.request).any(visit => shares_time(visit, plan.visit()))
   @expect_well_timed(message)
@@ -134,7 +210,9 @@ fn World.receive(edit self, message: Message) {
   } else {
     move = plan.move else panic("there's no move to ask for")
     expect message.to == move.booking.visit.client and move.booking.may_ask
-    expect not @sent.any(sent => sent.kind == :move_request and sent.to == message.to)
+    expect not @sent.any(
+      sent => sent.kind == :move_request and sent.plan.move?.booking.id == move.booking.id
+    )
   }
 
   @sent.push(message)
@@ -209,10 +287,19 @@ fn World.reply(edit self, edit tally: Tally) {
     @willing.retain(move => move != message.plan.move)
   }
 
-  match @filler.reply(reply, @day, @now) {
+  outcome = @filler.reply(reply, @day, @now)
+  if is_yes {
+    expect (outcome is :booked(_) | :agreed) == @should_honor(message, is_in_time)
+  }
+
+  if is_yes and is_in_time and not @waiting.has(message.plan.request) { tally.unwanted += 1 }
+
+  match outcome {
     :booked(plan) => {
       expect is_yes and message.kind == :offer and plan == message.plan
       @book(plan)
+      @settled.push(message.question)
+      if @waiting.any(other => other.client == message.to) { tally.still_waiting += 1 }
       if is_in_time { tally.on_time += 1 } else { tally.late += 1 }
       if plan.move is not none { tally.moved += 1 }
     }
@@ -221,7 +308,8 @@ fn World.reply(edit self, edit tally: Tally) {
       @willing.push_unique(message.plan.move else panic("there's no move to agree to"))
     }
     :unavailable => {
-      expect not is_in_time
+      expect is_yes
+      @settled.push(message.question)
       @ignored.retain(id => id != message.question)
       if @now >= message.expires { tally.late_refused += 1 }
     }
@@ -233,21 +321,36 @@ fn World.reply(edit self, edit tally: Tally) {
   }
 }
 
+// A late yes gives way to the open questions about other clients.
+fn World.should_honor(self, text: Message, is_in_time: Bool) -> Bool {
+  if @declined.has(text.question) or @settled.has(text.question) { return false }
+  if text.kind == :move_request {
+    return @now < sets_out(text.plan) or @willing.any(move => move == text.plan.move)
+  }
+
+  rivals = @open_texts().map(open => open.plan).filter(plan => plan.request.client != text.to)
+  @now < sets_out(text.plan) and @could_book(text, if is_in_time { [] } else { rivals })
+}
+
 fn World.book(edit self, plan: Plan) {
   expect @now + plan.request.travel * 60 <= plan.start
-  expect not @placed.has(plan.request.client)
-  @placed.push(plan.request.client)
+  expect @waiting.has(plan.request)
+  @waiting.retain(request => request != plan.request)
   if plan.move is some(move) {
     expect @willing.has(move) and @day.bookings.has(move.booking)
     @willing.retain(other => other != move)
+    for sent in @sent {
+      if sent.kind == :move_request and sent.plan.move == move { @settled.push(sent.question) }
+    }
   }
 
-  @day = with_plan(@day, plan)
+  @last_number += 1
+  @day = with_plan(@day, plan, BookingId(@last_number))
   expect is_sound(@day)
 }
 
 // Does what the booking service does with a plan.
-fn with_plan(take day: Calendar, plan: Plan) -> Calendar {
+fn with_plan(take day: Calendar, plan: Plan, id: BookingId = BookingId(-1)) -> Calendar {
   for edit booking in day.bookings {
     if plan.move is some(move) and booking.id == move.booking.id {
       booking.visit.start = move.start
@@ -255,7 +358,7 @@ fn with_plan(take day: Calendar, plan: Plan) -> Calendar {
   }
 
   day.bookings.push(Booking {
-    id: BookingId(Int(plan.request.client)),
+    id,
     visit: visits_of(plan)[0],
     travel: plan.request.travel,
     may_ask: true,
@@ -281,4 +384,6 @@ test "the rules hold all day" {
     and tally.late >= 10
     and tally.late_refused >= 100
     and tally.moved >= 10
+    and tally.unwanted >= 10
+    and tally.still_waiting >= 30
 }

@@ -8,7 +8,7 @@ import ./calendar { Calendar, Move }
 import ./plan { Plan, Policy, Request, RequestId }
 import ./question { Message, Question, QuestionId, Reply, State }
 import ./search { Search }
-import ./visit { StylistId, Time, Visit }
+import ./visit { ClientId, StylistId, Time, Visit }
 
 pub type Filler {
   // The waiting list, with the longest wait first.
@@ -250,10 +250,10 @@ fn Filler.release_neighbors(edit self) -> List<Message> {
   messages
 }
 
-// Returns the visits that open questions have promised, apart from those for one request.
-fn Filler.held_visits(self, now: Time, except: RequestId?) -> List<Visit> {
+// Returns the visits that open questions have promised, apart from those for one client.
+fn Filler.held_visits(self, now: Time, except: ClientId?) -> List<Visit> {
   @questions
-    .filter(question => question.is_in_time(now) and question.plan.request.id != except)
+    .filter(question => question.is_in_time(now) and question.plan.request.client != except)
     .flat_map(question => question.plan.visits())
 }
 
@@ -374,12 +374,12 @@ export fn Filler.reply(edit self, reply: Reply, calendar: Calendar, now: Time) -
 fn Filler.book(edit self, index: Size, calendar: Calendar, now: Time) -> Outcome {
   require index < @questions.size
 
-  // A late yes still fills the gap if it can, but those who were asked since come first.
+  // A late yes still fills the gap if it can, but others who were asked since come first.
   offer = @questions[index]
   held: List<Visit> = if offer.is_in_time(now) {
     []
   } else {
-    @held_visits(now, except: offer.plan.request.id)
+    @held_visits(now, except: offer.plan.request.client)
   }
 
   if not @is_possible(offer, calendar, held) {

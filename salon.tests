@@ -164,6 +164,19 @@ test "a late yes for one gap withdraws the client's offer of another" {
   expect filler.answer(2, 1, :yes, at(11)) == :unavailable
 }
 
+test "a late yes doesn't give way to the same client's offer for another request" {
+  second = Request { ..request_of(2, trim()), client: ClientId(1) }
+  var filler = filler_with([request_of(1, cut()), second])
+  expect filler.texts(at(9)) == [(:offer, 1)]
+  expect filler.texts(at(11)) == [(:offer, 1)]
+  expect filler.answer(1, 1, :yes, at(11)) is :booked(plan) and plan.request.service == cut()
+
+  bookings = [booking_of(1, at(14), cut())]
+  var hasty = copy filler
+  expect hasty.answer(2, 1, :yes, at(11), bookings) == :unavailable
+  expect filler.texts(at(11), bookings) == [(:offer_withdrawn, 1), (:offer, 1)]
+}
+
 // The gap is 10 minutes too short for this, unless the neighbor at 16:00 moves.
 fn long_request(client: Int) -> Request {
   Request { ..request_of(client, service([130])), windows: [between(at(14), at(18))] }
