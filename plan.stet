@@ -84,6 +84,12 @@ pub fn Policy.time_to_reply(self, time_left: Int) -> Int? {
     wait <= time_left and @min_reply * 60 <= wait <= @max_reply * 60
   }
 
+  // It's a quarter of what's left, to the second, unless a limit stops that.
+  claim if result is some(wait) {
+    (4 * wait <= time_left or wait == @min_reply * 60)
+      and (time_left < 4 * (wait + 1) or wait == @max_reply * 60)
+  }
+
   if time_left < @min_reply * minute { return none }
   (time_left / reply_share).clamp(@min_reply * minute, @max_reply * minute)
 }
@@ -91,12 +97,20 @@ pub fn Policy.time_to_reply(self, time_left: Int) -> Int? {
 // Returns how many seconds the next question about a plan stays open for. If that's to a neighbor,
 // it keeps back enough for the offer that follows their yes.
 pub fn Policy.time_for_question(self, plan: Plan, is_to_neighbor: Bool, now: Time) -> Int? {
+  claim (result is not none)
+    == plan.leaves_travel_time(now + @min_reply * if is_to_neighbor { 120 } else { 60 })
+
+  // A neighbor's yes at the last moment still leaves the client the shortest time to reply.
+  claim if is_to_neighbor and result is some(wait) {
+    plan.leaves_travel_time(now + wait + @min_reply * 60)
+  }
+
   kept_back = if is_to_neighbor { @min_reply * minute } else { 0 }
   @time_to_reply(plan.time_left(now) - kept_back)
 }
 
 // Asked later, the same question never gets longer to reply in.
-pub proof fn nearer_is_never_longer(
+pub proof fn later_is_never_longer(
   policy: Policy,
   plan: Plan,
   is_to_neighbor: Bool,
@@ -106,5 +120,36 @@ pub proof fn nearer_is_never_longer(
   require earlier <= later
   claim if policy.time_for_question(plan, is_to_neighbor, later) is some(short) {
     policy.time_for_question(plan, is_to_neighbor, earlier) is some(long) and short <= long
+  }
+}
+
+// Of two questions of a kind that are sent together, the one that someone has to set out for sooner
+// never expires later. If that's by a minute or more it expires sooner, unless it already gets the
+// longest time to reply, or the other gets the shortest.
+pub proof fn nearer_expires_sooner(
+  policy: Policy,
+  near: Plan,
+  far: Plan,
+  is_to_neighbor: Bool,
+  now: Time,
+) {
+  require near.time_left(now) <= far.time_left(now)
+  claim if policy.time_for_question(near, is_to_neighbor, now) is some(short) {
+    policy.time_for_question(far, is_to_neighbor, now) is some(long)
+      and short <= long
+      and if near.time_left(now) + 60 <= far.time_left(now) {
+        short < long or short == policy.max_reply * 60 or long == policy.min_reply * 60
+      }
+  }
+}
+
+// The same as one client sees it, from just the two starts that they could be offered.
+pub proof fn earlier_start_expires_sooner(policy: Policy, near: Plan, far: Plan, now: Time) {
+  require near.request == far.request, near.move is none, far.move is none
+  require near.start + 60 <= far.start
+  claim if policy.time_for_question(near, false, now) is some(short) {
+    policy.time_for_question(far, false, now) is some(long)
+      and (short < long
+        or short == long and (long == policy.min_reply * 60 or long == policy.max_reply * 60))
   }
 }

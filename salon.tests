@@ -43,6 +43,15 @@ test "a gap is offered to one client at a time, and once to each" {
   expect filler.texts(at(12)) == []
 }
 
+test "of the offers that are sent together, those of nearer gaps expire sooner" {
+  var filler = filler_with([1, 2, 3].map(client => request_of(client, cut())))
+  filler.add_cancellation(visit_of(7, at(17), cut()))
+  filler.add_cancellation(visit_of(8, at(10, 30), cut()))
+  offers = filler.advance(day_with([]), Policy { max_reply: 90 }, at(9, 30))
+  expect offers.map(offer => (offer.plan.start, offer.expires))
+    == [(at(10, 30), at(9, 37) + 30), (at(14), at(10, 30)), (at(17), at(11))]
+}
+
 test "reporting something twice changes nothing" {
   var filler = filler_with([request_of(1, cut()), request_of(2, cut())])
   filler.add_request(request_of(1, cut()))
