@@ -2,7 +2,7 @@
 
 must only panic explicitly
 
-import ./room { adding_does_no_harm, has_room, is_no_worse }
+import ./room { adding_does_no_harm, fits_among, has_room, is_no_worse }
 import ./visit { Minutes, Span, StylistId, Time, Visit }
 
 pub type BookingId = distinct Int
@@ -29,6 +29,7 @@ pub fn Move.visit(self) -> Visit { Visit { ..@booking.visit, start: @start } }
 // Returns whether the visit can be booked, once the move is made. `held` has the visits that aren't
 // in the calendar but have been promised to someone.
 pub fn Calendar.allows(self, visit: Visit, move: Move?, held: [Visit]) -> Bool {
+  claim result == @fits(visit, move, held)
   claim if result { @is_unharmed_by(visit, move) }
   claim if result and move is some(made) { @bookings.has(made.booking) }
 
@@ -43,13 +44,12 @@ pub fn Calendar.allows(self, visit: Visit, move: Move?, held: [Visit]) -> Bool {
 
 // Returns whether the booking is still as the move found it, and has room at its new time.
 pub fn Calendar.allows_move(self, move: Move, held: [Visit]) -> Bool {
+  claim result == @fits_move(move, held)
   claim if result {
     is_no_worse(@visits_after(none), @visits_after(move), @chairs)
   }
 
-  is_unchanged =
-    @bookings.has(move.booking) and @bookings.count(booking => booking.id == move.booking.id) == 1
-  if not is_unchanged or not @is_in_shift(move.visit()) { return false }
+  if not @has_exactly(move.booking) or not @is_in_shift(move.visit()) { return false }
   if not has_room(move.visit(), @visits_except(move.booking.id) + held, @chairs) { return false }
 
   spec staying = @visits_except(move.booking.id)
@@ -64,6 +64,8 @@ pub fn Calendar.has_exactly(self, booking: Booking) -> Bool {
 }
 
 pub fn Calendar.is_in_shift(self, visit: Visit) -> Bool {
+  claim result == @has_shift_for(visit)
+
   @shifts.any(shift => shift.stylist == visit.stylist and shift.span.contains(visit.span()))
 }
 
@@ -93,14 +95,38 @@ fn Calendar.visits_except(self, id: BookingId) -> List<Visit> {
   @bookings.filter(booking => booking.id != id).map(booking => booking.visit)
 }
 
+// The visit is inside a shift, and has room beside the bookings and the held visits, once the move
+// is made. The move has to fit too.
+pub spec fn Calendar.fits(self, visit: Visit, move: Move?, held: [Visit]) -> Bool {
+  @has_shift_for(visit)
+    and fits_among(visit, @booked_after(move) + held, @chairs)
+    and if move is some(made) { @fits_move(made, held) }
+}
+
+pub spec fn Calendar.fits_move(self, move: Move, held: [Visit]) -> Bool {
+  moved = Visit { ..move.booking.visit, start: move.start }
+  @bookings.has(move.booking)
+    and @bookings.count(booking => booking.id == move.booking.id) == 1
+    and @has_shift_for(moved)
+    and fits_among(moved, @staying_put(move) + held, @chairs)
+}
+
+pub spec fn Calendar.has_shift_for(self, visit: Visit) -> Bool {
+  any shift in @shifts {
+    shift.stylist == visit.stylist and visit.is_inside(shift.span)
+  }
+}
+
+pub spec fn Calendar.booked_after(self, move: Move?) -> [Visit] {
+  made = move else return @bookings.map(booking => booking.visit)
+  @staying_put(made) + [Visit { ..made.booking.visit, start: made.start }]
+}
+
+spec fn Calendar.staying_put(self, move: Move) -> [Visit] {
+  @bookings.filter(booking => booking.id != move.booking.id).map(booking => booking.visit)
+}
+
 // Making the move and then adding the visit takes nobody's stylist or chair.
 pub spec fn Calendar.is_unharmed_by(self, visit: Visit, move: Move?) -> Bool {
-  before = @bookings.map(booking => booking.visit)
-  made = move else return is_no_worse(before, before + [visit], @chairs)
-  staying = @bookings.filter(booking => booking.id != made.booking.id).map(booking => booking.visit)
-  is_no_worse(
-    before,
-    staying + [Visit { ..made.booking.visit, start: made.start }] + [visit],
-    @chairs,
-  )
+  is_no_worse(@booked_after(none), @booked_after(move) + [visit], @chairs)
 }

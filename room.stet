@@ -25,6 +25,20 @@ pub spec fn always_has_chair(visit: Visit, others: [Visit], chairs: Int) -> Bool
   }
 }
 
+pub spec fn is_never_elsewhere(visit: Visit, others: [Visit]) -> Bool {
+  every other in others {
+    other.client != visit.client or not other.is_seated_with(visit)
+  }
+}
+
+// The visit would have its stylist's hands and a chair whenever it needs them, and its client
+// wouldn't be in two places at once.
+pub spec fn fits_among(visit: Visit, others: [Visit], chairs: Int) -> Bool {
+  always_has_stylist(visit, others)
+    and always_has_chair(visit, others, chairs)
+    and is_never_elsewhere(visit, others)
+}
+
 // In `after`, no stylist has two hands-on stages at once, and everyone has a chair. Where the salon
 // had already overbooked itself, it's no worse than it was.
 pub spec fn is_no_worse(before: [Visit], after: [Visit], chairs: Int) -> Bool {
@@ -36,13 +50,8 @@ pub spec fn is_no_worse(before: [Visit], after: [Visit], chairs: Int) -> Bool {
   }
 }
 
-// Returns whether the visit would have its stylist's hands and a chair whenever it needs them, and
-// its client wouldn't be in two places at once.
 pub fn has_room(visit: Visit, others: [Visit], chairs: Size) -> Bool {
-  claim result
-    == (always_has_stylist(visit, others)
-      and always_has_chair(visit, others, chairs)
-      and is_client_free(visit, others))
+  claim result == fits_among(visit, others, chairs)
 
   is_stylist_free(visit, others)
     and is_chair_free(visit, others, chairs)
@@ -56,7 +65,9 @@ fn is_stylist_free(visit: Visit, others: [Visit]) -> Bool {
 }
 
 fn is_client_free(visit: Visit, others: [Visit]) -> Bool {
-  not others.any(other => other.client == visit.client and other.span().overlaps(visit.span()))
+  claim result == is_never_elsewhere(visit, others)
+
+  not others.any(other => other.client == visit.client and other.overlaps(visit))
 }
 
 // The salon only gets fuller when someone arrives, so those are the only times to look at.

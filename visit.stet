@@ -43,6 +43,14 @@ pub spec fn Visit.is_seated_at(self, time: Int) -> Bool {
   @start <= time < @stage_start(@service.stages.size)
 }
 
+pub spec fn Visit.is_seated_with(self, other: Visit) -> Bool {
+  any time: Int { @is_seated_at(time) and other.is_seated_at(time) }
+}
+
+pub spec fn Visit.is_inside(self, span: Span) -> Bool {
+  span.start <= @start and @stage_start(@service.stages.size) <= span.end
+}
+
 pub spec fn Visit.is_hands_on_at(self, time: Int) -> Bool {
   any index in 0..@service.stages.size {
     @service.stages[index].attention == :hands_on
@@ -54,6 +62,14 @@ pub fn Visit.span(self) -> Span {
   claim every time: Int { @is_seated_at(time) == result.has(time) }
 
   Span { start: @start, end: @start + @service.seconds() }
+}
+
+pub fn Visit.overlaps(self, other: Visit) -> Bool {
+  claim result == @is_seated_with(other)
+
+  spec first = max(@start, other.start)
+  prove if @span().overlaps(other.span()) { @is_seated_at(first) and other.is_seated_at(first) }
+  @span().overlaps(other.span())
 }
 
 // Returns whether the stylist works on this client at any time in `span`.
