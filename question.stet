@@ -35,6 +35,15 @@ pub data Question {
   where plan.time_left(expires) >= 0, "a question can't outlast the time to travel",
     topic == :offer or plan.move is not none, "only a plan with a move has a neighbor to ask"
 
+// They differ in their states at most.
+pub spec fn Question.is_same_as(self, other: Question) -> Bool {
+  @id == other.id
+    and @topic == other.topic
+    and @gap == other.gap
+    and @plan == other.plan
+    and @expires == other.expires
+}
+
 // Returns the move that this question asks for, or none if it's an offer.
 pub fn Question.asked_move(self) -> Move? {
   if @topic == :move { @plan.move } else { none }

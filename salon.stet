@@ -20,6 +20,18 @@ pub type Filler {
   // The passed-up offers whose questions have been forgotten, but whose visits aren't over yet.
   still_passed_up: List<Plan> = [],
 }
+  // The ids rise, and are within the count. A save that breaks either of these is refused.
+  claim every index in 1..@questions.size {
+    Int(@questions[index - 1].id) < Int(@questions[index].id)
+  }
+  claim every question in @questions { 1 <= Int(question.id) <= @questions_sent }
+  // So no two questions **share an id,** and none is used again after its question is forgotten.
+  claim every first: Int, second: Int {
+    if 0 <= first < second < @questions.size {
+      Int(@questions[first].id) < Int(@questions[second].id)
+    }
+  }
+  claim every pub method { @keeps_ids_of(old self) }
   // **Consent** only ever comes from a reply.
   claim every pub method except [reply] {
     every move: Move {
@@ -32,6 +44,15 @@ pub type Filler {
       if (old self).is_passed_up(plan, now) { @is_passed_up(plan, now) }
     }
   }
+
+// The count hasn't gone back, and each question is either one of the earlier filler's, in which
+// only the state may have changed, or has an id that it hadn't used.
+spec fn Filler.keeps_ids_of(self, earlier: Filler) -> Bool {
+  @questions_sent >= earlier.questions_sent and every question in @questions {
+    Int(question.id) > earlier.questions_sent
+      or any other in earlier.questions { question.is_same_as(other) }
+  }
+}
 
 export fn Filler.new() -> Filler {
   claim every move: Move { not result.has_consent(move) }
@@ -48,7 +69,7 @@ export fn Filler.save(self) -> Text {
   json.encode(self)
 }
 
-// Returns none unless `saved` is a whole filler.
+// Returns none unless `saved` is a whole filler, whose question ids rise and are within its count.
 export fn Filler.restore(saved: [u8]) -> Filler? { json.try_decode<Filler>(try saved.utf8()) }
 
 export fn default_policy() -> Policy { Policy {} }
@@ -101,6 +122,10 @@ export fn Filler.advance(
       if (old self).is_passed_up(plan, now) {
         @is_known_passed_up(plan) and every message in messages { not asks_again(message, plan) }
       }
+    }
+
+    invariant every move: Move {
+      if @has_consent(move) { (old self).has_consent(move) }
     }
 
     if @fill(gap, calendar, policy, now) is some(message) { messages.push(message) }
@@ -395,6 +420,7 @@ fn Filler.book(edit self, index: Size, calendar: Calendar, now: Time) -> Outcome
 
 fn Filler.end_consent(edit self, move: Move, state: State) {
   require state != :agreed
+  claim not @has_consent(move)
 
   for edit question in @questions {
     if question.is_consent_to(move) { question.state = state }

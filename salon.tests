@@ -301,3 +301,30 @@ test "a damaged save is refused, and not read as an empty filler" {
   expect Filler.restore("\{}") is none
   expect Filler.restore(saved.replace(`"travel":30`, `"travel":300`)) is none
 }
+
+test "a save is refused if its questions share an id, or a new one could" {
+  saved = filler_with_consent([long_request(1)]).save()
+  expect Filler.restore(saved) is not none
+  (right, wrong) = each(
+    (`"id":2,"topic"`, `"id":1,"topic"`),
+    (`"id":2,"topic"`, `"id":3,"topic"`),
+    (`"id":1,"topic"`, `"id":0,"topic"`),
+    (`"questions_sent":2`, `"questions_sent":1`),
+    (`"questions_sent":2`, `"questions_sent":0`),
+    (`"questions_sent":2`, `"questions_sent":-1`),
+  )
+
+  expect Filler.restore(saved.replace(right, wrong)) is none
+}
+
+test "a forgotten question's id isn't used again, even after a restart" {
+  var filler = filler_with([request_of(1, cut())])
+  expect filler.texts(at(9)) == [(:offer, 1)]
+  expect filler.texts(at(16)) == [] and filler.questions == []
+
+  filler = Filler.restore(filler.save()) else panic("unreadable")
+  filler.add_cancellation(visit_of(8, at(17), cut()))
+  expect filler.texts(at(16)) == [(:offer, 1)]
+  expect filler.answer(1, 1, :yes, at(16)) == :unknown_question
+  expect filler.answer(2, 1, :yes, at(16)) is :booked(_)
+}
