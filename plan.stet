@@ -44,6 +44,17 @@ pub spec fn Plan.repeats(self, other: Plan) -> Bool {
   }
 }
 
+// The client would accept the stylist, and can make the whole visit.
+pub spec fn Plan.is_wanted(self) -> Bool {
+  @request.stylists.has(@stylist) and any window in @request.windows { @visit().is_inside(window) }
+}
+
+// It gives the stylist who lost the gap some hands-on work in it.
+pub spec fn Plan.fills(self, gap: Visit) -> Bool {
+  @stylist == gap.stylist
+    and any time: Int { gap.is_seated_at(time) and @visit().is_hands_on_at(time) }
+}
+
 // Someone who's told at `time` can still get to the salon. A neighbor hasn't yet had to set out,
 // either for the old time or for the new one.
 pub spec fn Plan.leaves_travel_time(self, time: Int) -> Bool {
@@ -72,6 +83,11 @@ pub data Policy {
   min_reply: PositiveMinutes = 5,
   max_reply: PositiveMinutes = 120,
 } where min_reply <= max_reply, "the shortest time to reply is over the longest"
+
+pub spec fn Policy.is_slight(self, move: Move) -> Bool {
+  distance = move.start - move.booking.visit.start
+  distance != 0 and -@max_move * 60 <= distance <= @max_move * 60
+}
 
 // Each person gets a quarter of the time that's left, so that others can be asked after them.
 const reply_share = 4

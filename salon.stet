@@ -4,9 +4,10 @@
 must only panic explicitly
 
 import json { Json }
-import ./calendar { Calendar, Move }
+import ./calendar { BookingId, Calendar, Move }
 import ./plan { Plan, Policy, Request, RequestId }
 import ./question { Message, Question, QuestionId, Reply, State }
+import ./room { is_never_elsewhere }
 import ./search { Search }
 import ./visit { ClientId, StylistId, Time, Visit }
 
@@ -102,6 +103,7 @@ export fn Filler.advance(
   now: Time,
 ) -> List<Message> {
   claim every message in result { is_well_timed(message, policy, now) }
+  claim every message in result { is_suitable(message, old @requests, old @gaps, policy) }
 
   // Nobody is asked about a time that was **passed up,** and it's remembered until it's over.
   claim every plan: Plan {
@@ -143,6 +145,24 @@ spec fn is_well_timed(message: Message, policy: Policy, now: Time) -> Bool {
         == message.expires - now
       and policy.min_reply * 60 <= message.expires - now <= policy.max_reply * 60
       and message.plan.leaves_travel_time(message.expires)
+  }
+}
+
+// A question is about a visit that a waiting client wants, and that helps to fill a gap. Any move
+// is slight, and is asked only of someone who may be asked. Nobody gets a time that they canceled.
+spec fn is_suitable(message: Message, requests: [Request], gaps: [Visit], policy: Policy) -> Bool {
+  opaque
+  plan = message.plan
+  if message.kind is :offer | :move_request {
+    requests.has(plan.request)
+      and plan.is_wanted()
+      and any gap in gaps { plan.fills(gap) }
+      and is_never_elsewhere(plan.visit(), gaps)
+      and if plan.move is some(move) {
+        policy.is_slight(move)
+          and is_never_elsewhere(move.visit(), gaps)
+          and (message.kind == :offer or move.booking.may_ask)
+      }
   }
 }
 
@@ -199,10 +219,18 @@ fn Filler.has_consent(self, move: Move) -> Bool {
   @questions.any(question => question.is_consent_to(move))
 }
 
+spec fn Filler.has_asked(self, id: BookingId) -> Bool {
+  any question in @questions {
+    question.topic == :move and question.plan.move?.booking.id == id
+  }
+}
+
 // Asks the next question about a gap. They go one at a time, so that a short service doesn't break
 // up the gap while a long one may still take it.
 fn Filler.fill(edit self, gap: Visit, calendar: Calendar, policy: Policy, now: Time) -> Message? {
+  proved require @gaps.has(gap)
   claim if result is some(message) { is_well_timed(message, policy, now) }
+  claim if result is some(message) { is_suitable(message, @requests, @gaps, policy) }
   claim every plan: Plan {
     if (old self).is_known_passed_up(plan) {
       @is_known_passed_up(plan) and if result is some(message) { not asks_again(message, plan) }
@@ -237,16 +265,43 @@ fn Filler.best_plan(self, gap: Visit, calendar: Calendar, policy: Policy, now: T
     }
   }
 
+  claim if result is some(plan) {
+    @requests.has(plan.request)
+      and plan.is_wanted()
+      and plan.fills(gap)
+      and is_never_elsewhere(plan.visit(), @gaps)
+  }
+
+  claim if result is some(plan) and plan.move is some(move) {
+    policy.is_slight(move)
+      and is_never_elsewhere(move.visit(), @gaps)
+      and (@has_consent(move) or move.booking.may_ask and not @has_asked(move.booking.id))
+  }
+
   held = @held_visits(now, except: none)
-  asked = @questions.filter_map(question => question.asked_move()?.booking.id)
-  agreed = @questions
-    .filter(question => question.state == :agreed)
-    .filter_map(question => question.asked_move())
+  asked = @asked_bookings()
+  agreed = @agreed_moves()
   requests =
     @requests.filter(request => not @questions.any(question => question.rules_out(request, gap)))
   passed_up = @passed_up_with(gap.stylist)
   search = Search { gap, canceled: @gaps, held, asked, agreed, passed_up, policy, now }
   search.best_plan(calendar, requests)
+}
+
+fn Filler.asked_bookings(self) -> List<BookingId> {
+  claim every id: BookingId {
+    if @has_asked(id) { result.has(id) }
+  }
+
+  @questions.filter_map(question => question.asked_move()?.booking.id)
+}
+
+fn Filler.agreed_moves(self) -> List<Move> {
+  claim every move in result { @has_consent(move) }
+
+  @questions
+    .filter(question => question.state == :agreed)
+    .filter_map(question => question.asked_move())
 }
 
 fn Filler.passed_up_with(self, stylist: StylistId) -> List<Plan> {

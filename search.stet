@@ -4,7 +4,7 @@ must only panic explicitly
 
 import ./calendar { Booking, BookingId, Calendar, Move }
 import ./plan { Plan, Policy, Request }
-import ./room { filling_times, has_room }
+import ./room { filling_times, has_room, is_never_elsewhere }
 import ./visit { DaySeconds, Span, Time, Visit, minute, steps_around }
 
 pub data Search {
@@ -62,6 +62,8 @@ type Candidate { plan: Plan, work: Size, must_ask: Bool, bother: Int }
 // without asking a neighbor, and then the one for the earlier request.
 pub fn Search.best_plan(self, calendar: Calendar, requests: [Request]) -> Plan? {
   claim if result is some(plan) { @is_fresh(plan) }
+  claim if result is some(plan) { requests.has(plan.request) and @suits(plan) }
+  claim if result is some(plan) and plan.move is some(move) { @may_use(move) }
 
   suited = requests.filter(request => request.stylists.has(@gap.stylist))
   longest = try suited.map(request => request.service.seconds()).max()
@@ -72,6 +74,8 @@ pub fn Search.best_plan(self, calendar: Calendar, requests: [Request]) -> Plan? 
 
   candidates = suited.filter_map(request => @best_for(request, setting))
   best = try candidates.min_by(candidate => (-candidate.work, candidate.must_ask))
+  prove any request in suited { @is_for(request, setting, best.plan) }
+  prove @is_for(best.plan.request, setting, best.plan)
   best.plan
 }
 
@@ -80,7 +84,25 @@ pub spec fn Search.is_fresh(self, plan: Plan) -> Bool {
   plan.stylist == @gap.stylist and every other in @passed_up { not plan.repeats(other) }
 }
 
+// The visit helps to fill the gap, at a time that the client wants and hasn't given up.
+pub spec fn Search.suits(self, plan: Plan) -> Bool {
+  opaque
+  plan.is_wanted() and is_never_elsewhere(plan.visit(), @canceled) and plan.fills(@gap)
+}
+
+// The move is slight, and its client has agreed to it or may be asked.
+pub spec fn Search.may_use(self, move: Move) -> Bool {
+  opaque
+  @policy.is_slight(move)
+    and is_never_elsewhere(move.visit(), @canceled)
+    and (@agreed.has(move) or move.booking.may_ask and not @asked.has(move.booking.id))
+}
+
 fn Search.setting(self, calendar: Calendar, nearby: Calendar) -> Setting {
+  claim every layout in result.layouts {
+    if layout.move is some(move) { @may_use(move) }
+  }
+
   visits = nearby.visits_after(none) + @held
   full_at = filling_times(visits, nearby.chairs)
 
@@ -109,6 +131,8 @@ fn Search.setting(self, calendar: Calendar, nearby: Calendar) -> Setting {
 
 // Returns the slight moves that this booking has room for, and has agreed to or may be asked for.
 fn Search.moves_of(self, booking: Booking, calendar: Calendar) -> List<Move> {
+  claim every move in result { @may_use(move) }
+
   may_ask = booking.may_ask and not @asked.has(booking.id)
   limit = @policy.max_move * minute
   moves = steps_around(booking.visit.start, limit, limit, @policy.step)
@@ -128,13 +152,16 @@ fn Search.moves_of(self, booking: Booking, calendar: Calendar) -> List<Move> {
 // Returns the plan for this request that bothers a neighbor least, and then puts the most work into
 // the gap. In a tie it's the earliest, which leaves the rest of the gap in one piece.
 fn Search.best_for(self, request: Request, setting: Setting) -> Candidate? {
-  claim if result is some(found) { @is_fresh(found.plan) }
+  proved require request.stylists.has(@gap.stylist)
+  claim if result is some(found) { @is_for(request, setting, found.plan) }
 
   starts = steps_around(@gap.start, request.service.seconds(), @gap.service.seconds(), @policy.step)
   unwanted = @passed_up.filter(plan => plan.request == request).map(plan => plan.visit().span())
   var best: Candidate? = none
   var visit = Visit { ..@gap, client: request.client, service: request.service }
   for start in starts {
+    invariant if best is some(found) { @is_for(request, setting, found.plan) }
+
     visit.start = start
     own_work = @work_in_gap(visit)
     is_wanted = own_work > 0 and request.is_free_for(visit) and not @was_given_up(visit)
@@ -149,6 +176,8 @@ fn Search.best_for(self, request: Request, setting: Setting) -> Candidate? {
     )
 
     for layout in setting.layouts {
+      invariant if best is some(found) { @is_for(request, setting, found.plan) }
+
       if not layout.clears(in_the_way, full_at) { continue }
 
       // A move is no help if it takes as much work out of the gap as it lets in.
@@ -166,10 +195,19 @@ fn Search.best_for(self, request: Request, setting: Setting) -> Candidate? {
   best
 }
 
+spec fn Search.is_for(self, request: Request, setting: Setting, plan: Plan) -> Bool {
+  plan.request == request
+    and @is_fresh(plan)
+    and @suits(plan)
+    and any layout in setting.layouts { layout.move == plan.move }
+}
+
 fn Search.work_in_gap(self, visit: Visit) -> DaySeconds {
   if visit.stylist == @gap.stylist { visit.work_during(@gap.span()) } else { 0 }
 }
 
 fn Search.was_given_up(self, visit: Visit) -> Bool {
-  @canceled.any(gap => gap.client == visit.client and gap.span().overlaps(visit.span()))
+  claim result == not is_never_elsewhere(visit, @canceled)
+
+  @canceled.any(gap => gap.client == visit.client and gap.overlaps(visit))
 }

@@ -113,12 +113,18 @@ pub fn Visit.is_hands_on_with(self, other: Visit) -> Bool {
 
 // Returns how many seconds of `span` the stylist spends working on this client.
 pub fn Visit.work_during(self, span: Span) -> DaySeconds {
+  claim (result > 0) == any time: Int { span.start <= time < span.end and @is_hands_on_at(time) }
+
   var start: Int = @start, work: Size = 0
   for index, stage in @service.stages {
     invariant start == @stage_start(index) and work <= start - @start
+    invariant if work > 0 {
+      any time: Int { span.start <= time < span.end and @is_hands_on_at(time) }
+    }
 
     end = start + stage.minutes * minute
     if stage.attention == :hands_on and span.overlaps(Span { start, end }) {
+      prove @is_hands_on_at(max(start, span.start))
       work += min(end, span.end) - max(start, span.start)
     }
 
@@ -136,6 +142,8 @@ pub fn steps_around(
   after: DaySeconds,
   step: PositiveMinutes,
 ) -> List<Time> {
+  claim every time in result { anchor - before <= time <= anchor + after }
+
   seconds = step * minute
   var times = List<Time>()
   for count in -(before / seconds)..=after / seconds {
