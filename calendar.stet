@@ -98,6 +98,7 @@ fn Calendar.visits_except(self, id: BookingId) -> List<Visit> {
 // The visit is inside a shift, and has room beside the bookings and the held visits, once the move
 // is made. The move has to fit too.
 pub spec fn Calendar.fits(self, visit: Visit, move: Move?, held: [Visit]) -> Bool {
+  opaque
   @has_shift_for(visit)
     and fits_among(visit, @booked_after(move) + held, @chairs)
     and if move is some(made) { @fits_move(made, held) }

@@ -107,12 +107,29 @@ pub data Message {
   expires: Time,
 }
 
+// It asks a question, and doesn't withdraw one.
+pub spec fn Message.asks(self) -> Bool { @kind is :offer | :move_request }
+
+// The text says what the question does, and goes to the client whose answer it needs.
+pub spec fn Question.matches(self, text: Message) -> Bool {
+  text.question == @id and text.plan == @plan and text.expires == @expires and match @topic {
+    :offer => text.kind is :offer | :offer_withdrawn and text.to == @plan.request.client
+    :move =>
+      text.kind is :move_request | :move_not_needed and @plan.move?.booking.visit.client == text.to
+  }
+}
+
 pub fn Question.opening_message(self) -> Message {
+  claim result.asks() and @matches(result)
+
   @message(if @topic == :offer { :offer } else { :move_request })
 }
 
 // Closes the question, and returns the text that says so.
 pub fn Question.withdraw(edit self) -> Message {
+  claim not result.asks() and (old self).matches(result)
+  claim @is_same_as(old self) and @state == :withdrawn
+
   @state = :withdrawn
   @message(if @topic == :offer { :offer_withdrawn } else { :move_not_needed })
 }

@@ -33,6 +33,9 @@ pub type Filler {
     }
   }
   claim every pub method { @keeps_ids_of(old self) }
+  // Each visit starts before its gap is over, so an open question is never forgotten.
+  claim every question in @questions { question.plan.start < question.gap.span().end }
+  claim every pub method except [advance, reply] { @questions == old @questions }
   // **Consent** only ever comes from a reply.
   claim every pub method except [reply] {
     every move: Move {
@@ -105,6 +108,29 @@ export fn Filler.advance(
   claim every message in result { is_well_timed(message, policy, now) }
   claim every message in result { is_suitable(message, old @requests, old @gaps, policy) }
 
+  // The **texts** that ask something are just those of the questions that it has opened.
+  claim every message in result {
+    if message.asks() {
+      Int(message.question) > old @questions_sent and @awaits_reply_to(message)
+    }
+  }
+
+  claim every question in @questions {
+    Int(question.id) <= old @questions_sent or is_asked_in(result, question)
+  }
+
+  // An **open question is kept** until it expires, unless it can't be booked and its client is
+  // told.
+  claim every question in old @questions {
+    if question.state == :open and now < question.expires {
+      if (old self).could_book(question, calendar, []) {
+        @questions.has(question)
+      } else {
+        is_withdrawn_in(result, question)
+      }
+    }
+  }
+
   // Nobody is asked about a time that was **passed up,** and it's remembered until it's over.
   claim every plan: Plan {
     if (old self).is_passed_up(plan, now) {
@@ -119,6 +145,8 @@ export fn Filler.advance(
   }
 
   var messages = @close_questions(calendar, now)
+  spec closed = self
+  spec withdrawals = messages
   for gap in copy @gaps {
     invariant every plan: Plan {
       if (old self).is_passed_up(plan, now) {
@@ -130,6 +158,19 @@ export fn Filler.advance(
       if @has_consent(move) { (old self).has_consent(move) }
     }
 
+    invariant every message in messages {
+      if message.asks() {
+        Int(message.question) > old @questions_sent and @awaits_reply_to(message)
+      }
+    }
+
+    invariant every question in @questions {
+      Int(question.id) <= old @questions_sent or is_asked_in(messages, question)
+    }
+
+    invariant every question in closed.questions { @questions.has(question) }
+    invariant every message in withdrawals { messages.has(message) }
+
     if @fill(gap, calendar, policy, now) is some(message) { messages.push(message) }
   }
 
@@ -138,9 +179,29 @@ export fn Filler.advance(
   messages
 }
 
+spec fn Filler.awaits_reply_to(self, text: Message) -> Bool {
+  any question in @questions { question.state == :open and question.matches(text) }
+}
+
+spec fn is_asked_in(texts: [Message], question: Question) -> Bool {
+  any text in texts { text.asks() and question.matches(text) }
+}
+
+spec fn is_withdrawn_in(texts: [Message], question: Question) -> Bool {
+  any text in texts { not text.asks() and question.matches(text) }
+}
+
+// The client is still waiting, the plan fits, and an offer has the consent that it needs.
+spec fn Filler.could_book(self, question: Question, calendar: Calendar, held: [Visit]) -> Bool {
+  plan = question.plan
+  @requests.has(plan.request)
+    and calendar.fits(plan.visit(), plan.move, held)
+    and if question.topic == :offer and plan.move is some(move) { @has_consent(move) }
+}
+
 // A question expires when the policy says, and a yes at its last moment leaves time to travel.
 spec fn is_well_timed(message: Message, policy: Policy, now: Time) -> Bool {
-  if message.kind is :offer | :move_request {
+  if message.asks() {
     policy.time_for_question(message.plan, message.kind == :move_request, now)
         == message.expires - now
       and policy.min_reply * 60 <= message.expires - now <= policy.max_reply * 60
@@ -153,7 +214,7 @@ spec fn is_well_timed(message: Message, policy: Policy, now: Time) -> Bool {
 spec fn is_suitable(message: Message, requests: [Request], gaps: [Visit], policy: Policy) -> Bool {
   opaque
   plan = message.plan
-  if message.kind is :offer | :move_request {
+  if message.asks() {
     requests.has(plan.request)
       and plan.is_wanted()
       and any gap in gaps { plan.fills(gap) }
@@ -183,17 +244,44 @@ spec fn Filler.is_known_passed_up(self, plan: Plan) -> Bool {
 }
 
 spec fn asks_again(message: Message, plan: Plan) -> Bool {
-  message.kind is :offer | :move_request and message.plan.repeats(plan)
+  message.asks() and message.plan.repeats(plan)
 }
 
 fn Filler.close_questions(edit self, calendar: Calendar, now: Time) -> List<Message> {
-  claim every message in result { message.kind is :offer_withdrawn | :move_not_needed }
+  claim every message in result { not message.asks() }
   claim every plan: Plan {
     if (old self).is_passed_up(plan, now) { @is_known_passed_up(plan) }
   }
 
+  claim every question in @questions {
+    if question.state == :open { now < question.expires }
+  }
+
+  claim every question in old @questions {
+    if question.state == :open and now < question.expires {
+      if (old self).could_book(question, calendar, []) {
+        @questions.has(question)
+      } else {
+        is_withdrawn_in(result, question)
+      }
+    }
+  }
+
   var messages = List<Message>()
   for index in 0..@questions.size {
+    invariant every move: Move { @has_consent(move) == (old self).has_consent(move) }
+    invariant @questions.size == (old @questions).size
+    invariant every at in index..@questions.size { @questions[at] == (old @questions)[at] }
+    invariant every at in 0..index {
+      if (old @questions)[at].state == :open and now < (old @questions)[at].expires {
+        if (old self).could_book((old @questions)[at], calendar, []) {
+          @questions[at] == (old @questions)[at]
+        } else {
+          is_withdrawn_in(messages, (old @questions)[at])
+        }
+      }
+    }
+
     if @questions[index].state != :open { continue }
     if now >= @questions[index].expires {
       @questions[index].state = :lapsed
@@ -207,6 +295,8 @@ fn Filler.close_questions(edit self, calendar: Calendar, now: Time) -> List<Mess
 
 // Returns whether a yes to this question could be acted on.
 fn Filler.is_possible(self, question: Question, calendar: Calendar, held: [Visit]) -> Bool {
+  claim result == @could_book(question, calendar, held)
+
   plan = question.plan
   if question.topic == :offer and plan.move is some(move) and not @has_consent(move) {
     return false
@@ -235,6 +325,17 @@ fn Filler.fill(edit self, gap: Visit, calendar: Calendar, policy: Policy, now: T
     if (old self).is_known_passed_up(plan) {
       @is_known_passed_up(plan) and if result is some(message) { not asks_again(message, plan) }
     }
+  }
+
+  claim if result is some(message) {
+    message.asks()
+      and Int(message.question) > old @questions_sent
+      and @questions.last() is some(question)
+      and @questions == old @questions + [question]
+      and question.state == :open
+      and question.matches(message)
+  } else {
+    @questions == old @questions
   }
 
   if @questions.any(question => question.state == :open and question.is_about(gap)) { return none }
@@ -313,9 +414,13 @@ fn Filler.passed_up_with(self, stylist: StylistId) -> List<Plan> {
 
 // Tells each neighbor who agreed to move that there's no need, unless an offer depends on it.
 fn Filler.release_neighbors(edit self) -> List<Message> {
-  claim every message in result { message.kind is :offer_withdrawn | :move_not_needed }
+  claim every message in result { not message.asks() }
   claim every plan: Plan {
     if (old self).is_known_passed_up(plan) { @is_known_passed_up(plan) }
+  }
+
+  claim every question in old @questions {
+    if question.state == :open { @questions.has(question) }
   }
 
   needed =
@@ -342,6 +447,10 @@ fn Filler.forget_the_past(edit self, now: Time) {
     if (old self).is_known_passed_up(plan) and now < plan.visit().span().end {
       @is_known_passed_up(plan)
     }
+  }
+
+  claim every question in old @questions {
+    if now < question.expires { @questions.has(question) }
   }
 
   @gaps.retain(gap => now < gap.span().end)

@@ -328,3 +328,11 @@ test "a forgotten question's id isn't used again, even after a restart" {
   expect filler.answer(1, 1, :yes, at(16)) == :unknown_question
   expect filler.answer(2, 1, :yes, at(16)) is :booked(_)
 }
+
+test "a save is refused if an offer's visit would start after its gap" {
+  var filler = filler_with([request_of(1, cut())])
+  expect filler.texts(at(9)) == [(:offer, 1)]
+  start = each(at(16) - 1, at(16))
+  saved = filler.save().replace("{at(14)}\},\"expires\"", "{start}\},\"expires\"")
+  expect (Filler.restore(saved) is none) == (start == at(16))
+}
