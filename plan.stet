@@ -28,11 +28,21 @@ pub fn Request.is_free_for(self, visit: Visit) -> Bool {
 pub data Plan { request: Request, stylist: StylistId, start: Time, move: Move? }
 
 pub fn Plan.visit(self) -> Visit {
+  claim result.client == @request.client and result.service == @request.service
+  claim result.stylist == @stylist and result.start == @start
+
   Visit { client: @request.client, stylist: @stylist, start: @start, service: @request.service }
 }
 
 // Returns the visits that the plan needs room for.
 pub fn Plan.visits(self) -> List<Visit> {
+  claim result
+    == if @move is some(move) {
+      [@visit(), Visit { ..move.booking.visit, start: move.start }]
+    } else {
+      [@visit()]
+    }
+
   move = @move else return [@visit()]
   [@visit(), move.visit()]
 }

@@ -306,6 +306,10 @@ fn Filler.is_possible(self, question: Question, calendar: Calendar, held: [Visit
 }
 
 fn Filler.has_consent(self, move: Move) -> Bool {
+  claim result == any question in @questions {
+    question.topic == :move and question.plan.move == move and question.state == :agreed
+  }
+
   @questions.any(question => question.is_consent_to(move))
 }
 
@@ -435,8 +439,20 @@ fn Filler.release_neighbors(edit self) -> List<Message> {
   messages
 }
 
-// Returns the visits that open questions have promised, apart from those for one client.
+// The visits that open questions have promised, apart from those that fit one client in.
+spec fn promised(questions: [Question], now: Time, except: ClientId?) -> [Visit] {
+  questions
+    .filter(
+      question => question.state == :open
+        and now < question.expires
+        and question.plan.request.client != except
+    )
+    .flat_map(question => question.plan.visits())
+}
+
 fn Filler.held_visits(self, now: Time, except: ClientId?) -> List<Visit> {
+  claim result == promised(@questions, now, except)
+
   @questions
     .filter(question => question.is_in_time(now) and question.plan.request.client != except)
     .flat_map(question => question.plan.visits())
@@ -480,9 +496,34 @@ pub type Outcome =
   // No such question was sent to this client, or its gap is over.
   | unknown_question
 
+spec fn Filler.answered_by(self, reply: Reply) -> Question? {
+  @questions.first_where(question => question.is_answered_by(reply))
+}
+
+// A reply answers the question whose **text** it names, and only if that text went to its sender.
+pub proof fn reply_answers_its_text(filler: Filler, reply: Reply, text: Message) {
+  claim if filler.answered_by(reply) is some(question) { question.id == reply.question }
+  claim every question in filler.questions {
+    if question.matches(text) and text.question == reply.question {
+      if text.to == reply.from {
+        filler.answered_by(reply) == question
+      } else {
+        filler.answered_by(reply) is none
+      }
+    }
+  }
+}
+
 // Handles a client's reply. Call `advance` next, so that the gap goes on to someone else.
 export fn Filler.reply(edit self, reply: Reply, calendar: Calendar, now: Time) -> Outcome {
-  spec asked = (old @questions).first_where(question => question.is_answered_by(reply))
+  spec asked = (old self).answered_by(reply)
+
+  claim if asked is none { result == :unknown_question and self == old self }
+
+  // Every other **open question is kept.**
+  claim every question in old @questions {
+    if question.state == :open and question.id != reply.question { @questions.has(question) }
+  }
 
   // **Nobody is displaced,** and everyone can get there.
   claim if result is :booked(plan) {
@@ -501,29 +542,51 @@ export fn Filler.reply(edit self, reply: Reply, calendar: Calendar, now: Time) -
     if @has_consent(move) and not (old self).has_consent(move) {
       reply.answer == :yes
         and reply.from == move.booking.visit.client
-        and asked?.asked_move() == move
+        and asked?.topic == :move
+        and asked?.plan.move == move
     }
   }
 
   claim if reply.answer == :no and asked is some(question) and question.state != :confirmed {
-    if question.asked_move() is some(move) { not @has_consent(move) }
+    if question.topic == :move and question.plan.move is some(move) { not @has_consent(move) }
   }
 
   // A client is booked only by their own yes, for what they were offered, and then stops waiting.
   claim if result is :booked(plan) {
     reply.answer == :yes
       and reply.from == plan.request.client
+      and asked?.topic == :offer
       and asked?.plan == plan
       and (old @requests).has(plan.request)
       and not @requests.has(plan.request)
   }
 
-  // A yes that's in time is honored, unless something that the offer depends on has changed.
-  claim if asked is some(offer)
-      and offer.topic == :offer
-      and reply.answer == :yes
-      and offer.is_in_time(now) {
-    (result is :booked(_)) == (old self).is_possible(offer, calendar, [])
+  // A **yes is honored** if it's in time, unless something that the offer depends on has changed.
+  // A late one also needs time to travel, and has to leave other clients what they were promised.
+  claim if asked is some(offer) and offer.topic == :offer and reply.answer == :yes {
+    (result is :booked(_))
+      == if offer.state == :open and now < offer.expires {
+        (old self).could_book(offer, calendar, [])
+      } else {
+        offer.state is :open | :lapsed
+          and offer.plan.leaves_travel_time(now + 1)
+          and (old self).could_book(
+            offer,
+            calendar,
+            promised(old @questions, now, except: reply.from),
+          )
+      }
+  }
+
+  // A neighbor's yes counts, on time or late, if there's still time to travel.
+  claim if asked is some(question)
+      and question.topic == :move
+      and question.plan.move is some(move) {
+    if reply.answer == :yes
+        and question.state is :open | :lapsed
+        and question.plan.leaves_travel_time(now + 1) {
+      result == :agreed and @has_consent(move)
+    }
   }
 
   // A no **passes up** an offer. Only a yes to an offer of that very plan can undo that.
@@ -543,6 +606,8 @@ export fn Filler.reply(edit self, reply: Reply, calendar: Calendar, now: Time) -
   index =
     @questions.find_where(question => question.is_answered_by(reply)) else return :unknown_question
   question = @questions[index]
+  prove asked == question
+  prove if question.topic == :offer { reply.from == question.plan.request.client }
   if question.state == :confirmed { return :already_booked }
 
   if reply.answer == :no {
@@ -562,6 +627,11 @@ export fn Filler.reply(edit self, reply: Reply, calendar: Calendar, now: Time) -
 
 fn Filler.book(edit self, index: Size, calendar: Calendar, now: Time) -> Outcome {
   require index < @questions.size
+  claim every plan: Plan {
+    if (old self).is_passed_up(plan, now) and plan != (old @questions)[index].plan {
+      @is_passed_up(plan, now)
+    }
+  }
 
   // A late yes still fills the gap if it can, but others who were asked since come first.
   offer = @questions[index]
