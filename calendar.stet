@@ -2,7 +2,9 @@
 
 must only panic explicitly
 
-import ./room { adding_does_no_harm, fits_among, has_room, is_no_worse }
+import ./room {
+  adding_does_no_harm, distant_visits_take_no_room, fits_among, has_room, is_no_worse, overlapping,
+}
 import ./visit { Minutes, Span, StylistId, Time, Visit }
 
 pub type BookingId = distinct Int
@@ -71,6 +73,8 @@ pub fn Calendar.is_in_shift(self, visit: Visit) -> Bool {
 
 // Returns the part of the calendar that matters to a visit inside `span`.
 pub fn Calendar.during(self, span: Span) -> Calendar {
+  claim result.is_part_of(self, span)
+
   Calendar {
     chairs: @chairs,
     shifts: @shifts.filter(shift => shift.span.overlaps(span)),
@@ -123,11 +127,71 @@ pub spec fn Calendar.booked_after(self, move: Move?) -> [Visit] {
   @staying_put(made) + [Visit { ..made.booking.visit, start: made.start }]
 }
 
-spec fn Calendar.staying_put(self, move: Move) -> [Visit] {
+pub spec fn Calendar.staying_put(self, move: Move) -> [Visit] {
   @bookings.filter(booking => booking.id != move.booking.id).map(booking => booking.visit)
 }
 
 // Making the move and then adding the visit takes nobody's stylist or chair.
 pub spec fn Calendar.is_unharmed_by(self, visit: Visit, move: Move?) -> Bool {
   is_no_worse(@booked_after(none), @booked_after(move) + [visit], @chairs)
+}
+
+// It has some of the shifts of `whole`, and just those of its bookings that overlap the span.
+pub spec fn Calendar.is_part_of(self, whole: Calendar, span: Span) -> Bool {
+  @chairs == whole.chairs
+    and @bookings == whole.bookings.filter(booking => booking.visit.span().overlaps(span))
+    and every shift in @shifts { whole.shifts.has(shift) }
+}
+
+pub proof fn part_decides_visit(
+  part: Calendar,
+  whole: Calendar,
+  span: Span,
+  visit: Visit,
+  move: Move?,
+  held: [Visit],
+) {
+  require part.is_part_of(whole, span), visit.is_inside(span)
+  require fits_among(visit, part.booked_after(move) + held, whole.chairs)
+  claim fits_among(visit, whole.booked_after(move) + held, whole.chairs)
+
+  match move {
+    none => {
+      prove part.booked_after(none) == overlapping(whole.booked_after(none), span)
+      distant_visits_take_no_room(visit, span, whole.booked_after(none), held, whole.chairs)
+    }
+    some(made) => {
+      rest = [made.visit()] + held
+      part_keeps_who_stays(whole.bookings, span, made)
+      prove part.booked_after(move) + held == overlapping(whole.staying_put(made), span) + rest
+      prove whole.booked_after(move) + held == whole.staying_put(made) + rest
+      distant_visits_take_no_room(visit, span, whole.staying_put(made), rest, whole.chairs)
+    }
+  }
+}
+
+pub proof fn part_decides_move(
+  part: Calendar,
+  whole: Calendar,
+  span: Span,
+  move: Move,
+  held: [Visit],
+) {
+  require part.is_part_of(whole, span), move.visit().is_inside(span)
+  require part.fits_move(move, held), whole.has_exactly(move.booking)
+  claim whole.fits_move(move, held)
+
+  part_keeps_who_stays(whole.bookings, span, move)
+  distant_visits_take_no_room(move.visit(), span, whole.staying_put(move), held, whole.chairs)
+}
+
+proof fn part_keeps_who_stays(bookings: [Booking], span: Span, move: Move) {
+  claim bookings
+      .filter(booking => booking.visit.span().overlaps(span))
+      .filter(booking => booking.id != move.booking.id)
+      .map(booking => booking.visit)
+    == overlapping(
+      bookings.filter(booking => booking.id != move.booking.id).map(booking => booking.visit),
+      span,
+    )
 }

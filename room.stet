@@ -2,7 +2,7 @@
 
 must only panic explicitly
 
-import ./visit { StylistId, Time, Visit }
+import ./visit { Span, StylistId, Time, Visit }
 
 // How many clients the stylist is working on.
 spec fn hands_needed(visits: [Visit], stylist: StylistId, time: Int) -> Int {
@@ -34,6 +34,7 @@ pub spec fn is_never_elsewhere(visit: Visit, others: [Visit]) -> Bool {
 // The visit would have its stylist's hands and a chair whenever it needs them, and its client
 // wouldn't be in two places at once.
 pub spec fn fits_among(visit: Visit, others: [Visit], chairs: Int) -> Bool {
+  opaque
   always_has_stylist(visit, others)
     and always_has_chair(visit, others, chairs)
     and is_never_elsewhere(visit, others)
@@ -120,4 +121,38 @@ proof fn peaks_at_an_arrival(visits: [Visit], chairs: Int, from: Int, time: Int)
 pub proof fn adding_does_no_harm(visit: Visit, booked: [Visit], held: [Visit], chairs: Int) {
   require always_has_stylist(visit, booked + held), always_has_chair(visit, booked + held, chairs)
   claim is_no_worse(booked, booked + [visit], chairs)
+}
+
+pub spec fn overlapping(visits: [Visit], span: Span) -> [Visit] {
+  visits.filter(visit => visit.span().overlaps(span))
+}
+
+pub proof fn distant_visits_take_no_room(
+  visit: Visit,
+  span: Span,
+  booked: [Visit],
+  rest: [Visit],
+  chairs: Int,
+) {
+  require visit.is_inside(span), fits_among(visit, overlapping(booked, span) + rest, chairs)
+  claim fits_among(visit, booked + rest, chairs)
+
+  near = overlapping(booked, span)
+  prove every time in span.start..span.end {
+    chairs_needed(booked, time) == chairs_needed(near, time)
+  }
+
+  prove every time in span.start..span.end {
+    hands_needed(booked, visit.stylist, time) == hands_needed(near, visit.stylist, time)
+  }
+
+  prove always_has_chair(visit, booked + rest, chairs)
+  prove always_has_stylist(visit, booked + rest)
+  prove every other in booked {
+    if other.is_seated_with(visit) { near.has(other) }
+  }
+
+  prove is_never_elsewhere(visit, near)
+  prove is_never_elsewhere(visit, rest)
+  prove is_never_elsewhere(visit, booked)
 }

@@ -32,12 +32,12 @@ pub type Filler {
       Int(@questions[first].id) < Int(@questions[second].id)
     }
   }
-  claim every pub method { @keeps_ids_of(old self) }
+  claim every method { @keeps_ids_of(old self) }
   // Each visit starts before its gap is over, so an open question is never forgotten.
   claim every question in @questions { question.plan.start < question.gap.span().end }
   claim every pub method except [advance, reply] { @questions == old @questions }
   // **Consent** only ever comes from a reply.
-  claim every pub method except [reply] {
+  claim every method except [reply] {
     every move: Move {
       if @has_consent(move) { (old self).has_consent(move) }
     }
@@ -107,6 +107,9 @@ export fn Filler.advance(
 ) -> List<Message> {
   claim every message in result { is_well_timed(message, policy, now) }
   claim every message in result { is_suitable(message, old @requests, old @gaps, policy) }
+  claim every message in result {
+    if message.asks() { @has_room_for(message, calendar) }
+  }
 
   // The **texts** that ask something are just those of the questions that it has opened.
   claim every message in result {
@@ -168,6 +171,11 @@ export fn Filler.advance(
       Int(question.id) <= old @questions_sent or is_asked_in(messages, question)
     }
 
+    invariant @has_none_overdue(now)
+    invariant every message in messages {
+      if message.asks() { @has_room_for(message, calendar) }
+    }
+
     invariant every question in closed.questions { @questions.has(question) }
     invariant every message in withdrawals { messages.has(message) }
 
@@ -177,6 +185,20 @@ export fn Filler.advance(
   messages.append(@release_neighbors())
   @forget_the_past(now)
   messages
+}
+
+// The text's plan fits the calendar, beside the plans of all the open questions that came before.
+spec fn Filler.has_room_for(self, text: Message, calendar: Calendar) -> Bool {
+  held = open_before(@questions, text.question).flat_map(question => question.plan.visits())
+  calendar.fits(text.plan.visit(), text.plan.move, held)
+}
+
+spec fn open_before(questions: [Question], id: QuestionId) -> [Question] {
+  questions.filter(question => question.state == :open and Int(question.id) < Int(id))
+}
+
+spec fn Filler.has_none_overdue(self, now: Time) -> Bool {
+  every question in @questions { question.state != :open or now < question.expires }
 }
 
 spec fn Filler.awaits_reply_to(self, text: Message) -> Bool {
@@ -253,9 +275,7 @@ fn Filler.close_questions(edit self, calendar: Calendar, now: Time) -> List<Mess
     if (old self).is_passed_up(plan, now) { @is_known_passed_up(plan) }
   }
 
-  claim every question in @questions {
-    if question.state == :open { now < question.expires }
-  }
+  claim @has_none_overdue(now)
 
   claim every question in old @questions {
     if question.state == :open and now < question.expires {
@@ -322,7 +342,18 @@ spec fn Filler.has_asked(self, id: BookingId) -> Bool {
 // Asks the next question about a gap. They go one at a time, so that a short service doesn't break
 // up the gap while a long one may still take it.
 fn Filler.fill(edit self, gap: Visit, calendar: Calendar, policy: Policy, now: Time) -> Message? {
-  proved require @gaps.has(gap)
+  proved require @gaps.has(gap), @has_none_overdue(now)
+  claim @has_none_overdue(now)
+  claim if result is some(message) {
+    (old self).has_room_for(message, calendar) and Int(message.question) == old @questions_sent + 1
+  }
+
+  claim every id: QuestionId {
+    if Int(id) <= old @questions_sent + 1 {
+      open_before(@questions, id) == open_before(old @questions, id)
+    }
+  }
+
   claim if result is some(message) { is_well_timed(message, policy, now) }
   claim if result is some(message) { is_suitable(message, @requests, @gaps, policy) }
   claim every plan: Plan {
@@ -348,6 +379,9 @@ fn Filler.fill(edit self, gap: Visit, calendar: Calendar, policy: Policy, now: T
   must_ask = plan.move is some(move) and not @has_consent(move)
   wait = policy.time_for_question(plan, must_ask, now) else panic("the search leaves time to reply")
 
+  prove open_before(@questions, QuestionId(@questions_sent + 1))
+      .flat_map(question => question.plan.visits())
+    == promised(@questions, now, none)
   @questions_sent += 1
   id = QuestionId(@questions_sent)
   question = Question {
@@ -364,6 +398,10 @@ fn Filler.fill(edit self, gap: Visit, calendar: Calendar, policy: Policy, now: T
 }
 
 fn Filler.best_plan(self, gap: Visit, calendar: Calendar, policy: Policy, now: Time) -> Plan? {
+  claim if result is some(plan) {
+    calendar.fits(plan.visit(), plan.move, promised(@questions, now, except: none))
+  }
+
   claim if result is some(plan) {
     every other: Plan {
       if @is_known_passed_up(other) { not plan.repeats(other) }
@@ -418,6 +456,10 @@ fn Filler.passed_up_with(self, stylist: StylistId) -> List<Plan> {
 
 // Tells each neighbor who agreed to move that there's no need, unless an offer depends on it.
 fn Filler.release_neighbors(edit self) -> List<Message> {
+  claim every id: QuestionId {
+    open_before(@questions, id) == open_before(old @questions, id)
+  }
+
   claim every message in result { not message.asks() }
   claim every plan: Plan {
     if (old self).is_known_passed_up(plan) { @is_known_passed_up(plan) }
@@ -459,6 +501,11 @@ fn Filler.held_visits(self, now: Time, except: ClientId?) -> List<Visit> {
 }
 
 fn Filler.forget_the_past(edit self, now: Time) {
+  proved require @has_none_overdue(now)
+  claim every id: QuestionId {
+    open_before(@questions, id) == open_before(old @questions, id)
+  }
+
   claim every plan: Plan {
     if (old self).is_known_passed_up(plan) and now < plan.visit().span().end {
       @is_known_passed_up(plan)
@@ -478,7 +525,20 @@ fn Filler.forget_the_past(edit self, now: Time) {
     @questions.filter(question => question.is_passed_up() and not question.still_counts(@gaps, now))
   @still_passed_up.append(leaving.map(question => question.plan))
   @still_passed_up.retain(plan => now < plan.visit().span().end)
+  proof counting_keeps_the_open(@questions, @gaps, now)
   @questions.retain(question => question.still_counts(@gaps, now))
+}
+
+proof fn counting_keeps_the_open(questions: [Question], gaps: [Visit], now: Time) {
+  require gaps.size <= 1 << 48
+  require every question in questions {
+    question.state != :open or question.still_counts(gaps, now)
+  }
+
+  claim every id: QuestionId {
+    open_before(questions.filter(question => question.still_counts(gaps, now)), id)
+      == open_before(questions, id)
+  }
 }
 
 pub type Outcome =

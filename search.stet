@@ -2,9 +2,9 @@
 
 must only panic explicitly
 
-import ./calendar { Booking, BookingId, Calendar, Move }
+import ./calendar { Booking, BookingId, Calendar, Move, part_decides_move, part_decides_visit }
 import ./plan { Plan, Policy, Request }
-import ./room { filling_times, has_room, is_never_elsewhere }
+import ./room { filling_times, fits_among, has_room, is_never_elsewhere }
 import ./visit { DaySeconds, Span, Time, Visit, minute, steps_around }
 
 pub data Search {
@@ -62,6 +62,7 @@ type Candidate { plan: Plan, work: Size, must_ask: Bool, bother: Int }
 // without asking a neighbor, and then the one for the earlier request.
 pub fn Search.best_plan(self, calendar: Calendar, requests: [Request]) -> Plan? {
   claim if result is some(plan) { @is_fresh(plan) }
+  claim if result is some(plan) { calendar.fits(plan.visit(), plan.move, @held) }
   claim if result is some(plan) { requests.has(plan.request) and @suits(plan) }
   claim if result is some(plan) and plan.move is some(move) { @may_use(move) }
 
@@ -70,12 +71,18 @@ pub fn Search.best_plan(self, calendar: Calendar, requests: [Request]) -> Plan? 
 
   // Any visit that touches the gap is inside this.
   reach = Span { start: @gap.start - longest, end: @gap.span().end + longest }
-  setting = @setting(calendar, calendar.during(reach))
+  nearby = calendar.during(reach)
+  setting = @setting(calendar, nearby)
 
   candidates = suited.filter_map(request => @best_for(request, setting))
   best = try candidates.min_by(candidate => (-candidate.work, candidate.must_ask))
   prove any request in suited { @is_for(request, setting, best.plan) }
   prove @is_for(best.plan.request, setting, best.plan)
+  prove best.plan.request.service.seconds() <= longest
+  prove best.plan.fills(@gap)
+  prove best.plan.visit().overlaps(@gap)
+  prove best.plan.visit().is_inside(reach)
+  proof part_decides_visit(nearby, calendar, reach, best.plan.visit(), best.plan.move, @held)
   best.plan
 }
 
@@ -102,6 +109,14 @@ fn Search.setting(self, calendar: Calendar, nearby: Calendar) -> Setting {
   claim every layout in result.layouts {
     if layout.move is some(move) { @may_use(move) }
   }
+
+  claim every layout in result.layouts {
+    layout.visits == nearby.booked_after(layout.move) + @held
+      and if layout.move is some(move) { calendar.fits_move(move, @held) }
+  }
+
+  claim result.own.chairs == nearby.chairs
+  claim every shift in result.own.shifts { nearby.shifts.has(shift) }
 
   visits = nearby.visits_after(none) + @held
   full_at = filling_times(visits, nearby.chairs)
@@ -132,6 +147,7 @@ fn Search.setting(self, calendar: Calendar, nearby: Calendar) -> Setting {
 // Returns the slight moves that this booking has room for, and has agreed to or may be asked for.
 fn Search.moves_of(self, booking: Booking, calendar: Calendar) -> List<Move> {
   claim every move in result { @may_use(move) }
+  claim every move in result { calendar.fits_move(move, @held) }
 
   may_ask = booking.may_ask and not @asked.has(booking.id)
   limit = @policy.max_move * minute
@@ -141,12 +157,14 @@ fn Search.moves_of(self, booking: Booking, calendar: Calendar) -> List<Move> {
     .filter(move => (may_ask or @agreed.has(move)) and not @was_given_up(move.visit()))
   if moves.is_empty() or not calendar.has_exactly(booking) { return [] }
 
-  around = calendar.during(Span {
-    start: booking.visit.start - limit,
-    end: booking.visit.span().end + limit,
-  })
+  reach = Span { start: booking.visit.start - limit, end: booking.visit.span().end + limit }
+  around = calendar.during(reach)
+  allowed = moves.filter(move => around.allows_move(move, @held))
+  prove every move in allowed { calendar.fits_move(move, @held) } by {
+    part_decides_move(around, calendar, reach, move, @held)
+  }
 
-  moves.filter(move => around.allows_move(move, @held))
+  allowed
 }
 
 // Returns the plan for this request that bothers a neighbor least, and then puts the most work into
@@ -199,7 +217,10 @@ spec fn Search.is_for(self, request: Request, setting: Setting, plan: Plan) -> B
   plan.request == request
     and @is_fresh(plan)
     and @suits(plan)
-    and any layout in setting.layouts { layout.move == plan.move }
+    and setting.own.has_shift_for(plan.visit())
+    and any layout in setting.layouts {
+      layout.move == plan.move and fits_among(plan.visit(), layout.visits, setting.own.chairs)
+    }
 }
 
 fn Search.work_in_gap(self, visit: Visit) -> DaySeconds {

@@ -52,6 +52,8 @@ pub spec fn Visit.is_inside(self, span: Span) -> Bool {
 }
 
 pub spec fn Visit.is_hands_on_at(self, time: Int) -> Bool {
+  claim if result { @is_seated_at(time) }
+
   any index in 0..@service.stages.size {
     @service.stages[index].attention == :hands_on
       and @stage_start(index) <= time < @stage_start(index + 1)
