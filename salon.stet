@@ -134,6 +134,27 @@ export fn Filler.advance(
     }
   }
 
+  // A text withdraws only a question that was open or agreed to, and that one then is neither.
+  claim every message in result {
+    if not message.asks() { (old self).is_pending(message) and not @is_pending(message) }
+  }
+
+  // A **neighbor** is asked only if no earlier question that's remembered asked about their
+  // booking.
+  claim every message in result { @is_first_to_ask(message) }
+
+  // The waiting client hears nothing until they've agreed.
+  claim every message in result {
+    if message.kind == :offer and message.plan.move is some(move) { (old self).has_consent(move) }
+  }
+
+  // One who agreed hears back, unless an open question still needs their move.
+  claim every question in old @questions {
+    if question.topic == :move and question.state == :agreed {
+      @still_needs(question) or is_withdrawn_in(result, question)
+    }
+  }
+
   // Nobody is asked about a time that was **passed up,** and it's remembered until it's over.
   claim every plan: Plan {
     if (old self).is_passed_up(plan, now) {
@@ -176,14 +197,47 @@ export fn Filler.advance(
       if message.asks() { @has_room_for(message, calendar) }
     }
 
+    invariant every message in messages { @is_first_to_ask(message) }
+    invariant every message in messages { message.asks() or withdrawals.has(message) }
+    invariant every question in @questions {
+      closed.questions.has(question)
+        or question.state == :open and Int(question.id) > closed.questions_sent
+    }
+
     invariant every question in closed.questions { @questions.has(question) }
     invariant every message in withdrawals { messages.has(message) }
 
     if @fill(gap, calendar, policy, now) is some(message) { messages.push(message) }
   }
 
-  messages.append(@release_neighbors())
+  prove every question in old @questions {
+    if question.state == :agreed { @questions.has(question) }
+  }
+
+  spec filled = self
+  releases = @release_neighbors()
+  spec released = self
   @forget_the_past(now)
+  prove every question in filled.questions {
+    if question.state == :open { @questions.has(question) }
+  }
+
+  prove every message in messages {
+    if message.asks() { @awaits_reply_to(message) }
+  }
+
+  prove every text: Message {
+    if @is_pending(text) { released.is_pending(text) }
+  }
+
+  prove every message in withdrawals { not filled.is_pending(message) }
+  prove every question in old @questions {
+    if question.topic == :move and question.state == :agreed {
+      @still_needs(question) or is_withdrawn_in(releases, question)
+    }
+  }
+
+  messages.append(releases)
   messages
 }
 
@@ -205,6 +259,26 @@ spec fn Filler.awaits_reply_to(self, text: Message) -> Bool {
   any question in @questions { question.state == :open and question.matches(text) }
 }
 
+spec fn Filler.is_pending(self, text: Message) -> Bool {
+  any question in @questions { question.state is :open | :agreed and question.matches(text) }
+}
+
+spec fn Filler.is_first_to_ask(self, text: Message) -> Bool {
+  every question in @questions {
+    if text.kind == :move_request
+        and question.topic == :move
+        and Int(question.id) < Int(text.question) {
+      question.plan.move?.booking.id != text.plan.move?.booking.id
+    }
+  }
+}
+
+spec fn Filler.still_needs(self, consent: Question) -> Bool {
+  @questions.has(consent) and any question in @questions {
+    question.state == :open and question.plan.move == consent.plan.move
+  }
+}
+
 spec fn is_asked_in(texts: [Message], question: Question) -> Bool {
   any text in texts { text.asks() and question.matches(text) }
 }
@@ -223,6 +297,7 @@ spec fn Filler.could_book(self, question: Question, calendar: Calendar, held: [V
 
 // A question expires when the policy says, and a yes at its last moment leaves time to travel.
 spec fn is_well_timed(message: Message, policy: Policy, now: Time) -> Bool {
+  opaque
   if message.asks() {
     policy.time_for_question(message.plan, message.kind == :move_request, now)
         == message.expires - now
@@ -270,7 +345,18 @@ spec fn asks_again(message: Message, plan: Plan) -> Bool {
 }
 
 fn Filler.close_questions(edit self, calendar: Calendar, now: Time) -> List<Message> {
-  claim every message in result { not message.asks() }
+  claim every message in result {
+    not message.asks() and (old self).is_pending(message) and not @is_pending(message)
+  }
+
+  claim every text: Message {
+    if @is_pending(text) { (old self).is_pending(text) }
+  }
+
+  claim every question in old @questions {
+    if question.state == :agreed { @questions.has(question) }
+  }
+
   claim every plan: Plan {
     if (old self).is_passed_up(plan, now) { @is_known_passed_up(plan) }
   }
@@ -352,6 +438,11 @@ fn Filler.fill(edit self, gap: Visit, calendar: Calendar, policy: Policy, now: T
     if Int(id) <= old @questions_sent + 1 {
       open_before(@questions, id) == open_before(old @questions, id)
     }
+  }
+
+  claim if result is some(message) { @is_first_to_ask(message) }
+  claim if result is some(message) and message.kind == :offer and message.plan.move is some(move) {
+    (old self).has_consent(move)
   }
 
   claim if result is some(message) { is_well_timed(message, policy, now) }
@@ -460,7 +551,20 @@ fn Filler.release_neighbors(edit self) -> List<Message> {
     open_before(@questions, id) == open_before(old @questions, id)
   }
 
-  claim every message in result { not message.asks() }
+  claim every message in result {
+    not message.asks()
+      and not @is_pending(message)
+      and any question in old @questions { question.state == :agreed and question.matches(message) }
+  }
+
+  claim every text: Message {
+    if @is_pending(text) { (old self).is_pending(text) }
+  }
+
+  claim every question in old @questions {
+    if question.state == :agreed { @still_needs(question) or is_withdrawn_in(result, question) }
+  }
+
   claim every plan: Plan {
     if (old self).is_known_passed_up(plan) { @is_known_passed_up(plan) }
   }
@@ -469,13 +573,30 @@ fn Filler.release_neighbors(edit self) -> List<Message> {
     if question.state == :open { @questions.has(question) }
   }
 
+  claim every question in @questions {
+    if question.state == :open { (old @questions).has(question) }
+  }
+
   needed =
     @questions.filter(question => question.state == :open).map(question => question.plan.move)
   var messages = List<Message>()
-  for edit question in @questions {
+  for index, edit question in @questions {
+    invariant every at in 0..index {
+      before = (old @questions)[at]
+      if before.state == :agreed and not needed.has(before.plan.move) {
+        is_withdrawn_in(messages, before)
+      } else {
+        @questions[at] == before
+      }
+    }
+
     if question.state == :agreed and not needed.has(question.plan.move) {
       messages.push(question.withdraw())
     }
+  }
+
+  prove every move in needed {
+    any question in @questions { question.state == :open and question.plan.move == move }
   }
 
   messages
@@ -514,6 +635,11 @@ fn Filler.forget_the_past(edit self, now: Time) {
 
   claim every question in old @questions {
     if now < question.expires { @questions.has(question) }
+  }
+
+  claim every question in @questions { (old @questions).has(question) }
+  claim every question in old @questions {
+    if question.topic == :move and (old self).still_needs(question) { @still_needs(question) }
   }
 
   @gaps.retain(gap => now < gap.span().end)
