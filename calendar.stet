@@ -158,13 +158,13 @@ pub proof fn part_decides_visit(
   match move {
     none => {
       prove part.booked_after(none) == overlapping(whole.booked_after(none), span)
+
+      // The bookings that the part leaves out are all outside the span.
       distant_visits_take_no_room(visit, span, whole.booked_after(none), held, whole.chairs)
     }
     some(made) => {
       rest = [made.visit()] + held
       part_keeps_who_stays(whole.bookings, span, made)
-      prove part.booked_after(move) + held == overlapping(whole.staying_put(made), span) + rest
-      prove whole.booked_after(move) + held == whole.staying_put(made) + rest
       distant_visits_take_no_room(visit, span, whole.staying_put(made), rest, whole.chairs)
     }
   }

@@ -141,18 +141,4 @@ pub proof fn distant_visits_take_no_room(
   prove every time in span.start..span.end {
     chairs_needed(booked, time) == chairs_needed(near, time)
   }
-
-  prove every time in span.start..span.end {
-    hands_needed(booked, visit.stylist, time) == hands_needed(near, visit.stylist, time)
-  }
-
-  prove always_has_chair(visit, booked + rest, chairs)
-  prove always_has_stylist(visit, booked + rest)
-  prove every other in booked {
-    if other.is_seated_with(visit) { near.has(other) }
-  }
-
-  prove is_never_elsewhere(visit, near)
-  prove is_never_elsewhere(visit, rest)
-  prove is_never_elsewhere(visit, booked)
 }

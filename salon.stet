@@ -792,8 +792,6 @@ export fn Filler.reply(edit self, reply: Reply, calendar: Calendar, now: Time) -
   index =
     @questions.find_where(question => question.is_answered_by(reply)) else return :unknown_question
   question = @questions[index]
-  prove asked == question
-  prove if question.topic == :offer { reply.from == question.plan.request.client }
   if question.state == :confirmed { return :already_booked }
 
   if reply.answer == :no {

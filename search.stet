@@ -80,7 +80,8 @@ pub fn Search.best_plan(self, calendar: Calendar, requests: [Request]) -> Plan? 
   prove @is_for(best.plan.request, setting, best.plan)
   prove best.plan.request.service.seconds() <= longest
   prove best.plan.fills(@gap)
-  prove best.plan.visit().overlaps(@gap)
+
+  // So the bookings that the search didn't look at can't be in its way.
   prove best.plan.visit().is_inside(reach)
   proof part_decides_visit(nearby, calendar, reach, best.plan.visit(), best.plan.move, @held)
   best.plan

@@ -69,8 +69,6 @@ pub fn Visit.span(self) -> Span {
 pub fn Visit.overlaps(self, other: Visit) -> Bool {
   claim result == @is_seated_with(other)
 
-  spec first = max(@start, other.start)
-  prove if @span().overlaps(other.span()) { @is_seated_at(first) and other.is_seated_at(first) }
   @span().overlaps(other.span())
 }
 
