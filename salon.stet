@@ -73,7 +73,7 @@ export fn Filler.save(self) -> Text {
   json.encode(self)
 }
 
-// Returns none unless `saved` is a whole filler, whose question ids rise and are within its count.
+// Returns none unless `saved` is a whole filler that meets the claims above.
 export fn Filler.restore(saved: [u8]) -> Filler? { json.try_decode<Filler>(try saved.utf8()) }
 
 export fn default_policy() -> Policy { Policy {} }
@@ -105,6 +105,7 @@ export fn Filler.advance(
   policy: Policy,
   now: Time,
 ) -> List<Message> {
+  // Each question **can be taken up,** by its client and by the salon.
   claim every message in result { is_well_timed(message, policy, now) }
   claim every message in result { is_suitable(message, old @requests, old @gaps, policy) }
   claim every message in result {
@@ -144,9 +145,7 @@ export fn Filler.advance(
   claim every message in result { @is_first_to_ask(message) }
 
   // The waiting client hears nothing until they've agreed.
-  claim every message in result {
-    if message.kind == :offer and message.plan.move is some(move) { (old self).has_consent(move) }
-  }
+  claim every message in result { (old self).has_consent_for(message) }
 
   // One who agreed hears back, unless an open question still needs their move.
   claim every question in old @questions {
@@ -168,77 +167,47 @@ export fn Filler.advance(
     }
   }
 
-  var messages = @close_questions(calendar, now)
-  spec closed = self
-  spec withdrawals = messages
-  for gap in copy @gaps {
-    invariant every plan: Plan {
-      if (old self).is_passed_up(plan, now) {
-        @is_known_passed_up(plan) and every message in messages { not asks_again(message, plan) }
-      }
-    }
-
-    invariant every move: Move {
-      if @has_consent(move) { (old self).has_consent(move) }
-    }
-
-    invariant every message in messages {
-      if message.asks() {
-        Int(message.question) > old @questions_sent and @awaits_reply_to(message)
-      }
-    }
-
-    invariant every question in @questions {
-      Int(question.id) <= old @questions_sent or is_asked_in(messages, question)
-    }
-
-    invariant @has_none_overdue(now)
-    invariant every message in messages {
-      if message.asks() { @has_room_for(message, calendar) }
-    }
-
-    invariant every message in messages { @is_first_to_ask(message) }
-    invariant every message in messages { message.asks() or withdrawals.has(message) }
-    invariant every question in @questions {
-      closed.questions.has(question)
-        or question.state == :open and Int(question.id) > closed.questions_sent
-    }
-
-    invariant every question in closed.questions { @questions.has(question) }
-    invariant every message in withdrawals { messages.has(message) }
-
-    if @fill(gap, calendar, policy, now) is some(message) { messages.push(message) }
-  }
-
-  prove every question in old @questions {
-    if question.state == :agreed { @questions.has(question) }
-  }
-
+  withdrawals = @close_questions(calendar, now)
+  openings = @fill_gaps(calendar, policy, now)
   spec filled = self
   releases = @release_neighbors()
   spec released = self
+  prove every question in old @questions {
+    if question.state == :agreed {
+      @still_needs(question) or is_withdrawn_in(releases, question)
+    }
+  }
+
   @forget_the_past(now)
   prove every question in filled.questions {
     if question.state == :open { @questions.has(question) }
   }
 
-  prove every message in messages {
-    if message.asks() { @awaits_reply_to(message) }
-  }
-
+  prove every message in openings { @awaits_reply_to(message) }
   prove every text: Message {
     if @is_pending(text) { released.is_pending(text) }
   }
 
   prove every message in withdrawals { not filled.is_pending(message) }
-  prove every question in old @questions {
-    if question.topic == :move and question.state == :agreed {
-      @still_needs(question) or is_withdrawn_in(releases, question)
-    }
-  }
+  withdrawals + openings + releases
+}
 
-  messages.append(releases)
-  messages
+// It's the earlier filler with a new open question for each text, and each of those is sound.
+spec fn Filler.has_opened(self, texts: [Message], earlier: Filler, calendar: Calendar) -> Bool {
+  every question in earlier.questions { @questions.has(question) }
+    and every question in @questions {
+      earlier.questions.has(question)
+        or question.state == :open
+          and Int(question.id) > earlier.questions_sent
+          and is_asked_in(texts, question)
+    }
+    and every text in texts {
+      text.asks()
+        and Int(text.question) > earlier.questions_sent
+        and @awaits_reply_to(text)
+        and @has_room_for(text, calendar)
+        and @is_first_to_ask(text)
+    }
 }
 
 // The text's plan fits the calendar, beside the plans of all the open questions that came before.
@@ -379,11 +348,12 @@ fn Filler.close_questions(edit self, calendar: Calendar, now: Time) -> List<Mess
     invariant @questions.size == (old @questions).size
     invariant every at in index..@questions.size { @questions[at] == (old @questions)[at] }
     invariant every at in 0..index {
-      if (old @questions)[at].state == :open and now < (old @questions)[at].expires {
-        if (old self).could_book((old @questions)[at], calendar, []) {
-          @questions[at] == (old @questions)[at]
+      before = (old @questions)[at]
+      if before.state == :open and now < before.expires {
+        if (old self).could_book(before, calendar, []) {
+          @questions[at] == before
         } else {
-          is_withdrawn_in(messages, (old @questions)[at])
+          is_withdrawn_in(messages, before)
         }
       }
     }
@@ -425,6 +395,40 @@ spec fn Filler.has_asked(self, id: BookingId) -> Bool {
   }
 }
 
+fn Filler.fill_gaps(edit self, calendar: Calendar, policy: Policy, now: Time) -> List<Message> {
+  proved require @has_none_overdue(now)
+  claim @has_none_overdue(now) and @has_opened(result, old self, calendar)
+  claim every message in result {
+    is_well_timed(message, policy, now)
+      and is_suitable(message, @requests, @gaps, policy)
+      and (old self).has_consent_for(message)
+  }
+
+  claim every plan: Plan {
+    if (old self).is_known_passed_up(plan) {
+      every message in result { not asks_again(message, plan) }
+    }
+  }
+
+  var messages = List<Message>()
+  for gap in copy @gaps {
+    invariant @has_none_overdue(now) and @has_opened(messages, old self, calendar)
+    invariant every plan: Plan {
+      if (old self).is_known_passed_up(plan) {
+        @is_known_passed_up(plan) and every message in messages { not asks_again(message, plan) }
+      }
+    }
+
+    if @fill(gap, calendar, policy, now) is some(message) { messages.push(message) }
+  }
+
+  messages
+}
+
+spec fn Filler.has_consent_for(self, text: Message) -> Bool {
+  if text.kind == :offer and text.plan.move is some(move) { @has_consent(move) }
+}
+
 // Asks the next question about a gap. They go one at a time, so that a short service doesn't break
 // up the gap while a long one may still take it.
 fn Filler.fill(edit self, gap: Visit, calendar: Calendar, policy: Policy, now: Time) -> Message? {
@@ -441,10 +445,7 @@ fn Filler.fill(edit self, gap: Visit, calendar: Calendar, policy: Policy, now: T
   }
 
   claim if result is some(message) { @is_first_to_ask(message) }
-  claim if result is some(message) and message.kind == :offer and message.plan.move is some(move) {
-    (old self).has_consent(move)
-  }
-
+  claim if result is some(message) { (old self).has_consent_for(message) }
   claim if result is some(message) { is_well_timed(message, policy, now) }
   claim if result is some(message) { is_suitable(message, @requests, @gaps, policy) }
   claim every plan: Plan {
@@ -455,7 +456,6 @@ fn Filler.fill(edit self, gap: Visit, calendar: Calendar, policy: Policy, now: T
 
   claim if result is some(message) {
     message.asks()
-      and Int(message.question) > old @questions_sent
       and @questions.last() is some(question)
       and @questions == old @questions + [question]
       and question.state == :open
