@@ -3,6 +3,8 @@
 
 must only panic explicitly
 
+part terms
+
 import json { Json }
 import ./calendar { BookingId, Calendar, Move }
 import ./plan { Plan, Policy, Request, RequestId }
@@ -48,15 +50,6 @@ pub type Filler {
       if (old self).is_passed_up(plan, now) { @is_passed_up(plan, now) }
     }
   }
-
-// The count hasn't gone back, and each question is either one of the earlier filler's, in which
-// only the state may have changed, or has an id that it hadn't used.
-spec fn Filler.keeps_ids_of(self, earlier: Filler) -> Bool {
-  @questions_sent >= earlier.questions_sent and every question in @questions {
-    Int(question.id) > earlier.questions_sent
-      or any other in earlier.questions { question.is_same_as(other) }
-  }
-}
 
 export fn Filler.new() -> Filler {
   claim every move: Move { not result.has_consent(move) }
@@ -192,127 +185,6 @@ export fn Filler.advance(
   withdrawals + openings + releases
 }
 
-// It's the earlier filler with a new open question for each text, and each of those is sound.
-spec fn Filler.has_opened(self, texts: [Message], earlier: Filler, calendar: Calendar) -> Bool {
-  every question in earlier.questions { @questions.has(question) }
-    and every question in @questions {
-      earlier.questions.has(question)
-        or question.state == :open
-          and Int(question.id) > earlier.questions_sent
-          and is_asked_in(texts, question)
-    }
-    and every text in texts {
-      text.asks()
-        and Int(text.question) > earlier.questions_sent
-        and @awaits_reply_to(text)
-        and @has_room_for(text, calendar)
-        and @is_first_to_ask(text)
-    }
-}
-
-// The text's plan fits the calendar, beside the plans of all the open questions that came before.
-spec fn Filler.has_room_for(self, text: Message, calendar: Calendar) -> Bool {
-  held = open_before(@questions, text.question).flat_map(question => question.plan.visits())
-  calendar.fits(text.plan.visit(), text.plan.move, held)
-}
-
-spec fn open_before(questions: [Question], id: QuestionId) -> [Question] {
-  questions.filter(question => question.state == :open and Int(question.id) < Int(id))
-}
-
-spec fn Filler.has_none_overdue(self, now: Time) -> Bool {
-  every question in @questions { question.state != :open or now < question.expires }
-}
-
-spec fn Filler.awaits_reply_to(self, text: Message) -> Bool {
-  any question in @questions { question.state == :open and question.matches(text) }
-}
-
-spec fn Filler.is_pending(self, text: Message) -> Bool {
-  any question in @questions { question.state is :open | :agreed and question.matches(text) }
-}
-
-spec fn Filler.is_first_to_ask(self, text: Message) -> Bool {
-  every question in @questions {
-    if text.kind == :move_request
-        and question.topic == :move
-        and Int(question.id) < Int(text.question) {
-      question.plan.move?.booking.id != text.plan.move?.booking.id
-    }
-  }
-}
-
-spec fn Filler.still_needs(self, consent: Question) -> Bool {
-  @questions.has(consent) and any question in @questions {
-    question.state == :open and question.plan.move == consent.plan.move
-  }
-}
-
-spec fn is_asked_in(texts: [Message], question: Question) -> Bool {
-  any text in texts { text.asks() and question.matches(text) }
-}
-
-spec fn is_withdrawn_in(texts: [Message], question: Question) -> Bool {
-  any text in texts { not text.asks() and question.matches(text) }
-}
-
-// The client is still waiting, the plan fits, and an offer has the consent that it needs.
-spec fn Filler.could_book(self, question: Question, calendar: Calendar, held: [Visit]) -> Bool {
-  plan = question.plan
-  @requests.has(plan.request)
-    and calendar.fits(plan.visit(), plan.move, held)
-    and if question.topic == :offer and plan.move is some(move) { @has_consent(move) }
-}
-
-// A question expires when the policy says, and a yes at its last moment leaves time to travel.
-spec fn is_well_timed(message: Message, policy: Policy, now: Time) -> Bool {
-  opaque
-  if message.asks() {
-    policy.time_for_question(message.plan, message.kind == :move_request, now)
-        == message.expires - now
-      and policy.min_reply * 60 <= message.expires - now <= policy.max_reply * 60
-      and message.plan.leaves_travel_time(message.expires)
-  }
-}
-
-// A question is about a visit that a waiting client wants, and that helps to fill a gap. Any move
-// is slight, and is asked only of someone who may be asked. Nobody gets a time that they canceled.
-spec fn is_suitable(message: Message, requests: [Request], gaps: [Visit], policy: Policy) -> Bool {
-  opaque
-  plan = message.plan
-  if message.asks() {
-    requests.has(plan.request)
-      and plan.is_wanted()
-      and any gap in gaps { plan.fills(gap) }
-      and is_never_elsewhere(plan.visit(), gaps)
-      and if plan.move is some(move) {
-        policy.is_slight(move)
-          and is_never_elsewhere(move.visit(), gaps)
-          and (message.kind == :offer or move.booking.may_ask)
-      }
-  }
-}
-
-// The plan was offered, and its client has said no, or let the offer expire.
-spec fn Filler.is_passed_up(self, plan: Plan, now: Time) -> Bool {
-  @still_passed_up.has(plan) or any question in @questions {
-    question.topic == :offer
-      and question.plan == plan
-      and (question.state is :declined | :lapsed
-        or question.state == :open and question.expires <= now)
-  }
-}
-
-// The same, leaving out the expired offers that haven't been closed yet.
-spec fn Filler.is_known_passed_up(self, plan: Plan) -> Bool {
-  @still_passed_up.has(plan)
-    or any question in @questions { question.is_passed_up() and question.plan == plan }
-}
-
-spec fn asks_again(message: Message, plan: Plan) -> Bool {
-  message.asks() and message.plan.repeats(plan)
-}
-
 fn Filler.close_questions(edit self, calendar: Calendar, now: Time) -> List<Message> {
   claim every message in result {
     not message.asks() and (old self).is_pending(message) and not @is_pending(message)
@@ -389,12 +261,6 @@ fn Filler.has_consent(self, move: Move) -> Bool {
   @questions.any(question => question.is_consent_to(move))
 }
 
-spec fn Filler.has_asked(self, id: BookingId) -> Bool {
-  any question in @questions {
-    question.topic == :move and question.plan.move?.booking.id == id
-  }
-}
-
 fn Filler.fill_gaps(edit self, calendar: Calendar, policy: Policy, now: Time) -> List<Message> {
   proved require @has_none_overdue(now)
   claim @has_none_overdue(now) and @has_opened(result, old self, calendar)
@@ -423,10 +289,6 @@ fn Filler.fill_gaps(edit self, calendar: Calendar, policy: Policy, now: Time) ->
   }
 
   messages
-}
-
-spec fn Filler.has_consent_for(self, text: Message) -> Bool {
-  if text.kind == :offer and text.plan.move is some(move) { @has_consent(move) }
 }
 
 // Asks the next question about a gap. They go one at a time, so that a short service doesn't break
@@ -602,17 +464,6 @@ fn Filler.release_neighbors(edit self) -> List<Message> {
   messages
 }
 
-// The visits that open questions have promised, apart from those that fit one client in.
-spec fn promised(questions: [Question], now: Time, except: ClientId?) -> [Visit] {
-  questions
-    .filter(
-      question => question.state == :open
-        and now < question.expires
-        and question.plan.request.client != except
-    )
-    .flat_map(question => question.plan.visits())
-}
-
 fn Filler.held_visits(self, now: Time, except: ClientId?) -> List<Visit> {
   claim result == promised(@questions, now, except)
 
@@ -655,18 +506,6 @@ fn Filler.forget_the_past(edit self, now: Time) {
   @questions.retain(question => question.still_counts(@gaps, now))
 }
 
-proof fn counting_keeps_the_open(questions: [Question], gaps: [Visit], now: Time) {
-  require gaps.size <= 1 << 48
-  require every question in questions {
-    question.state != :open or question.still_counts(gaps, now)
-  }
-
-  claim every id: QuestionId {
-    open_before(questions.filter(question => question.still_counts(gaps, now)), id)
-      == open_before(questions, id)
-  }
-}
-
 pub type Outcome =
   // The service has to put this plan in its calendar before it calls again.
   | booked(Plan)
@@ -681,10 +520,6 @@ pub type Outcome =
   | unavailable
   // No such question was sent to this client, or its gap is over.
   | unknown_question
-
-spec fn Filler.answered_by(self, reply: Reply) -> Question? {
-  @questions.first_where(question => question.is_answered_by(reply))
-}
 
 // A reply answers the question whose **text** it names, and only if that text went to its sender.
 pub proof fn reply_answers_its_text(filler: Filler, reply: Reply, text: Message) {

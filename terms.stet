@@ -1,0 +1,170 @@
+// The terms that salon.stet's claims are worded in, and a lemma about them. None of this runs.
+
+part of salon
+
+// The count hasn't gone back, and each question is either one of the earlier filler's, in which
+// only the state may have changed, or has an id that it hadn't used.
+spec fn Filler.keeps_ids_of(self, earlier: Filler) -> Bool {
+  @questions_sent >= earlier.questions_sent and every question in @questions {
+    Int(question.id) > earlier.questions_sent
+      or any other in earlier.questions { question.is_same_as(other) }
+  }
+}
+
+spec fn Filler.answered_by(self, reply: Reply) -> Question? {
+  @questions.first_where(question => question.is_answered_by(reply))
+}
+
+spec fn Filler.awaits_reply_to(self, text: Message) -> Bool {
+  any question in @questions { question.state == :open and question.matches(text) }
+}
+
+spec fn Filler.is_pending(self, text: Message) -> Bool {
+  any question in @questions { question.state is :open | :agreed and question.matches(text) }
+}
+
+spec fn is_asked_in(texts: [Message], question: Question) -> Bool {
+  any text in texts { text.asks() and question.matches(text) }
+}
+
+spec fn is_withdrawn_in(texts: [Message], question: Question) -> Bool {
+  any text in texts { not text.asks() and question.matches(text) }
+}
+
+// A question expires when the policy says, and a yes at its last moment leaves time to travel.
+spec fn is_well_timed(message: Message, policy: Policy, now: Time) -> Bool {
+  opaque
+  if message.asks() {
+    policy.time_for_question(message.plan, message.kind == :move_request, now)
+        == message.expires - now
+      and policy.min_reply * 60 <= message.expires - now <= policy.max_reply * 60
+      and message.plan.leaves_travel_time(message.expires)
+  }
+}
+
+// A question is about a visit that a waiting client wants, and that helps to fill a gap. Any move
+// is slight, and is asked only of someone who may be asked. Nobody gets a time that they canceled.
+spec fn is_suitable(message: Message, requests: [Request], gaps: [Visit], policy: Policy) -> Bool {
+  opaque
+  plan = message.plan
+  if message.asks() {
+    requests.has(plan.request)
+      and plan.is_wanted()
+      and any gap in gaps { plan.fills(gap) }
+      and is_never_elsewhere(plan.visit(), gaps)
+      and if plan.move is some(move) {
+        policy.is_slight(move)
+          and is_never_elsewhere(move.visit(), gaps)
+          and (message.kind == :offer or move.booking.may_ask)
+      }
+  }
+}
+
+// The text's plan fits the calendar, beside the plans of all the open questions that came before.
+spec fn Filler.has_room_for(self, text: Message, calendar: Calendar) -> Bool {
+  held = open_before(@questions, text.question).flat_map(question => question.plan.visits())
+  calendar.fits(text.plan.visit(), text.plan.move, held)
+}
+
+spec fn open_before(questions: [Question], id: QuestionId) -> [Question] {
+  questions.filter(question => question.state == :open and Int(question.id) < Int(id))
+}
+
+// The client is still waiting, the plan fits, and an offer has the consent that it needs.
+spec fn Filler.could_book(self, question: Question, calendar: Calendar, held: [Visit]) -> Bool {
+  plan = question.plan
+  @requests.has(plan.request)
+    and calendar.fits(plan.visit(), plan.move, held)
+    and if question.topic == :offer and plan.move is some(move) { @has_consent(move) }
+}
+
+// The visits that open questions have promised, apart from those that fit one client in.
+spec fn promised(questions: [Question], now: Time, except: ClientId?) -> [Visit] {
+  questions
+    .filter(
+      question => question.state == :open
+        and now < question.expires
+        and question.plan.request.client != except
+    )
+    .flat_map(question => question.plan.visits())
+}
+
+spec fn Filler.has_consent_for(self, text: Message) -> Bool {
+  if text.kind == :offer and text.plan.move is some(move) { @has_consent(move) }
+}
+
+spec fn Filler.has_asked(self, id: BookingId) -> Bool {
+  any question in @questions {
+    question.topic == :move and question.plan.move?.booking.id == id
+  }
+}
+
+spec fn Filler.is_first_to_ask(self, text: Message) -> Bool {
+  every question in @questions {
+    if text.kind == :move_request
+        and question.topic == :move
+        and Int(question.id) < Int(text.question) {
+      question.plan.move?.booking.id != text.plan.move?.booking.id
+    }
+  }
+}
+
+spec fn Filler.still_needs(self, consent: Question) -> Bool {
+  @questions.has(consent) and any question in @questions {
+    question.state == :open and question.plan.move == consent.plan.move
+  }
+}
+
+// The plan was offered, and its client has said no, or let the offer expire.
+spec fn Filler.is_passed_up(self, plan: Plan, now: Time) -> Bool {
+  @still_passed_up.has(plan) or any question in @questions {
+    question.topic == :offer
+      and question.plan == plan
+      and (question.state is :declined | :lapsed
+        or question.state == :open and question.expires <= now)
+  }
+}
+
+// The same, leaving out the expired offers that haven't been closed yet.
+spec fn Filler.is_known_passed_up(self, plan: Plan) -> Bool {
+  @still_passed_up.has(plan)
+    or any question in @questions { question.is_passed_up() and question.plan == plan }
+}
+
+spec fn asks_again(message: Message, plan: Plan) -> Bool {
+  message.asks() and message.plan.repeats(plan)
+}
+
+spec fn Filler.has_none_overdue(self, now: Time) -> Bool {
+  every question in @questions { question.state != :open or now < question.expires }
+}
+
+// It's the earlier filler with a new open question for each text, and each of those is sound.
+spec fn Filler.has_opened(self, texts: [Message], earlier: Filler, calendar: Calendar) -> Bool {
+  every question in earlier.questions { @questions.has(question) }
+    and every question in @questions {
+      earlier.questions.has(question)
+        or question.state == :open
+          and Int(question.id) > earlier.questions_sent
+          and is_asked_in(texts, question)
+    }
+    and every text in texts {
+      text.asks()
+        and Int(text.question) > earlier.questions_sent
+        and @awaits_reply_to(text)
+        and @has_room_for(text, calendar)
+        and @is_first_to_ask(text)
+    }
+}
+
+proof fn counting_keeps_the_open(questions: [Question], gaps: [Visit], now: Time) {
+  require gaps.size <= 1 << 48
+  require every question in questions {
+    question.state != :open or question.still_counts(gaps, now)
+  }
+
+  claim every id: QuestionId {
+    open_before(questions.filter(question => question.still_counts(gaps, now)), id)
+      == open_before(questions, id)
+  }
+}
