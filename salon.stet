@@ -38,6 +38,7 @@ pub type Filler {
   // Each visit starts before its gap is over, so an open question is never forgotten.
   claim every question in @questions { question.plan.start < question.gap.span().end }
   claim every pub method except [advance, reply] { @questions == old @questions }
+  claim every pub method except [advance, add_cancellation] { @gaps == old @gaps }
   // **Consent** only ever comes from a reply.
   claim every method except [reply] {
     every move: Move {
@@ -73,6 +74,9 @@ export fn default_policy() -> Policy { Policy {} }
 
 // Puts a request on the waiting list. If its id is there already, it takes that one's place.
 export fn Filler.add_request(edit self, take request: Request) {
+  claim @requests.has(old request)
+  claim every other in old @requests { other.id == (old request).id or @requests.has(other) }
+
   match @requests.find_where(other => other.id == request.id) {
     some(index) => @requests[index] = request
     none => @requests.push(request)
@@ -80,11 +84,18 @@ export fn Filler.add_request(edit self, take request: Request) {
 }
 
 export fn Filler.remove_request(edit self, id: RequestId) {
+  claim every request: Request {
+    @requests.has(request) == (request.id != id and (old @requests).has(request))
+  }
+
   @requests.retain(request => request.id != id)
 }
 
 // Reports a canceled visit, whose time is then offered until it has passed.
 export fn Filler.add_cancellation(edit self, take visit: Visit) {
+  claim every gap: Visit { @gaps.has(gap) == (gap == old visit or (old @gaps).has(gap)) }
+  claim @requests == old @requests
+
   @gaps.push_unique(visit)
   @gaps.sort_by(gap => gap.start)
 }
@@ -159,6 +170,13 @@ export fn Filler.advance(
       @is_passed_up(plan, now)
     }
   }
+
+  // **Nobody drops off the list** while they have a window left, and no gap goes before it's over.
+  claim every request in old @requests {
+    @requests.has(request) == any window in request.windows { now < window.end }
+  }
+
+  claim every gap in old @gaps { @gaps.has(gap) == (now < gap.span().end) }
 
   withdrawals = @close_questions(calendar, now)
   openings = @fill_gaps(calendar, policy, now)
@@ -580,6 +598,11 @@ export fn Filler.reply(edit self, reply: Reply, calendar: Calendar, now: Time) -
       and asked?.plan == plan
       and (old @requests).has(plan.request)
       and not @requests.has(plan.request)
+  }
+
+  // Nothing else takes anyone off the list.
+  claim every request in old @requests {
+    @requests.has(request) or result is :booked(plan) and plan.request.id == request.id
   }
 
   // A **yes is honored** if it's in time, unless something that the offer depends on has changed.
