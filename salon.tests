@@ -85,6 +85,12 @@ test "a client has one offer at a time, for the earliest gap first" {
   expect filler.advance(day_with([]), Policy {}, at(9)).map(offer => offer.plan.start) == [at(11)]
 }
 
+test "two cancellations that overlap are offered to one client at a time" {
+  var filler = filler_with([request_of(1, trim()), request_of(2, trim())])
+  filler.add_cancellation(visit_of(8, at(15, 30), cut()))
+  expect filler.texts(at(9)) == [(:offer, 1)]
+}
+
 test "the last chair isn't offered twice" {
   var filler =
     filler_with([request_of(1, color()), Request { ..request_of(2, cut()), stylists: [bea] }])
@@ -228,6 +234,29 @@ test "a neighbor who says no, or nothing, isn't asked again" {
   }
 
   expect filler.texts(at(11), [neighbor()]) == [(:offer, 3)]
+}
+
+test "a neighbor who said no isn't asked for another gap, once the first is over" {
+  bookings = [Booking { ..booking_of(5, at(16, 30), cut()), travel: 0 }]
+  var filler = filler_with([Request { ..long_request(1), service: service([160]) }])
+  was_asked = each(true, false)
+  if was_asked {
+    expect filler.texts(at(9), bookings) == [(:move_request, 5)]
+    expect filler.answer(1, 5, :no, at(9), bookings) == :declined
+  }
+
+  expect filler.texts(at(16), bookings) == []
+  filler.add_cancellation(visit_of(8, at(17, 15), cut()))
+  filler.add_request(request_of(2, service([55])))
+  expect filler.texts(at(16), bookings) == if was_asked { [] } else { [(:move_request, 5)] }
+}
+
+test "a second neighbor isn't asked while the first one's yes will do" {
+  bookings = [booking_of(4, at(13, 15), cut()), neighbor()]
+  var filler = filler_with_consent([long_request(1)])
+  filler.add_request(request_of(2, service([125])))
+  expect filler.answer(2, 1, :no, at(9), bookings) == :declined
+  expect filler.texts(at(9), bookings) == [(:offer, 2)]
 }
 
 test "a neighbor can take their yes back" {
