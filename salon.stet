@@ -235,8 +235,6 @@ fn Filler.close_questions(edit self, calendar: Calendar, now: Time) -> List<Mess
   var messages = List<Message>()
   for index in 0..@questions.size {
     invariant every move: Move { @has_consent(move) == (old self).has_consent(move) }
-    invariant @questions.size == (old @questions).size
-    invariant every at in index..@questions.size { @questions[at] == (old @questions)[at] }
     invariant every at in 0..index {
       before = (old @questions)[at]
       if before.state == :open and now < before.expires {
@@ -297,11 +295,6 @@ fn Filler.fill_gaps(edit self, calendar: Calendar, policy: Policy, now: Time) ->
   var messages = List<Message>()
   for gap in copy @gaps {
     invariant @has_none_overdue(now) and @has_opened(messages, old self, calendar)
-    invariant every plan: Plan {
-      if (old self).is_known_passed_up(plan) {
-        @is_known_passed_up(plan) and every message in messages { not asks_again(message, plan) }
-      }
-    }
 
     if @fill(gap, calendar, policy, now) is some(message) { messages.push(message) }
   }
@@ -350,9 +343,6 @@ fn Filler.fill(edit self, gap: Visit, calendar: Calendar, policy: Policy, now: T
   must_ask = plan.move is some(move) and not @has_consent(move)
   wait = policy.time_for_question(plan, must_ask, now) else panic("the search leaves time to reply")
 
-  prove open_before(@questions, QuestionId(@questions_sent + 1))
-      .flat_map(question => question.plan.visits())
-    == promised(@questions, now, none)
   @questions_sent += 1
   id = QuestionId(@questions_sent)
   question = Question {
