@@ -4,6 +4,11 @@
 - **Are two cancellations that overlap the same gap?** Here they are, if they have the same stylist,
   as when a booking that filled a gap is canceled in turn. So a client who passes up a time in one
   isn't offered the other, unless it's reported after the first is over.
+- **Is "nearer", in rule 6, measured to when the client has to set out?** Here it is, so that rule 4
+  holds. So an offer of a later gap can expire first, if its client or its neighbor has to leave
+  home sooner. Two offers that are both at the policy's shortest or longest time expire together.
+- **May a booking that the desk has put off be asked to move again?** Here it may, once the time
+  that it was asked about has passed and that gap is over. The service can prevent it with `MayAsk`.
 
 ## Rules that must always hold
 1. My stylist is never given two hands-on stages at once.
@@ -15,10 +20,11 @@
 7. Once I've passed up a time with a stylist, I'm not offered any part of it with that stylist again
    for the same request.
 8. Passing up one time doesn't cost me a different time in another gap.
+9. My reply answers the text that I was sent, and no other question.
 
 ## Other rules
 - A late yes is honored if the time is still free, isn't on offer to someone else, and the client
-  can still get there.
+  can still get there. An open question for another of their own requests gives way to it.
 - The salon has one pool of chairs, and any client can use any of them.
 - A gap is filled only with work for the stylist who lost it.
 - A whole visit has to be inside one shift, so color can't develop over a stylist's break.
@@ -48,3 +54,5 @@
 - A neighbor's late yes counts, if there's still time to travel.
 - A service has a hands-on stage, and its stages are whole minutes with no breaks between them. A
   service, a journey and each of the policy's times are at most a day, which bounds the search.
+- A save is refused if its question ids don't rise, or aren't from 1 to its count of questions
+  sent, or if a question's visit would start once its gap is over.

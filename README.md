@@ -78,23 +78,49 @@ Whenever a yes is booked, on time or late, these hold for the calendar and the t
 - The yes came from the client who's booked, for the plan of the offer that it names, and their
   request leaves the waiting list.
 
-Every offer, and every request to move, expires early enough to leave time to travel, and within the
-policy's limits. Sent later, the same question never gets longer to reply in.
+A yes in time is booked just when the request is still on the list, any move still has consent, and
+the plan fits. A plan fits if its visit and any moved one are each inside a shift, have their
+stylist's hands and a chair whenever they need them, and put no client in two places at once. A late
+yes also needs time to travel, and has to fit beside the open questions for other waiting clients.
+
+When an offer or a request to move is sent:
+- It fits the calendar, beside all the questions that are open already. It's for a request on the
+  list, with one of its stylists and in one of its windows, and has hands-on work in a gap. Nobody
+  would get a time that they canceled.
+- Its move is within the policy's limit. A neighbor is asked only if their booking allows it, and no
+  earlier question about that booking is remembered. The offer goes out only once they've agreed.
+- It expires early enough to leave time to travel. The time to reply is a quarter of what's left
+  before anyone has to set out, within the policy's limits. For a neighbor, the shortest time to
+  reply is first kept back for the offer.
+- So of two offers sent together, the one that someone has to set out for first never expires later.
+  If that's by a minute or more it expires sooner, unless both are at the same limit.
+
+Each text has the id, plan and expiry of its stored question, and goes to the client whose answer it
+needs. A reply answers that question only if it names that id and comes from that client. A question
+stays open until it's answered or expires, unless it can no longer be booked, and then `Advance`
+tells its client. A neighbor who agreed is told when no open question needs their move any more,
+unless they've said no or been moved.
+
+No two questions share an id, and none is used again. `Restore` refuses a save whose ids repeat or
+are beyond its count. It can't tell that a save is an old one.
 
 Once a client has said no to an offer or let it expire, no offer or request to move is for any part
 of that visit's time, with that stylist and for the same request. That lasts until the visit would
-have ended, unless their own late yes to it is booked or finds it unavailable.
+have ended, unless their own late yes to it is booked or finds it unavailable. A request stays on
+the list until it's booked, changed or removed, or its last window ends, and a gap until it's over.
 
 ## What's only tested
-- That gaps get filled at all, and by the best plan. The search is compared with one that tries
-  every client, start and move, on 1,000 random days.
+- That gaps get filled at all, and by the best plan, on the policy's steps. The search is compared
+  with one that tries every client, start and move, on 2,000 random days. Half of them have breaks,
+  odd times and a drawn policy.
 - That a client who passes up an offer isn't offered the same gap again, and gets the best of the
-  times that remain in other gaps. That's compared with the same search, on 150 random days.
-- That what's offered fits the calendar, the shift, the client's wishes and the other open offers,
-  that a yes in time is honored, and that moves are slight.
-- That each text matches the question that's stored for it, that an open question is kept until
-  it's closed, that no neighbor is asked twice, and that one who agreed hears back. Random days with
-  late replies and restarts watch for these.
+  times that remain in other gaps. That's compared with the same search, on 300 random days.
+- That a gap and a client each have one offer at a time, and that everyone with an open question
+  could say yes together, unless the desk has taken the room.
+- That a closed question is remembered for long enough to honor a late yes, to keep a no final, and
+  not to ask a neighbor twice.
+- The rules together, as clients see them, on 160 random days with late replies, restarts, changing
+  policies, and requests that change, go or share a client.
 - All the Go code, including many replies at once.
 
 That the search left time to reply is checked on every call.
