@@ -139,6 +139,18 @@ test "only the client who was asked can reply, and only once" {
   expect filler.answer(1, 1, each(:yes, :no), at(9)) == :already_booked
 }
 
+test "a client who has canceled the visit that they took isn't told that it's booked" {
+  var filler = filler_with([request_of(1, color()), request_of(2, color())])
+  expect filler.texts(at(9)) == [(:offer, 1)]
+  expect filler.answer(1, 1, :yes, at(9)) is :booked(_)
+  filler.add_cancellation(visit_of(1, at(14), color()))
+  expect filler.texts(at(10)) == [(:offer, 2)]
+  expect filler.answer(2, 2, :yes, at(10)) is :booked(_)
+
+  bookings = [booking_of(2, at(14), color())]
+  expect filler.answer(1, 1, each(:yes, :no), at(11), bookings) == :unavailable
+}
+
 test "a yes doesn't displace what the desk booked a moment before" {
   var filler = filler_with([request_of(1, cut())])
   expect filler.texts(at(9)) == [(:offer, 1)]
@@ -274,6 +286,17 @@ test "a yes doesn't cover a booking that has changed since" {
   changed = [booking_of(5, at(16), color())]
   expect filler.answer(2, 1, :yes, at(9), changed) == :unavailable
   expect filler.texts(at(9), changed) == [(:move_not_needed, 5)]
+}
+
+test "a neighbor whose booking the desk has put off isn't told that it stays where it was" {
+  var filler = filler_with([long_request(1)])
+  expect filler.texts(at(9), [neighbor()]) == [(:move_request, 5)]
+  now = each(at(9), at(11))
+  expect filler.texts(now, [neighbor()]) == []
+
+  bookings = [booking_of(5, at(17), cut()), booking_of(6, at(15, 30), cut())]
+  expect filler.answer(1, 5, :yes, now, bookings) == :unavailable
+  expect filler.texts(now, bookings) == []
 }
 
 test "a neighbor's yes serves the next client too, and they're told if nobody takes it" {
