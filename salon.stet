@@ -623,6 +623,13 @@ export fn Filler.reply(edit self, reply: Reply, calendar: Calendar, now: Time) -
     }
   }
 
+  // Nobody is told that they **have a booking** unless it's in the calendar.
+  claim (result == :already_booked)
+    == (asked is some(question) and question.state == :confirmed and is_kept(question, calendar))
+  claim if result == :agreed {
+    asked?.plan.move is some(move) and calendar.bookings.has(move.booking)
+  }
+
   // A no **passes up** an offer. Only a yes to an offer of that very plan can undo that.
   claim if reply.answer == :no and asked is some(offer) and offer.topic == :offer {
     offer.state == :confirmed or @is_passed_up(offer.plan, now)

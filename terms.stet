@@ -78,6 +78,18 @@ spec fn Filler.could_book(self, question: Question, calendar: Calendar, held: [V
     and if question.topic == :offer and plan.move is some(move) { @has_consent(move) }
 }
 
+// The client who was asked has a booking at the time that they were asked about.
+spec fn is_kept(question: Question, calendar: Calendar) -> Bool {
+  any booking in calendar.bookings {
+    if question.topic == :move and question.plan.move is some(move) {
+      booking.visit.client == move.booking.visit.client and booking.visit.start == move.start
+    } else {
+      booking.visit.client == question.plan.request.client
+        and booking.visit.start == question.plan.start
+    }
+  }
+}
+
 // The visits that open questions have promised, apart from those that fit one client in.
 spec fn promised(questions: [Question], now: Time, except: ClientId?) -> [Visit] {
   questions
