@@ -51,7 +51,10 @@
 - Each booking is asked to move at most once. The waiting client hears nothing until the neighbor
   agrees, and the neighbor moves only when a client is booked. Their yes serves later clients for
   whom the same move works, and they're told if nobody takes it.
-- A neighbor's late yes counts, if there's still time to travel.
+- A neighbor's late yes counts, if there's still time to travel. On time or late, their yes is
+  refused as unavailable if their booking has changed or gone.
+- Someone who replies again after their yes was booked is told so only while they have a booking
+  that starts at that time. If it's been canceled or moved since, the answer is that it's unavailable.
 - A service has a hands-on stage, and its stages are whole minutes with no breaks between them. A
   service, a journey and each of the policy's times are at most a day, which bounds the search.
 - A save is refused if its question ids don't rise, or aren't from 1 to its count of questions

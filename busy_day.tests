@@ -45,6 +45,8 @@ type World {
   declined: List<QuestionId> = [],
   // The questions that were withdrawn, or whose yes was booked or found unavailable.
   settled: List<QuestionId> = [],
+  // The questions whose yes was booked, including a neighbor's.
+  taken: List<QuestionId> = [],
   // The questions that expired, unless a late yes has since found their time unavailable.
   ignored: List<QuestionId> = [],
   // The moves that neighbors have said yes to, and are waiting to hear about.
@@ -299,6 +301,7 @@ fn World.reply(edit self, edit tally: Tally) {
       expect is_yes and message.kind == :offer and plan == message.plan
       @book(plan)
       @settled.push(message.question)
+      @taken.push(message.question)
       if @waiting.any(other => other.client == message.to) { tally.still_waiting += 1 }
       if is_in_time { tally.on_time += 1 } else { tally.late += 1 }
       if plan.move is not none { tally.moved += 1 }
@@ -308,7 +311,11 @@ fn World.reply(edit self, edit tally: Tally) {
       @willing.push_unique(message.plan.move else panic("there's no move to agree to"))
     }
     :unavailable => {
-      expect is_yes
+      expect if @taken.has(message.question) { not @has_time_in(message) } else { is_yes }
+      if message.kind == :move_request and not @settled.has(message.question) {
+        @willing.retain(move => move != message.plan.move)
+      }
+
       @settled.push(message.question)
       @ignored.retain(id => id != message.question)
       if @now >= message.expires { tally.late_refused += 1 }
@@ -317,15 +324,22 @@ fn World.reply(edit self, edit tally: Tally) {
       expect not is_yes
       @declined.push(message.question)
     }
-    :already_booked | :too_late | :unknown_question => expect not is_in_time
+    :already_booked => expect @taken.has(message.question) and @has_time_in(message)
+    :too_late | :unknown_question => expect not is_in_time
   }
+}
+
+// Returns whether the text's recipient is booked at the time that it asked them about.
+fn World.has_time_in(self, text: Message) -> Bool {
+  start = visits_of(text.plan)[if text.kind == :offer { 0 } else { 1 }].start
+  @day.bookings.any(booking => booking.visit.client == text.to and booking.visit.start == start)
 }
 
 // A late yes gives way to the open questions about other clients.
 fn World.should_honor(self, text: Message, is_in_time: Bool) -> Bool {
   if @declined.has(text.question) or @settled.has(text.question) { return false }
-  if text.kind == :move_request {
-    return @now < sets_out(text.plan) or @willing.any(move => move == text.plan.move)
+  if text.kind == :move_request and text.plan.move is some(move) {
+    return @day.bookings.has(move.booking) and (@now < sets_out(text.plan) or @willing.has(move))
   }
 
   rivals = @open_texts().map(open => open.plan).filter(plan => plan.request.client != text.to)
@@ -340,7 +354,10 @@ fn World.book(edit self, plan: Plan) {
     expect @willing.has(move) and @day.bookings.has(move.booking)
     @willing.retain(other => other != move)
     for sent in @sent {
-      if sent.kind == :move_request and sent.plan.move == move { @settled.push(sent.question) }
+      if sent.kind == :move_request and sent.plan.move == move {
+        @settled.push(sent.question)
+        @taken.push(sent.question)
+      }
     }
   }
 

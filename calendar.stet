@@ -5,7 +5,7 @@ must only panic explicitly
 import ./room {
   adding_does_no_harm, distant_visits_take_no_room, fits_among, has_room, is_no_worse, overlapping,
 }
-import ./visit { Minutes, Span, StylistId, Time, Visit }
+import ./visit { ClientId, Minutes, Span, StylistId, Time, Visit }
 
 pub type BookingId = distinct Int
 
@@ -63,6 +63,11 @@ pub fn Calendar.allows_move(self, move: Move, held: [Visit]) -> Bool {
 // Returns whether the booking's id names this booking, and no other.
 pub fn Calendar.has_exactly(self, booking: Booking) -> Bool {
   @bookings.has(booking) and @bookings.count(other => other.id == booking.id) == 1
+}
+
+// Returns whether the client has a booking that starts at this time.
+pub fn Calendar.expects(self, client: ClientId, start: Time) -> Bool {
+  @bookings.any(booking => booking.visit.client == client and booking.visit.start == start)
 }
 
 pub fn Calendar.is_in_shift(self, visit: Visit) -> Bool {

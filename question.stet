@@ -57,6 +57,9 @@ pub fn Question.recipient(self) -> ClientId {
   @asked_move()?.booking.visit.client else @plan.request.client
 }
 
+// Returns when the recipient would come, if the plan were booked.
+pub fn Question.recipient_start(self) -> Time { @asked_move()?.start else @plan.start }
+
 pub type Answer = yes | no
 pub data Reply { question: QuestionId, from: ClientId, answer: Answer }
 

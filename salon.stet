@@ -520,11 +520,11 @@ pub type Outcome =
   // A neighbor is willing to move. Their booking stays where it is until a plan is booked.
   | agreed
   | declined
-  // The plan is in the calendar already, and a reply can't change that.
+  // The client has the time that they said yes to, and a reply can't change that.
   | already_booked
   // There's no longer time to get to the salon.
   | too_late
-  // The time has gone, or the client is no longer waiting for it.
+  // The time has gone, the client is no longer waiting for it, or their booking has changed.
   | unavailable
   // No such question was sent to this client, or its gap is over.
   | unknown_question
@@ -612,12 +612,14 @@ export fn Filler.reply(edit self, reply: Reply, calendar: Calendar, now: Time) -
       }
   }
 
-  // A neighbor's yes counts, on time or late, if there's still time to travel.
+  // A neighbor's yes counts, on time or late, if their booking is unchanged and there's still time
+  // to travel.
   claim if asked is some(question)
       and question.topic == :move
       and question.plan.move is some(move) {
     if reply.answer == :yes
         and question.state is :open | :lapsed
+        and calendar.bookings.has(move.booking)
         and question.plan.leaves_travel_time(now + 1) {
       result == :agreed and @has_consent(move)
     }
@@ -647,7 +649,11 @@ export fn Filler.reply(edit self, reply: Reply, calendar: Calendar, now: Time) -
   index =
     @questions.find_where(question => question.is_answered_by(reply)) else return :unknown_question
   question = @questions[index]
-  if question.state == :confirmed { return :already_booked }
+  if question.state == :confirmed {
+    // The booking may have been canceled or put off since.
+    is_booked = calendar.expects(question.recipient(), question.recipient_start())
+    return if is_booked { :already_booked } else { :unavailable }
+  }
 
   if reply.answer == :no {
     if question.asked_move() is some(move) { @end_consent(move, :declined) }
@@ -655,8 +661,16 @@ export fn Filler.reply(edit self, reply: Reply, calendar: Calendar, now: Time) -
     return :declined
   }
 
-  if question.state is :declined | :withdrawn { return :unavailable }
-  if question.state == :agreed { return :agreed }
+  if question.asked_move() is some(move) and question.state is :open | :lapsed | :agreed {
+    if not calendar.bookings.has(move.booking) {
+      @questions[index].state = :withdrawn
+      return :unavailable
+    }
+
+    if question.state == :agreed { return :agreed }
+  }
+
+  if question.state is not :open | :lapsed { return :unavailable }
   if question.plan.time_left(now) <= 0 { return :too_late }
   if question.topic == :offer { return @book(index, calendar, now) }
 

@@ -136,7 +136,9 @@ test "only the client who was asked can reply, and only once" {
   expect filler.answer(1, 2, :yes, at(9)) == :unknown_question
   expect filler.answer(2, 1, :yes, at(9)) == :unknown_question
   expect filler.answer(1, 1, :yes, at(9)) is :booked(_)
-  expect filler.answer(1, 1, each(:yes, :no), at(9)) == :already_booked
+
+  bookings = [booking_of(1, at(14), cut())]
+  expect filler.answer(1, 1, each(:yes, :no), at(9), bookings) == :already_booked
 }
 
 test "a client who has canceled the visit that they took isn't told that it's booked" {

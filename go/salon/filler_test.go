@@ -69,7 +69,8 @@ func TestAnOfferIsMadeAndTaken(t *testing.T) {
 	expectOutcome(t, filler, Reply{1, 2, true}, dayWith(), at(10, 0), UnknownQuestion)
 	expectOutcome(t, filler, Reply{1, 1, true}, dayWith(), at(13, 30), TooLate)
 	expect(t, expectOutcome(t, filler, Reply{1, 1, true}, dayWith(), at(10, 0), Booked), &plan)
-	expectOutcome(t, filler, Reply{1, 1, true}, dayWith(), at(10, 0), AlreadyBooked)
+	expectOutcome(t, filler, Reply{1, 1, true}, dayWith(Booking{Visit: plan.Visit()}), at(10, 0), AlreadyBooked)
+	expectOutcome(t, filler, Reply{1, 1, true}, dayWith(), at(10, 0), Unavailable)
 }
 
 func TestAnOfferIsWithdrawn(t *testing.T) {

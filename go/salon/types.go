@@ -135,11 +135,12 @@ const (
 	Agreed Outcome = "agreed"
 	// Declined means that the no was noted.
 	Declined Outcome = "declined"
-	// AlreadyBooked means that the plan is in the calendar, and a reply can't change that.
+	// AlreadyBooked means that the client has the time that they said yes to, and a reply can't change that.
 	AlreadyBooked Outcome = "already booked"
 	// TooLate means that there's no longer time to get to the salon.
 	TooLate Outcome = "too late"
-	// Unavailable means that the time has gone, or the client is no longer waiting for it.
+	// Unavailable means that the time has gone, the client is no longer waiting for it, or their
+	// booking has changed.
 	Unavailable Outcome = "unavailable"
 	// UnknownQuestion means that no such question was sent to this client, or its gap is over.
 	UnknownQuestion Outcome = "unknown question"
