@@ -309,6 +309,32 @@ test "a neighbor's yes serves the next client too, and they're told if nobody ta
   expect filler.answer(3, 2, :yes, at(11), [neighbor()]) == :unavailable
 }
 
+// Client 2 wants Bea from 16:00, beside the neighbor, and so needs the second of two chairs.
+fn Filler.add_gap_with_bea(edit self) {
+  windows = [between(at(16), at(16, 45))]
+  @add_request(Request { ..request_of(2, cut()), stylists: [bea], windows })
+  @add_cancellation(visit_of(8, at(16), cut(), bea))
+}
+
+test "a neighbor who's asked to move doesn't keep a second chair from another gap" {
+  var filler = filler_with([long_request(1)])
+  filler.add_gap_with_bea()
+  texts = filler.advance(day_with([neighbor()], chairs: 2), Policy {}, at(9))
+  expect texts.map(text => (text.kind, Int(text.to))) == [(:move_request, 5), (:offer, 2)]
+}
+
+test "a neighbor who's asked to move doesn't keep a second chair from a late yes" {
+  day = day_with([neighbor()], chairs: 2)
+  var filler = filler_with([])
+  filler.add_gap_with_bea()
+  [offer] = filler.advance(day, Policy {}, at(9)) else panic("one offer")
+
+  filler.add_request(long_request(1))
+  expect filler.advance(day, Policy {}, at(11)).map(text => text.kind) == [:move_request]
+  reply = Reply { question: offer.question, from: offer.to, answer: :yes }
+  expect filler.reply(reply, day, at(11)) == :booked(offer.plan)
+}
+
 test "a neighbor is told if the client stops waiting" {
   var filler = filler_with([long_request(1)])
   expect filler.texts(at(9), [neighbor()]) == [(:move_request, 5)]
