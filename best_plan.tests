@@ -3,17 +3,25 @@
 import random
 import ./calendar { Calendar, Move }
 import ./model {
-  DayKind, is_wanted, is_workable, random_day, random_policy, random_request, seconds_shared,
-  shares_time, span_of, work_of,
+  DayKind, is_wanted, is_workable, outcomes, random_day, random_policy, random_request,
+  seconds_shared, shares_time, span_of, visits_of, work_of,
 }
-import ./plan { Plan, Policy, Request }
+import ./plan { Plan, Policy, Request, RequestId }
 import ./question { Reply }
 import ./salon { Filler }
 import ./samples { at }
 import ./search { Search }
 import ./visit { Time, Visit }
 
-type Case { day: Calendar, gap: Visit, policy: Policy, now: Time, passed_up: List<Visit> = [] }
+type Case {
+  day: Calendar,
+  gap: Visit,
+  policy: Policy,
+  now: Time,
+  passed_up: List<Visit> = [],
+  // The plans of the questions that are open already.
+  open: List<Plan> = [],
+}
 
 fn Case.work_in_gap(self, visit: Visit) -> Int {
   if visit.stylist != @gap.stylist { return 0 }
@@ -23,6 +31,7 @@ fn Case.work_in_gap(self, visit: Visit) -> Int {
 fn Case.every_move(self) -> List<Move?> {
   var moves: List<Move?> = [none]
   for booking in @day.bookings {
+    if @open.any(plan => plan.move?.booking == booking) { continue }
     for minutes in -@policy.max_move..=@policy.max_move {
       if booking.may_ask and minutes != 0 and minutes % @policy.step == 0 {
         moves.push(Move { booking, start: booking.visit.start + minutes * 60 })
@@ -47,21 +56,20 @@ fn Case.judge(self, plan: Plan) -> (Int, Int)? {
   if gain == 0 or not is_wanted(visit, plan.request) { return none }
   if @passed_up.any(other => shares_time(visit, other)) { return none }
 
-  var visits =
-    @day.bookings.filter(booking => booking != plan.move?.booking).map(booking => booking.visit)
   if plan.move is some(move) {
     before = move.booking.visit
     after = Visit { ..before, start: move.start }
-    visits.push(after)
     gain += @work_in_gap(after) - @work_in_gap(before)
     distance = (after.start - before.start).abs()
     questions = 2
     sets_out = min(sets_out, min(before.start, after.start) - move.booking.travel * 60)
   }
 
-  visits.push(visit)
-  has_time = @now + questions * @policy.min_reply * 60 <= sets_out
-  if gain > 0 and has_time and is_workable(visits, @day) { (distance, gain) } else { none }
+  if gain <= 0 or @now + questions * @policy.min_reply * 60 > sets_out { return none }
+
+  staying = @day.bookings.filter(booking => booking != plan.move?.booking)
+  fits = outcomes(staying, @open).all(visits => is_workable(visits + visits_of(plan), @day))
+  if fits { (distance, gain) } else { none }
 }
 
 // Returns the request's best plan, as its distance, its gain negated, and its start.
@@ -82,6 +90,12 @@ fn Case.best_for(self, request: Request) -> (Int, Int, Int)? {
   ranks.min()
 }
 
+// Returns the request that should get the gap, and how its best plan ranks.
+fn Case.winner(self, requests: [Request]) -> (RequestId, (Int, Int, Int))? {
+  ranked = requests.filter_map(request => @best_for(request).map(rank => (request.id, rank)))
+  ranked.min_by(((_, rank)) => (rank.1, rank.0 > 0))
+}
+
 test "the search finds the best of all plans" {
   set_time_limit(120s)
   kind = each(DayKind.all)
@@ -98,9 +112,7 @@ test "the search finds the best of all plans" {
 
     notice = if kind == :tidy { 300 * rng.below(40) } else { rng.below(12_000) }
     case = Case { day, gap, policy, now: gap.start - notice }
-
-    ranked = requests.filter_map(request => case.best_for(request).map(rank => (request.id, rank)))
-    expected = ranked.min_by(((_, rank)) => (rank.1, rank.0 > 0))
+    expected = case.winner(requests)
 
     search = Search { gap, canceled: [gap], held: [], policy, now: case.now }
     plan = search.best_plan(day, requests) else {
@@ -117,6 +129,53 @@ test "the search finds the best of all plans" {
 
   // The random days have to keep reaching both kinds of plan.
   expect found - moved >= 50 and moved >= 20
+}
+
+test "a gap gets the best plan that fits whatever comes of the open questions" {
+  set_time_limit(120s)
+  kind = each(DayKind.all)
+  var beside_a_move = 0
+  for seed in 0..400 {
+    var rng = random.new(u64(seed))
+    var day = random_day(edit rng, kind)
+    var waiting = [100, 101, 102].map(client => random_request(edit rng, kind, client))
+    var filler = Filler.new(), open = List<Plan>(), gaps = List<Visit>()
+    for request in waiting { filler.add_request(request) }
+
+    // The cancellations are close together, so that their plans compete for the chairs.
+    around = at(10 + rng.below(7))
+    for booking in day.bookings.sorted_by(other => (other.visit.start - around).abs()) {
+      if gaps.size == 3 { break }
+      if rng.below(2) == 0 or gaps.any(gap => shares_time(gap, booking.visit)) { continue }
+      day.bookings.retain(other => other != booking)
+      gaps.push(booking.visit)
+      filler.add_cancellation(booking.visit)
+    }
+
+    texts = filler.advance(day, Policy {}, at(7))
+    for gap in gaps.sorted_by(gap => gap.start) {
+      case = Case { day, gap, policy: Policy {}, now: at(7), open }
+      expected = case.winner(waiting) else continue
+      plan = texts.get(open.size)?.plan else panic("a client fits, and nobody was asked")
+      (distance, gain) = case.judge(plan) else panic("the plan isn't allowed")
+      expect expected == (plan.request.id, (distance, -gain, Int(plan.start)))
+
+      if open.any(other => is_beside_move(plan, other)) { beside_a_move += 1 }
+      waiting.retain(request => request != plan.request)
+      open.push(plan)
+    }
+
+    expect texts.size == open.size
+  }
+
+  // The random days have to keep reaching this.
+  expect beside_a_move >= 10
+}
+
+// Returns whether the plan's client would be in the salon with a neighbor whom `other` moves.
+fn is_beside_move(plan: Plan, other: Plan) -> Bool {
+  move = other.move else return false
+  seconds_shared(span_of(plan.visit()), span_of(move.booking.visit)) > 0
 }
 
 // A day with one waiting client, who passes up every offer.

@@ -5,8 +5,8 @@
 import random
 import ./calendar { Booking, BookingId, Calendar, Move }
 import ./model {
-  DayKind, is_clear_of, is_wanted, is_workable, random_booking, random_day, random_policy,
-  random_request, shares_client, shares_time,
+  DayKind, is_clear_of, is_wanted, is_workable, outcomes, random_booking, random_day, random_policy,
+  random_request, shares_client, shares_time, visits_of,
 }
 import ./plan { Plan, Policy, Request, RequestId }
 import ./question { Message, MessageKind, QuestionId, Reply }
@@ -236,31 +236,20 @@ fn sets_out(plan: Plan) -> Int {
   min(client, min(move.start, move.booking.visit.start) - move.booking.travel * 60)
 }
 
-// Returns whether the plan could go into the calendar, leaving the other plans their times.
+// Returns whether the plan could go into the calendar, whichever of the others are booked.
 fn fits(plan: Plan, day: Calendar, others: [Plan]) -> Bool {
   if plan.move is some(move) and not day.bookings.has(move.booking) { return false }
 
   staying = day.bookings.filter(booking => booking != plan.move?.booking)
-  var taken = staying.map(booking => booking.visit) + others.flat_map(other => visits_of(other))
-  for visit in visits_of(plan) {
-    if not is_clear_of(visit, taken, day.chairs) { return false }
-    taken.push(visit)
+  for outcome in outcomes(staying, others) {
+    var taken = copy outcome
+    for visit in visits_of(plan) {
+      if not is_clear_of(visit, taken, day.chairs) { return false }
+      taken.push(visit)
+    }
   }
 
   true
-}
-
-// Returns the client's visit, and then the moved neighbor's.
-fn visits_of(plan: Plan) -> List<Visit> {
-  visit = Visit {
-    client: plan.request.client,
-    stylist: plan.stylist,
-    start: plan.start,
-    service: plan.request.service,
-  }
-
-  move = plan.move else return [visit]
-  [visit, Visit { ..move.booking.visit, start: move.start }]
 }
 
 fn World.passed_up(self, request: Request) -> List<Visit> {

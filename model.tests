@@ -3,7 +3,7 @@
 
 import random
 import ./calendar { Booking, Calendar, Shift }
-import ./plan { Policy, Request }
+import ./plan { Plan, Policy, Request }
 import ./samples { ana, at, bea, between, booking_of, day_with, request_of, service }
 import ./visit { Attention, Service, Span, Stage, StylistId, Time, Visit }
 
@@ -84,6 +84,30 @@ pub fn is_clear_of(visit: Visit, others: [Visit], chairs: Int) -> Bool {
   most_at_once(seated) < chairs
     and not work_of(visit).any(work => busy.any(other => seconds_shared(work, other) > 0))
     and not near.any(other => other.client == visit.client)
+}
+
+// Returns the client's visit, and then the moved neighbor's.
+pub fn visits_of(plan: Plan) -> List<Visit> {
+  visit = Visit {
+    client: plan.request.client,
+    stylist: plan.stylist,
+    start: plan.start,
+    service: plan.request.service,
+  }
+
+  move = plan.move else return [visit]
+  [visit, Visit { ..move.booking.visit, start: move.start }]
+}
+
+// Returns the visits that the salon would have, for each choice of which open plans get booked.
+pub fn outcomes(bookings: [Booking], open: [Plan]) -> List<List<Visit>> {
+  var choices: List<List<Plan>> = [[]]
+  for plan in open { choices.append(choices.map(chosen => chosen + [plan])) }
+
+  choices.map(chosen => {
+    staying = bookings.filter(booking => not chosen.any(plan => plan.move?.booking == booking))
+    staying.map(booking => booking.visit) + chosen.flat_map(plan => visits_of(plan))
+  })
 }
 
 pub type DayKind =
