@@ -35,6 +35,8 @@
   one that needs no neighbor to be asked wins, and then the longest wait.
 - An open question keeps its time from other offers, but not from the desk. If the desk takes it,
   the client is told.
+- A new plan has to fit whichever of the open questions get booked. A neighbor who's asked to move
+  keeps both of their times meanwhile, but only one chair at a time.
 - A client passes up an offer by saying no, even after it's withdrawn, or by letting it expire. They
   stay on the list. A no is final for that question.
 - For that request, they aren't offered that gap again, or any visit with that stylist that overlaps

@@ -9,7 +9,7 @@ import ./model {
 import ./plan { Plan, Policy, Request, RequestId }
 import ./question { Reply }
 import ./salon { Filler }
-import ./samples { at }
+import ./samples { at, between, request_of, service }
 import ./search { Search }
 import ./visit { Time, Visit }
 
@@ -135,12 +135,11 @@ test "a gap gets the best plan that fits whatever comes of the open questions" {
   set_time_limit(120s)
   kind = each(DayKind.all)
   var beside_a_move = 0
-  for seed in 0..400 {
+  for seed in 0..800 {
     var rng = random.new(u64(seed))
     var day = random_day(edit rng, kind)
-    var waiting = [100, 101, 102].map(client => random_request(edit rng, kind, client))
+    var waiting: List<Request> = [random_request(edit rng, kind, 100)]
     var filler = Filler.new(), open = List<Plan>(), gaps = List<Visit>()
-    for request in waiting { filler.add_request(request) }
 
     // The cancellations are close together, so that their plans compete for the chairs.
     around = at(10 + rng.below(7))
@@ -150,8 +149,10 @@ test "a gap gets the best plan that fits whatever comes of the open questions" {
       day.bookings.retain(other => other != booking)
       gaps.push(booking.visit)
       filler.add_cancellation(booking.visit)
+      waiting.push(request_to_overrun(booking.visit, 100 + waiting.size, 5 + 5 * rng.below(4)))
     }
 
+    for request in waiting { filler.add_request(request) }
     texts = filler.advance(day, Policy {}, at(7))
     for gap in gaps.sorted_by(gap => gap.start) {
       case = Case { day, gap, policy: Policy {}, now: at(7), open }
@@ -170,6 +171,13 @@ test "a gap gets the best plan that fits whatever comes of the open questions" {
 
   // The random days have to keep reaching this.
   expect beside_a_move >= 10
+}
+
+// Returns a request for all of the gap and some minutes after it, which tends to take a move.
+fn request_to_overrun(gap: Visit, client: Int, minutes: Int) -> Request {
+  end = span_of(gap).end + minutes * 60
+  request = request_of(client, service([(end - gap.start) / 60]))
+  Request { ..request, stylists: [gap.stylist], windows: [between(gap.start, end)] }
 }
 
 // Returns whether the plan's client would be in the salon with a neighbor whom `other` moves.

@@ -3,7 +3,8 @@
 must only panic explicitly
 
 import ./room {
-  adding_does_no_harm, distant_visits_take_no_room, fits_among, has_room, is_no_worse, overlapping,
+  Hold, adding_does_no_harm, distant_visits_take_no_room, fits_among, has_room, is_no_worse,
+  overlapping,
 }
 import ./visit { ClientId, Minutes, Span, StylistId, Time, Visit }
 
@@ -28,15 +29,15 @@ pub data Move { booking: Booking, start: Time }
 
 pub fn Move.visit(self) -> Visit { Visit { ..@booking.visit, start: @start } }
 
-// Returns whether the visit can be booked, once the move is made. `held` has the visits that aren't
-// in the calendar but have been promised to someone.
-pub fn Calendar.allows(self, visit: Visit, move: Move?, held: [Visit]) -> Bool {
+// Returns whether the visit can be booked, once the move is made. `held` has the changes that
+// aren't in the calendar but have been promised to someone.
+pub fn Calendar.allows(self, visit: Visit, move: Move?, held: [Hold]) -> Bool {
   claim result == @fits(visit, move, held)
   claim if result { @is_unharmed_by(visit, move) }
   claim if result and move is some(made) { @bookings.has(made.booking) }
 
   if move is some(made) and not @allows_move(made, held) { return false }
-  if not @is_in_shift(visit) or not has_room(visit, @visits_after(move) + held, @chairs) {
+  if not @is_in_shift(visit) or not has_room(visit, @visits_after(move), held, @chairs) {
     return false
   }
 
@@ -45,14 +46,14 @@ pub fn Calendar.allows(self, visit: Visit, move: Move?, held: [Visit]) -> Bool {
 }
 
 // Returns whether the booking is still as the move found it, and has room at its new time.
-pub fn Calendar.allows_move(self, move: Move, held: [Visit]) -> Bool {
+pub fn Calendar.allows_move(self, move: Move, held: [Hold]) -> Bool {
   claim result == @fits_move(move, held)
   claim if result {
     is_no_worse(@visits_after(none), @visits_after(move), @chairs)
   }
 
   if not @has_exactly(move.booking) or not @is_in_shift(move.visit()) { return false }
-  if not has_room(move.visit(), @visits_except(move.booking.id) + held, @chairs) { return false }
+  if not has_room(move.visit(), @visits_except(move.booking.id), held, @chairs) { return false }
 
   spec staying = @visits_except(move.booking.id)
   proof adding_does_no_harm(move.visit(), staying, held, @chairs)
@@ -104,21 +105,21 @@ fn Calendar.visits_except(self, id: BookingId) -> List<Visit> {
   @bookings.filter(booking => booking.id != id).map(booking => booking.visit)
 }
 
-// The visit is inside a shift, and has room beside the bookings and the held visits, once the move
+// The visit is inside a shift, and has room beside the bookings and what is held, once the move
 // is made. The move has to fit too.
-pub spec fn Calendar.fits(self, visit: Visit, move: Move?, held: [Visit]) -> Bool {
+pub spec fn Calendar.fits(self, visit: Visit, move: Move?, held: [Hold]) -> Bool {
   opaque
   @has_shift_for(visit)
-    and fits_among(visit, @booked_after(move) + held, @chairs)
+    and fits_among(visit, @booked_after(move), held, @chairs)
     and if move is some(made) { @fits_move(made, held) }
 }
 
-pub spec fn Calendar.fits_move(self, move: Move, held: [Visit]) -> Bool {
+pub spec fn Calendar.fits_move(self, move: Move, held: [Hold]) -> Bool {
   moved = Visit { ..move.booking.visit, start: move.start }
   @bookings.has(move.booking)
     and @bookings.count(booking => booking.id == move.booking.id) == 1
     and @has_shift_for(moved)
-    and fits_among(moved, @staying_put(move) + held, @chairs)
+    and fits_among(moved, @staying_put(move), held, @chairs)
 }
 
 pub spec fn Calendar.has_shift_for(self, visit: Visit) -> Bool {
@@ -154,23 +155,23 @@ pub proof fn part_decides_visit(
   span: Span,
   visit: Visit,
   move: Move?,
-  held: [Visit],
+  held: [Hold],
 ) {
   require part.is_part_of(whole, span), visit.is_inside(span)
-  require fits_among(visit, part.booked_after(move) + held, whole.chairs)
-  claim fits_among(visit, whole.booked_after(move) + held, whole.chairs)
+  require fits_among(visit, part.booked_after(move), held, whole.chairs)
+  claim fits_among(visit, whole.booked_after(move), held, whole.chairs)
 
   match move {
     none => {
       prove part.booked_after(none) == overlapping(whole.booked_after(none), span)
 
       // The bookings that the part leaves out are all outside the span.
-      distant_visits_take_no_room(visit, span, whole.booked_after(none), held, whole.chairs)
+      distant_visits_take_no_room(visit, span, whole.booked_after(none), [], held, whole.chairs)
     }
     some(made) => {
-      rest = [made.visit()] + held
+      moved = [made.visit()]
       part_keeps_who_stays(whole.bookings, span, made)
-      distant_visits_take_no_room(visit, span, whole.staying_put(made), rest, whole.chairs)
+      distant_visits_take_no_room(visit, span, whole.staying_put(made), moved, held, whole.chairs)
     }
   }
 }
@@ -180,14 +181,14 @@ pub proof fn part_decides_move(
   whole: Calendar,
   span: Span,
   move: Move,
-  held: [Visit],
+  held: [Hold],
 ) {
   require part.is_part_of(whole, span), move.visit().is_inside(span)
   require part.fits_move(move, held), whole.has_exactly(move.booking)
   claim whole.fits_move(move, held)
 
   part_keeps_who_stays(whole.bookings, span, move)
-  distant_visits_take_no_room(move.visit(), span, whole.staying_put(move), held, whole.chairs)
+  distant_visits_take_no_room(move.visit(), span, whole.staying_put(move), [], held, whole.chairs)
 }
 
 proof fn part_keeps_who_stays(bookings: [Booking], span: Span, move: Move) {

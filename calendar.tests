@@ -1,5 +1,7 @@
 import ./samples { at, booking_of, color, cut, day_with, trim, visit_of }
 
+fn offer_of(visit: Visit) -> Hold { Hold { arriving: [visit], leaving: none } }
+
 test "a visit has to be inside its stylist's shift" {
   day = day_with([])
   expect day.allows(visit_of(1, at(9), cut()), none, [])
@@ -10,7 +12,8 @@ test "a visit has to be inside its stylist's shift" {
 }
 
 test "time that's held for someone else isn't free" {
-  expect not day_with([]).allows(visit_of(1, at(14), cut()), none, [visit_of(2, at(14), trim())])
+  expect not day_with([])
+    .allows(visit_of(1, at(14), cut()), none, [offer_of(visit_of(2, at(14), trim()))])
 }
 
 test "a move can make room" {
@@ -29,7 +32,7 @@ test "a move needs room of its own" {
 
   earlier = Move { booking: neighbor, start: at(16, 45) }
   expect not day_with([neighbor, booking_of(2, at(16, 30), trim())]).allows_move(earlier, [])
-  expect not day_with([neighbor]).allows_move(earlier, [visit_of(2, at(16, 30), trim())])
+  expect not day_with([neighbor]).allows_move(earlier, [offer_of(visit_of(2, at(16, 30), trim()))])
 }
 
 test "a move doesn't apply to a booking that has changed, has gone or shares its id" {

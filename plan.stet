@@ -2,7 +2,8 @@
 
 must only panic explicitly
 
-import ./calendar { Move }
+import ./calendar { Calendar, Move }
+import ./room { Hold }
 import ./visit { ClientId, Minutes, PositiveMinutes, Service, Span, StylistId, Time, Visit, minute }
 
 pub type RequestId = distinct Int
@@ -34,17 +35,21 @@ pub fn Plan.visit(self) -> Visit {
   Visit { client: @request.client, stylist: @stylist, start: @start, service: @request.service }
 }
 
-// Returns the visits that the plan needs room for.
-pub fn Plan.visits(self) -> List<Visit> {
-  claim result
-    == if @move is some(move) {
-      [@visit(), Visit { ..move.booking.visit, start: move.start }]
-    } else {
-      [@visit()]
-    }
+// Returns what booking the plan would change in the calendar.
+pub fn Plan.hold(self, calendar: Calendar) -> Hold {
+  claim match @move {
+    none => result.arriving == [@visit()] and result.leaving is none
+    some(move) => result.arriving == [@visit(), Visit { ..move.booking.visit, start: move.start }]
+      and if calendar.bookings.has(move.booking) {
+        result.leaving == move.booking.visit
+      } else {
+        result.leaving is none
+      }
+  }
 
-  move = @move else return [@visit()]
-  [@visit(), move.visit()]
+  move = @move else return Hold { arriving: [@visit()], leaving: none }
+  leaving: Visit? = if calendar.bookings.has(move.booking) { move.booking.visit } else { none }
+  Hold { arriving: [@visit(), move.visit()], leaving }
 }
 
 // The two plans are for the same request, and have some of the same time with the same stylist.

@@ -2,7 +2,16 @@
 
 must only panic explicitly
 
-import ./visit { Span, StylistId, Time, Visit }
+import ./visit { Span, StylistId, Visit }
+
+// What an open question would change in the calendar. Room is kept both for that change and for
+// things staying as they are.
+pub data Hold {
+  // The waiting client's visit, and any neighbor's at its new time.
+  arriving: List<Visit>,
+  // That neighbor's visit at its old time.
+  leaving: Visit?,
+} where arriving.size <= 2
 
 // How many clients the stylist is working on.
 spec fn hands_needed(visits: [Visit], stylist: StylistId, time: Int) -> Int {
@@ -13,15 +22,25 @@ spec fn chairs_needed(visits: [Visit], time: Int) -> Int {
   visits.count(visit => visit.is_seated_at(time))
 }
 
+// Only the chairs that the change would add are kept, since a neighbor never comes at both times.
+spec fn Hold.chairs_kept(self, time: Int) -> Int {
+  freed = if @leaving is some(visit) and visit.is_seated_at(time) { 1 } else { 0 }
+  max(0, chairs_needed(@arriving, time) - freed)
+}
+
+spec fn chairs_taken(booked: [Visit], held: [Hold], time: Int) -> Int {
+  chairs_needed(booked, time) + held.sum(hold => hold.chairs_kept(time))
+}
+
 pub spec fn always_has_stylist(visit: Visit, others: [Visit]) -> Bool {
   every time: Int {
     if visit.is_hands_on_at(time) { hands_needed(others, visit.stylist, time) == 0 }
   }
 }
 
-pub spec fn always_has_chair(visit: Visit, others: [Visit], chairs: Int) -> Bool {
+pub spec fn always_has_chair(visit: Visit, booked: [Visit], held: [Hold], chairs: Int) -> Bool {
   every time: Int {
-    if visit.is_seated_at(time) { chairs_needed(others, time) < chairs }
+    if visit.is_seated_at(time) { chairs_taken(booked, held, time) < chairs }
   }
 }
 
@@ -33,11 +52,14 @@ pub spec fn is_never_elsewhere(visit: Visit, others: [Visit]) -> Bool {
 
 // The visit would have its stylist's hands and a chair whenever it needs them, and its client
 // wouldn't be in two places at once.
-pub spec fn fits_among(visit: Visit, others: [Visit], chairs: Int) -> Bool {
+pub spec fn fits_among(visit: Visit, booked: [Visit], held: [Hold], chairs: Int) -> Bool {
   opaque
-  always_has_stylist(visit, others)
-    and always_has_chair(visit, others, chairs)
-    and is_never_elsewhere(visit, others)
+  always_has_chair(visit, booked, held, chairs)
+    and always_has_stylist(visit, booked)
+    and is_never_elsewhere(visit, booked)
+    and every hold in held {
+      always_has_stylist(visit, hold.arriving) and is_never_elsewhere(visit, hold.arriving)
+    }
 }
 
 // In `after`, no stylist has two hands-on stages at once, and everyone has a chair. Where the salon
@@ -51,12 +73,15 @@ pub spec fn is_no_worse(before: [Visit], after: [Visit], chairs: Int) -> Bool {
   }
 }
 
-pub fn has_room(visit: Visit, others: [Visit], chairs: Size) -> Bool {
-  claim result == fits_among(visit, others, chairs)
+pub fn has_room(visit: Visit, booked: [Visit], held: [Hold], chairs: Size) -> Bool {
+  claim result == fits_among(visit, booked, held, chairs)
 
-  is_stylist_free(visit, others)
-    and is_chair_free(visit, others, chairs)
-    and is_client_free(visit, others)
+  is_stylist_free(visit, booked)
+    and is_client_free(visit, booked)
+    and held.all(
+      hold => is_stylist_free(visit, hold.arriving) and is_client_free(visit, hold.arriving)
+    )
+    and is_chair_free(visit, booked, held, chairs)
 }
 
 fn is_stylist_free(visit: Visit, others: [Visit]) -> Bool {
@@ -71,28 +96,64 @@ fn is_client_free(visit: Visit, others: [Visit]) -> Bool {
   not others.any(other => other.client == visit.client and other.overlaps(visit))
 }
 
-// The salon only gets fuller when someone arrives, so those are the only times to look at.
-fn is_chair_free(visit: Visit, others: [Visit], chairs: Size) -> Bool {
-  claim result == always_has_chair(visit, others, chairs)
+fn is_chair_free(visit: Visit, booked: [Visit], held: [Hold], chairs: Size) -> Bool {
+  claim result == always_has_chair(visit, booked, held, chairs)
 
   span = visit.span()
-  if count_seated(others, visit.start) >= chairs { return false }
-  for other in others {
-    if span.has(other.start) and count_seated(others, other.start) >= chairs { return false }
+  if count_taken(booked, held, visit.start) >= chairs { return false }
+  rises = rising_times(booked, held)
+  for time in rises {
+    if span.has(time) and count_taken(booked, held, time) >= chairs { return false }
   }
 
-  prove every time in span.start..span.end { chairs_needed(others, time) < chairs } by {
-    peaks_at_an_arrival(others, chairs, span.start, time)
+  prove every time in span.start..span.end { chairs_taken(booked, held, time) < chairs } by {
+    peaks_at_a_rise(booked, held, chairs, span.start, time)
   }
 
   true
 }
 
-// Returns the times at which someone's arrival leaves no chair free.
-pub fn filling_times(visits: [Visit], chairs: Size) -> List<Time> {
-  Set.of(visits.map(visit => visit.start))
+// Returns the times at which the last free chair may be taken or kept for someone.
+pub fn filling_times(booked: [Visit], held: [Hold], chairs: Size) -> List<Int> {
+  Set.of(rising_times(booked, held))
     .keys()
-    .filter(time => count_seated(visits, time) >= chairs)
+    .filter(time => count_taken(booked, held, time) >= chairs)
+}
+
+// Returns the only times at which the salon can get fuller.
+fn rising_times(booked: [Visit], held: [Hold]) -> List<Int> {
+  claim every time: Int {
+    if may_rise_at(booked, held, time) { result.has(time) }
+  }
+
+  booked.map(visit => Int(visit.start))
+    + held.flat_map(hold => hold.arriving.map(visit => Int(visit.start)))
+    + held.filter_map(hold => hold.leaving?.span().end)
+}
+
+// Someone arrives, or a neighbor's old time ends, and with it the chair that their move would free.
+spec fn may_rise_at(booked: [Visit], held: [Hold], time: Int) -> Bool {
+  any visit in booked { visit.start == time } or any hold in held {
+    any visit in hold.arriving { visit.start == time }
+      or hold.leaving is some(visit) and visit.span().end == time
+  }
+}
+
+fn count_taken(booked: [Visit], held: [Hold], time: Int) -> Int {
+  claim result == chairs_taken(booked, held, time)
+
+  count_seated(booked, time) + held.sum(hold => hold.count_kept(time))
+}
+
+fn Hold.count_kept(self, time: Int) -> u8 {
+  claim result == @chairs_kept(time)
+
+  seated = count_seated(@arriving, time)
+  if seated > 0 and @leaving is some(visit) and visit.span().has(time) {
+    u8(seated - 1)
+  } else {
+    u8(seated)
+  }
 }
 
 fn count_seated(visits: [Visit], time: Int) -> Int {
@@ -101,25 +162,26 @@ fn count_seated(visits: [Visit], time: Int) -> Int {
   visits.count(visit => visit.span().has(time))
 }
 
-proof fn peaks_at_an_arrival(visits: [Visit], chairs: Int, from: Int, time: Int) {
-  require from <= time, chairs_needed(visits, from) < chairs
-  require every visit in visits {
-    if from <= visit.start <= time { chairs_needed(visits, visit.start) < chairs }
+proof fn peaks_at_a_rise(booked: [Visit], held: [Hold], chairs: Int, from: Int, time: Int) {
+  require from <= time, chairs_taken(booked, held, from) < chairs
+  require every rise in from..=time {
+    if may_rise_at(booked, held, rise) { chairs_taken(booked, held, rise) < chairs }
   }
 
-  claim chairs_needed(visits, time) < chairs
+  claim chairs_taken(booked, held, time) < chairs
   decreases time - from
 
-  if time > from and not visits.any(visit => visit.start == time) {
-    peaks_at_an_arrival(visits, chairs, from, time - 1)
+  if time > from and not may_rise_at(booked, held, time) {
+    peaks_at_a_rise(booked, held, chairs, from, time - 1)
 
     // Nobody arrives at this second, so whoever is seated now was seated at the one before.
-    prove chairs_needed(visits, time) <= chairs_needed(visits, time - 1)
+    prove chairs_needed(booked, time) <= chairs_needed(booked, time - 1)
+    prove every hold in held { hold.chairs_kept(time) <= hold.chairs_kept(time - 1) }
   }
 }
 
-pub proof fn adding_does_no_harm(visit: Visit, booked: [Visit], held: [Visit], chairs: Int) {
-  require always_has_stylist(visit, booked + held), always_has_chair(visit, booked + held, chairs)
+pub proof fn adding_does_no_harm(visit: Visit, booked: [Visit], held: [Hold], chairs: Int) {
+  require fits_among(visit, booked, held, chairs)
   claim is_no_worse(booked, booked + [visit], chairs)
 }
 
@@ -132,10 +194,11 @@ pub proof fn distant_visits_take_no_room(
   span: Span,
   booked: [Visit],
   rest: [Visit],
+  held: [Hold],
   chairs: Int,
 ) {
-  require visit.is_inside(span), fits_among(visit, overlapping(booked, span) + rest, chairs)
-  claim fits_among(visit, booked + rest, chairs)
+  require visit.is_inside(span), fits_among(visit, overlapping(booked, span) + rest, held, chairs)
+  claim fits_among(visit, booked + rest, held, chairs)
 
   near = overlapping(booked, span)
   prove every time in span.start..span.end {

@@ -9,7 +9,7 @@ import json { Json }
 import ./calendar { BookingId, Calendar, Move }
 import ./plan { Plan, Policy, Request, RequestId }
 import ./question { Message, Question, QuestionId, Reply, State }
-import ./room { is_never_elsewhere }
+import ./room { Hold, is_never_elsewhere }
 import ./search { Search }
 import ./visit { ClientId, StylistId, Time, Visit }
 
@@ -258,7 +258,7 @@ fn Filler.close_questions(edit self, calendar: Calendar, now: Time) -> List<Mess
 }
 
 // Returns whether a yes to this question could be acted on.
-fn Filler.is_possible(self, question: Question, calendar: Calendar, held: [Visit]) -> Bool {
+fn Filler.is_possible(self, question: Question, calendar: Calendar, held: [Hold]) -> Bool {
   claim result == @could_book(question, calendar, held)
 
   plan = question.plan
@@ -360,7 +360,7 @@ fn Filler.fill(edit self, gap: Visit, calendar: Calendar, policy: Policy, now: T
 
 fn Filler.best_plan(self, gap: Visit, calendar: Calendar, policy: Policy, now: Time) -> Plan? {
   claim if result is some(plan) {
-    calendar.fits(plan.visit(), plan.move, promised(@questions, now, except: none))
+    calendar.fits(plan.visit(), plan.move, promised(@questions, calendar, now, except: none))
   }
 
   claim if result is some(plan) {
@@ -382,7 +382,7 @@ fn Filler.best_plan(self, gap: Visit, calendar: Calendar, policy: Policy, now: T
       and (@has_consent(move) or move.booking.may_ask and not @has_asked(move.booking.id))
   }
 
-  held = @held_visits(now, except: none)
+  held = @holds(calendar, now, except: none)
   asked = @asked_bookings()
   agreed = @agreed_moves()
   requests =
@@ -472,12 +472,12 @@ fn Filler.release_neighbors(edit self) -> List<Message> {
   messages
 }
 
-fn Filler.held_visits(self, now: Time, except: ClientId?) -> List<Visit> {
-  claim result == promised(@questions, now, except)
+fn Filler.holds(self, calendar: Calendar, now: Time, except: ClientId?) -> List<Hold> {
+  claim result == promised(@questions, calendar, now, except)
 
   @questions
     .filter(question => question.is_in_time(now) and question.plan.request.client != except)
-    .flat_map(question => question.plan.visits())
+    .map(question => question.plan.hold(calendar))
 }
 
 fn Filler.forget_the_past(edit self, now: Time) {
@@ -607,7 +607,7 @@ export fn Filler.reply(edit self, reply: Reply, calendar: Calendar, now: Time) -
           and (old self).could_book(
             offer,
             calendar,
-            promised(old @questions, now, except: reply.from),
+            promised(old @questions, calendar, now, except: reply.from),
           )
       }
   }
@@ -688,10 +688,10 @@ fn Filler.book(edit self, index: Size, calendar: Calendar, now: Time) -> Outcome
 
   // A late yes still fills the gap if it can, but others who were asked since come first.
   offer = @questions[index]
-  held: List<Visit> = if offer.is_in_time(now) {
+  held: List<Hold> = if offer.is_in_time(now) {
     []
   } else {
-    @held_visits(now, except: offer.plan.request.client)
+    @holds(calendar, now, except: offer.plan.request.client)
   }
 
   if not @is_possible(offer, calendar, held) {

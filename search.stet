@@ -4,7 +4,7 @@ must only panic explicitly
 
 import ./calendar { Booking, BookingId, Calendar, Move, part_decides_move, part_decides_visit }
 import ./plan { Plan, Policy, Request }
-import ./room { filling_times, fits_among, has_room, is_never_elsewhere }
+import ./room { Hold, filling_times, fits_among, has_room, is_never_elsewhere }
 import ./visit { DaySeconds, Span, Time, Visit, minute, steps_around }
 
 pub data Search {
@@ -12,8 +12,8 @@ pub data Search {
   gap: Visit,
   // Every visit that was canceled, since nobody is offered a time that they gave up.
   canceled: [Visit],
-  // The visits that are on offer to someone.
-  held: [Visit],
+  // What the open questions would change.
+  held: [Hold],
   // The bookings whose clients have been asked to move. They aren't asked again.
   asked: [BookingId] = [],
   // The moves that their clients have said yes to.
@@ -37,7 +37,7 @@ type Layout {
 
 // Returns whether the layout moves each of these bookings, and frees a chair at each of these
 // times. It's a quick way to skip most layouts, and `has_room` has the last word.
-fn Layout.clears(self, in_the_way: [BookingId], full_at: [Time]) -> Bool {
+fn Layout.clears(self, in_the_way: [BookingId], full_at: [Int]) -> Bool {
   move = @move else return in_the_way.is_empty() and full_at.is_empty()
   if in_the_way.any(id => id != move.booking.id) { return false }
 
@@ -51,7 +51,7 @@ type Setting {
   // The stylist's part of the calendar, near the gap.
   own: Calendar,
   // When someone takes the last chair.
-  full_at: List<Time>,
+  full_at: List<Int>,
   layouts: List<Layout>,
 }
 
@@ -112,15 +112,15 @@ fn Search.setting(self, calendar: Calendar, nearby: Calendar) -> Setting {
   }
 
   claim every layout in result.layouts {
-    layout.visits == nearby.booked_after(layout.move) + @held
+    layout.visits == nearby.booked_after(layout.move)
       and if layout.move is some(move) { calendar.fits_move(move, @held) }
   }
 
   claim result.own.chairs == nearby.chairs
   claim every shift in result.own.shifts { nearby.shifts.has(shift) }
 
-  visits = nearby.visits_after(none) + @held
-  full_at = filling_times(visits, nearby.chairs)
+  visits = nearby.visits_after(none)
+  full_at = filling_times(visits, @held, nearby.chairs)
 
   // Another stylist's client can only help by freeing a chair.
   neighbors = nearby.bookings.filter(
@@ -138,7 +138,7 @@ fn Search.setting(self, calendar: Calendar, nearby: Calendar) -> Setting {
       must_ask,
       bother: if must_ask { (move.start - move.booking.visit.start).abs() } else { 1 },
       work_lost: i32(@work_in_gap(move.booking.visit) - @work_in_gap(move.visit())),
-      visits: nearby.visits_after(move) + @held,
+      visits: nearby.visits_after(move),
     })
   }
 
@@ -203,7 +203,7 @@ fn Search.best_for(self, request: Request, setting: Setting) -> Candidate? {
       work = own_work - layout.work_lost
       if work <= 0 { continue }
       if best is some(found) and (layout.bother, -work) >= (found.bother, -found.work) { continue }
-      if not has_room(visit, layout.visits, setting.own.chairs) { continue }
+      if not has_room(visit, layout.visits, @held, setting.own.chairs) { continue }
 
       plan = Plan { request, stylist: @gap.stylist, start, move: layout.move }
       if @policy.time_for_question(plan, layout.must_ask, @now) is none { continue }
@@ -220,7 +220,8 @@ spec fn Search.is_for(self, request: Request, setting: Setting, plan: Plan) -> B
     and @suits(plan)
     and setting.own.has_shift_for(plan.visit())
     and any layout in setting.layouts {
-      layout.move == plan.move and fits_among(plan.visit(), layout.visits, setting.own.chairs)
+      layout.move == plan.move
+        and fits_among(plan.visit(), layout.visits, @held, setting.own.chairs)
     }
 }
 

@@ -62,7 +62,7 @@ spec fn is_suitable(message: Message, requests: [Request], gaps: [Visit], policy
 
 // The text's plan fits the calendar, beside the plans of all the open questions that came before.
 spec fn Filler.has_room_for(self, text: Message, calendar: Calendar) -> Bool {
-  held = open_before(@questions, text.question).flat_map(question => question.plan.visits())
+  held = open_before(@questions, text.question).map(question => question.plan.hold(calendar))
   calendar.fits(text.plan.visit(), text.plan.move, held)
 }
 
@@ -71,7 +71,7 @@ spec fn open_before(questions: [Question], id: QuestionId) -> [Question] {
 }
 
 // The client is still waiting, the plan fits, and an offer has the consent that it needs.
-spec fn Filler.could_book(self, question: Question, calendar: Calendar, held: [Visit]) -> Bool {
+spec fn Filler.could_book(self, question: Question, calendar: Calendar, held: [Hold]) -> Bool {
   plan = question.plan
   @requests.has(plan.request)
     and calendar.fits(plan.visit(), plan.move, held)
@@ -90,15 +90,20 @@ spec fn is_kept(question: Question, calendar: Calendar) -> Bool {
   }
 }
 
-// The visits that open questions have promised, apart from those that fit one client in.
-spec fn promised(questions: [Question], now: Time, except: ClientId?) -> [Visit] {
+// The changes that open questions have promised, apart from those that fit one client in.
+spec fn promised(
+  questions: [Question],
+  calendar: Calendar,
+  now: Time,
+  except: ClientId?,
+) -> [Hold] {
   questions
     .filter(
       question => question.state == :open
         and now < question.expires
         and question.plan.request.client != except
     )
-    .flat_map(question => question.plan.visits())
+    .map(question => question.plan.hold(calendar))
 }
 
 spec fn Filler.has_consent_for(self, text: Message) -> Bool {
