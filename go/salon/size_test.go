@@ -1,6 +1,7 @@
 package salon
 
 import (
+	"syscall"
 	"testing"
 	"time"
 )
@@ -8,15 +9,38 @@ import (
 // These tests make every search run to its end. Twelve stylists are booked every hour for 8 weeks,
 // and 500 clients would take any of them at any time, but fit into none of the 60 gaps.
 
-func TestALargeSalonWhoseGapsAreTooShort(t *testing.T) {
-	advanceLargeSalon(t, 14, func(stylist StylistID, day, hour int) bool { return day < 5 && hour == 4 })
+func withShortGaps(t *testing.T, policy Policy) time.Duration {
+	return advanceLargeSalon(t, policy, 14, func(stylist StylistID, day, hour int) bool { return day < 5 && hour == 4 })
 }
 
-func TestALargeSalonWithNoChairToSpare(t *testing.T) {
-	advanceLargeSalon(t, 11, func(stylist StylistID, day, hour int) bool { return stylist == 0 && day < 7 && day*9+hour < 60 })
+func withNoChairToSpare(t *testing.T, policy Policy) time.Duration {
+	return advanceLargeSalon(t, policy, 11, func(stylist StylistID, day, hour int) bool { return stylist == 0 && day < 7 && day*9+hour < 60 })
 }
 
-func advanceLargeSalon(t *testing.T, chairs int, isCanceled func(stylist StylistID, day, hour int) bool) {
+func TestALargeSalonWhoseGapsAreTooShort(t *testing.T) { withShortGaps(t, DefaultPolicy()) }
+
+func TestALargeSalonWithNoChairToSpare(t *testing.T) { withNoChairToSpare(t, DefaultPolicy()) }
+
+// One-minute steps give five times as many starts to try, and five times as many moves. The time
+// may grow with one of those, but not with both.
+func TestALargeSalonWithOneMinuteSteps(t *testing.T) {
+	policy := DefaultPolicy()
+	usual := withNoChairToSpare(t, policy)
+	policy.Step = 1
+	if took := withNoChairToSpare(t, policy); took > 10*usual {
+		t.Fatal("it took", took, "against", usual, "with five-minute steps")
+	}
+}
+
+// processorTime leaves out the time that a busy machine gives to other programs.
+func processorTime(t *testing.T) time.Duration {
+	var usage syscall.Rusage
+	expect(t, syscall.Getrusage(syscall.RUSAGE_SELF, &usage), nil)
+	return time.Duration(usage.Utime.Nano())
+}
+
+// advanceLargeSalon returns the processor time that one Advance takes.
+func advanceLargeSalon(t *testing.T, policy Policy, chairs int, isCanceled func(stylist StylistID, day, hour int) bool) time.Duration {
 	filler := New()
 	defer filler.Close()
 
@@ -49,7 +73,11 @@ func advanceLargeSalon(t *testing.T, chairs int, isCanceled func(stylist Stylist
 		expect(t, filler.AddRequest(request), nil)
 	}
 
-	began := time.Now()
-	expectMessages(t, filler, calendar, at(8, 0))
-	t.Log("Advance took", time.Since(began))
+	began := processorTime(t)
+	messages, err := filler.Advance(calendar, policy, at(8, 0))
+	took := processorTime(t) - began
+	expect(t, err, nil)
+	expect(t, messages, []Message{})
+	t.Logf("Advance took %v with %+v", took, policy)
+	return took
 }
