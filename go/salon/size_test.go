@@ -32,6 +32,23 @@ func TestALargeSalonWithOneMinuteSteps(t *testing.T) {
 	}
 }
 
+// Listing each gap's moves can take five times as long as the rest of the search. Trying each of
+// them at every start of every request would take 20 times as long, or more.
+func TestMovesThatCannotHelpAreNotTried(t *testing.T) {
+	for _, salon := range []func(*testing.T, Policy) time.Duration{withShortGaps, withNoChairToSpare} {
+		for _, step := range []Minutes{2, 5} {
+			policy := DefaultPolicy()
+			policy.Step, policy.MaxMove = step, 0
+			withoutMoves := salon(t, policy)
+			for _, policy.MaxMove = range []Minutes{15, 30} {
+				if took := salon(t, policy); took > 12*withoutMoves {
+					t.Errorf("%+v took %v, against %v without moves", policy, took, withoutMoves)
+				}
+			}
+		}
+	}
+}
+
 // processorTime leaves out the time that a busy machine gives to other programs.
 func processorTime(t *testing.T) time.Duration {
 	var usage syscall.Rusage
