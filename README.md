@@ -65,7 +65,7 @@ offers start on 5-minute steps, a neighbor moves by at most 15 minutes, and each
 quarter of the time that's left to reply in, from 5 minutes to 2 hours. NOTES.md has the other rules.
 
 `Advance` searches every unfilled gap again. With 6,000 bookings, 60 gaps and 500 waiting clients of
-whom none fits, it took 0.5 s, or 4 s with no chair to spare.
+whom none fits, it took 0.2 s. With no chair to spare it took 0.4 s, or 1.6 s on 1-minute steps.
 
 ## What's proved
 Whenever a yes is booked, on time or late, these hold for the calendar and the time that were passed:

@@ -194,6 +194,8 @@ fn Search.best_for(self, request: Request, setting: Setting) -> Candidate? {
       booking => if visit.is_hands_on_with(booking.visit) { booking.id } else { none }
     )
 
+    if not @one_move_could_clear(in_the_way, full_at) { continue }
+
     for layout in setting.layouts {
       invariant if best is some(found) { @is_for(request, setting, found.plan) }
 
@@ -212,6 +214,14 @@ fn Search.best_for(self, request: Request, setting: Setting) -> Candidate? {
   }
 
   best
+}
+
+// Returns false if no layout could clear all of this, which saves trying each. A move takes just
+// one booking out of the way, and frees a chair only for as long as it moves by.
+fn Search.one_move_could_clear(self, in_the_way: [BookingId], full_at: [Int]) -> Bool {
+  if in_the_way.size > 1 { return false }
+  first = full_at.min() else return true
+  full_at.all(time => i128(time) - i128(first) < i128(@policy.max_move * minute))
 }
 
 spec fn Search.is_for(self, request: Request, setting: Setting, plan: Plan) -> Bool {
