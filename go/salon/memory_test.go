@@ -6,18 +6,31 @@ import (
 	"os"
 	"runtime/debug"
 	"slices"
+	"strings"
 	"testing"
 )
 
 // The lists in these tests take 1.6 MB each, so that a leak of one stands out.
 const longList = 100_000
 
-func TestARefusedRequestIsNotKept(t *testing.T) {
+func TestNoRefusedArgumentIsKept(t *testing.T) {
 	filler := fillerWith(t)
 	request := requestOf(1, cut)
 	request.Windows = slices.Repeat(request.Windows, longList)
 	request.Stylists = nil
-	expectRefusalsToKeepNothing(t, func() error { return filler.AddRequest(request) })
+	visit := Visit{Start: at(14, 0), Stages: slices.Repeat(cut, longList)}
+	calendar := dayWith(Booking{Visit: visit})
+	saved := []byte(`{"requests":[{"stylists":[` + strings.Repeat("1,", 2*longList) + `1]}]}`)
+
+	for name, call := range map[string]func() error{
+		"AddRequest":      func() error { return filler.AddRequest(request) },
+		"AddCancellation": func() error { return filler.AddCancellation(visit) },
+		"Advance":         func() error { _, err := filler.Advance(calendar, DefaultPolicy(), at(9, 0)); return err },
+		"Reply":           func() error { _, _, err := filler.Reply(Reply{}, calendar, at(9, 0)); return err },
+		"Restore":         func() error { _, err := Restore(saved); return err },
+	} {
+		t.Run(name, func(t *testing.T) { expectRefusalsToKeepNothing(t, call) })
+	}
 }
 
 func expectRefusalsToKeepNothing(t *testing.T, call func() error) {
