@@ -73,9 +73,10 @@ export fn Filler.restore(saved: [u8]) -> Filler? { json.try_decode<Filler>(try s
 export fn default_policy() -> Policy { Policy {} }
 
 // Puts a request on the waiting list. If its id is there already, it takes that one's place.
-export fn Filler.add_request(edit self, take request: Request) {
-  claim @requests.has(old request)
-  claim every other in old @requests { other.id == (old request).id or @requests.has(other) }
+// No export has a `take` parameter, since its copy would leak whenever the host's value is refused.
+export fn Filler.add_request(edit self, request: Request) {
+  claim @requests.has(request)
+  claim every other in old @requests { other.id == request.id or @requests.has(other) }
 
   match @requests.find_where(other => other.id == request.id) {
     some(index) => @requests[index] = request
@@ -92,8 +93,8 @@ export fn Filler.remove_request(edit self, id: RequestId) {
 }
 
 // Reports a canceled visit, whose time is then offered until it has passed.
-export fn Filler.add_cancellation(edit self, take visit: Visit) {
-  claim every gap: Visit { @gaps.has(gap) == (gap == old visit or (old @gaps).has(gap)) }
+export fn Filler.add_cancellation(edit self, visit: Visit) {
+  claim every gap: Visit { @gaps.has(gap) == (gap == visit or (old @gaps).has(gap)) }
   claim @requests == old @requests
 
   @gaps.push_unique(visit)

@@ -97,7 +97,8 @@ func DefaultPolicy() Policy {
 // AddRequest puts a request on the waiting list. If its ID is there already, it takes that one's place.
 func (f *Filler) AddRequest(request Request) error {
 	return f.call(func(l *lender) C.salon_TryStatus {
-		return C.salon_try_Filler_add_request(nil, f.handle, l.request(request))
+		lent := l.request(request)
+		return C.salon_try_Filler_add_request(nil, f.handle, &lent)
 	})
 }
 
@@ -111,7 +112,8 @@ func (f *Filler) RemoveRequest(id RequestID) error {
 // AddCancellation reports a canceled visit, whose time is then offered until it has passed.
 func (f *Filler) AddCancellation(visit Visit) error {
 	return f.call(func(l *lender) C.salon_TryStatus {
-		return C.salon_try_Filler_add_cancellation(nil, f.handle, l.visit(visit))
+		lent := l.visit(visit)
+		return C.salon_try_Filler_add_cancellation(nil, f.handle, &lent)
 	})
 }
 
