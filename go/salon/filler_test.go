@@ -1,7 +1,9 @@
 package salon
 
 import (
+	"bytes"
 	"errors"
+	"fmt"
 	"reflect"
 	"testing"
 	"time"
@@ -160,6 +162,28 @@ func TestABadArgumentChangesNothing(t *testing.T) {
 		}
 	}
 	expectMessages(t, filler, dayWith(), at(9, 30), Message{Offer, 1, 1, plan, at(10, 30)})
+}
+
+// withIDsLeft returns a Filler with two offers to make, which can only number so many questions.
+func withIDsLeft(t *testing.T, left int) *Filler {
+	filler := fillerWith(t, requestOf(1, cut), requestOf(2, cut))
+	expect(t, filler.AddCancellation(Visit{Client: 8, Stylist: ana, Start: at(17, 0), Stages: cut}), nil)
+	saved, err := filler.Save()
+	expect(t, err, nil)
+
+	count := fmt.Appendf(nil, `"questions_sent":%d`, 1<<56-left)
+	restored, err := Restore(bytes.Replace(saved, []byte(`"questions_sent":0`), count, 1))
+	expect(t, err, nil)
+	t.Cleanup(restored.Close)
+	return restored
+}
+
+func TestACallThatStopsPartwayClosesTheFiller(t *testing.T) {
+	filler := withIDsLeft(t, 1)
+	if _, err := filler.Advance(dayWith(), DefaultPolicy(), at(9, 0)); !errors.Is(err, ErrClosed) {
+		t.Fatal("got", err)
+	}
+	expect(t, filler.RemoveRequest(1), ErrClosed)
 }
 
 func TestAClosedFillerRefusesCalls(t *testing.T) {
