@@ -186,6 +186,23 @@ func TestACallThatStopsPartwayClosesTheFiller(t *testing.T) {
 	expect(t, filler.RemoveRequest(1), ErrClosed)
 }
 
+func TestErrInvalidAlwaysLeavesTheSaveAsItWas(t *testing.T) {
+	for left := range 4 {
+		for _, calendar := range []Calendar{dayWith(), dayWith(Booking{}), {Chairs: -1}} {
+			for _, policy := range []Policy{DefaultPolicy(), {}} {
+				for _, now := range []time.Time{at(9, 0), at(16, 0), {}} {
+					filler := withIDsLeft(t, left)
+					before, _ := filler.Save()
+					_, err := filler.Advance(calendar, policy, now)
+					if after, _ := filler.Save(); errors.Is(err, ErrInvalid) && !bytes.Equal(before, after) {
+						t.Errorf("with %d ids left, at %v, it changed and said %v", left, now, err)
+					}
+				}
+			}
+		}
+	}
+}
+
 func TestAClosedFillerRefusesCalls(t *testing.T) {
 	filler := fillerWith(t)
 	filler.Close()
