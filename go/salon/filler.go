@@ -166,10 +166,9 @@ func (f *Filler) call(export func(*lender) C.salon_TryStatus) error {
 		return nil
 	}
 
-	// A `where` condition can only fail for an argument, before the export begins, since the
-	// library's own values are proved to meet theirs.
+	// The arguments are tested before the export begins. Any other stop may come partway through.
 	reason := C.GoString(C.salon_stopped())
-	if strings.HasPrefix(reason, "Where") {
+	if strings.Contains(reason, "the host's value isn't a valid") {
 		return fmt.Errorf("%w: %s", ErrInvalid, reason)
 	}
 
