@@ -581,6 +581,13 @@ export fn Filler.reply(edit self, reply: Reply, calendar: Calendar, now: Time) -
     if question.topic == :move and question.plan.move is some(move) { not @has_consent(move) }
   }
 
+  // No other client's reply ends that consent, short of making the move.
+  claim every move: Move {
+    if (old self).has_consent(move) and not @has_consent(move) {
+      reply.from == move.booking.visit.client or result is :booked(plan) and plan.move == move
+    }
+  }
+
   // A client is booked only by their own yes, for what they were offered, and then stops waiting.
   claim if result is :booked(plan) {
     reply.answer == :yes
