@@ -3,7 +3,10 @@
 ## Open questions
 - **Are two cancellations that overlap the same gap?** Here they are, if they have the same stylist,
   as when a booking that filled a gap is canceled in turn. So a client who passes up a time in one
-  isn't offered the other, unless it's reported after the first is over.
+  isn't offered the other, unless it's reported after the first is over. That strains rule 8. If two
+  clients cancel colorings that were interleaved, at 11:00-12:30 and 11:30-15:10, a no to a trim at
+  11:00 costs that client all of 12:30-15:10 too. The alternative is that each cancellation is its
+  own gap, and a client may then get a second text about much the same hole.
 - **Is "nearer", in rule 6, measured to when the client has to set out?** Here it is, so that rule 4
   holds. So an offer of a later gap can expire first, if its client or its neighbor has to leave
   home sooner. Two offers that are both at the policy's shortest or longest time expire together.
@@ -56,7 +59,7 @@
 - A neighbor's late yes counts, if there's still time to travel. On time or late, their yes is
   refused as unavailable if their booking has changed or gone.
 - Someone who replies again after their yes was booked is told so only while they have a booking
-  that starts at that time. If it's been canceled or moved since, the answer is that it's unavailable.
+  that starts at that time. If it's been canceled or moved since, they're told it's unavailable.
 - A service has a hands-on stage, and its stages are whole minutes with no breaks between them. A
   service, a journey and each of the policy's times are at most a day, which bounds the search.
 - A save is refused if its question ids don't rise, or aren't from 1 to its count of questions

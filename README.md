@@ -19,7 +19,8 @@ later, and the afternoon ends up like this (`#` is hands-on, and `.` is waiting)
     | Noor  16:10                           ############
 
 ## Call it from Go
-Import `salonfiller/salon`. go/demo/service.go is a whole caller to start from.
+Import `salonfiller/salon`. go/demo/service.go is a caller to start from. It keeps everything in
+memory, so you have to add the saving that's described below.
 
 ```go
 at := func(hour int) time.Time { return time.Date(2027, 1, 7, hour, 0, 0, 0, time.UTC) }
@@ -60,9 +61,12 @@ The rules depend on the service doing its part:
 - **Store `Save()` before you send texts,** along with the calendar's change, and `Restore` it after
   a restart. A new or older filler would use question ids again.
 
-A bad argument returns `ErrInvalid`, and changes nothing. `Policy` has the settings. By default,
-offers start on 5-minute steps, a neighbor moves by at most 15 minutes, and each person gets a
-quarter of the time that's left to reply in, from 5 minutes to 2 hours. NOTES.md has the other rules.
+A bad argument returns `ErrInvalid`, and changes nothing. A call that stops partway returns
+`ErrClosed`, as do all later ones, so `Restore` the last save.
+
+`Policy` has the settings. By default, offers start on 5-minute steps, a neighbor moves by at most
+15 minutes, and each person gets a quarter of the time that's left to reply in, from 5 minutes to 2
+hours. NOTES.md has the other rules.
 
 `Advance` searches every unfilled gap again. With 6,000 bookings, 60 gaps and 500 waiting clients of
 whom none fits, it took 0.2 s. With no chair to spare it took 0.4 s, or 1.6 s on 1-minute steps.
@@ -82,6 +86,10 @@ A yes in time is booked just when the request is still on the list, any move sti
 the plan fits. A plan fits if its visit and any moved one are each inside a shift, have their
 stylist's hands and a chair whenever they need them, and put no client in two places at once. A late
 yes also needs time to travel, and has to fit beside the open questions for other waiting clients.
+Each of those keeps its visits' time, and the chairs that booking it would add.
+
+A reply is told "already booked" only if its sender has a booking in the calendar at the time that
+they were asked about, and "agreed" only if the booking to move is there, unchanged.
 
 When an offer or a request to move is sent:
 - It fits the calendar, beside all the questions that are open already. It's for a request on the
@@ -98,8 +106,8 @@ When an offer or a request to move is sent:
 Each text has the id, plan and expiry of its stored question, and goes to the client whose answer it
 needs. A reply answers that question only if it names that id and comes from that client. A question
 stays open until it's answered or expires, unless it can no longer be booked, and then `Advance`
-tells its client. A neighbor who agreed is told when no open question needs their move any more,
-unless they've said no or been moved.
+tells its client. It also tells a neighbor whose yes still stands, once no open question needs
+their move. No other client's reply ends that yes, short of making the move.
 
 No two questions share an id, and none is used again. `Restore` refuses a save whose ids repeat or
 are beyond its count. It can't tell that a save is an old one.
@@ -114,13 +122,16 @@ the list until it's booked, changed or removed, or its last window ends, and a g
   with one that tries every client, start and move, on 2,000 random days. Half of them have breaks,
   odd times and a drawn policy.
 - That a client who passes up an offer isn't offered the same gap again, and gets the best of the
-  times that remain in other gaps. That's compared with the same search, on 300 random days.
+  times that remain in other gaps. That's compared with the same search, on 300 random days. Gaps
+  that overlap count as one, which can cost a client a time: see NOTES.md's first open question.
+- That a gap gets the best plan that fits whichever of the open questions get booked. That's
+  compared with a search that tries every outcome, on 1,600 random days.
 - That a gap and a client each have one offer at a time, and that everyone with an open question
   could say yes together, unless the desk has taken the room.
 - That a closed question is remembered for long enough to honor a late yes, to keep a no final, and
   not to ask a neighbor twice.
 - The rules together, as clients see them, on 160 random days with late replies, restarts, changing
   policies, and requests that change, go or share a client.
-- All the Go code, including many replies at once.
+- All the Go code, including many replies at once, and that a refused call keeps no memory.
 
 That the search left time to reply is checked on every call.
