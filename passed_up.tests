@@ -181,3 +181,110 @@ test "a client whose late yes found the time taken may be offered it again" {
   salon.filler.add_cancellation(salon.day.bookings.remove(2).visit)
   salon.expect_offer(at(11), visit_of(priya, at(14), color()))
 }
+
+// Nobody is booked, and each client wants half an hour with Ana.
+fn empty_salon(clients: [Int], canceled: [Visit]) -> Salon {
+  var salon = Salon { filler: Filler.new(), day: day_with([], chairs: 2) }
+  for client in clients { salon.filler.add_request(wish(client, service([30]))) }
+  for visit in canceled { salon.filler.add_cancellation(visit) }
+  salon
+}
+
+// Two colorings were canceled, at 11:00-12:30 and 11:30-15:10. Priya has just been offered 11:00.
+fn interleaved_colorings(clients: [Int]) -> Salon {
+  first = visit_of(8, at(11), service([30, 30, 30]))
+  second = visit_of(9, at(11, 30), service([30, 30, 160]))
+  var salon = empty_salon(clients, [second, first])
+  salon.expect_half_hour(at(9), priya, at(11))
+  expect salon.last_text().expires == at(9, 25)
+  salon
+}
+
+fn Salon.expect_half_hour(edit self, now: Time, client: Int, start: Time) {
+  @expect_offer(now, visit_of(client, start, service([30])))
+}
+
+test "a no to one cancellation leaves the rest of one that overlaps it" {
+  var salon = interleaved_colorings([priya])
+  expect salon.answer(:no, at(9, 10)) == :declined
+  salon.expect_half_hour(at(9, 10), priya, at(12, 30))
+  expect salon.last_text().expires == at(9, 55)
+
+  expect salon.answer(:no, at(9, 20)) == :declined
+  expect salon.texts(at(9, 20)) == []
+  salon.restart()
+  expect salon.texts(at(9, 30)) == []
+}
+
+test "an expired offer leaves an overlapping cancellation, until a late yes books the first" {
+  var salon = interleaved_colorings([priya])
+  first = salon.last_text()
+  salon.restart()
+  salon.expect_half_hour(at(9, 25), priya, at(12, 30))
+  second = salon.last_text()
+  expect second.expires == at(10, 6) + 15
+
+  reply = Reply { question: first.question, from: first.to, answer: :yes }
+  expect salon.filler.reply(reply, salon.day, at(9, 30)) == :booked(first.plan)
+  salon.day.bookings.push(booking_of(priya, at(11), service([30])))
+  expect salon.texts(at(9, 30)) == [Message { ..second, kind: :offer_withdrawn }]
+}
+
+// `interleaved_colorings([priya])` after her no, as saved when overlapping gaps counted as one.
+const overlapping_gaps: [u8] = embed "golden/overlapping_gaps.json"
+
+test "a no in an older save leaves the rest of an overlapping cancellation" {
+  var salon = empty_salon([], [])
+  salon.filler = Filler.restore(overlapping_gaps) else panic("the save can't be read")
+  salon.expect_half_hour(at(9, 10), priya, at(12, 30))
+}
+
+test "overlapping cancellations go to one client at a time, the earlier first" {
+  var salon = interleaved_colorings([priya, quinn])
+  expect salon.answer(:no, at(9, 10)) == :declined
+  salon.expect_half_hour(at(9, 10), quinn, at(11))
+  expect salon.answer(:no, at(9, 20)) == :declined
+  salon.expect_half_hour(at(9, 20), priya, at(12, 30))
+  expect salon.answer(:no, at(9, 30)) == :declined
+  salon.expect_half_hour(at(9, 30), quinn, at(12, 30))
+  expect salon.answer(:no, at(9, 40)) == :declined
+  expect salon.texts(at(9, 40)) == []
+}
+
+// A visit at 14:00 was canceled, and Priya has said no to its first half hour.
+fn after_a_no(minutes: Int) -> Salon {
+  var salon = empty_salon([priya], [visit_of(8, at(14), service([minutes]))])
+  salon.expect_half_hour(at(9), priya, at(14))
+  expect salon.answer(:no, at(9, 10)) == :declined
+  expect salon.texts(at(9, 10)) == []
+  salon
+}
+
+test "a longer booking that took the gap, and is canceled in turn, is offered from the gap's end" {
+  var salon = after_a_no(30)
+  salon.day.bookings.push(booking_of(9, at(14), service([120])))
+  expect salon.texts(at(10)) == []
+  salon.filler.add_cancellation(salon.day.bookings.remove(0).visit)
+  salon.expect_half_hour(at(11), priya, at(14, 30))
+  expect salon.last_text().expires == at(11, 47) + 30
+}
+
+test "a later cancellation within the gap that was passed up brings no text" {
+  var salon = after_a_no(120)
+  (start, minutes) = each((at(14), 120), (at(14, 30), 60))
+  salon.filler.add_cancellation(visit_of(9, start, service([minutes])))
+  expect salon.texts(at(11)) == []
+}
+
+test "a later cancellation that outlasts the gap is offered from the gap's end" {
+  var salon = after_a_no(120)
+  salon.filler.add_cancellation(visit_of(9, at(15), service([75])))
+  salon.expect_half_hour(at(11), priya, at(16))
+  expect salon.last_text().expires == at(12, 10)
+}
+
+test "a visit for a cancellation that only touches the gap may still run into it" {
+  var salon = after_a_no(120)
+  salon.filler.add_cancellation(visit_of(9, at(16), service([15])))
+  salon.expect_half_hour(at(11), priya, at(15, 45))
+}
