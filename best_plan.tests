@@ -3,8 +3,8 @@
 import random
 import ./calendar { Calendar, Move }
 import ./model {
-  DayKind, is_wanted, is_workable, outcomes, random_day, random_policy, random_request,
-  seconds_shared, shares_time, span_of, visits_of, work_of,
+  DayKind, is_wanted, is_workable, outcomes, random_booking, random_day, random_policy,
+  random_request, seconds_shared, shares_time, span_of, visits_of, work_of,
 }
 import ./plan { Plan, Policy, Request, RequestId }
 import ./question { Reply }
@@ -18,6 +18,7 @@ type Case {
   gap: Visit,
   policy: Policy,
   now: Time,
+  // The visits and gaps that the client may be offered no part of.
   passed_up: List<Visit> = [],
   // The plans of the questions that are open already.
   open: List<Plan> = [],
@@ -197,6 +198,8 @@ type FussyDay {
   passed_up: List<Visit> = [],
   // How many questions were about a gap whose best time had been passed up.
   second_bests: Int = 0,
+  // How many were about a gap that overlaps one which had been passed up.
+  overlaps: Int = 0,
 }
 
 fn FussyDay.cancel(edit self, edit rng: random.Rng) {
@@ -206,12 +209,25 @@ fn FussyDay.cancel(edit self, edit rng: random.Rng) {
   @filler.add_cancellation(booking.visit)
 }
 
-// Returns the earliest gap that the client hasn't been offered, and still fits.
+// The desk books a visit in or around the latest gap, if there's room, and that's canceled in turn.
+fn FussyDay.cancel_again(edit self, edit rng: random.Rng, kind: DayKind) {
+  gap = @gaps.last() else return
+  drawn = random_booking(edit rng, kind, 200 + @gaps.size).visit
+  visit = Visit { ..drawn, stylist: gap.stylist, start: gap.start + 300 * (rng.below(13) - 4) }
+  if not is_workable(@day.bookings.map(booking => booking.visit) + [visit], @day) { return }
+  @gaps.push(visit)
+  @filler.add_cancellation(visit)
+}
+
+// Returns the earliest gap that the client still fits. A visit has to be wholly outside the ones
+// that they passed up, and outside each gap that they were offered and that overlaps this one.
 fn FussyDay.next_case(self) -> Case? {
   @gaps
     .sorted_by(gap => gap.start)
-    .filter(gap => not @offered_gaps.any(offered => shares_time(gap, offered)))
-    .map(gap => Case { day: @day, gap, policy: Policy {}, now: @now, passed_up: @passed_up })
+    .map(gap => {
+      passed_up = @passed_up + @offered_gaps.filter(offered => shares_time(gap, offered))
+      Case { day: @day, gap, policy: Policy {}, now: @now, passed_up }
+    })
     .first_where(case => case.best_for(@request) is not none)
 }
 
@@ -229,6 +245,7 @@ fn FussyDay.pass_up_next(edit self, says_no: Bool) -> Bool {
   best = case.best_for(@request)
   expect best == (distance, -gain, Int(text.plan.start))
   if best != (Case { ..case, passed_up: [] }).best_for(@request) { @second_bests += 1 }
+  if @offered_gaps.any(offered => shares_time(case.gap, offered)) { @overlaps += 1 }
 
   if text.plan.move is some(move) {
     for edit booking in @day.bookings {
@@ -252,7 +269,8 @@ fn FussyDay.pass_up_next(edit self, says_no: Bool) -> Bool {
 test "a client who passes up every offer gets the best of the times that remain in each gap" {
   set_time_limit(120s)
   kind = each(DayKind.all)
-  var second_bests = 0
+  cancels_again = each(false, true)
+  var second_bests = 0, overlaps = 0
   for seed in 0..150 {
     var rng = random.new(u64(seed))
     var fussy = FussyDay {
@@ -262,14 +280,21 @@ test "a client who passes up every offer gets the best of the times that remain 
 
     fussy.filler.add_request(fussy.request)
     while fussy.now < at(18) {
-      for _ in 0..rng.below(4) { fussy.cancel(edit rng) }
+      if cancels_again { fussy.cancel_again(edit rng, kind) }
+      for _ in 0..rng.below(4) {
+        fussy.cancel(edit rng)
+        if cancels_again { fussy.cancel_again(edit rng, kind) }
+      }
+
       while fussy.pass_up_next(says_no: rng.below(3) > 0) {}
       fussy.now += 60 * rng.below(150)
     }
 
     second_bests += fussy.second_bests
+    overlaps += fussy.overlaps
   }
 
   // The random days have to keep reaching gaps where passing up makes a difference.
   expect second_bests >= 30
+  if cancels_again { expect overlaps >= 50 }
 }
