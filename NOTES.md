@@ -1,12 +1,6 @@
 # Notes
 
 ## Open questions
-- **Are two cancellations that overlap the same gap?** Here they are, if they have the same stylist,
-  as when a booking that filled a gap is canceled in turn. So a client who passes up a time in one
-  isn't offered the other, unless it's reported after the first is over. That strains rule 8. If two
-  clients cancel colorings that were interleaved, at 11:00-12:30 and 11:30-15:10, a no to a trim at
-  11:00 costs that client all of 12:30-15:10 too. The alternative is that each cancellation is its
-  own gap, and a client may then get a second text about much the same hole.
 - **Is "nearer", in rule 6, measured to when the client has to set out?** Here it is, so that rule 4
   holds. So an offer of a later gap can expire first, if its client or its neighbor has to leave
   home sooner. Two offers that are both at the policy's shortest or longest time expire together.
@@ -22,7 +16,8 @@
 6. The nearer the gap, the sooner an offer of it expires.
 7. Once I've passed up a time with a stylist, I'm not offered any part of it with that stylist again
    for the same request.
-8. Passing up one time doesn't cost me a different time in another gap.
+8. Passing up one time doesn't cost me a different time outside that gap, even in a cancellation
+   that overlaps it.
 9. My reply answers the text that I was sent, and no other question.
 
 ## Other rules
@@ -33,6 +28,8 @@
 - A whole visit has to be inside one shift, so color can't develop over a stylist's break.
 - A gap is offered to one client at a time, and a client has one offer at a time. Earlier gaps go
   first. What's left of a gap, including a new booking's pauses, is offered until the gap is over.
+- Two cancellations with one stylist are the same gap only for the time that they share. If they
+  overlap, they're still offered to one client at a time between them, the earlier first.
 - A visit needs some hands-on work inside the gap, and may run on into time that was already free.
 - A gap goes first to whoever gives the stylist the most hands-on work in it. Between equal fits,
   one that needs no neighbor to be asked wins, and then the longest wait.
@@ -45,8 +42,11 @@
 - For that request, they aren't offered that gap again, or any visit with that stylist that overlaps
   the one they passed up, pauses included. No neighbor is asked to move for such a visit. One that
   starts just as the other ends doesn't overlap it.
-- A visit stays passed up until it would have ended, across restarts. Once its gap is over, a reply
-  to its offer is treated as one to an unknown question.
+- For a cancellation that overlaps that gap, they get their best fit among the visits that are
+  wholly outside the gap, pauses included. So one that lies within the gap brings them no text. A
+  visit for a cancellation that doesn't overlap the gap may still run on into it.
+- A visit stays passed up until it would have ended, across restarts. Once its gap is over, and any
+  that overlap it, a reply to its offer is treated as one to an unknown question.
 - A changed request starts afresh, and a client whose late yes found the time unavailable may be
   offered it again.
 - Nobody is offered, or asked to move into, a time that they canceled.

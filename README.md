@@ -122,8 +122,8 @@ the list until it's booked, changed or removed, or its last window ends, and a g
   with one that tries every client, start and move, on 2,000 random days. Half of them have breaks,
   odd times and a drawn policy.
 - That a client who passes up an offer isn't offered the same gap again, and gets the best of the
-  times that remain in other gaps. That's compared with the same search, on 300 random days. Gaps
-  that overlap count as one, which can cost a client a time: see NOTES.md's first open question.
+  times that remain in other gaps, including those that overlap it. That's compared with the same
+  search, on 600 random days.
 - That a gap gets the best plan that fits whichever of the open questions get booked. That's
   compared with a search that tries every outcome, on 1,600 random days.
 - That a gap and a client each have one offer at a time, and that everyone with an open question

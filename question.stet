@@ -70,17 +70,21 @@ pub fn Question.is_answered_by(self, reply: Reply) -> Bool {
 
 pub fn Question.is_in_time(self, now: Time) -> Bool { @state == :open and now < @expires }
 
-// Gaps overlap when a booking that filled one is canceled in turn, and then they count as one.
+// Returns whether this question's gap has some of the other's time. Gaps overlap when their visits
+// were interleaved, or when a booking that filled one is canceled in turn.
 pub fn Question.is_about(self, gap: Visit) -> Bool {
   @gap.stylist == gap.stylist and @gap.span().overlaps(gap.span())
 }
 
 pub fn Question.is_passed_up(self) -> Bool { @topic == :offer and @state is :lapsed | :declined }
 
-// Returns whether this question is a reason not to offer the gap for this request.
+// Returns whether this question is a reason to offer no part of the gap for this request.
 pub fn Question.rules_out(self, request: Request, gap: Visit) -> Bool {
   if @state == :open { return @plan.request.client == request.client }
-  @is_passed_up() and @plan.request == request and @is_about(gap)
+  @is_passed_up()
+    and @plan.request == request
+    and @gap.stylist == gap.stylist
+    and @gap.span().contains(gap.span())
 }
 
 // A question counts while its gap, or any that overlaps it, is being filled. One to a neighbor is

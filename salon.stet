@@ -10,8 +10,8 @@ import ./calendar { BookingId, Calendar, Move }
 import ./plan { Plan, Policy, Request, RequestId }
 import ./question { Message, Question, QuestionId, Reply, State }
 import ./room { Hold, is_never_elsewhere }
-import ./search { Search }
-import ./visit { ClientId, StylistId, Time, Visit }
+import ./search { PassedUp, Search }
+import ./visit { ClientId, Time, Visit }
 
 pub type Filler {
   // The waiting list, with the longest wait first.
@@ -388,7 +388,7 @@ fn Filler.best_plan(self, gap: Visit, calendar: Calendar, policy: Policy, now: T
   agreed = @agreed_moves()
   requests =
     @requests.filter(request => not @questions.any(question => question.rules_out(request, gap)))
-  passed_up = @passed_up_with(gap.stylist)
+  passed_up = @passed_up_for(gap)
   search = Search { gap, canceled: @gaps, held, asked, agreed, passed_up, policy, now }
   search.best_plan(calendar, requests)
 }
@@ -409,11 +409,19 @@ fn Filler.agreed_moves(self) -> List<Move> {
     .filter_map(question => question.asked_move())
 }
 
-fn Filler.passed_up_with(self, stylist: StylistId) -> List<Plan> {
+// Returns the times that a visit for this gap has to stay out of. They're the visits with its
+// stylist that were passed up, and the passed-up gaps that overlap it.
+fn Filler.passed_up_for(self, gap: Visit) -> List<PassedUp> {
   recent = @questions
-    .filter(question => question.is_passed_up() and question.plan.stylist == stylist)
+    .filter(question => question.is_passed_up() and question.plan.stylist == gap.stylist)
     .map(question => question.plan)
-  recent + @still_passed_up.filter(plan => plan.stylist == stylist)
+  visits = (recent + @still_passed_up.filter(plan => plan.stylist == gap.stylist)).map(
+    plan => PassedUp { request: plan.request, span: plan.visit().span() }
+  )
+  gaps = @questions
+    .filter(question => question.is_passed_up() and question.is_about(gap))
+    .map(question => PassedUp { request: question.plan.request, span: question.gap.span() })
+  visits + gaps
 }
 
 // Tells each neighbor who agreed to move that there's no need, unless an offer depends on it.
@@ -505,8 +513,7 @@ fn Filler.forget_the_past(edit self, now: Time) {
   @gaps.retain(gap => now < gap.span().end)
   @requests.retain(request => request.windows.any(window => now < window.end))
 
-  // A passed-up visit can outlast its gap. Only its plan is kept, since its question would rule out
-  // the whole of any new gap that overlapped the old one.
+  // A passed-up visit can outlast its gap, and then only its plan is kept.
   leaving =
     @questions.filter(question => question.is_passed_up() and not question.still_counts(@gaps, now))
   @still_passed_up.append(leaving.map(question => question.plan))

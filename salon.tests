@@ -358,13 +358,16 @@ test "a neighbor's late yes is used if it still helps" {
   expect filler.texts(at(12), [neighbor()]) == [(:offer, 1)]
 }
 
-test "a no still counts for an overlapping gap, once the first is over" {
+test "a no to each of two overlapping gaps still counts, once the first is over" {
   var filler = Filler.new()
   filler.add_request(Request { ..request_of(1, trim()), travel: 0 })
   filler.add_cancellation(visit_of(8, at(14), cut()))
   filler.add_cancellation(visit_of(9, at(14), color()))
   expect filler.texts(at(13)) == [(:offer, 1)]
   expect filler.answer(1, 1, :no, at(13)) == :declined
+  expect filler.advance(day_with([]), Policy {}, at(13)).map(text => text.plan.start)
+    == [at(14, 45)]
+  expect filler.answer(2, 1, :no, at(13)) == :declined
   expect filler.texts(at(14, 45)) == [] and filler.texts(at(14, 46)) == []
 }
 

@@ -7,6 +7,9 @@ import ./plan { Plan, Policy, Request }
 import ./room { Hold, filling_times, fits_among, has_room, is_never_elsewhere }
 import ./visit { DaySeconds, Span, Time, Visit, minute, steps_around }
 
+// A time that was passed up. No visit that overlaps it is offered for this request.
+pub data PassedUp { request: Request, span: Span }
+
 pub data Search {
   // The visit that was canceled.
   gap: Visit,
@@ -18,8 +21,8 @@ pub data Search {
   asked: [BookingId] = [],
   // The moves that their clients have said yes to.
   agreed: [Move] = [],
-  // The offers of the gap's stylist that were passed up. Each rules out its time for its request.
-  passed_up: [Plan] = [],
+  // The times with the gap's stylist that were passed up.
+  passed_up: [PassedUp] = [],
   policy: Policy,
   now: Time,
 }
@@ -89,7 +92,9 @@ pub fn Search.best_plan(self, calendar: Calendar, requests: [Request]) -> Plan? 
 
 // The plan is with the gap's stylist, at a time that wasn't passed up.
 pub spec fn Search.is_fresh(self, plan: Plan) -> Bool {
-  plan.stylist == @gap.stylist and every other in @passed_up { not plan.repeats(other) }
+  plan.stylist == @gap.stylist and every passed in @passed_up {
+    passed.request != plan.request or not passed.span.overlaps(plan.visit().span())
+  }
 }
 
 // The visit helps to fill the gap, at a time that the client wants and hasn't given up.
@@ -175,7 +180,7 @@ fn Search.best_for(self, request: Request, setting: Setting) -> Candidate? {
   claim if result is some(found) { @is_for(request, setting, found.plan) }
 
   starts = steps_around(@gap.start, request.service.seconds(), @gap.service.seconds(), @policy.step)
-  unwanted = @passed_up.filter(plan => plan.request == request).map(plan => plan.visit().span())
+  unwanted = @passed_up.filter(passed => passed.request == request).map(passed => passed.span)
   var best: Candidate? = none
   var visit = Visit { ..@gap, client: request.client, service: request.service }
   for start in starts {
