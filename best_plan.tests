@@ -4,7 +4,7 @@ import random
 import ./calendar { Calendar, Move }
 import ./model {
   DayKind, is_wanted, is_workable, outcomes, random_booking, random_day, random_policy,
-  random_request, seconds_shared, shares_time, span_of, visits_of, work_of,
+  random_request, random_service, seconds_shared, shares_time, span_of, visits_of, work_of,
 }
 import ./plan { Plan, Policy, Request, RequestId }
 import ./question { Reply }
@@ -97,6 +97,21 @@ fn Case.winner(self, requests: [Request]) -> (RequestId, (Int, Int, Int))? {
   ranked.min_by(((_, rank)) => (rank.1, rank.0 > 0))
 }
 
+// Returns the search's plan, having checked that it's the best, or that there's none to find.
+fn Case.checked_search(self, requests: [Request]) -> Plan? {
+  expected = @winner(requests)
+  search = Search { gap: @gap, canceled: [@gap], held: [], policy: @policy, now: @now }
+  plan = search.best_plan(@day, requests) else {
+    expect expected is none
+    return none
+  }
+
+  (distance, gain) = @judge(plan) else panic("the plan isn't allowed")
+  expect expected == (plan.request.id, (distance, -gain, Int(plan.start)))
+  expect @every_move().has(plan.move)
+  plan
+}
+
 test "the search finds the best of all plans" {
   set_time_limit(120s)
   kind = each(DayKind.all)
@@ -113,23 +128,55 @@ test "the search finds the best of all plans" {
 
     notice = if kind == :tidy { 300 * rng.below(40) } else { rng.below(12_000) }
     case = Case { day, gap, policy, now: gap.start - notice }
-    expected = case.winner(requests)
-
-    search = Search { gap, canceled: [gap], held: [], policy, now: case.now }
-    plan = search.best_plan(day, requests) else {
-      expect expected is none
-      continue
-    }
-
-    (distance, gain) = case.judge(plan) else panic("the plan isn't allowed")
-    expect expected == (plan.request.id, (distance, -gain, Int(plan.start)))
-    expect case.every_move().has(plan.move)
+    plan = case.checked_search(requests) else continue
     found += 1
     if plan.move is not none { moved += 1 }
   }
 
   // The random days have to keep reaching both kinds of plan.
   expect found - moved >= 50 and moved >= 20
+}
+
+test "the search finds the best of all plans for clients who have bookings nearby" {
+  set_time_limit(120s)
+  kind = each(DayKind.all)
+  var with_another = 0, with_the_same = 0
+  for seed in 0..1000 {
+    var rng = random.new(u64(seed))
+    var day = random_day(edit rng, kind)
+    gap = day.bookings.remove(rng.below(day.bookings.size)).visit
+    day.chairs += rng.below(2)
+
+    // Their bookings are the nearest to one end of the gap, and they can come little outside it.
+    span = span_of(gap)
+    nearest = day.bookings.sorted_by(
+      other => min(
+        (other.visit.start - span.end).abs(),
+        (span_of(other.visit).end - span.start).abs(),
+      )
+    )
+
+    requests = nearest.first_items(3).map(booking => {
+      request = request_of(
+        Int(booking.visit.client),
+        [gap.service, random_service(edit rng, kind)][rng.below(2)],
+      )
+      window = between(span.start - 300 * rng.below(2), span.end + 300 * rng.below(2))
+      Request { ..request, stylists: [gap.stylist], windows: [window] }
+    })
+
+    policy = if kind == :tidy { Policy {} } else { random_policy(edit rng) }
+    case = Case { day, gap, policy, now: at(7) }
+    _ = case.checked_search(requests)
+    for request in requests {
+      moved = case.checked_search([request])?.move?.booking.visit else continue
+      if moved.client != request.client { continue }
+      if moved.stylist == gap.stylist { with_the_same += 1 } else { with_another += 1 }
+    }
+  }
+
+  // The random days have to keep moving a client's own booking, with either stylist.
+  expect with_another >= 20 and with_the_same >= 10
 }
 
 test "a gap gets the best plan that fits whatever comes of the open questions" {
