@@ -10,7 +10,8 @@
 ## Rules that must always hold
 1. My stylist is never given two hands-on stages at once.
 2. I have a chair for my whole visit, even while my color develops.
-3. My booking moves only if I said yes to that very move, and haven't taken it back.
+3. My booking moves only if I said yes to that very move, and haven't taken it back, even when it
+   makes room for me.
 4. If I take an offer, I still have time to get to the salon.
 5. Once I'm booked, nobody's yes takes my place, however late it comes.
 6. The nearer the gap, the sooner an offer of it expires.
@@ -52,7 +53,10 @@
 - Nobody is offered, or asked to move into, a time that they canceled.
 - A request is dropped, with no text, once its last window has ended.
 - A neighbor is asked only if the client doesn't fit otherwise, for the smallest move that adds work
-  to the gap. It may be another stylist's client, to free a chair.
+  to the gap. Someone else's booking with another stylist is moved only to free a chair.
+- The waiting client's own booking may be the one that's asked to move, whichever stylist it's with,
+  and whether or not chairs are short. It's a neighbor like any other: they agree to the move, and
+  then get the offer. If they pass that up, their yes to the move can still serve a later client.
 - Each booking is asked to move at most once. The waiting client hears nothing until the neighbor
   agrees, and the neighbor moves only when a client is booked. Their yes serves later clients for
   whom the same move works, and they're told if nobody takes it.

@@ -119,8 +119,9 @@ the list until it's booked, changed or removed, or its last window ends, and a g
 
 ## What's only tested
 - That gaps get filled at all, and by the best plan, on the policy's steps. The search is compared
-  with one that tries every client, start and move, on 2,000 random days. Half of them have breaks,
-  odd times and a drawn policy.
+  with one that tries every client, start and move, on 4,000 random days. Half of them have breaks,
+  odd times and a drawn policy. On half, the waiting clients have bookings of their own by the gap.
+- That someone else's booking with another stylist is moved only to free a chair.
 - That a client who passes up an offer isn't offered the same gap again, and gets the best of the
   times that remain in other gaps, including those that overlap it. That's compared with the same
   search, on 600 random days.

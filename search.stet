@@ -56,6 +56,8 @@ type Setting {
   // When someone takes the last chair.
   full_at: List<Int>,
   layouts: List<Layout>,
+  // The nearby bookings that no layout moves, since each can only be in its own client's way.
+  bystanders: List<Booking>,
 }
 
 // A plan, and the seconds of work that it adds to the gap.
@@ -75,18 +77,28 @@ pub fn Search.best_plan(self, calendar: Calendar, requests: [Request]) -> Plan? 
   // Any visit that touches the gap is inside this.
   reach = Span { start: @gap.start - longest, end: @gap.span().end + longest }
   nearby = calendar.during(reach)
-  setting = @setting(calendar, nearby)
-
-  candidates = suited.filter_map(request => @best_for(request, setting))
-  best = try candidates.min_by(candidate => (-candidate.work, candidate.must_ask))
-  prove any request in suited { @is_for(request, setting, best.plan) }
-  prove @is_for(best.plan.request, setting, best.plan)
-  prove best.plan.request.service.seconds() <= longest
-  prove best.plan.fills(@gap)
+  plan = try @best_among(suited, calendar, nearby)
+  prove @is_for(plan.request, calendar, nearby, plan)
+  prove plan.request.service.seconds() <= longest
+  prove plan.fills(@gap)
 
   // So the bookings that the search didn't look at can't be in its way.
-  prove best.plan.visit().is_inside(reach)
-  proof part_decides_visit(nearby, calendar, reach, best.plan.visit(), best.plan.move, @held)
+  prove plan.visit().is_inside(reach)
+  proof part_decides_visit(nearby, calendar, reach, plan.visit(), plan.move, @held)
+  plan
+}
+
+// Returns the best plan for these requests, going by the nearby bookings alone.
+fn Search.best_among(self, suited: [Request], calendar: Calendar, nearby: Calendar) -> Plan? {
+  proved require every request in suited { request.stylists.has(@gap.stylist) }
+  claim if result is some(plan) {
+    any request in suited { @is_for(request, calendar, nearby, plan) }
+  }
+
+  setting = @setting(calendar, nearby)
+  candidates = suited.filter_map(request => @best_for(request, setting, calendar, nearby))
+  best = try candidates.min_by(candidate => (-candidate.work, candidate.must_ask))
+  prove any request in suited { @is_for(request, calendar, nearby, best.plan) }
   best.plan
 }
 
@@ -112,42 +124,60 @@ pub spec fn Search.may_use(self, move: Move) -> Bool {
 }
 
 fn Search.setting(self, calendar: Calendar, nearby: Calendar) -> Setting {
-  claim every layout in result.layouts {
-    if layout.move is some(move) { @may_use(move) }
-  }
-
-  claim every layout in result.layouts {
-    layout.visits == nearby.booked_after(layout.move)
-      and if layout.move is some(move) { calendar.fits_move(move, @held) }
-  }
-
-  claim result.own.chairs == nearby.chairs
-  claim every shift in result.own.shifts { nearby.shifts.has(shift) }
+  claim @is_setting_of(result, calendar, nearby)
 
   visits = nearby.visits_after(none)
   full_at = filling_times(visits, @held, nearby.chairs)
 
-  // Another stylist's client can only help by freeing a chair.
-  neighbors = nearby.bookings.filter(
-    booking => booking.visit.stylist == @gap.stylist
-      or full_at.any(time => booking.visit.span().has(time))
-  )
+  // These are the bookings that could keep anyone from the stylist's hands or from a chair.
+  var neighbors = List<Booking>(), bystanders = List<Booking>()
+  for booking in nearby.bookings {
+    if booking.visit.stylist == @gap.stylist
+        or full_at.any(time => booking.visit.span().has(time)) {
+      neighbors.push(booking)
+    } else {
+      bystanders.push(booking)
+    }
+  }
 
   var layouts: List<Layout> = [
     Layout { move: none, must_ask: false, bother: 0, work_lost: 0, visits },
   ]
-  for move in neighbors.flat_map(booking => @moves_of(booking, calendar)) {
+  layouts.append(@layouts_moving(neighbors, calendar, nearby))
+  Setting { own: nearby.of_stylist(@gap.stylist), full_at, layouts, bystanders }
+}
+
+// Returns a layout for each move that one of these bookings could make.
+fn Search.layouts_moving(
+  self,
+  bookings: [Booking],
+  calendar: Calendar,
+  nearby: Calendar,
+) -> List<Layout> {
+  claim every layout in result { @is_sound(layout, calendar, nearby) }
+
+  bookings.flat_map(booking => @moves_of(booking, calendar)).map(move => {
     must_ask = not @agreed.has(move)
-    layouts.push(Layout {
+    Layout {
       move,
       must_ask,
       bother: if must_ask { (move.start - move.booking.visit.start).abs() } else { 1 },
       work_lost: i32(@work_in_gap(move.booking.visit) - @work_in_gap(move.visit())),
       visits: nearby.visits_after(move),
-    })
-  }
+    }
+  })
+}
 
-  Setting { own: nearby.of_stylist(@gap.stylist), full_at, layouts }
+spec fn Search.is_setting_of(self, setting: Setting, calendar: Calendar, nearby: Calendar) -> Bool {
+  every layout in setting.layouts { @is_sound(layout, calendar, nearby) }
+    and setting.own.chairs == nearby.chairs
+    and every shift in setting.own.shifts { nearby.shifts.has(shift) }
+}
+
+// The layout shows the nearby bookings after its move, which may be used and has room.
+spec fn Search.is_sound(self, layout: Layout, calendar: Calendar, nearby: Calendar) -> Bool {
+  layout.visits == nearby.booked_after(layout.move)
+    and if layout.move is some(move) { @may_use(move) and calendar.fits_move(move, @held) }
 }
 
 // Returns the slight moves that this booking has room for, and has agreed to or may be asked for.
@@ -175,16 +205,27 @@ fn Search.moves_of(self, booking: Booking, calendar: Calendar) -> List<Move> {
 
 // Returns the plan for this request that bothers a neighbor least, and then puts the most work into
 // the gap. In a tie it's the earliest, which leaves the rest of the gap in one piece.
-fn Search.best_for(self, request: Request, setting: Setting) -> Candidate? {
-  proved require request.stylists.has(@gap.stylist)
-  claim if result is some(found) { @is_for(request, setting, found.plan) }
+fn Search.best_for(
+  self,
+  request: Request,
+  setting: Setting,
+  calendar: Calendar,
+  nearby: Calendar,
+) -> Candidate? {
+  proved require request.stylists.has(@gap.stylist), @is_setting_of(setting, calendar, nearby)
+  claim if result is some(found) { @is_for(request, calendar, nearby, found.plan) }
+
+  // The client's own bookings may have to move, whichever stylist they're with.
+  booked = setting.bystanders.filter(booking => booking.visit.client == request.client)
+  personal = @layouts_moving(booked, calendar, nearby)
+  usable: [[Layout]; 2] = [setting.layouts, personal]
 
   starts = steps_around(@gap.start, request.service.seconds(), @gap.service.seconds(), @policy.step)
   unwanted = @passed_up.filter(passed => passed.request == request).map(passed => passed.span)
   var best: Candidate? = none
   var visit = Visit { ..@gap, client: request.client, service: request.service }
   for start in starts {
-    invariant if best is some(found) { @is_for(request, setting, found.plan) }
+    invariant if best is some(found) { @is_for(request, calendar, nearby, found.plan) }
 
     visit.start = start
     own_work = @work_in_gap(visit)
@@ -201,20 +242,27 @@ fn Search.best_for(self, request: Request, setting: Setting) -> Candidate? {
 
     if not @one_move_could_clear(in_the_way, full_at) { continue }
 
-    for layout in setting.layouts {
-      invariant if best is some(found) { @is_for(request, setting, found.plan) }
+    for layouts in usable {
+      invariant if best is some(found) { @is_for(request, calendar, nearby, found.plan) }
 
-      if not layout.clears(in_the_way, full_at) { continue }
+      for layout in layouts {
+        invariant if best is some(found) { @is_for(request, calendar, nearby, found.plan) }
 
-      // A move is no help if it takes as much work out of the gap as it lets in.
-      work = own_work - layout.work_lost
-      if work <= 0 { continue }
-      if best is some(found) and (layout.bother, -work) >= (found.bother, -found.work) { continue }
-      if not has_room(visit, layout.visits, @held, setting.own.chairs) { continue }
+        if not layout.clears(in_the_way, full_at) { continue }
 
-      plan = Plan { request, stylist: @gap.stylist, start, move: layout.move }
-      if @policy.time_for_question(plan, layout.must_ask, @now) is none { continue }
-      best = Candidate { plan, work, must_ask: layout.must_ask, bother: layout.bother }
+        // A move is no help if it takes as much work out of the gap as it lets in.
+        work = own_work - layout.work_lost
+        if work <= 0 { continue }
+        if best is some(found) and (layout.bother, -work) >= (found.bother, -found.work) {
+          continue
+        }
+
+        if not has_room(visit, layout.visits, @held, setting.own.chairs) { continue }
+
+        plan = Plan { request, stylist: @gap.stylist, start, move: layout.move }
+        if @policy.time_for_question(plan, layout.must_ask, @now) is none { continue }
+        best = Candidate { plan, work, must_ask: layout.must_ask, bother: layout.bother }
+      }
     }
   }
 
@@ -229,15 +277,19 @@ fn Search.one_move_could_clear(self, in_the_way: [BookingId], full_at: [Int]) ->
   full_at.all(time => i128(time) - i128(first) < i128(@policy.max_move * minute))
 }
 
-spec fn Search.is_for(self, request: Request, setting: Setting, plan: Plan) -> Bool {
+spec fn Search.is_for(
+  self,
+  request: Request,
+  calendar: Calendar,
+  nearby: Calendar,
+  plan: Plan,
+) -> Bool {
   plan.request == request
     and @is_fresh(plan)
     and @suits(plan)
-    and setting.own.has_shift_for(plan.visit())
-    and any layout in setting.layouts {
-      layout.move == plan.move
-        and fits_among(plan.visit(), layout.visits, @held, setting.own.chairs)
-    }
+    and nearby.has_shift_for(plan.visit())
+    and fits_among(plan.visit(), nearby.booked_after(plan.move), @held, nearby.chairs)
+    and if plan.move is some(move) { @may_use(move) and calendar.fits_move(move, @held) }
 }
 
 fn Search.work_in_gap(self, visit: Visit) -> DaySeconds {
