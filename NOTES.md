@@ -1,12 +1,5 @@
 # Notes
 
-## Open questions
-- **Is "nearer", in rule 6, measured to when the client has to set out?** Here it is, so that rule 4
-  holds. So an offer of a later gap can expire first, if its client or its neighbor has to leave
-  home sooner. Two offers that are both at the policy's shortest or longest time expire together.
-- **May a booking that the desk has put off be asked to move again?** Here it may, once the time
-  that it was asked about has passed and that gap is over. The service can prevent it with `MayAsk`.
-
 ## Rules that must always hold
 1. My stylist is never given two hands-on stages at once.
 2. I have a chair for my whole visit, even while my color develops.
@@ -22,6 +15,9 @@
 9. My reply answers the text that I was sent, and no other question.
 
 ## Other rules
+- "Nearer", in rule 6, is measured to when someone has to set out. So an offer of a later gap can
+  expire first, if its client or its neighbor has to leave home sooner. Two offers that are both at
+  the policy's shortest or longest time expire together.
 - A late yes is honored if the time is still free, isn't on offer to someone else, and the client
   can still get there. An open question for another of their own requests gives way to it.
 - The salon has one pool of chairs, and any client can use any of them.
@@ -29,6 +25,7 @@
 - A whole visit has to be inside one shift, so color can't develop over a stylist's break.
 - A gap is offered to one client at a time, and a client has one offer at a time. Earlier gaps go
   first. What's left of a gap, including a new booking's pauses, is offered until the gap is over.
+- A client's open offer of a far gap isn't withdrawn to make way for a nearer one.
 - Two cancellations with one stylist are the same gap only for the time that they share. If they
   overlap, they're still offered to one client at a time between them, the earlier first.
 - A visit needs some hands-on work inside the gap, and may run on into time that was already free.
@@ -59,7 +56,11 @@
   then get the offer. If they pass that up, their yes to the move can still serve a later client.
 - Each booking is asked to move at most once. The waiting client hears nothing until the neighbor
   agrees, and the neighbor moves only when a client is booked. Their yes serves later clients for
-  whom the same move works, and they're told if nobody takes it.
+  whom the same move works.
+- A neighbor who agreed is released as soon as no open question needs their move. They're told so,
+  and aren't asked again.
+- A booking that the desk has put off may be asked to move again, once the time that it was asked
+  about has passed and that gap is over. The service can prevent it with `MayAsk`.
 - A neighbor's late yes counts, if there's still time to travel. On time or late, their yes is
   refused as unavailable if their booking has changed or gone.
 - Someone who replies again after their yes was booked is told so only while they have a booking

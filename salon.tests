@@ -52,6 +52,14 @@ test "of the offers that are sent together, those of nearer gaps expire sooner" 
     == [(at(10, 30), at(9, 37) + 30), (at(14), at(10, 30)), (at(17), at(11))]
 }
 
+test "an offer of a later gap expires first, if its client has to set out sooner" {
+  var filler = filler_with([request_of(1, cut()), Request { ..request_of(2, trim()), travel: 240 }])
+  filler.add_cancellation(visit_of(8, at(17), cut()))
+  offers = filler.advance(day_with([]), Policy {}, at(9))
+  expect offers.map(offer => (offer.plan.start, offer.expires))
+    == [(at(14), at(10, 7) + 30), (at(17), at(10))]
+}
+
 test "reporting something twice changes nothing" {
   var filler = filler_with([request_of(1, cut()), request_of(2, cut())])
   filler.add_request(request_of(1, cut()))
@@ -83,6 +91,16 @@ test "a client has one offer at a time, for the earliest gap first" {
   var filler = filler_with([request_of(1, cut())])
   filler.add_cancellation(visit_of(8, at(11), cut()))
   expect filler.advance(day_with([]), Policy {}, at(9)).map(offer => offer.plan.start) == [at(11)]
+}
+
+test "an open offer isn't withdrawn to make way for a nearer gap" {
+  var filler = filler_with([request_of(1, cut())])
+  expect filler.texts(at(9)) == [(:offer, 1)]
+  filler.add_cancellation(visit_of(8, at(11), cut()))
+  expect filler.texts(at(9, 10)) == []
+  expect filler.answer(1, 1, :no, at(9, 20)) == :declined
+  expect filler.advance(day_with([]), Policy {}, at(9, 20)).map(offer => offer.plan.start)
+    == [at(11)]
 }
 
 test "two cancellations that overlap are offered to one client at a time" {
@@ -263,6 +281,31 @@ test "a neighbor who said no isn't asked for another gap, once the first is over
   filler.add_cancellation(visit_of(8, at(17, 15), cut()))
   filler.add_request(request_of(2, service([55])))
   expect filler.texts(at(16), bookings) == if was_asked { [] } else { [(:move_request, 5)] }
+}
+
+test "a booking that the desk has put off may be asked again, once the first time has passed" {
+  var filler = filler_with([long_request(1)])
+  expect filler.texts(at(9), [neighbor()]) == [(:move_request, 5)]
+  expect filler.answer(1, 5, :no, at(9), [neighbor()]) == :declined
+  filler.remove_request(RequestId(1))
+
+  put_off = [booking_of(5, at(17, 30), trim())]
+  now = each(at(16, 9), at(16, 10))
+  expect filler.texts(now, put_off) == []
+  filler.add_cancellation(visit_of(8, at(17), service([30])))
+  filler.add_request(Request { ..request_of(2, service([35])), windows: [between(at(17), at(18))] })
+  expect filler.texts(now, put_off) == if now < at(16, 10) { [] } else { [(:move_request, 5)] }
+}
+
+test "a neighbor is released once no open question needs their move, and isn't asked again" {
+  var filler = filler_with_consent([long_request(1)])
+  filler.add_request(request_of(2, service([120])))
+  expect filler.answer(2, 1, :no, at(9), [neighbor()]) == :declined
+  expect filler.texts(at(9), [neighbor()]) == [(:offer, 2), (:move_not_needed, 5)]
+
+  filler.add_request(long_request(3))
+  expect filler.answer(3, 2, :no, at(9), [neighbor()]) == :declined
+  expect filler.texts(at(9), [neighbor()]) == []
 }
 
 test "a second neighbor isn't asked while the first one's yes will do" {
