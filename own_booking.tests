@@ -113,3 +113,21 @@ test "a client who needs no move goes before one whose own booking is in the way
   ask = salon.only_text(at(9, 10))
   expect (ask.kind, ask.to) == (:move_request, ClientId(priya))
 }
+
+test "a client's yes to moving their own booking serves the next client only if it frees a chair" {
+  var salon = salon_with([with_bea(priya)])
+  salon.day.chairs = each(1, 2)
+  ask = salon.only_text(at(9))
+  expect salon.answer(ask, :yes, at(9, 10)) == :agreed
+  offer = salon.only_text(at(9, 10))
+  expect salon.answer(offer, :no, at(9, 20)) == :declined
+
+  salon.filler.add_request(wish(quinn))
+  move = ask.plan.move
+  expect salon.texts(at(9, 20)).map(text => (text.kind, Int(text.to), text.plan.move))
+    == if salon.day.chairs == 1 {
+      [(:offer, quinn, move)]
+    } else {
+      [(:offer, quinn, none), (:move_not_needed, priya, move)]
+    }
+}
