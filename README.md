@@ -69,7 +69,8 @@ A bad argument returns `ErrInvalid`, and changes nothing. A call that stops part
 hours. NOTES.md has the other rules.
 
 `Advance` searches every unfilled gap again. With 6,000 bookings, 60 gaps and 500 waiting clients of
-whom none fits, it took 0.2 s. With no chair to spare it took 0.4 s, or 1.6 s on 1-minute steps.
+whom none fits, it took 0.2 s, or 0.6 s if all those bookings are theirs. With no chair to spare it
+took 0.4 s, or 1.6 s on 1-minute steps.
 
 ## What's proved
 Whenever a yes is booked, on time or late, these hold for the calendar and the time that were passed:

@@ -49,6 +49,33 @@ func TestMovesThatCannotHelpAreNotTried(t *testing.T) {
 	}
 }
 
+// Here 500 clients would fit each of 12 gaps, but it's too late to get there. If every booking
+// belongs to one of them, each has only their own bookings' moves to try besides. Trying everyone's
+// would take 8 times as long, or more.
+func TestAWaitingClientsBookingIsNotMovedForEveryRequest(t *testing.T) {
+	advance := func(areBooked bool) time.Duration {
+		filler, calendar := largeSalon(t, 14, func(stylist StylistID, day, hour int) bool { return day == 0 && hour == 4 })
+		defer filler.Close()
+		// The first client keeps their long service, which brings more bookings within reach.
+		for number := 1; number < 500; number++ {
+			request := requestOf(ClientID(10_000+number), []Stage{HandsOn(30)})
+			request.Stylists, request.Travel = everyStylist, 120
+			request.Windows = []Span{{at(9, 0), at(18, 0)}}
+			expect(t, filler.AddRequest(request), nil)
+		}
+		if areBooked {
+			for index := range calendar.Bookings {
+				calendar.Bookings[index].Client = ClientID(10_000 + index%500)
+			}
+		}
+		return timeAdvance(t, filler, calendar, DefaultPolicy(), at(13, 30))
+	}
+
+	if usual, took := advance(false), advance(true); took > 3*usual {
+		t.Fatal("it took", took, "against", usual, "when no waiting client is booked")
+	}
+}
+
 // processorTime leaves out the time that a busy machine gives to other programs.
 func processorTime(t *testing.T) time.Duration {
 	var usage syscall.Rusage
@@ -58,14 +85,18 @@ func processorTime(t *testing.T) time.Duration {
 
 // advanceLargeSalon returns the processor time that one Advance takes.
 func advanceLargeSalon(t *testing.T, policy Policy, chairs int, isCanceled func(stylist StylistID, day, hour int) bool) time.Duration {
-	filler := New()
+	filler, calendar := largeSalon(t, chairs, isCanceled)
 	defer filler.Close()
+	return timeAdvance(t, filler, calendar, policy, at(8, 0))
+}
 
+var everyStylist = []StylistID{0, 1, 2, 3, 4, 5, 6, 7, 8, 9, 10, 11}
+
+func largeSalon(t *testing.T, chairs int, isCanceled func(stylist StylistID, day, hour int) bool) (*Filler, Calendar) {
+	filler := New()
 	calendar := Calendar{Chairs: chairs}
-	var stylists []StylistID
 	var id BookingID
-	for stylist := range StylistID(12) {
-		stylists = append(stylists, stylist)
+	for _, stylist := range everyStylist {
 		for day := range 56 {
 			opens := at(9, 0).AddDate(0, 0, day)
 			calendar.Shifts = append(calendar.Shifts, Shift{stylist, Span{opens, opens.Add(9 * time.Hour)}})
@@ -85,13 +116,16 @@ func advanceLargeSalon(t *testing.T, policy Policy, chairs int, isCanceled func(
 	for number := range 500 {
 		stages := []Stage{HandsOn(Minutes(90 + number%60)), Unattended(30), HandsOn(20)}
 		request := requestOf(ClientID(10_000+number), stages)
-		request.Stylists = stylists
+		request.Stylists = everyStylist
 		request.Windows = []Span{{at(0, 0), at(0, 0).AddDate(0, 0, 56)}}
 		expect(t, filler.AddRequest(request), nil)
 	}
+	return filler, calendar
+}
 
+func timeAdvance(t *testing.T, filler *Filler, calendar Calendar, policy Policy, now time.Time) time.Duration {
 	began := processorTime(t)
-	messages, err := filler.Advance(calendar, policy, at(8, 0))
+	messages, err := filler.Advance(calendar, policy, now)
 	took := processorTime(t) - began
 	expect(t, err, nil)
 	expect(t, messages, []Message{})
