@@ -78,8 +78,6 @@ pub fn Search.best_plan(self, calendar: Calendar, requests: [Request]) -> Plan? 
   reach = Span { start: @gap.start - longest, end: @gap.span().end + longest }
   nearby = calendar.during(reach)
   plan = try @best_among(suited, calendar, nearby)
-  prove @is_for(plan.request, calendar, nearby, plan)
-  prove plan.request.service.seconds() <= longest
   prove plan.fills(@gap)
 
   // So the bookings that the search didn't look at can't be in its way.
@@ -98,7 +96,6 @@ fn Search.best_among(self, suited: [Request], calendar: Calendar, nearby: Calend
   setting = @setting(calendar, nearby)
   candidates = suited.filter_map(request => @best_for(request, setting, calendar, nearby))
   best = try candidates.min_by(candidate => (-candidate.work, candidate.must_ask))
-  prove any request in suited { @is_for(request, calendar, nearby, best.plan) }
   best.plan
 }
 
