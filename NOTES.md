@@ -4,30 +4,36 @@
 1. My stylist is never given two hands-on stages at once.
 2. I have a chair for my whole visit, even while my color develops.
 3. My booking moves only if I said yes to that very move, and haven't taken it back, even when it
-   makes room for me.
+   makes room for me. The move has to be part of the offer that's taken.
 4. If I take an offer, I still have time to get to the salon.
-5. Once I'm booked, nobody's yes takes my place, however late it comes.
+5. However many of us are offered a time, only one is booked. Once I'm booked, nobody's yes takes my
+   place, however late it comes.
 6. The nearer the gap, the sooner an offer of it expires.
 7. Once I've passed up a time with a stylist, I'm not offered any part of it with that stylist again
    for the same request.
 8. Passing up one time doesn't cost me a different time outside that gap, even in a cancellation
    that overlaps it.
 9. My reply answers the text that I was sent, and no other question.
+10. Unless my offer says that it's shared, no other client's offer or yes takes its time or its chair
+    before it expires.
 
 ## Other rules
 - "Nearer", in rule 6, is measured to when someone has to set out. So an offer of a later gap can
   expire first, if its client or its neighbor has to leave home sooner. Two offers that are both at
   the policy's shortest or longest time expire together.
-- A late yes is honored if the time is still free, isn't on offer to someone else, and the client
-  can still get there. An open question for another of their own requests gives way to it.
+- A late yes is honored if the time is still free, and the client can still get there. It wins over
+  the shared questions that it competes with, whichever gap they're about, and gives way to all the
+  other open ones. An open question for another of their own requests gives way to it.
 - The salon has one pool of chairs, and any client can use any of them.
 - A gap is filled only with work for the stylist who lost it.
 - A whole visit has to be inside one shift, so color can't develop over a stylist's break.
-- A gap is offered to one client at a time, and a client has one offer at a time. Earlier gaps go
-  first. What's left of a gap, including a new booking's pauses, is offered until the gap is over.
+- A gap is offered to one client at a time, unless its questions are shared. A client has one offer
+  at a time. Earlier gaps go first. What's left of a gap, including a new booking's pauses, is
+  offered until the gap is over.
 - A client's open offer of a far gap isn't withdrawn to make way for a nearer one.
 - Two cancellations with one stylist are the same gap only for the time that they share. If they
-  overlap, they're still offered to one client at a time between them, the earlier first.
+  overlap, they take turns, the earlier first: neither is offered while the other has an open
+  question.
 - A visit needs some hands-on work inside the gap, and may run on into time that was already free.
 - A gap goes first to whoever gives the stylist the most hands-on work in it. Between equal fits,
   one that needs no neighbor to be asked wins, and then the longest wait.
@@ -69,3 +75,28 @@
   service, a journey and each of the policy's times are at most a day, which bounds the search.
 - A save is refused if its question ids don't rise, or aren't from 1 to its count of questions
   sent, or if a question's visit would start once its gap is over.
+
+## Shared questions
+- The policy says how many questions a gap may have open at once, from 0 to 10, and what's near,
+  from 0 minutes to a day. A gap is near if it starts within that time, inclusive, or has begun.
+- With 2 or more at once, every question that's sent about a near gap is shared, even a lone one or a
+  request to move. Its texts say so, and neither the policy nor a restart changes that. Questions in
+  older saves aren't shared.
+- While a near gap's open questions are all shared, and fewer than the policy allows, it gets extra
+  offers. Lowering the number withdraws nothing.
+- Two visits compete if they need the same stylist's hands at the same moment. A question's visit is
+  its waiting client's, and not that of a neighbor whom it would move.
+- An extra offer competes with every open question of its gap, and adds at least three quarters as
+  much work to the gap as the best of them. Work that a move takes out of the gap, or brings in,
+  counts on both sides. Among such plans the usual ranking picks, and each has its own expiry.
+- A request to move counts as one of its gap's open questions, and is only sent for a gap that has
+  none. A move that's been agreed may serve several of the gap's offers.
+- An extra offer has to fit beside all the open questions but its own gap's. At any moment, a gap's
+  questions keep as many chairs as the neediest of them.
+- Every near gap gets its first question before any gets extras, and the other gaps come last. At
+  each step, earlier gaps go first, and take all that they can.
+- The first yes that can be booked wins. The next `Advance` withdraws the other questions, and a yes
+  to one of those offers is unavailable even before that. Their clients haven't passed anything up,
+  and keep their places.
+- Until that `Advance`, the others are open questions like any other. They keep their room from a
+  late yes, one that expires is passed up, and a neighbor can still agree, and is then released.
