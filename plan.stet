@@ -89,6 +89,8 @@ pub fn Plan.time_left(self, now: Time) -> Int {
   min(for_client, min(move.start, move.booking.visit.start) - move.booking.travel * minute - now)
 }
 
+pub type AtOnce = Int where 0 <= it <= 10
+
 // The salon's settings.
 pub data Policy {
   // Offers start a multiple of this from the gap's start, and neighbors move by multiples of it.
@@ -97,7 +99,16 @@ pub data Policy {
   max_move: Minutes = 15,
   min_reply: PositiveMinutes = 5,
   max_reply: PositiveMinutes = 120,
+  // How many questions a near gap may have open. Both 0 and 1 mean one at a time.
+  at_once: AtOnce = 1,
+  // A gap is near if it starts within this long, or has begun.
+  near: Minutes = 180,
 } where min_reply <= max_reply, "the shortest time to reply is over the longest"
+
+// Returns whether a question that's sent about the gap now is shared.
+pub fn Policy.shares(self, gap: Visit, now: Time) -> Bool {
+  @at_once >= 2 and gap.start - now <= @near * minute
+}
 
 pub spec fn Policy.is_slight(self, move: Move) -> Bool {
   distance = move.start - move.booking.visit.start

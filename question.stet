@@ -31,6 +31,8 @@ pub data Question {
   plan: Plan,
   expires: Time,
   state: State,
+  // Whether its client was told that someone else's yes may take the time first.
+  is_shared: Bool = false,
 }
   where plan.time_left(expires) >= 0, "a question can't outlast the time to travel",
     topic == :offer or plan.move is not none, "only a plan with a move has a neighbor to ask"
@@ -42,6 +44,7 @@ pub spec fn Question.is_same_as(self, other: Question) -> Bool {
     and @gap == other.gap
     and @plan == other.plan
     and @expires == other.expires
+    and @is_shared == other.is_shared
 }
 
 // Returns the move that this question asks for, or none if it's an offer.
@@ -112,6 +115,8 @@ pub data Message {
   question: QuestionId,
   plan: Plan,
   expires: Time,
+  // "The first to reply gets it."
+  is_shared: Bool,
 }
 
 // It asks a question, and doesn't withdraw one.
@@ -119,11 +124,15 @@ pub spec fn Message.asks(self) -> Bool { @kind is :offer | :move_request }
 
 // The text says what the question does, and goes to the client whose answer it needs.
 pub spec fn Question.matches(self, text: Message) -> Bool {
-  text.question == @id and text.plan == @plan and text.expires == @expires and match @topic {
-    :offer => text.kind is :offer | :offer_withdrawn and text.to == @plan.request.client
-    :move =>
-      text.kind is :move_request | :move_not_needed and @plan.move?.booking.visit.client == text.to
-  }
+  text.question == @id
+    and text.plan == @plan
+    and text.expires == @expires
+    and text.is_shared == @is_shared
+    and match @topic {
+      :offer => text.kind is :offer | :offer_withdrawn and text.to == @plan.request.client
+      :move => text.kind is :move_request | :move_not_needed
+        and @plan.move?.booking.visit.client == text.to
+    }
 }
 
 pub fn Question.opening_message(self) -> Message {
@@ -142,5 +151,12 @@ pub fn Question.withdraw(edit self) -> Message {
 }
 
 fn Question.message(self, kind: MessageKind) -> Message {
-  Message { kind, to: @recipient(), question: @id, plan: @plan, expires: @expires }
+  Message {
+    kind,
+    to: @recipient(),
+    question: @id,
+    plan: @plan,
+    expires: @expires,
+    is_shared: @is_shared,
+  }
 }

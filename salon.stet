@@ -353,6 +353,7 @@ fn Filler.fill(edit self, gap: Visit, calendar: Calendar, policy: Policy, now: T
     plan,
     expires: now + wait,
     state: :open,
+    is_shared: policy.shares(gap, now),
   }
 
   @questions.push(question)

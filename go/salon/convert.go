@@ -36,6 +36,8 @@ func lendPolicy(policy Policy) C.salon_Policy {
 		max_move:  C.int64_t(policy.MaxMove),
 		min_reply: C.int64_t(policy.MinReply),
 		max_reply: C.int64_t(policy.MaxReply),
+		at_once:   C.int64_t(policy.AtOnce),
+		near:      C.int64_t(policy.Near),
 	}
 }
 
@@ -161,6 +163,7 @@ func readMessage(message C.salon_Message) Message {
 		Question: QuestionID(message.question),
 		Plan:     readPlan(message.plan),
 		Expires:  readTime(message.expires),
+		Shared:   bool(message.is_shared),
 	}
 }
 

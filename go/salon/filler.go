@@ -91,6 +91,8 @@ func DefaultPolicy() Policy {
 		MaxMove:  Minutes(policy.max_move),
 		MinReply: Minutes(policy.min_reply),
 		MaxReply: Minutes(policy.max_reply),
+		AtOnce:   int(policy.at_once),
+		Near:     Minutes(policy.near),
 	}
 }
 

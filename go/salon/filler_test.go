@@ -66,7 +66,7 @@ func expectOutcome(t *testing.T, filler *Filler, reply Reply, calendar Calendar,
 func TestAnOfferIsMadeAndTaken(t *testing.T) {
 	plan := Plan{Request: requestOf(1, color), Stylist: ana, Start: at(14, 0)}
 	filler := fillerWith(t, plan.Request)
-	expectMessages(t, filler, dayWith(), at(9, 30), Message{Offer, 1, 1, plan, at(10, 30)})
+	expectMessages(t, filler, dayWith(), at(9, 30), Message{Offer, 1, 1, plan, at(10, 30), false})
 
 	expectOutcome(t, filler, Reply{1, 2, true}, dayWith(), at(10, 0), UnknownQuestion)
 	expectOutcome(t, filler, Reply{1, 1, true}, dayWith(), at(13, 30), TooLate)
@@ -78,9 +78,9 @@ func TestAnOfferIsMadeAndTaken(t *testing.T) {
 func TestAnOfferIsWithdrawn(t *testing.T) {
 	plan := Plan{Request: requestOf(1, cut), Stylist: ana, Start: at(14, 0)}
 	filler := fillerWith(t, plan.Request)
-	expectMessages(t, filler, dayWith(), at(9, 30), Message{Offer, 1, 1, plan, at(10, 30)})
+	expectMessages(t, filler, dayWith(), at(9, 30), Message{Offer, 1, 1, plan, at(10, 30), false})
 	expect(t, filler.RemoveRequest(plan.Request.ID), nil)
-	expectMessages(t, filler, dayWith(), at(9, 40), Message{OfferWithdrawn, 1, 1, plan, at(10, 30)})
+	expectMessages(t, filler, dayWith(), at(9, 40), Message{OfferWithdrawn, 1, 1, plan, at(10, 30), false})
 
 	expectOutcome(t, filler, Reply{1, 1, true}, dayWith(), at(10, 0), Unavailable)
 	expectOutcome(t, filler, Reply{1, 1, false}, dayWith(), at(10, 0), Declined)
@@ -94,21 +94,44 @@ func TestANeighborIsAskedToMove(t *testing.T) {
 
 	for _, takesIt := range []bool{true, false} {
 		filler := fillerWith(t, plan.Request)
-		expectMessages(t, filler, day, at(9, 25), Message{MoveRequest, 5, 1, plan, at(10, 25)})
+		expectMessages(t, filler, day, at(9, 25), Message{MoveRequest, 5, 1, plan, at(10, 25), false})
 		expectOutcome(t, filler, Reply{1, 5, true}, day, at(9, 30), Agreed)
-		expectMessages(t, filler, day, at(9, 30), Message{Offer, 1, 2, plan, at(10, 30)})
+		expectMessages(t, filler, day, at(9, 30), Message{Offer, 1, 2, plan, at(10, 30), false})
 		if takesIt {
 			expect(t, expectOutcome(t, filler, Reply{2, 1, true}, day, at(10, 0), Booked), &plan)
 		} else {
-			expectMessages(t, filler, day, at(10, 30), Message{MoveNotNeeded, 5, 1, plan, at(10, 25)})
+			expectMessages(t, filler, day, at(10, 30), Message{MoveNotNeeded, 5, 1, plan, at(10, 25), false})
 		}
+	}
+}
+
+func sharing(atOnce int, near Minutes) Policy {
+	policy := DefaultPolicy()
+	policy.AtOnce, policy.Near = atOnce, near
+	return policy
+}
+
+func TestAnOfferSaysWhetherItIsShared(t *testing.T) {
+	expect(t, DefaultPolicy(), sharing(1, 180))
+
+	plan := Plan{Request: requestOf(1, cut), Stylist: ana, Start: at(14, 0)}
+	for policy, isShared := range map[Policy]bool{
+		sharing(0, 0):     false,
+		sharing(1, 1440):  false,
+		sharing(2, 269):   false,
+		sharing(2, 270):   true,
+		sharing(10, 1440): true,
+	} {
+		messages, err := fillerWith(t, plan.Request).Advance(dayWith(), policy, at(9, 30))
+		expect(t, err, nil)
+		expect(t, messages, []Message{{Offer, 1, 1, plan, at(10, 30), isShared}})
 	}
 }
 
 func TestAnOfferOutlivesARestart(t *testing.T) {
 	plan := Plan{Request: requestOf(1, cut), Stylist: ana, Start: at(14, 0)}
 	filler := fillerWith(t, plan.Request)
-	expectMessages(t, filler, dayWith(), at(9, 30), Message{Offer, 1, 1, plan, at(10, 30)})
+	expectMessages(t, filler, dayWith(), at(9, 30), Message{Offer, 1, 1, plan, at(10, 30), false})
 	saved, err := filler.Save()
 	expect(t, err, nil)
 	filler.Close()
@@ -138,6 +161,9 @@ func TestABadArgumentChangesNothing(t *testing.T) {
 		_, err := filler.Advance(calendar, policy, now)
 		return err
 	}
+	share := func(atOnce int, near Minutes) error {
+		return advance(dayWith(), sharing(atOnce, near), at(9, 0))
+	}
 	_, _, replyErr := filler.Reply(Reply{1, 1, true}, dayWith(Booking{}), at(9, 0))
 
 	for name, err := range map[string]error{
@@ -154,6 +180,10 @@ func TestABadArgumentChangesNothing(t *testing.T) {
 		"negative chairs":  advance(Calendar{Chairs: -1}, DefaultPolicy(), at(9, 0)),
 		"no policy":        advance(dayWith(), Policy{}, at(9, 0)),
 		"a policy's order": advance(dayWith(), Policy{Step: 5, MinReply: 9, MaxReply: 8}, at(9, 0)),
+		"11 at once":       share(11, 180),
+		"-1 at once":       share(-1, 180),
+		"negative near":    share(3, -1),
+		"near over a day":  share(3, 1441),
 		"no time":          advance(dayWith(), DefaultPolicy(), time.Time{}),
 		"an empty booking": replyErr,
 	} {
@@ -161,7 +191,7 @@ func TestABadArgumentChangesNothing(t *testing.T) {
 			t.Errorf("%s: got %v", name, err)
 		}
 	}
-	expectMessages(t, filler, dayWith(), at(9, 30), Message{Offer, 1, 1, plan, at(10, 30)})
+	expectMessages(t, filler, dayWith(), at(9, 30), Message{Offer, 1, 1, plan, at(10, 30), false})
 }
 
 // withIDsLeft returns a Filler with two offers to make, which can only number so many questions.

@@ -93,6 +93,8 @@ type Policy struct {
 	MaxMove  Minutes // How far a neighbor may be asked to move, in either direction.
 	MinReply Minutes // The least time that anyone gets to reply in.
 	MaxReply Minutes // The most time that anyone gets to reply in.
+	AtOnce   int     // How many questions a near gap may have open, up to 10. Both 0 and 1 mean one at a time.
+	Near     Minutes // A gap is near if it starts within this long, or has begun.
 }
 
 // Message is a text for the booking service to word and send.
@@ -102,6 +104,7 @@ type Message struct {
 	Question QuestionID
 	Plan     Plan
 	Expires  time.Time
+	Shared   bool // Whether someone else's yes may take the time first, as in "First to reply gets it."
 }
 
 // MessageKind is what a Message says.
