@@ -1,6 +1,9 @@
+import ./room { Change }
 import ./samples { at, booking_of, color, cut, day_with, trim, visit_of }
 
-fn offer_of(visit: Visit) -> Hold { Hold { arriving: [visit], leaving: none } }
+fn offer_of(visit: Visit) -> Hold {
+  Hold { changes: [Change { arriving: [visit], leaving: none }] }
+}
 
 test "a visit has to be inside its stylist's shift" {
   day = day_with([])

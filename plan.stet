@@ -3,7 +3,7 @@
 must only panic explicitly
 
 import ./calendar { Calendar, Move }
-import ./room { Hold }
+import ./room { Change }
 import ./visit { ClientId, Minutes, PositiveMinutes, Service, Span, StylistId, Time, Visit, minute }
 
 pub type RequestId = distinct Int
@@ -36,7 +36,7 @@ pub fn Plan.visit(self) -> Visit {
 }
 
 // Returns what booking the plan would change in the calendar.
-pub fn Plan.hold(self, calendar: Calendar) -> Hold {
+pub fn Plan.change(self, calendar: Calendar) -> Change {
   claim match @move {
     none => result.arriving == [@visit()] and result.leaving is none
     some(move) => result.arriving == [@visit(), Visit { ..move.booking.visit, start: move.start }]
@@ -47,9 +47,9 @@ pub fn Plan.hold(self, calendar: Calendar) -> Hold {
       }
   }
 
-  move = @move else return Hold { arriving: [@visit()], leaving: none }
+  move = @move else return Change { arriving: [@visit()], leaving: none }
   leaving: Visit? = if calendar.bookings.has(move.booking) { move.booking.visit } else { none }
-  Hold { arriving: [@visit(), move.visit()], leaving }
+  Change { arriving: [@visit(), move.visit()], leaving }
 }
 
 // The two plans are for the same request, and have some of the same time with the same stylist.

@@ -79,6 +79,11 @@ pub fn Question.is_about(self, gap: Visit) -> Bool {
   @gap.stylist == gap.stylist and @gap.span().overlaps(gap.span())
 }
 
+// Returns whether this question was sent before the other, and for the very same cancellation.
+pub fn Question.precedes(self, other: Question) -> Bool {
+  Int(@id) < Int(other.id) and @gap == other.gap
+}
+
 pub fn Question.is_passed_up(self) -> Bool { @topic == :offer and @state is :lapsed | :declined }
 
 // Returns whether this question is a reason to offer no part of the gap for this request.

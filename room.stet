@@ -4,14 +4,17 @@ must only panic explicitly
 
 import ./visit { Span, StylistId, Visit }
 
-// What an open question would change in the calendar. Room is kept both for that change and for
-// things staying as they are.
-pub data Hold {
+// What an open question would change in the calendar.
+pub data Change {
   // The waiting client's visit, and any neighbor's at its new time.
   arriving: List<Visit>,
   // That neighbor's visit at its old time.
   leaving: Visit?,
 } where arriving.size <= 2
+
+// The changes of one gap's open questions, of which at most one will be made. Room is kept for each
+// of them, and for things staying as they are.
+pub data Hold { changes: List<Change> }
 
 // How many clients the stylist is working on.
 spec fn hands_needed(visits: [Visit], stylist: StylistId, time: Int) -> Int {
@@ -23,9 +26,15 @@ spec fn chairs_needed(visits: [Visit], time: Int) -> Int {
 }
 
 // Only the chairs that the change would add are kept, since a neighbor never comes at both times.
-spec fn Hold.chairs_kept(self, time: Int) -> Int {
+spec fn Change.chairs_added(self, time: Int) -> Int {
   freed = if @leaving is some(visit) and visit.is_seated_at(time) { 1 } else { 0 }
   max(0, chairs_needed(@arriving, time) - freed)
+}
+
+spec fn Hold.chairs_kept(self, time: Int) -> Int {
+  claim result >= 0
+
+  @changes.map(change => change.chairs_added(time)).max() else 0
 }
 
 spec fn chairs_taken(booked: [Visit], held: [Hold], time: Int) -> Int {
@@ -58,7 +67,9 @@ pub spec fn fits_among(visit: Visit, booked: [Visit], held: [Hold], chairs: Int)
     and always_has_stylist(visit, booked)
     and is_never_elsewhere(visit, booked)
     and every hold in held {
-      always_has_stylist(visit, hold.arriving) and is_never_elsewhere(visit, hold.arriving)
+      every change in hold.changes {
+        always_has_stylist(visit, change.arriving) and is_never_elsewhere(visit, change.arriving)
+      }
     }
 }
 
@@ -79,7 +90,9 @@ pub fn has_room(visit: Visit, booked: [Visit], held: [Hold], chairs: Size) -> Bo
   is_stylist_free(visit, booked)
     and is_client_free(visit, booked)
     and held.all(
-      hold => is_stylist_free(visit, hold.arriving) and is_client_free(visit, hold.arriving)
+      hold => hold.changes.all(
+        change => is_stylist_free(visit, change.arriving) and is_client_free(visit, change.arriving)
+      )
     )
     and is_chair_free(visit, booked, held, chairs)
 }
@@ -127,15 +140,19 @@ fn rising_times(booked: [Visit], held: [Hold]) -> List<Int> {
   }
 
   booked.map(visit => Int(visit.start))
-    + held.flat_map(hold => hold.arriving.map(visit => Int(visit.start)))
-    + held.filter_map(hold => hold.leaving?.span().end)
+    + held.flat_map(
+      hold => hold.changes.flat_map(change => change.arriving.map(visit => Int(visit.start)))
+    )
+    + held.flat_map(hold => hold.changes.filter_map(change => change.leaving?.span().end))
 }
 
 // Someone arrives, or a neighbor's old time ends, and with it the chair that their move would free.
 spec fn may_rise_at(booked: [Visit], held: [Hold], time: Int) -> Bool {
   any visit in booked { visit.start == time } or any hold in held {
-    any visit in hold.arriving { visit.start == time }
-      or hold.leaving is some(visit) and visit.span().end == time
+    any change in hold.changes {
+      any visit in change.arriving { visit.start == time }
+        or change.leaving is some(visit) and visit.span().end == time
+    }
   }
 }
 
@@ -147,6 +164,14 @@ fn count_taken(booked: [Visit], held: [Hold], time: Int) -> Int {
 
 fn Hold.count_kept(self, time: Int) -> u8 {
   claim result == @chairs_kept(time)
+
+  var most: u8 = 0
+  for change in @changes { most = max(most, change.count_added(time)) }
+  most
+}
+
+fn Change.count_added(self, time: Int) -> u8 {
+  claim result == @chairs_added(time)
 
   seated = count_seated(@arriving, time)
   if seated > 0 and @leaving is some(visit) and visit.span().has(time) {

@@ -500,9 +500,25 @@ fn Filler.release_neighbors(edit self) -> List<Message> {
 fn Filler.holds(self, calendar: Calendar, now: Time, except: ClientId?) -> List<Hold> {
   claim result == promised(@questions, calendar, now, except)
 
-  @questions
-    .filter(question => question.is_in_time(now) and question.plan.request.client != except)
-    .map(question => question.plan.hold(calendar))
+  holds_of(
+    @questions.filter(
+      question => question.is_in_time(now) and question.plan.request.client != except
+    ),
+    calendar,
+  )
+}
+
+// Returns a hold for each gap that these questions are about.
+fn holds_of(questions: [Question], calendar: Calendar) -> List<Hold> {
+  claim result == held_by(questions, calendar)
+
+  questions
+    .filter(question => not questions.any(other => other.precedes(question)))
+    .map(first => Hold {
+      changes: questions
+        .filter(other => other.gap == first.gap)
+        .map(other => other.plan.change(calendar)),
+    })
 }
 
 fn Filler.forget_the_past(edit self, now: Time) {

@@ -62,7 +62,7 @@ spec fn is_suitable(message: Message, requests: [Request], gaps: [Visit], policy
 
 // The text's plan fits the calendar, beside the plans of all the open questions that came before.
 spec fn Filler.has_room_for(self, text: Message, calendar: Calendar) -> Bool {
-  held = open_before(@questions, text.question).map(question => question.plan.hold(calendar))
+  held = held_by(open_before(@questions, text.question), calendar)
   calendar.fits(text.plan.visit(), text.plan.move, held)
 }
 
@@ -97,13 +97,27 @@ spec fn promised(
   now: Time,
   except: ClientId?,
 ) -> [Hold] {
-  questions
-    .filter(
+  held_by(
+    questions.filter(
       question => question.state == :open
         and now < question.expires
         and question.plan.request.client != except
-    )
-    .map(question => question.plan.hold(calendar))
+    ),
+    calendar,
+  )
+}
+
+// Each gap's first question stands for a hold, which has the changes of all that gap's questions.
+spec fn held_by(questions: [Question], calendar: Calendar) -> [Hold] {
+  questions
+    .filter(first => every other in questions {
+      other.gap != first.gap or Int(first.id) <= Int(other.id)
+    })
+    .map(first => Hold {
+      changes: questions
+        .filter(other => other.gap == first.gap)
+        .map(other => other.plan.change(calendar)),
+    })
 }
 
 spec fn Filler.has_consent_for(self, text: Message) -> Bool {
