@@ -52,6 +52,19 @@ pub fn Plan.change(self, calendar: Calendar) -> Change {
   Change { arriving: [@visit(), move.visit()], leaving }
 }
 
+// Returns whether the two waiting clients would need the same stylist's hands at the same moment.
+pub fn Plan.competes_with(self, other: Plan) -> Bool {
+  claim result == @needs_hands_of(other)
+
+  @stylist == other.stylist and @visit().is_hands_on_with(other.visit())
+}
+
+pub spec fn Plan.needs_hands_of(self, other: Plan) -> Bool {
+  @stylist == other.stylist and any time: Int {
+    @visit().is_hands_on_at(time) and other.visit().is_hands_on_at(time)
+  }
+}
+
 // The two plans are for the same request, and have some of the same time with the same stylist.
 pub spec fn Plan.repeats(self, other: Plan) -> Bool {
   @request == other.request and @stylist == other.stylist and any time: Int {

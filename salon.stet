@@ -294,17 +294,42 @@ fn Filler.fill_gaps(edit self, calendar: Calendar, policy: Policy, now: Time) ->
   }
 
   var messages = List<Message>()
-  for gap in copy @gaps {
+  for round in Round.all {
     invariant @has_none_overdue(now) and @has_opened(messages, old self, calendar)
 
-    if @fill(gap, calendar, policy, now) is some(message) { messages.push(message) }
+    for gap in copy @gaps {
+      invariant @has_none_overdue(now) and @has_opened(messages, old self, calendar)
+
+      while @is_due(gap, round, policy, now) {
+        invariant @has_none_overdue(now) and @has_opened(messages, old self, calendar)
+
+        message = @fill(gap, calendar, policy, now) else break
+        messages.push(message)
+      }
+    }
   }
 
   messages
 }
 
-// Asks the next question about a gap. They go one at a time, so that a short service doesn't break
-// up the gap while a long one may still take it.
+// The order in which gaps are served. If the policy shares nothing, they're all in the last round.
+type Round = first_shared | extras | unshared
+
+// Returns whether the gap should get another question in this round. Unless they're shared, they go
+// one at a time, so that a short service doesn't break up the gap while a long one may still take
+// it.
+fn Filler.is_due(self, gap: Visit, round: Round, policy: Policy, now: Time) -> Bool {
+  open = @questions.filter(question => question.state == :open and question.is_about(gap))
+  match round {
+    :first_shared => policy.shares(gap, now) and open.is_empty()
+    :extras => policy.shares(gap, now)
+      and 0 < open.size < policy.at_once
+      and open.all(question => question.is_shared and question.gap == gap)
+    :unshared => not policy.shares(gap, now) and open.is_empty()
+  }
+}
+
+// Asks the next question about a gap.
 fn Filler.fill(edit self, gap: Visit, calendar: Calendar, policy: Policy, now: Time) -> Message? {
   proved require @gaps.has(gap), @has_none_overdue(now)
   claim @has_none_overdue(now)
@@ -337,8 +362,6 @@ fn Filler.fill(edit self, gap: Visit, calendar: Calendar, policy: Policy, now: T
   } else {
     @questions == old @questions
   }
-
-  if @questions.any(question => question.state == :open and question.is_about(gap)) { return none }
 
   plan = try @best_plan(gap, calendar, policy, now)
   must_ask = plan.move is some(move) and not @has_consent(move)
@@ -384,13 +407,19 @@ fn Filler.best_plan(self, gap: Visit, calendar: Calendar, policy: Policy, now: T
       and (@has_consent(move) or move.booking.may_ask and not @has_asked(move.booking.id))
   }
 
-  held = @holds(calendar, now, except: none)
+  held = holds_of(
+    @questions.filter(question => question.state == :open and question.gap != gap),
+    calendar,
+  )
+  rivals = @questions
+    .filter(question => question.state == :open and question.gap == gap)
+    .map(question => question.plan)
   asked = @asked_bookings()
   agreed = @agreed_moves()
   requests =
     @requests.filter(request => not @questions.any(question => question.rules_out(request, gap)))
   passed_up = @passed_up_for(gap)
-  search = Search { gap, canceled: @gaps, held, asked, agreed, passed_up, policy, now }
+  search = Search { gap, canceled: @gaps, held, rivals, asked, agreed, passed_up, policy, now }
   search.best_plan(calendar, requests)
 }
 

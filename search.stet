@@ -15,8 +15,10 @@ pub data Search {
   gap: Visit,
   // Every visit that was canceled, since nobody is offered a time that they gave up.
   canceled: [Visit],
-  // What the open questions would change.
+  // What the other gaps' open questions would change.
   held: [Hold],
+  // The plans of this gap's open questions. If there are any, the search is for an extra offer.
+  rivals: [Plan] = [],
   // The bookings whose clients have been asked to move. They aren't asked again.
   asked: [BookingId] = [],
   // The moves that their clients have said yes to.
@@ -58,6 +60,8 @@ type Setting {
   layouts: List<Layout>,
   // The nearby bookings that no layout moves, since each can only be in its own client's way.
   bystanders: List<Booking>,
+  // The most seconds of work that a rival adds to the gap.
+  rival_work: Int,
 }
 
 // A plan, and the seconds of work that it adds to the gap.
@@ -117,7 +121,8 @@ pub spec fn Search.may_use(self, move: Move) -> Bool {
   opaque
   @policy.is_slight(move)
     and is_never_elsewhere(move.visit(), @canceled)
-    and (@agreed.has(move) or move.booking.may_ask and not @asked.has(move.booking.id))
+    and (@agreed.has(move)
+      or @rivals.is_empty() and move.booking.may_ask and not @asked.has(move.booking.id))
 }
 
 fn Search.setting(self, calendar: Calendar, nearby: Calendar) -> Setting {
@@ -141,7 +146,8 @@ fn Search.setting(self, calendar: Calendar, nearby: Calendar) -> Setting {
     Layout { move: none, must_ask: false, bother: 0, work_lost: 0, visits },
   ]
   layouts.append(@layouts_moving(neighbors, calendar, nearby))
-  Setting { own: nearby.of_stylist(@gap.stylist), full_at, layouts, bystanders }
+  rival_work = @rivals.map(rival => @work_added_by(rival)).max() else 0
+  Setting { own: nearby.of_stylist(@gap.stylist), full_at, layouts, bystanders, rival_work }
 }
 
 // Returns a layout for each move that one of these bookings could make.
@@ -159,7 +165,7 @@ fn Search.layouts_moving(
       move,
       must_ask,
       bother: if must_ask { (move.start - move.booking.visit.start).abs() } else { 1 },
-      work_lost: i32(@work_in_gap(move.booking.visit) - @work_in_gap(move.visit())),
+      work_lost: @work_lost_by(move),
       visits: nearby.visits_after(move),
     }
   })
@@ -182,7 +188,7 @@ fn Search.moves_of(self, booking: Booking, calendar: Calendar) -> List<Move> {
   claim every move in result { @may_use(move) }
   claim every move in result { calendar.fits_move(move, @held) }
 
-  may_ask = booking.may_ask and not @asked.has(booking.id)
+  may_ask = @rivals.is_empty() and booking.may_ask and not @asked.has(booking.id)
   limit = @policy.max_move * minute
   moves = steps_around(booking.visit.start, limit, limit, @policy.step)
     .filter(start => start != booking.visit.start)
@@ -232,6 +238,8 @@ fn Search.best_for(
     span = visit.span()
     if unwanted.any(other => other.overlaps(span)) { continue }
 
+    if not @rivals.all(rival => visit.is_hands_on_with(rival.visit())) { continue }
+
     full_at = setting.full_at.filter(time => span.has(time))
     in_the_way = setting.own.bookings.filter_map(
       booking => if visit.is_hands_on_with(booking.visit) { booking.id } else { none }
@@ -250,6 +258,9 @@ fn Search.best_for(
         // A move is no help if it takes as much work out of the gap as it lets in.
         work = own_work - layout.work_lost
         if work <= 0 { continue }
+
+        // An extra offer adds three quarters as much as any rival, so a trim can't beat a coloring.
+        if 4 * work < 3 * setting.rival_work { continue }
         if best is some(found) and (layout.bother, -work) >= (found.bother, -found.work) {
           continue
         }
@@ -291,6 +302,14 @@ spec fn Search.is_for(
 
 fn Search.work_in_gap(self, visit: Visit) -> DaySeconds {
   if visit.stylist == @gap.stylist { visit.work_during(@gap.span()) } else { 0 }
+}
+
+fn Search.work_lost_by(self, move: Move) -> i32 {
+  i32(@work_in_gap(move.booking.visit) - @work_in_gap(move.visit()))
+}
+
+fn Search.work_added_by(self, plan: Plan) -> Int {
+  @work_in_gap(plan.visit()) - (plan.move.map(move => @work_lost_by(move)) else 0)
 }
 
 fn Search.was_given_up(self, visit: Visit) -> Bool {

@@ -4,7 +4,7 @@ import ./calendar { Booking, Calendar }
 import ./plan { Policy, Request }
 import ./question { Answer, Message, MessageKind, Reply }
 import ./salon { Filler, Outcome }
-import ./samples { ana, at, booking_of, day_with, request_of, service, visit_of }
+import ./samples { ana, at, bea, between, booking_of, day_with, request_of, service, visit_of }
 import ./visit { ClientId, StylistId, Time, Visit }
 
 // The waiting clients, in the order that they joined the list.
@@ -38,6 +38,8 @@ fn offer(to: Int, expires: Time, start: Time = at(14), stylist: StylistId = ana)
 fn Gist.unshared(self) -> Gist { Gist { ..self, is_shared: false } }
 fn Gist.withdrawn(self) -> Gist { Gist { ..self, kind: :offer_withdrawn } }
 
+fn offers(clients: [Int], expires: Time) -> List<Gist> { clients.map(to => offer(to, expires)) }
+
 fn wish(client: Int, minutes: Int = 60) -> Request {
   Request { ..request_of(client, service([minutes])), travel: 20 }
 }
@@ -69,6 +71,27 @@ fn Salon.texts(edit self, now: Time) -> List<Gist> {
     expires: text.expires,
     is_shared: text.is_shared,
   })
+}
+
+// Replies to the last question that the client was asked, and puts any plan in the calendar.
+fn Salon.answer(edit self, client: Int, answer: Answer, now: Time) -> Outcome {
+  from = ClientId(client)
+  text = @sent.last_where(text => text.to == from) else panic("they weren't asked")
+  outcome = @filler.reply(Reply { question: text.question, from, answer }, @day, now)
+  :booked(plan) = outcome else return outcome
+  for edit booking in @day.bookings {
+    if plan.move is some(move) and booking == move.booking { booking.visit.start = move.start }
+  }
+
+  booking = booking_of(client, plan.start, plan.request.service, plan.stylist)
+  @day.bookings.push(Booking { ..booking, may_ask: false })
+  outcome
+}
+
+fn Salon.cancel(edit self, client: Int) {
+  index = @day.bookings.find_where(booking => booking.visit.client == ClientId(client))
+    else panic("they aren't booked")
+  @filler.add_cancellation(@day.bookings.remove(index).visit)
 }
 
 fn Salon.restart(edit self) {
@@ -111,4 +134,179 @@ test "a question in an older save isn't shared" {
   expect salon.texts(at(12, 5)) == []
   salon.day.bookings.push(hour_at(14))
   expect salon.texts(at(12, 5)) == [offer(a, at(12, 25)).unshared().withdrawn()]
+}
+
+test "a no brings in the next client, the first yes wins, and the others keep their places" {
+  var salon = five_waiting()
+  expect salon.texts(at(12)) == offers([a, b, c], at(12, 25))
+  salon.restart()
+  expect salon.answer(b, :no, at(12, 5)) == :declined
+  expect salon.texts(at(12, 5)) == [offer(d, at(12, 28) + 45)]
+
+  expect salon.answer(c, :yes, at(12, 10)) is :booked(_)
+  expect salon.answer(a, :yes, at(12, 10)) == :unavailable
+  expect salon.texts(at(12, 10)) == [offer(d, at(12, 28) + 45).withdrawn()]
+
+  salon.cancel(c)
+  expect salon.texts(at(12, 20)) == offers([a, d, e], at(12, 40))
+}
+
+test "a gap that has become near gets no extras until its unshared offer is closed" {
+  var salon = five_waiting()
+  expect salon.texts(at(10, 59)) == [offer(a, at(11, 39) + 15).unshared()]
+  expect salon.texts(at(11)) == []
+  expect salon.answer(a, :no, at(11, 10)) == :declined
+  expect salon.texts(at(11, 10)) == offers([b, c, d], at(11, 47) + 30)
+
+  var later = five_waiting()
+  expect later.texts(at(11)) == offers([a, b, c], at(11, 40))
+}
+
+test "an extra offer adds three quarters as much work as the best open question" {
+  var salon = salon_with([wish(a, 60), wish(b, 40), wish(c, 45), wish(d, 30)])
+  expect salon.texts(at(12)) == offers([a, c], at(12, 25))
+  expect salon.answer(a, :no, at(12, 5)) == :declined
+  expect salon.texts(at(12, 5)) == [offer(b, at(12, 28) + 45)]
+}
+
+fn Request.between(self, start: Time, end: Time) -> Request {
+  Request { ..self, windows: [between(start, end)] }
+}
+
+// The gap is two hours long. B can only make its second hour, and C can't come before 14:30.
+fn staggered() -> Salon {
+  salon_with(
+    [wish(a), wish(b).between(at(15), at(16)), wish(c).between(at(14, 30), at(16))],
+    hours: 2,
+  )
+}
+
+test "an extra offer competes with every open question of its gap" {
+  var salon = staggered()
+  expect salon.texts(at(12)) == [offer(a, at(12, 25)), offer(c, at(12, 32) + 30, at(14, 30))]
+  expect salon.answer(a, :no, at(12, 5)) == :declined
+  expect salon.texts(at(12, 5)) == [offer(b, at(12, 43) + 45, at(15))]
+}
+
+test "a visit that fits into another's pause doesn't compete with it" {
+  coloring = Request { ..wish(a), service: service([10, 40, 10]) }
+  var salon = salon_with([coloring, wish(b, 20).between(at(14, 10), at(14, 50))])
+  expect salon.texts(at(12)) == [offer(a, at(12, 25))]
+}
+
+test "lowering the number withdraws nothing, and raising it brings more offers" {
+  var salon = five_waiting()
+  expect salon.texts(at(12)) == offers([a, b, c], at(12, 25))
+  salon.policy.at_once = 2
+  expect salon.answer(a, :no, at(12, 5)) == :declined
+  expect salon.texts(at(12, 5)) == []
+  salon.policy = Policy { at_once: 3, near: 60 }
+  expect salon.texts(at(12, 5)) == []
+  salon.policy = Policy { at_once: 10 }
+  expect salon.texts(at(12, 5)) == offers([d, e], at(12, 28) + 45)
+}
+
+// Bea's 14:00 is canceled too, and all five accept either stylist.
+fn two_stylists() -> Salon {
+  var salon =
+    salon_with([a, b, c, d, e].map(client => Request { ..wish(client), stylists: [ana, bea] }))
+  salon.filler.add_cancellation(visit_of(98, at(14), service([60]), bea))
+  salon
+}
+
+test "each near gap gets its first offer before any gets extras, and keeps one chair" {
+  var salon = two_stylists()
+  texts = [(a, ana), (b, bea), (c, ana), (d, ana), (e, bea)].map(
+    ((to, stylist)) => offer(to, at(12, 25), at(14), stylist)
+  )
+  expect salon.texts(at(12)) == texts
+  expect salon.answer(e, :yes, at(12, 5)) is :booked(_)
+  expect salon.texts(at(12, 5)) == [texts[1].withdrawn()]
+  expect salon.answer(d, :yes, at(12, 6)) is :booked(_)
+}
+
+test "the last chair is offered for one gap only" {
+  var salon = two_stylists()
+  salon.day.chairs = 1
+  expect salon.texts(at(12)) == offers([a, b, c], at(12, 25))
+}
+
+test "a gap that isn't near comes after the extras" {
+  var salon = five_waiting()
+  salon.filler.add_cancellation(hour_at(17).visit)
+  expect salon.texts(at(12))
+    == offers([a, b, c], at(12, 25)) + [offer(d, at(13, 10), at(17)).unshared()]
+}
+
+test "overlapping cancellations take turns" {
+  var salon = salon_with([wish(a), wish(b).between(at(15), at(16))], hours: 2)
+  salon.filler.add_cancellation(visit_of(98, at(14, 30), service([90])))
+  expect salon.texts(at(12)) == [offer(a, at(12, 25))]
+
+  // C could compete with A, and would have the same time in either gap.
+  salon.policy.at_once = 2
+  for client in [c, d] {
+    salon.filler.add_request(wish(client).between(at(14, 30), at(16)))
+  }
+
+  expect salon.texts(at(12)) == [offer(c, at(12, 32) + 30, at(14, 30))]
+}
+
+const neighbor = 15
+
+// A and B fit only if the neighbor at 15:00 comes 10 minutes later.
+fn with_neighbor(minutes_for_c: Int) -> Salon {
+  var salon = salon_with([wish(a, 70), wish(b, 70), wish(c, minutes_for_c)])
+  salon.day.bookings[1].may_ask = true
+  salon
+}
+
+fn move_request(expires: Time) -> Gist { Gist { ..offer(neighbor, expires), kind: :move_request } }
+
+// The neighbor has agreed, and A, B and C have offers.
+fn after_the_neighbors_yes() -> Salon {
+  var salon = with_neighbor(45)
+  expect salon.texts(at(12)) == [move_request(at(12, 23) + 45), offer(c, at(12, 25))]
+  expect salon.answer(neighbor, :yes, at(12, 5)) == :agreed
+  expect salon.texts(at(12, 5)) == offers([a, b], at(12, 28) + 45)
+  expect salon.sent.map(text => text.plan.move?.start) == [at(15, 10), none, at(15, 10), at(15, 10)]
+  salon
+}
+
+test "an agreed move serves several offers, and is made with the one that's taken" {
+  var salon = after_the_neighbors_yes()
+  expect salon.answer(b, :yes, at(12, 10)) is :booked(plan) and plan.move?.start == at(15, 10)
+  expect salon.texts(at(12, 10))
+    == [offer(c, at(12, 25)).withdrawn(), offer(a, at(12, 28) + 45).withdrawn()]
+}
+
+test "nothing moves if the offer that's taken has no move" {
+  var salon = after_the_neighbors_yes()
+  expect salon.answer(c, :yes, at(12, 10)) is :booked(plan) and plan.move is none
+  release = Gist { ..move_request(at(12, 23) + 45), kind: :move_not_needed }
+  expect salon.texts(at(12, 10))
+    == offers([a, b], at(12, 28) + 45).map(text => text.withdrawn()) + [release]
+}
+
+test "a neighbor's no withdraws just the offers that need their move" {
+  var salon = after_the_neighbors_yes()
+  expect salon.answer(neighbor, :no, at(12, 10)) == :declined
+  expect salon.answer(a, :yes, at(12, 10)) == :unavailable
+  expect salon.texts(at(12, 10)) == [offer(b, at(12, 28) + 45).withdrawn()]
+  expect salon.answer(c, :yes, at(12, 10)) is :booked(_)
+}
+
+test "a neighbor who agrees just after someone else is booked is released" {
+  var salon = with_neighbor(45)
+  expect salon.texts(at(12)).size == 2
+  expect salon.answer(c, :yes, at(12, 5)) is :booked(_)
+  expect salon.answer(neighbor, :yes, at(12, 5)) == :agreed
+  expect salon.texts(at(12, 5)).map(text => text.kind) == [:move_not_needed]
+}
+
+test "a neighbor isn't asked while the gap has an open question" {
+  var salon = with_neighbor(60)
+  expect salon.texts(at(12)) == [offer(c, at(12, 25))]
+  expect salon.answer(c, :no, at(12, 5)) == :declined
+  expect salon.texts(at(12, 5)) == [move_request(at(12, 27) + 30)]
 }
