@@ -73,6 +73,11 @@ pub fn Question.is_answered_by(self, reply: Reply) -> Bool {
 
 pub fn Question.is_in_time(self, now: Time) -> Bool { @state == :open and now < @expires }
 
+// Returns whether a late yes to the plan may take this question's room.
+pub fn Question.gives_way_to(self, late: Plan) -> Bool {
+  @plan.request.client == late.request.client or @is_shared and @plan.competes_with(late)
+}
+
 // Returns whether this question's gap has some of the other's time. Gaps overlap when their visits
 // were interleaved, or when a booking that filled one is canceled in turn.
 pub fn Question.is_about(self, gap: Visit) -> Bool {

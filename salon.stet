@@ -385,7 +385,14 @@ fn Filler.fill(edit self, gap: Visit, calendar: Calendar, policy: Policy, now: T
 
 fn Filler.best_plan(self, gap: Visit, calendar: Calendar, policy: Policy, now: Time) -> Plan? {
   claim if result is some(plan) {
-    calendar.fits(plan.visit(), plan.move, promised(@questions, calendar, now, except: none))
+    calendar.fits(
+      plan.visit(),
+      plan.move,
+      held_by(
+        @questions.filter(question => question.state == :open and question.gap != gap),
+        calendar,
+      ),
+    )
   }
 
   claim if result is some(plan) {
@@ -526,13 +533,12 @@ fn Filler.release_neighbors(edit self) -> List<Message> {
   messages
 }
 
-fn Filler.holds(self, calendar: Calendar, now: Time, except: ClientId?) -> List<Hold> {
-  claim result == promised(@questions, calendar, now, except)
+// Returns the room that a late yes to this plan has to leave for the open questions.
+fn Filler.holds_against(self, late: Plan, calendar: Calendar, now: Time) -> List<Hold> {
+  claim result == promised(@questions, late, calendar, now)
 
   holds_of(
-    @questions.filter(
-      question => question.is_in_time(now) and question.plan.request.client != except
-    ),
+    @questions.filter(question => question.is_in_time(now) and not question.gives_way_to(late)),
     calendar,
   )
 }
@@ -683,7 +689,7 @@ export fn Filler.reply(edit self, reply: Reply, calendar: Calendar, now: Time) -
           and (old self).could_book(
             offer,
             calendar,
-            promised(old @questions, calendar, now, except: reply.from),
+            promised(old @questions, offer.plan, calendar, now),
           )
       }
   }
@@ -762,12 +768,12 @@ fn Filler.book(edit self, index: Size, calendar: Calendar, now: Time) -> Outcome
     }
   }
 
-  // A late yes still fills the gap if it can, but others who were asked since come first.
+  // A late yes still fills the gap if it can, but the open questions may come first.
   offer = @questions[index]
   held: List<Hold> = if offer.is_in_time(now) {
     []
   } else {
-    @holds(calendar, now, except: offer.plan.request.client)
+    @holds_against(offer.plan, calendar, now)
   }
 
   if not @is_possible(offer, calendar, held) {

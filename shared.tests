@@ -310,3 +310,54 @@ test "a neighbor isn't asked while the gap has an open question" {
   expect salon.answer(c, :no, at(12, 5)) == :declined
   expect salon.texts(at(12, 5)) == [move_request(at(12, 27) + 30)]
 }
+
+test "a late yes wins over the shared offers that it competes with" {
+  var salon = five_waiting()
+  expect salon.texts(at(12)) == offers([a, b, c], at(12, 25))
+  expect salon.texts(at(12, 25)) == offers([d, e], at(12, 43) + 45)
+  salon.restart()
+  if each(true, false) { salon.policy.at_once = 1 }
+  expect salon.answer(a, :yes, at(12, 30)) is :booked(_)
+  expect salon.answer(b, :yes, at(12, 30)) == :unavailable
+  expect salon.texts(at(12, 30)) == offers([d, e], at(12, 43) + 45).map(text => text.withdrawn())
+}
+
+test "a late yes gives way to an offer that isn't shared" {
+  var salon = five_waiting()
+  expect salon.texts(at(12)) == offers([a, b, c], at(12, 25))
+  salon.policy.at_once = 1
+  expect salon.texts(at(12, 5)) == []
+  expect salon.texts(at(12, 25)) == [offer(d, at(12, 43) + 45).unshared()]
+  expect salon.answer(a, :yes, at(12, 30)) == :unavailable
+}
+
+test "a late yes to an offer that wasn't shared wins over a shared request to move" {
+  var salon = with_neighbor(60)
+  expect salon.texts(at(10, 59)) == [offer(c, at(11, 39) + 15).unshared()]
+  expect salon.texts(at(12)) == [move_request(at(12, 23) + 45)]
+  expect salon.answer(c, :yes, at(12, 5)) is :booked(plan) and plan.move is none
+  expect salon.texts(at(12, 5)).map(text => text.kind) == [:move_not_needed]
+}
+
+test "a late yes withdraws only the shared offers that it competes with" {
+  var salon = staggered()
+  expect salon.texts(at(12)).map(text => text.to) == [a, c]
+  expect salon.texts(at(12, 25)).map(text => text.to) == [b]
+  expect salon.answer(a, :yes, at(12, 30)) is :booked(_)
+
+  // C has passed nothing up, and can still compete with B.
+  expect salon.texts(at(12, 30))
+    == [offer(c, at(12, 32) + 30, at(14, 30)).withdrawn(), offer(c, at(13, 2) + 30, at(15))]
+  expect salon.answer(b, :yes, at(12, 30)) is :booked(_)
+}
+
+test "a late yes needs a chair beside another gap's shared offers, which keep only one" {
+  var salon =
+    salon_with([wish(a)] + [b, c, d].map(client => Request { ..wish(client), stylists: [bea] }))
+  salon.day.chairs = each(1, 2)
+  expect salon.texts(at(12)) == [offer(a, at(12, 25))]
+  salon.filler.add_cancellation(visit_of(98, at(14), service([60]), bea))
+  expect salon.texts(at(12, 25)).map(text => text.to) == [b, c, d]
+  expect (salon.answer(a, :yes, at(12, 30)) is :booked(_)) == (salon.day.chairs == 2)
+  expect salon.texts(at(12, 30)) == []
+}

@@ -90,18 +90,15 @@ spec fn is_kept(question: Question, calendar: Calendar) -> Bool {
   }
 }
 
-// The changes that open questions have promised, apart from those that fit one client in.
-spec fn promised(
-  questions: [Question],
-  calendar: Calendar,
-  now: Time,
-  except: ClientId?,
-) -> [Hold] {
+// What a late yes has to fit beside. That's the open questions for other waiting clients, apart
+// from the shared ones that it competes with.
+spec fn promised(questions: [Question], late: Plan, calendar: Calendar, now: Time) -> [Hold] {
   held_by(
     questions.filter(
       question => question.state == :open
         and now < question.expires
-        and question.plan.request.client != except
+        and question.plan.request.client != late.request.client
+        and not (question.is_shared and question.plan.needs_hands_of(late))
     ),
     calendar,
   )
