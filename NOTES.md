@@ -1,5 +1,13 @@
 # Notes
 
+## Open questions
+1. Should rule 10 win over "with 0 or 1 at once, every answer is as today"? They clash in one case,
+   and it does for now. A client says a late yes while they have an open offer for another request,
+   they could take both, and the two would use up a chair that's kept for a third offer. That yes
+   used to be booked, and is now unavailable.
+2. Should rule 10 protect an offer once the desk has taken a chair? If that leaves one chair for two
+   gaps' offers, both stay open, and the first yes gets it, shared or not. That's as it was.
+
 ## Rules that must always hold
 1. My stylist is never given two hands-on stages at once.
 2. I have a chair for my whole visit, even while my color develops.
@@ -23,7 +31,8 @@
   the policy's shortest or longest time expire together.
 - A late yes is honored if the time is still free, and the client can still get there. It wins over
   the shared questions that it competes with, whichever gap they're about, and gives way to all the
-  other open ones. An open question for another of their own requests gives way to it.
+  other open ones. An open question for another of their own requests gives way to it, unless it's
+  an offer that they could take as well.
 - The salon has one pool of chairs, and any client can use any of them.
 - A gap is filled only with work for the stylist who lost it.
 - A whole visit has to be inside one shift, so color can't develop over a stylist's break.

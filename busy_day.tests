@@ -332,15 +332,21 @@ fn World.has_time_in(self, text: Message) -> Bool {
   @day.bookings.any(booking => booking.visit.client == text.to and booking.visit.start == start)
 }
 
-// A late yes gives way to the open questions about other clients.
+// A late yes gives way to the open questions about other clients, and to their own offer if they
+// could take both.
 fn World.should_honor(self, text: Message, is_in_time: Bool) -> Bool {
   if @declined.has(text.question) or @settled.has(text.question) { return false }
   if text.kind == :move_request and text.plan.move is some(move) {
     return @day.bookings.has(move.booking) and (@now < sets_out(text.plan) or @willing.has(move))
   }
 
-  rivals = @open_texts().map(open => open.plan).filter(plan => plan.request.client != text.to)
+  rivals = @open_texts().filter(open => @outranks(open, text.plan)).map(open => open.plan)
   @now < sets_out(text.plan) and @could_book(text, if is_in_time { [] } else { rivals })
+}
+
+fn World.outranks(self, open: Message, late: Plan) -> Bool {
+  if open.plan.request.client != late.request.client { return true }
+  open.kind == :offer and open.plan.request.id != late.request.id and fits(late, @day, [open.plan])
 }
 
 fn World.book(edit self, plan: Plan) {

@@ -1,7 +1,7 @@
 // A waiting client whose own booking is in the way of the visit that they want.
 
 import ./calendar { Booking, Calendar, Move, Shift }
-import ./plan { Plan, Policy, Request }
+import ./plan { Plan, Policy, Request, RequestId }
 import ./question { Answer, Message, Reply }
 import ./salon { Filler, Outcome }
 import ./samples { ana, at, bea, between, booking_of, day_with, request_of, service, visit_of }
@@ -130,4 +130,52 @@ test "a client's yes to moving their own booking serves the next client only if 
     } else {
       [(:offer, quinn, none), (:move_not_needed, priya, move)]
     }
+}
+
+test "a late yes and its client's open offer don't take someone else's chair between them" {
+  var salon = Salon {
+    ..salon_with([booking_of(5, at(14, 20), service([10]))]),
+    filler: Filler.new(),
+  }
+
+  salon.day.chairs = each(2, 3)
+  afterward = Request {
+    ..wish(priya),
+    service: service([10]),
+    windows: [between(at(14, 30), at(14, 40))],
+  }
+
+  salon.filler.add_request(Request { ..afterward, id: RequestId(11), stylists: [bea] })
+  salon.filler.add_cancellation(visit_of(8, at(14, 30), service([10]), bea))
+  expired = salon.only_text(at(9))
+
+  // Priya's other request moves a neighbor to 14:30, when Quinn is offered a chair too.
+  salon.filler.add_request(wish(priya))
+  salon.filler.add_cancellation(visit_of(9, at(14), service([20])))
+  expect salon.answer(salon.only_text(at(11)), :yes, at(11)) == :agreed
+  own = salon.only_text(at(11))
+  salon.filler.add_request(Request {
+    ..wish(quinn),
+    service: afterward.service,
+    windows: afterward.windows,
+    stylists: [cleo],
+  })
+
+  salon.filler.add_cancellation(visit_of(7, at(14, 30), service([10]), cleo))
+  quinns = salon.only_text(at(11))
+
+  late = salon.answer(expired, :yes, at(11))
+  if late is :booked(plan) {
+    salon.day.bookings.push(booking_of(priya, plan.start, plan.request.service, bea))
+  }
+
+  expect salon.answer(own, :yes, at(11)) is :booked(_)
+  salon.day.bookings[0].visit.start = at(14, 30)
+  salon.day.bookings.push(Booking {
+    ..booking_of(11, at(14), service([30])),
+    visit: own.plan.visit(),
+  })
+
+  expect salon.answer(quinns, :yes, at(11)) is :booked(_)
+  expect (late is :booked(_)) == (salon.day.chairs == 3)
 }

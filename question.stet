@@ -2,8 +2,9 @@
 
 must only panic explicitly
 
-import ./calendar { Move }
+import ./calendar { Calendar, Move }
 import ./plan { Plan, Request }
+import ./room { Hold }
 import ./visit { ClientId, Time, Visit }
 
 pub type QuestionId = distinct Int
@@ -74,8 +75,14 @@ pub fn Question.is_answered_by(self, reply: Reply) -> Bool {
 pub fn Question.is_in_time(self, now: Time) -> Bool { @state == :open and now < @expires }
 
 // Returns whether a late yes to the plan may take this question's room.
-pub fn Question.gives_way_to(self, late: Plan) -> Bool {
-  @plan.request.client == late.request.client or @is_shared and @plan.competes_with(late)
+pub fn Question.gives_way_to(self, late: Plan, calendar: Calendar) -> Bool {
+  if @plan.request.client != late.request.client { return @is_shared and @plan.competes_with(late) }
+
+  // The client's own offer keeps its room if they could take both, or the two might use up a chair
+  // that was kept for someone else.
+  @topic == :move
+    or @plan.request.id == late.request.id
+    or not calendar.allows(late.visit(), late.move, [Hold { changes: [@plan.change(calendar)] }])
 }
 
 // Returns whether this question's gap has some of the other's time. Gaps overlap when their visits

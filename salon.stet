@@ -538,7 +538,9 @@ fn Filler.holds_against(self, late: Plan, calendar: Calendar, now: Time) -> List
   claim result == promised(@questions, late, calendar, now)
 
   holds_of(
-    @questions.filter(question => question.is_in_time(now) and not question.gives_way_to(late)),
+    @questions.filter(
+      question => question.is_in_time(now) and not question.gives_way_to(late, calendar)
+    ),
     calendar,
   )
 }

@@ -90,18 +90,29 @@ spec fn is_kept(question: Question, calendar: Calendar) -> Bool {
   }
 }
 
-// What a late yes has to fit beside. That's the open questions for other waiting clients, apart
-// from the shared ones that it competes with.
+// The room that a late yes has to leave for the open questions.
 spec fn promised(questions: [Question], late: Plan, calendar: Calendar, now: Time) -> [Hold] {
   held_by(
     questions.filter(
       question => question.state == :open
         and now < question.expires
-        and question.plan.request.client != late.request.client
-        and not (question.is_shared and question.plan.needs_hands_of(late))
+        and outranks(question, late, calendar)
     ),
     calendar,
   )
+}
+
+// Another client's question comes before a late yes, unless it's shared and they compete. The
+// client's own does only if it's an offer that they could take as well.
+spec fn outranks(question: Question, late: Plan, calendar: Calendar) -> Bool {
+  plan = question.plan
+  if plan.request.client == late.request.client {
+    question.topic == :offer
+      and plan.request.id != late.request.id
+      and calendar.fits(late.visit(), late.move, [Hold { changes: [plan.change(calendar)] }])
+  } else {
+    not (question.is_shared and plan.needs_hands_of(late))
+  }
 }
 
 // Each gap's first question stands for a hold, which has the changes of all that gap's questions.
