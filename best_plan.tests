@@ -1,15 +1,15 @@
 // Compares the search with one that tries every client, start and move.
 
 import random
-import ./calendar { Calendar, Move }
+import ./calendar { BookingId, Calendar, Move }
 import ./model {
-  DayKind, is_wanted, is_workable, outcomes, random_booking, random_day, random_policy,
+  DayKind, compete, is_wanted, is_workable, outcomes, random_booking, random_day, random_policy,
   random_request, random_service, seconds_shared, shares_time, span_of, visits_of, work_of,
 }
 import ./plan { Plan, Policy, Request, RequestId }
-import ./question { Reply }
+import ./question { Message, Reply }
 import ./salon { Filler }
-import ./samples { at, between, request_of, service }
+import ./samples { at, between, booking_of, request_of, service }
 import ./search { Search }
 import ./visit { Time, Visit }
 
@@ -20,8 +20,12 @@ type Case {
   now: Time,
   // The visits and gaps that the client may be offered no part of.
   passed_up: List<Visit> = [],
-  // The plans of the questions that are open already.
+  // The plans of the questions that are open already, for other gaps and for this one.
   open: List<Plan> = [],
+  rivals: List<Plan> = [],
+  // The bookings that have been asked to move, and the moves whose clients have said yes.
+  asked: List<BookingId> = [],
+  agreed: List<Move> = [],
 }
 
 fn Case.work_in_gap(self, visit: Visit) -> Int {
@@ -29,10 +33,21 @@ fn Case.work_in_gap(self, visit: Visit) -> Int {
   work_of(visit).sum(span => seconds_shared(span, span_of(@gap)))
 }
 
+fn Case.gain_from(self, plan: Plan) -> Int {
+  arriving = visits_of(plan).sum(visit => @work_in_gap(visit))
+  move = plan.move else return arriving
+  arriving - @work_in_gap(move.booking.visit)
+}
+
 fn Case.every_move(self) -> List<Move?> {
   var moves: List<Move?> = [none]
+  for move in @agreed {
+    if not @open.any(plan => plan.move == move) { moves.push(move) }
+  }
+
+  if not @rivals.is_empty() { return moves }
   for booking in @day.bookings {
-    if @open.any(plan => plan.move?.booking == booking) { continue }
+    if @asked.has(booking.id) or @open.any(plan => plan.move?.booking == booking) { continue }
     for minutes in -@policy.max_move..=@policy.max_move {
       if booking.may_ask and minutes != 0 and minutes % @policy.step == 0 {
         moves.push(Move { booking, start: booking.visit.start + minutes * 60 })
@@ -44,6 +59,7 @@ fn Case.every_move(self) -> List<Move?> {
 }
 
 // Returns how far the plan moves a neighbor and how much work it adds, or none if it isn't allowed.
+// A move that's agreed counts as one second.
 fn Case.judge(self, plan: Plan) -> (Int, Int)? {
   visit = Visit {
     client: plan.request.client,
@@ -52,21 +68,24 @@ fn Case.judge(self, plan: Plan) -> (Int, Int)? {
     service: plan.request.service,
   }
 
-  var gain = @work_in_gap(visit), distance = 0, questions = 1
+  var distance = 0, questions = 1
   var sets_out = plan.start - plan.request.travel * 60
-  if gain == 0 or not is_wanted(visit, plan.request) { return none }
+  if @work_in_gap(visit) == 0 or not is_wanted(visit, plan.request) { return none }
   if @passed_up.any(other => shares_time(visit, other)) { return none }
 
   if plan.move is some(move) {
     before = move.booking.visit
     after = Visit { ..before, start: move.start }
-    gain += @work_in_gap(after) - @work_in_gap(before)
-    distance = (after.start - before.start).abs()
-    questions = 2
+    distance = if @agreed.has(move) { 1 } else { (after.start - before.start).abs() }
+    if not @agreed.has(move) { questions = 2 }
     sets_out = min(sets_out, min(before.start, after.start) - move.booking.travel * 60)
   }
 
+  gain = @gain_from(plan)
   if gain <= 0 or @now + questions * @policy.min_reply * 60 > sets_out { return none }
+  if @rivals.any(rival => not compete(plan, rival) or F64(gain) < 0.75 * F64(@gain_from(rival))) {
+    return none
+  }
 
   staying = @day.bookings.filter(booking => booking != plan.move?.booking)
   fits = outcomes(staying, @open).all(visits => is_workable(visits + visits_of(plan), @day))
@@ -94,7 +113,7 @@ fn Case.best_for(self, request: Request) -> (Int, Int, Int)? {
 // Returns the request that should get the gap, and how its best plan ranks.
 fn Case.winner(self, requests: [Request]) -> (RequestId, (Int, Int, Int))? {
   ranked = requests.filter_map(request => @best_for(request).map(rank => (request.id, rank)))
-  ranked.min_by(((_, rank)) => (rank.1, rank.0 > 0))
+  ranked.min_by(((_, rank)) => (rank.1, rank.0 > 1))
 }
 
 // Returns the search's plan, having checked that it's the best, or that there's none to find.
@@ -344,4 +363,191 @@ test "a client who passes up every offer gets the best of the times that remain 
   // The random days have to keep reaching gaps where passing up makes a difference.
   expect second_bests >= 30
   if cancels_again { expect overlaps >= 50 }
+}
+
+data Asked { gap: Visit, text: Message }
+
+// A day whose clock stands still, with a few cancellations that don't overlap.
+type SharedDay {
+  day: Calendar,
+  policy: Policy,
+  now: Time,
+  filler: Filler = Filler.new(),
+  gaps: List<Visit> = [],
+  waiting: List<Request> = [],
+  open: List<Asked> = [],
+  asked: List<BookingId> = [],
+  agreed: List<Move> = [],
+  // The questions that lost to a yes, and haven't been withdrawn yet.
+  beaten: List<Message> = [],
+  // How many offers were extras, and how many of those had a move, or shared the salon with another
+  // gap's extra.
+  extras: Int = 0,
+  extra_moves: Int = 0,
+  crowded: Int = 0,
+}
+
+fn SharedDay.is_shared(self, gap: Visit) -> Bool {
+  @policy.at_once > 1 and gap.start <= @now + @policy.near * 60
+}
+
+fn SharedDay.plans_for(self, gap: Visit) -> List<Plan> {
+  @open.filter(asked => asked.gap == gap).map(asked => asked.text.plan)
+}
+
+// Checks that the next text is the gap's best question. Returns false if it has none.
+fn SharedDay.expect_next(edit self, gap: Visit, edit texts: List<Message>) -> Bool {
+  open = @open.filter(asked => asked.gap != gap).map(asked => asked.text.plan)
+  rivals = @plans_for(gap)
+  case = Case {
+    day: @day,
+    gap,
+    policy: @policy,
+    now: @now,
+    open,
+    rivals,
+    asked: @asked,
+    agreed: @agreed,
+  }
+
+  unasked = @waiting.filter(request => not @open.any(asked => asked.text.plan.request == request))
+  expected = case.winner(unasked) else return false
+  if texts.is_empty() { panic("a client fits, and nobody was asked") }
+
+  text = texts.remove(0)
+  (distance, gain) = case.judge(text.plan) else panic("the plan isn't allowed")
+  expect expected == (text.plan.request.id, (distance, -gain, Int(text.plan.start)))
+  expect case.every_move().has(text.plan.move) and text.is_shared == @is_shared(gap)
+  expect text.kind == if distance > 1 { :move_request } else { :offer }
+
+  if not rivals.is_empty() {
+    @extras += 1
+    if text.plan.move is not none { @extra_moves += 1 }
+    span = span_of(text.plan.visit())
+    is_crowded = @gaps.any(
+      other => other != gap
+        and @plans_for(other).count(plan => seconds_shared(span, span_of(plan.visit())) > 0) > 1
+    )
+    if is_crowded { @crowded += 1 }
+  }
+
+  if text.plan.move is some(move) { @asked.push(move.booking.id) }
+  @open.push(Asked { gap, text })
+  true
+}
+
+// Checks every text of one `advance`.
+fn SharedDay.advance(edit self) {
+  var texts = @filler.advance(@day, @policy, @now)
+  for beaten in replace(edit @beaten, []) {
+    text = texts.remove(0)
+    expect text.question == beaten.question and text.kind is :offer_withdrawn | :move_not_needed
+  }
+
+  near = @gaps.filter(gap => @is_shared(gap))
+  for gap in near {
+    if @plans_for(gap).is_empty() { _ = @expect_next(gap, edit texts) }
+  }
+
+  for gap in near {
+    while 0 < @plans_for(gap).size < @policy.at_once and @expect_next(gap, edit texts) {}
+  }
+
+  for gap in @gaps.filter(gap => not near.has(gap)) {
+    if @plans_for(gap).is_empty() { _ = @expect_next(gap, edit texts) }
+  }
+
+  unneeded = @agreed.filter(move => not @open.any(asked => asked.text.plan.move == move))
+  expect texts.size == unneeded.size
+  expect texts.all(
+    text => text.kind == :move_not_needed and unneeded.any(move => move == text.plan.move)
+  )
+  @agreed.retain(move => not unneeded.has(move))
+}
+
+// Answers an open question. A client who says no leaves the list.
+fn SharedDay.answer(edit self, index: Int, is_yes: Bool) {
+  Asked { gap, text } = @open.remove(index)
+  plan = text.plan
+  reply = Reply { question: text.question, from: text.to, answer: if is_yes { :yes } else { :no } }
+  outcome = @filler.reply(reply, @day, @now)
+  expect outcome
+    == if not is_yes { :declined } else if text.kind == :offer { :booked(plan) } else { :agreed }
+  if outcome == :agreed and plan.move is some(move) { @agreed.push(move) }
+  if text.kind == :move_request { return }
+
+  @waiting.retain(request => request != plan.request)
+  @filler.remove_request(plan.request.id)
+  if not is_yes { return }
+
+  // It beats its own gap's questions, and leaves every other gap's open.
+  @beaten = @open.filter(asked => asked.gap == gap).map(asked => asked.text)
+  @open.retain(asked => asked.gap != gap)
+  @agreed.retain(move => move != plan.move)
+  for edit booking in @day.bookings {
+    if plan.move is some(move) and booking == move.booking { booking.visit.start = move.start }
+  }
+
+  @day.bookings.push(booking_of(Int(text.to), plan.start, plan.request.service, plan.stylist))
+  expect is_workable(@day.bookings.map(booking => booking.visit), @day)
+}
+
+fn shared_day(edit rng: random.Rng, kind: DayKind) -> SharedDay {
+  around = at(12 + rng.below(5))
+  policy = Policy { at_once: [2, 3, 3, 4, 10][rng.below(5)], near: [120, 180, 1440][rng.below(3)] }
+  var shared = SharedDay {
+    day: random_day(edit rng, kind),
+    policy,
+    now: around - 3600 * (1 + rng.below(2)),
+  }
+
+  for booking in shared.day.bookings.sorted_by(other => (other.visit.start - around).abs()) {
+    if shared.gaps.size == 3 { break }
+    gap = booking.visit
+    if rng.below(3) == 0 or shared.gaps.any(other => shares_time(other, gap)) { continue }
+    shared.day.bookings.retain(other => other != booking)
+    shared.gaps.push(gap)
+    shared.filler.add_cancellation(gap)
+
+    // Two tend to need a move, one wants less than the gap, and one wants anything at all.
+    overrun = 5 + 5 * rng.below(3)
+    for minutes in [
+      overrun,
+      overrun - 5 * rng.below(2),
+      -rng.below(gap.service.seconds() / 120 + 1),
+    ] {
+      shared.waiting.push(request_to_overrun(gap, 100 + shared.waiting.size, minutes))
+    }
+
+    shared.waiting.push(random_request(edit rng, kind, 100 + shared.waiting.size))
+  }
+
+  shared.gaps.sort_by(gap => gap.start)
+  rng.shuffle(edit shared.waiting)
+  for request in shared.waiting { shared.filler.add_request(request) }
+  shared
+}
+
+test "near gaps get the best first questions and extras, in turn, as the replies come in" {
+  set_time_limit(120s)
+  kind = each(DayKind.all)
+  var extras = 0, extra_moves = 0, crowded = 0
+  for seed in 0..200 {
+    var rng = random.new(u64(seed))
+    var shared = shared_day(edit rng, kind)
+    shared.advance()
+    while not shared.open.is_empty() {
+      index = rng.below(shared.open.size)
+      is_offer = shared.open[index].text.kind == :offer
+      shared.answer(index, is_yes: rng.below(4) < if is_offer { 1 } else { 3 })
+      shared.advance()
+    }
+
+    extras += shared.extras
+    extra_moves += shared.extra_moves
+    crowded += shared.crowded
+  }
+
+  // The random days have to keep reaching each of these.
+  expect extras >= 200 and extra_moves >= 20 and crowded >= 10
 }

@@ -5,8 +5,8 @@
 import random
 import ./calendar { Booking, BookingId, Calendar, Move }
 import ./model {
-  DayKind, is_clear_of, is_wanted, is_workable, outcomes, random_booking, random_day, random_policy,
-  random_request, shares_client, shares_time, visits_of,
+  DayKind, compete, is_clear_of, is_wanted, is_workable, outcomes, random_booking, random_day,
+  random_policy, random_request, shares_client, shares_time, visits_of,
 }
 import ./plan { Plan, Policy, Request, RequestId }
 import ./question { Message, MessageKind, QuestionId, Reply }
@@ -23,6 +23,11 @@ type Tally {
   unwanted: Int = 0,
   // Bookings for a client who's still waiting for something else.
   still_waiting: Int = 0,
+  // Yeses that beat someone else's shared question, in time and late.
+  first: Int = 0,
+  late_first: Int = 0,
+  // Unshared questions that stayed open while a shared offer was booked.
+  kept: Int = 0,
 }
 
 type World {
@@ -31,6 +36,8 @@ type World {
   day: Calendar,
   // Whether the salon draws its own policy, and changes it now and then.
   changes_policy: Bool,
+  // Whether it offers near gaps to several clients at once, and changes those settings too.
+  shares: Bool = false,
   policy: Policy = Policy {},
   filler: Filler = Filler.new(),
   now: Time = at(7),
@@ -47,6 +54,8 @@ type World {
   settled: List<QuestionId> = [],
   // The questions whose yes was booked, including a neighbor's.
   taken: List<QuestionId> = [],
+  // The questions that were sent before the desk last booked someone, and may have lost room to it.
+  before_desk: List<QuestionId> = [],
   // The questions that expired, unless a late yes has since found their time unavailable.
   ignored: List<QuestionId> = [],
   // The moves that neighbors have said yes to, and are waiting to hear about.
@@ -57,8 +66,16 @@ fn is_sound(day: Calendar) -> Bool { is_workable(day.bookings.map(booking => boo
 
 fn World.step(edit self, edit tally: Tally) {
   if @changes_policy and (@sent.is_empty() or @rng.below(40) == 0) {
-    @policy = random_policy(edit @rng)
+    @policy = Policy { ..random_policy(edit @rng), at_once: @policy.at_once, near: @policy.near }
   }
+
+  if @shares and (@sent.is_empty() or @rng.below(15) == 0) {
+    @policy.at_once = [0, 1, 2, 3, 3, 3, 10][@rng.below(7)]
+    @policy.near = [0, 60, 180, 180, 1440][@rng.below(5)]
+  }
+
+  // Extra offers take a longer waiting list.
+  if @shares and @waiting.size < 6 { @add_request() }
 
   match @rng.below(14) {
     0 => @cancel()
@@ -140,7 +157,7 @@ fn World.change_request(edit self) {
 fn World.book_at_desk(edit self) {
   @last_number += 1
   @day.bookings.push(random_booking(edit @rng, @kind, @last_number))
-  if not is_sound(@day) { _ = @day.bookings.pop() }
+  if is_sound(@day) { @before_desk = @open } else { _ = @day.bookings.pop() }
 }
 
 fn World.advance(edit self) {
@@ -193,10 +210,22 @@ fn World.receive(edit self, message: Message) {
   expect not @passed_up(plan.request).any(visit => shares_time(visit, plan.visit()))
   @expect_well_timed(message)
 
-  // It takes nothing from an open question, so everyone could still say yes.
-  others = @open_texts().map(text => text.plan)
+  expect not @open_texts().any(text => text.plan.request.client == plan.request.client)
+  expect @canceled.any(
+    gap => shares_time(gap, plan.visit())
+      and message.is_shared == (@policy.at_once > 1 and gap.start <= @now + @policy.near * 60)
+  )
+
+  // Only a shared offer competes with open questions, and only with a few that are shared too.
+  rivals = @open_texts().filter(text => compete(text.plan, plan))
+  if not rivals.is_empty() {
+    expect message.kind == :offer and message.is_shared and rivals.size < @policy.at_once
+    expect rivals.all(text => text.is_shared)
+  }
+
+  // It takes nothing from any other open question, so all of those could still say yes.
+  others = @open_texts().filter(text => not rivals.has(text)).map(text => text.plan)
   expect fits(plan, @day, others)
-  expect not others.any(other => other.request.client == plan.request.client)
   var if_all_agree = copy @day
   for other in others { if_all_agree = with_plan(if_all_agree, other) }
   if is_sound(if_all_agree) { expect is_sound(with_plan(if_all_agree, plan)) }
@@ -268,7 +297,10 @@ fn World.passed_up(self, request: Request) -> List<Visit> {
 }
 
 fn World.reply(edit self, edit tally: Tally) {
-  recent = @sent.last_items([1, 2, 8][@rng.below(3)])
+  // Late replies to shared questions would be rare otherwise.
+  is_late = @shares and @rng.below(2) == 0
+  texts = @sent.filter(sent => not is_late or @ignored.has(sent.question))
+  recent = texts.last_items([1, 2, 8][@rng.below(3)])
   if recent.is_empty() { return }
   message = recent[@rng.below(recent.size)]
   is_yes = @rng.below(4) > 0
@@ -296,7 +328,20 @@ fn World.reply(edit self, edit tally: Tally) {
   match outcome {
     :booked(plan) => {
       expect is_yes and message.kind == :offer and plan == message.plan
+      others = @open_texts()
+        .filter(text => text.plan.request.client != message.to and @could_book(text, []))
       @book(plan)
+
+      // It's the only one booked for its time, and takes nothing from a question that isn't shared.
+      beaten = others.filter(text => compete(text.plan, plan))
+      expect beaten.all(text => text.is_shared and not @could_book(text, []))
+      unshared = others.filter(text => not text.is_shared and not @before_desk.has(text.question))
+      expect unshared.all(text => @could_book(text, []))
+      if message.is_shared { tally.kept += unshared.size }
+      if not beaten.is_empty() {
+        if is_in_time { tally.first += 1 } else { tally.late_first += 1 }
+      }
+
       @settled.push(message.question)
       @taken.push(message.question)
       if @waiting.any(other => other.client == message.to) { tally.still_waiting += 1 }
@@ -332,8 +377,8 @@ fn World.has_time_in(self, text: Message) -> Bool {
   @day.bookings.any(booking => booking.visit.client == text.to and booking.visit.start == start)
 }
 
-// A late yes gives way to the open questions about other clients, and to their own offer if they
-// could take both.
+// A late yes gives way to the open questions about other clients, unless they're shared and compete
+// with it, and to their own offer if they could take both.
 fn World.should_honor(self, text: Message, is_in_time: Bool) -> Bool {
   if @declined.has(text.question) or @settled.has(text.question) { return false }
   if text.kind == :move_request and text.plan.move is some(move) {
@@ -345,7 +390,10 @@ fn World.should_honor(self, text: Message, is_in_time: Bool) -> Bool {
 }
 
 fn World.outranks(self, open: Message, late: Plan) -> Bool {
-  if open.plan.request.client != late.request.client { return true }
+  if open.plan.request.client != late.request.client {
+    return not (open.is_shared and compete(open.plan, late))
+  }
+
   open.kind == :offer and open.plan.request.id != late.request.id and fits(late, @day, [open.plan])
 }
 
@@ -406,4 +454,19 @@ test "the rules hold all day" {
     and tally.moved >= 10
     and tally.unwanted >= 10
     and tally.still_waiting >= 30
+}
+
+test "the rules hold all day when near gaps are shared" {
+  set_time_limit(120s)
+  kind = each(DayKind.all)
+  var tally = Tally {}
+  for seed in 0..40 {
+    var rng = random.new(u64(seed))
+    day = random_day(edit rng, kind)
+    var world = World { rng, kind, day, changes_policy: seed % 2 == 0, shares: true }
+    while world.now < at(18) { world.step(edit tally) }
+  }
+
+  // The random days have to keep reaching each of these.
+  expect tally.first >= 30 and tally.late_first >= 10 and tally.kept >= 10 and tally.moved >= 10
 }

@@ -99,10 +99,21 @@ pub fn visits_of(plan: Plan) -> List<Visit> {
   [visit, Visit { ..move.booking.visit, start: move.start }]
 }
 
-// Returns the visits that the salon would have, for each choice of which open plans get booked.
+// Returns whether the two waiting clients would need the same stylist's hands at the same moment.
+pub fn compete(plan: Plan, other: Plan) -> Bool {
+  busy = work_of(visits_of(other)[0])
+  plan.stylist == other.stylist
+    and work_of(visits_of(plan)[0]).any(work => busy.any(span => seconds_shared(work, span) > 0))
+}
+
+// Returns the visits that the salon would have, for each choice of which open plans get booked. Two
+// that compete can't both be.
 pub fn outcomes(bookings: [Booking], open: [Plan]) -> List<List<Visit>> {
   var choices: List<List<Plan>> = [[]]
-  for plan in open { choices.append(choices.map(chosen => chosen + [plan])) }
+  for plan in open {
+    possible = choices.filter(chosen => not chosen.any(other => compete(plan, other)))
+    choices.append(possible.map(chosen => chosen + [plan]))
+  }
 
   choices.map(chosen => {
     staying = bookings.filter(booking => not chosen.any(plan => plan.move?.booking == booking))
