@@ -1,4 +1,4 @@
-// The demo plays one morning at a salon, and prints the texts that go back and forth.
+// The demo plays one day at a salon, and prints the texts that go back and forth.
 package main
 
 import (
@@ -19,9 +19,11 @@ const (
 	olga
 	priya
 	quinn
+	rosa
+	sam
 )
 
-var names = []string{"Maya", "Noor", "Olga", "Priya", "Quinn"}
+var names = []string{"Maya", "Noor", "Olga", "Priya", "Quinn", "Rosa", "Sam"}
 
 var (
 	color      = []salon.Stage{salon.HandsOn(30), salon.Unattended(40), salon.HandsOn(50)}
@@ -32,11 +34,14 @@ var (
 
 func at(hour, minute int) time.Time { return time.Date(2027, 1, 7, hour, minute, 0, 0, time.UTC) }
 
-// newSalon returns a service for one stylist, who has two chairs and works in the afternoon.
+// newSalon returns a service for one stylist, who has two chairs and works in the afternoon. It
+// offers a near gap to three clients at once.
 func newSalon(now func() time.Time, send func(salon.ClientID, string)) *service {
 	shift := salon.Shift{Stylist: stylist, Span: salon.Span{Start: at(14, 0), End: at(17, 30)}}
 	calendar := salon.Calendar{Chairs: 2, Shifts: []salon.Shift{shift}}
-	return &service{calendar: calendar, filler: salon.New(), now: now, send: send}
+	policy := salon.DefaultPolicy()
+	policy.AtOnce = 3
+	return &service{calendar: calendar, filler: salon.New(), policy: policy, now: now, send: send}
 }
 
 func requestOf(client salon.ClientID, stages []salon.Stage) salon.Request {
@@ -54,7 +59,7 @@ func main() {
 	defer s.filler.Close()
 
 	coloring := s.add(salon.Visit{Client: maya, Stylist: stylist, Start: at(14, 0), Stages: color}, 20)
-	s.add(salon.Visit{Client: noor, Stylist: stylist, Start: at(16, 0), Stages: cut}, 20)
+	noorsCut := s.add(salon.Visit{Client: noor, Stylist: stylist, Start: at(16, 0), Stages: cut}, 20)
 	check(s.Wait(requestOf(olga, trim)))
 	check(s.Wait(requestOf(priya, highlights)))
 	check(s.Wait(requestOf(quinn, highlights)))
@@ -75,6 +80,14 @@ func main() {
 	sayYes(at(11, 0), priya, 2)
 	sayYes(at(11, 10), olga, 4)
 	printCalendar(s.calendar)
+
+	// This gap is near, so both clients who fit are asked at once.
+	now = at(15, 0)
+	check(s.Wait(requestOf(rosa, cut)))
+	check(s.Wait(requestOf(sam, cut)))
+	fmt.Println("15:00 Noor cancels.")
+	check(s.Cancel(noorsCut))
+	sayYes(at(15, 5), sam, 6)
 }
 
 // printCalendar draws 5 minutes to a character, with # for hands-on work and . for waiting.

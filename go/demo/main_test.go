@@ -22,4 +22,10 @@ func Example() {
 	// | Quinn 14:00 ##########.......#########
 	// | Olga  14:50           ####
 	// | Noor  16:10                           ############
+	// 15:00 Noor cancels.
+	// 15:00 to Rosa: 16:10 has come free, and the first to reply gets it. Reply YES 5 or NO 5 by 15:10.
+	// 15:00 to Sam: 16:10 has come free, and the first to reply gets it. Reply YES 6 or NO 6 by 15:10.
+	// 15:05 from Sam: YES 6
+	// 15:05 to Sam: You're booked for 16:10.
+	// 15:05 to Rosa: Sorry, we can no longer offer 16:10.
 }

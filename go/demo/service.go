@@ -17,6 +17,7 @@ type service struct {
 	mutex    sync.Mutex
 	calendar salon.Calendar
 	filler   *salon.Filler
+	policy   salon.Policy
 	lastID   salon.BookingID
 
 	now  func() time.Time
@@ -30,7 +31,7 @@ func (s *service) change(apply func() error) error {
 	if err := apply(); err != nil {
 		return err
 	}
-	messages, err := s.filler.Advance(s.calendar, salon.DefaultPolicy(), s.now())
+	messages, err := s.filler.Advance(s.calendar, s.policy, s.now())
 	for _, message := range messages {
 		s.send(message.To, wording(message))
 	}
@@ -111,6 +112,9 @@ func wording(message salon.Message) string {
 	howToReply := fmt.Sprintf("Reply YES %d or NO %[1]d by %s.", message.Question, clock(message.Expires))
 	switch message.Kind {
 	case salon.Offer:
+		if message.Shared {
+			return fmt.Sprintf("%s has come free, and the first to reply gets it. %s", clock(plan.Start), howToReply)
+		}
 		return fmt.Sprintf("We can fit you in at %s. %s", clock(plan.Start), howToReply)
 	case salon.OfferWithdrawn:
 		return fmt.Sprintf("Sorry, we can no longer offer %s.", clock(plan.Start))
