@@ -114,9 +114,14 @@ fn is_chair_free(visit: Visit, booked: [Visit], held: [Hold], chairs: Size) -> B
 
   span = visit.span()
   if count_taken(booked, held, visit.start) >= chairs { return false }
+
+  // A gap's offers tend to start together, so each time is counted only once.
+  var counted: List<Int> = [visit.start]
   rises = rising_times(booked, held)
   for time in rises {
-    if span.has(time) and count_taken(booked, held, time) >= chairs { return false }
+    if not span.has(time) or counted.has(time) { continue }
+    if count_taken(booked, held, time) >= chairs { return false }
+    counted.push(time)
   }
 
   prove every time in span.start..span.end { chairs_taken(booked, held, time) < chairs } by {
@@ -139,11 +144,15 @@ fn rising_times(booked: [Visit], held: [Hold]) -> List<Int> {
     if may_rise_at(booked, held, time) { result.has(time) }
   }
 
-  booked.map(visit => Int(visit.start))
-    + held.flat_map(
-      hold => hold.changes.flat_map(change => change.arriving.map(visit => Int(visit.start)))
-    )
-    + held.flat_map(hold => hold.changes.filter_map(change => change.leaving?.span().end))
+  var times = booked.map(visit => Int(visit.start))
+  for hold in held {
+    for change in hold.changes {
+      for visit in change.arriving { times.push(visit.start) }
+      if change.leaving is some(visit) { times.push(visit.span().end) }
+    }
+  }
+
+  times
 }
 
 // Someone arrives, or a neighbor's old time ends, and with it the chair that their move would free.

@@ -76,6 +76,25 @@ func TestAWaitingClientsBookingIsNotMovedForEveryRequest(t *testing.T) {
 	}
 }
 
+// Here all 500 clients fit each of 60 gaps, which are all near, so every client gets an offer.
+func TestALargeSalonWithTenOffersAtOnce(t *testing.T) {
+	filler, calendar := largeSalon(t, 14, func(stylist StylistID, day, hour int) bool { return day == 0 && hour%2 == 0 })
+	defer filler.Close()
+	for number := range 500 {
+		request := requestOf(ClientID(10_000+number), []Stage{HandsOn(Minutes(40 + number%10))})
+		request.Stylists, request.Windows = everyStylist, []Span{{at(9, 0), at(18, 0)}}
+		expect(t, filler.AddRequest(request), nil)
+	}
+
+	policy := sharing(10, 1440)
+	began := processorTime(t)
+	messages, err := filler.Advance(calendar, policy, at(8, 0))
+	t.Logf("The offers took %v", processorTime(t)-began)
+	expect(t, err, nil)
+	expect(t, len(messages), 500)
+	timeAdvance(t, filler, calendar, policy, at(8, 1))
+}
+
 // processorTime leaves out the time that a busy machine gives to other programs.
 func processorTime(t *testing.T) time.Duration {
 	var usage syscall.Rusage
