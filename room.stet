@@ -118,7 +118,12 @@ fn is_chair_free(visit: Visit, booked: [Visit], held: [Hold], chairs: Size) -> B
   // A gap's offers tend to start together, so each time is counted only once.
   var counted: List<Int> = [visit.start]
   rises = rising_times(booked, held)
-  for time in rises {
+  for index, time in rises {
+    invariant every done in counted { chairs_taken(booked, held, done) < chairs }
+    invariant every done in rises[..index] {
+      not span.has(done) or chairs_taken(booked, held, done) < chairs
+    }
+
     if not span.has(time) or counted.has(time) { continue }
     if count_taken(booked, held, time) >= chairs { return false }
     counted.push(time)
@@ -145,23 +150,30 @@ fn rising_times(booked: [Visit], held: [Hold]) -> List<Int> {
   }
 
   var times = booked.map(visit => Int(visit.start))
-  for hold in held {
-    for change in hold.changes {
-      for visit in change.arriving { times.push(visit.start) }
-      if change.leaving is some(visit) { times.push(visit.span().end) }
-    }
+  for hold in held { hold.add_rising_times(edit times) }
+  times
+}
+
+fn Hold.add_rising_times(self, edit times: List<Int>) {
+  claim every time: Int {
+    if (old times).has(time) or @may_rise_at(time) { times.has(time) }
   }
 
-  times
+  for change in @changes {
+    for visit in change.arriving { times.push(visit.start) }
+    if change.leaving is some(visit) { times.push(visit.span().end) }
+  }
 }
 
 // Someone arrives, or a neighbor's old time ends, and with it the chair that their move would free.
 spec fn may_rise_at(booked: [Visit], held: [Hold], time: Int) -> Bool {
-  any visit in booked { visit.start == time } or any hold in held {
-    any change in hold.changes {
-      any visit in change.arriving { visit.start == time }
-        or change.leaving is some(visit) and visit.span().end == time
-    }
+  any visit in booked { visit.start == time } or any hold in held { hold.may_rise_at(time) }
+}
+
+spec fn Hold.may_rise_at(self, time: Int) -> Bool {
+  any change in @changes {
+    any visit in change.arriving { visit.start == time }
+      or change.leaving is some(visit) and visit.span().end == time
   }
 }
 

@@ -114,7 +114,7 @@ export fn Filler.advance(
   claim every message in result { is_well_timed(message, policy, now) }
   claim every message in result { is_suitable(message, old @requests, old @gaps, policy) }
   claim every message in result {
-    if message.asks() { @has_room_for(message, calendar) }
+    if message.asks() { @has_room_for(message, calendar, policy, now) }
   }
 
   // The **texts** that ask something are just those of the questions that it has opened.
@@ -280,30 +280,22 @@ fn Filler.has_consent(self, move: Move) -> Bool {
 
 fn Filler.fill_gaps(edit self, calendar: Calendar, policy: Policy, now: Time) -> List<Message> {
   proved require @has_none_overdue(now)
-  claim @has_none_overdue(now) and @has_opened(result, old self, calendar)
-  claim every message in result {
-    is_well_timed(message, policy, now)
-      and is_suitable(message, @requests, @gaps, policy)
-      and (old self).has_consent_for(message)
-  }
-
-  claim every plan: Plan {
-    if (old self).is_known_passed_up(plan) {
-      every message in result { not asks_again(message, plan) }
-    }
-  }
+  claim @has_none_overdue(now) and @has_opened(result, old self, calendar, policy, now)
+  claim every message in result { (old self).may_send(message, policy, now) }
 
   var messages = List<Message>()
   for round in Round.all {
-    invariant @has_none_overdue(now) and @has_opened(messages, old self, calendar)
+    invariant @has_none_overdue(now) and @is_filling(messages, old self, calendar, policy, now)
 
     for gap in copy @gaps {
-      invariant @has_none_overdue(now) and @has_opened(messages, old self, calendar)
+      invariant @has_none_overdue(now) and @is_filling(messages, old self, calendar, policy, now)
 
       while @is_due(gap, round, policy, now) {
-        invariant @has_none_overdue(now) and @has_opened(messages, old self, calendar)
+        invariant @has_none_overdue(now) and @is_filling(messages, old self, calendar, policy, now)
 
+        spec before = self
         message = @fill(gap, calendar, policy, now) else break
+        proof opening_another(self, before, old self, messages, message, calendar, policy, now)
         messages.push(message)
       }
     }
@@ -319,6 +311,8 @@ type Round = first_shared | extras | unshared
 // one at a time, so that a short service doesn't break up the gap while a long one may still take
 // it.
 fn Filler.is_due(self, gap: Visit, round: Round, policy: Policy, now: Time) -> Bool {
+  claim if result { @takes_another(gap, policy, now) }
+
   open = @questions.filter(question => question.state == :open and question.is_about(gap))
   match round {
     :first_shared => policy.shares(gap, now) and open.is_empty()
@@ -331,42 +325,19 @@ fn Filler.is_due(self, gap: Visit, round: Round, policy: Policy, now: Time) -> B
 
 // Asks the next question about a gap.
 fn Filler.fill(edit self, gap: Visit, calendar: Calendar, policy: Policy, now: Time) -> Message? {
-  proved require @gaps.has(gap), @has_none_overdue(now)
+  proved require @gaps.has(gap), @has_none_overdue(now), @takes_another(gap, policy, now)
   claim @has_none_overdue(now)
   claim if result is some(message) {
-    (old self).has_room_for(message, calendar) and Int(message.question) == old @questions_sent + 1
-  }
-
-  claim every id: QuestionId {
-    if Int(id) <= old @questions_sent + 1 {
-      open_before(@questions, id) == open_before(old @questions, id)
-    }
-  }
-
-  claim if result is some(message) { @is_first_to_ask(message) }
-  claim if result is some(message) { (old self).has_consent_for(message) }
-  claim if result is some(message) { is_well_timed(message, policy, now) }
-  claim if result is some(message) { is_suitable(message, @requests, @gaps, policy) }
-  claim every plan: Plan {
-    if (old self).is_known_passed_up(plan) {
-      @is_known_passed_up(plan) and if result is some(message) { not asks_again(message, plan) }
-    }
-  }
-
-  claim if result is some(message) {
-    message.asks()
-      and @questions.last() is some(question)
-      and @questions == old @questions + [question]
-      and question.state == :open
-      and question.matches(message)
+    @has_opened_one(message, old self, calendar, policy, now)
   } else {
-    @questions == old @questions
+    self == old self
   }
 
   plan = try @best_plan(gap, calendar, policy, now)
   must_ask = plan.move is some(move) and not @has_consent(move)
   wait = policy.time_for_question(plan, must_ask, now) else panic("the search leaves time to reply")
 
+  spec open = @open_questions()
   @questions_sent += 1
   id = QuestionId(@questions_sent)
   question = Question {
@@ -379,6 +350,8 @@ fn Filler.fill(edit self, gap: Visit, calendar: Calendar, policy: Policy, now: T
     is_shared: policy.shares(gap, now),
   }
 
+  prove may_join(question, open, calendar, policy, now)
+  prove open_before(@questions, id) == open
   @questions.push(question)
   question.opening_message()
 }
@@ -388,11 +361,16 @@ fn Filler.best_plan(self, gap: Visit, calendar: Calendar, policy: Policy, now: T
     calendar.fits(
       plan.visit(),
       plan.move,
-      held_by(
-        @questions.filter(question => question.state == :open and question.gap != gap),
-        calendar,
-      ),
+      held_by(@open_questions().filter(question => question.gap != gap), calendar),
     )
+  }
+
+  claim if result is some(plan) {
+    every question in @questions {
+      if question.state == :open and question.gap == gap {
+        plan.needs_hands_of(question.plan) and if plan.move is some(move) { @has_consent(move) }
+      }
+    }
   }
 
   claim if result is some(plan) {
@@ -414,13 +392,9 @@ fn Filler.best_plan(self, gap: Visit, calendar: Calendar, policy: Policy, now: T
       and (@has_consent(move) or move.booking.may_ask and not @has_asked(move.booking.id))
   }
 
-  held = holds_of(
-    @questions.filter(question => question.state == :open and question.gap != gap),
-    calendar,
-  )
-  rivals = @questions
-    .filter(question => question.state == :open and question.gap == gap)
-    .map(question => question.plan)
+  open = @open_questions()
+  held = holds_of(open.filter(question => question.gap != gap), calendar)
+  rivals = open.filter(question => question.gap == gap).map(question => question.plan)
   asked = @asked_bookings()
   agreed = @agreed_moves()
   requests =
@@ -428,6 +402,10 @@ fn Filler.best_plan(self, gap: Visit, calendar: Calendar, policy: Policy, now: T
   passed_up = @passed_up_for(gap)
   search = Search { gap, canceled: @gaps, held, rivals, asked, agreed, passed_up, policy, now }
   search.best_plan(calendar, requests)
+}
+
+fn Filler.open_questions(self) -> List<Question> {
+  @questions.filter(question => question.state == :open)
 }
 
 fn Filler.asked_bookings(self) -> List<BookingId> {

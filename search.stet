@@ -61,7 +61,7 @@ type Setting {
   // The nearby bookings that no layout moves, since each can only be in its own client's way.
   bystanders: List<Booking>,
   // The most seconds of work that a rival adds to the gap.
-  rival_work: Int,
+  rival_work: i32,
 }
 
 // A plan, and the seconds of work that it adds to the gap.
@@ -70,7 +70,7 @@ type Candidate { plan: Plan, work: Size, must_ask: Bool, bother: Int }
 // Returns the plan that puts the most work into the gap. In a tie, it's one that can be offered
 // without asking a neighbor, and then the one for the earlier request.
 pub fn Search.best_plan(self, calendar: Calendar, requests: [Request]) -> Plan? {
-  claim if result is some(plan) { @is_fresh(plan) }
+  claim if result is some(plan) { @is_fresh(plan) and @competes(plan) }
   claim if result is some(plan) { calendar.fits(plan.visit(), plan.move, @held) }
   claim if result is some(plan) { requests.has(plan.request) and @suits(plan) }
   claim if result is some(plan) and plan.move is some(move) { @may_use(move) }
@@ -108,6 +108,12 @@ pub spec fn Search.is_fresh(self, plan: Plan) -> Bool {
   plan.stylist == @gap.stylist and every passed in @passed_up {
     passed.request != plan.request or not passed.span.overlaps(plan.visit().span())
   }
+}
+
+// The plan couldn't be booked along with any of the rivals.
+pub spec fn Search.competes(self, plan: Plan) -> Bool {
+  opaque
+  every rival in @rivals { plan.needs_hands_of(rival) }
 }
 
 // The visit helps to fill the gap, at a time that the client wants and hasn't given up.
@@ -238,7 +244,11 @@ fn Search.best_for(
     span = visit.span()
     if unwanted.any(other => other.overlaps(span)) { continue }
 
-    if not @rivals.all(rival => visit.is_hands_on_with(rival.visit())) { continue }
+    if not @rivals.all(
+      rival => rival.stylist == visit.stylist and visit.is_hands_on_with(rival.visit())
+    ) {
+      continue
+    }
 
     full_at = setting.full_at.filter(time => span.has(time))
     in_the_way = setting.own.bookings.filter_map(
@@ -260,7 +270,7 @@ fn Search.best_for(
         if work <= 0 { continue }
 
         // An extra offer adds three quarters as much as any rival, so a trim can't beat a coloring.
-        if 4 * work < 3 * setting.rival_work { continue }
+        if 4 * work < 3 * Int(setting.rival_work) { continue }
         if best is some(found) and (layout.bother, -work) >= (found.bother, -found.work) {
           continue
         }
@@ -294,6 +304,7 @@ spec fn Search.is_for(
 ) -> Bool {
   plan.request == request
     and @is_fresh(plan)
+    and @competes(plan)
     and @suits(plan)
     and nearby.has_shift_for(plan.visit())
     and fits_among(plan.visit(), nearby.booked_after(plan.move), @held, nearby.chairs)
@@ -308,8 +319,9 @@ fn Search.work_lost_by(self, move: Move) -> i32 {
   i32(@work_in_gap(move.booking.visit) - @work_in_gap(move.visit()))
 }
 
-fn Search.work_added_by(self, plan: Plan) -> Int {
-  @work_in_gap(plan.visit()) - (plan.move.map(move => @work_lost_by(move)) else 0)
+fn Search.work_added_by(self, plan: Plan) -> i32 {
+  move = plan.move else return i32(@work_in_gap(plan.visit()))
+  i32(@work_in_gap(plan.visit()) - @work_lost_by(move))
 }
 
 fn Search.was_given_up(self, visit: Visit) -> Bool {

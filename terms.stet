@@ -60,10 +60,59 @@ spec fn is_suitable(message: Message, requests: [Request], gaps: [Visit], policy
   }
 }
 
-// The text's plan fits the calendar, beside the plans of all the open questions that came before.
-spec fn Filler.has_room_for(self, text: Message, calendar: Calendar) -> Bool {
-  held = held_by(open_before(@questions, text.question), calendar)
-  calendar.fits(text.plan.visit(), text.plan.move, held)
+// The text's question could be asked beside the open questions that came before it.
+spec fn Filler.has_room_for(
+  self,
+  text: Message,
+  calendar: Calendar,
+  policy: Policy,
+  now: Time,
+) -> Bool {
+  any question in @questions {
+    question.state == :open
+      and question.matches(text)
+      and may_join(question, open_before(@questions, question.id), calendar, policy, now)
+  }
+}
+
+// The question fits the calendar beside those of other gaps, and is shared just if its gap is near
+// and the policy allows several. It has its gap to itself, or is a rival of each one that's there.
+spec fn may_join(
+  question: Question,
+  open: [Question],
+  calendar: Calendar,
+  policy: Policy,
+  now: Time,
+) -> Bool {
+  opaque
+  gap = question.gap
+  held = held_by(open.filter(other => other.gap != gap), calendar)
+  calendar.fits(question.plan.visit(), question.plan.move, held)
+    and question.is_shared == (policy.at_once > 1 and gap.start <= now + policy.near * 60)
+    and open.count(other => other.is_about(gap)) < max(policy.at_once, 1)
+    and every other in open {
+      if other.is_about(gap) { is_rival_of(question, other) }
+    }
+}
+
+// It's an offer for the same gap as the other, both are shared, and only one of them can be booked.
+spec fn is_rival_of(extra: Question, other: Question) -> Bool {
+  extra.topic == :offer
+    and extra.gap == other.gap
+    and extra.is_shared
+    and other.is_shared
+    and extra.plan.needs_hands_of(other.plan)
+}
+
+// No open question is about the gap's time, or they're all its own and shared, and it may have
+// more.
+spec fn Filler.takes_another(self, gap: Visit, policy: Policy, now: Time) -> Bool {
+  @open_questions().count(question => question.is_about(gap)) < max(policy.at_once, 1)
+    and every question in @questions {
+      if question.state == :open and question.is_about(gap) {
+        question.gap == gap and question.is_shared and policy.shares(gap, now)
+      }
+    }
 }
 
 spec fn open_before(questions: [Question], id: QuestionId) -> [Question] {
@@ -179,7 +228,14 @@ spec fn Filler.has_none_overdue(self, now: Time) -> Bool {
 }
 
 // It's the earlier filler with a new open question for each text, and each of those is sound.
-spec fn Filler.has_opened(self, texts: [Message], earlier: Filler, calendar: Calendar) -> Bool {
+spec fn Filler.has_opened(
+  self,
+  texts: [Message],
+  earlier: Filler,
+  calendar: Calendar,
+  policy: Policy,
+  now: Time,
+) -> Bool {
   every question in earlier.questions { @questions.has(question) }
     and every question in @questions {
       earlier.questions.has(question)
@@ -191,9 +247,92 @@ spec fn Filler.has_opened(self, texts: [Message], earlier: Filler, calendar: Cal
       text.asks()
         and Int(text.question) > earlier.questions_sent
         and @awaits_reply_to(text)
-        and @has_room_for(text, calendar)
+        and @has_room_for(text, calendar, policy, now)
         and @is_first_to_ask(text)
     }
+}
+
+// The text is in good time, suits its client, has any consent that it needs, and wasn't passed up.
+spec fn Filler.may_send(self, text: Message, policy: Policy, now: Time) -> Bool {
+  is_well_timed(text, policy, now)
+    and is_suitable(text, @requests, @gaps, policy)
+    and @has_consent_for(text)
+    and every plan: Plan {
+      if @is_known_passed_up(plan) { not asks_again(text, plan) }
+    }
+}
+
+// What holds between one question and the next, while the gaps are being filled.
+spec fn Filler.is_filling(
+  self,
+  texts: [Message],
+  earlier: Filler,
+  calendar: Calendar,
+  policy: Policy,
+  now: Time,
+) -> Bool {
+  opaque
+  @has_opened(texts, earlier, calendar, policy, now)
+    and @has_reports_of(earlier)
+    and @questions_sent >= earlier.questions_sent
+    and every text in texts { earlier.may_send(text, policy, now) }
+}
+
+spec fn Filler.has_reports_of(self, earlier: Filler) -> Bool {
+  @requests == earlier.requests
+    and @gaps == earlier.gaps
+    and @still_passed_up == earlier.still_passed_up
+}
+
+// It's the earlier filler with one more open question, which the text asks.
+spec fn Filler.has_opened_one(
+  self,
+  text: Message,
+  earlier: Filler,
+  calendar: Calendar,
+  policy: Policy,
+  now: Time,
+) -> Bool {
+  opaque
+  text.asks()
+    and @has_reports_of(earlier)
+    and Int(text.question) == @questions_sent
+    and @questions_sent == earlier.questions_sent + 1
+    and earlier.may_send(text, policy, now)
+    and @is_first_to_ask(text)
+    and @questions.last() is some(question)
+    and @questions == earlier.questions + [question]
+    and question.state == :open
+    and question.matches(text)
+    and may_join(question, open_before(earlier.questions, question.id), calendar, policy, now)
+}
+
+proof fn opening_another(
+  after: Filler,
+  before: Filler,
+  first: Filler,
+  texts: [Message],
+  text: Message,
+  calendar: Calendar,
+  policy: Policy,
+  now: Time,
+) {
+  require before.is_filling(texts, first, calendar, policy, now)
+  require after.has_opened_one(text, before, calendar, policy, now)
+  claim after.is_filling(texts + [text], first, calendar, policy, now)
+
+  prove every id: QuestionId {
+    if Int(id) <= after.questions_sent {
+      open_before(after.questions, id) == open_before(before.questions, id)
+    }
+  }
+
+  prove first.may_send(text, policy, now)
+  prove after.has_room_for(text, calendar, policy, now)
+  prove every sent in texts { Int(sent.question) <= before.questions_sent }
+  prove every sent in texts { after.is_first_to_ask(sent) }
+  prove every sent in texts { after.has_room_for(sent, calendar, policy, now) }
+  prove after.has_opened(texts + [text], first, calendar, policy, now)
 }
 
 proof fn counting_keeps_the_open(questions: [Question], gaps: [Visit], now: Time) {
