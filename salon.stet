@@ -9,7 +9,7 @@ import json { Json }
 import ./calendar { BookingId, Calendar, Move }
 import ./plan { Plan, Policy, Request, RequestId }
 import ./question { Message, Question, QuestionId, Reply, State }
-import ./room { Hold, is_never_elsewhere }
+import ./room { Hold, always_has_stylist, is_never_elsewhere }
 import ./search { PassedUp, Search }
 import ./visit { ClientId, StylistId, Time, Visit }
 
@@ -674,6 +674,11 @@ export fn Filler.reply(edit self, reply: Reply, calendar: Calendar, now: Time) -
       }
   }
 
+  // So a late yes never takes the time of someone whose question **isn't shared.**
+  claim if result is :booked(plan) and asked is some(offer) and not offer.is_in_time(now) {
+    spares_the_unshared(plan, old @questions, now)
+  }
+
   // A neighbor's yes counts, on time or late, if their booking is unchanged and there's still time
   // to travel.
   claim if asked is some(question)
@@ -705,6 +710,13 @@ export fn Filler.reply(edit self, reply: Reply, calendar: Calendar, now: Time) -
         and reply.from == plan.request.client
         and asked?.plan == plan
         and result is :booked(_) | :unavailable
+    }
+  }
+
+  // Nobody passes one up because someone else replied first, or by a yes that came second.
+  claim every plan: Plan {
+    if @is_passed_up(plan, now) and not (old self).is_passed_up(plan, now) {
+      reply.answer == :no and reply.from == plan.request.client and asked?.plan == plan
     }
   }
 
@@ -743,6 +755,14 @@ export fn Filler.reply(edit self, reply: Reply, calendar: Calendar, now: Time) -
 fn Filler.book(edit self, index: Size, calendar: Calendar, now: Time) -> Outcome {
   require index < @questions.size
   claim every plan: Plan {
+    if @is_passed_up(plan, now) { (old self).is_passed_up(plan, now) }
+  }
+
+  claim if result is :booked(plan) and not (old @questions)[index].is_in_time(now) {
+    spares_the_unshared(plan, old @questions, now)
+  }
+
+  claim every plan: Plan {
     if (old self).is_passed_up(plan, now) and plan != (old @questions)[index].plan {
       @is_passed_up(plan, now)
     }
@@ -759,6 +779,10 @@ fn Filler.book(edit self, index: Size, calendar: Calendar, now: Time) -> Outcome
   if not @is_possible(offer, calendar, held) {
     @questions[index].state = :withdrawn
     return :unavailable
+  }
+
+  prove if not offer.is_in_time(now) { spares_the_unshared(offer.plan, @questions, now) } by {
+    late_yes_spares_the_unshared(@questions, offer.plan, calendar, now)
   }
 
   @questions[index].state = :confirmed

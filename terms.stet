@@ -1,4 +1,4 @@
-// The terms that salon.stet's claims are worded in, and a lemma about them. None of this runs.
+// The terms that salon.stet's claims are worded in, and lemmas about them. None of this runs.
 
 part of salon
 
@@ -161,6 +161,15 @@ spec fn outranks(question: Question, late: Plan, calendar: Calendar) -> Bool {
       and calendar.fits(late.visit(), late.move, [Hold { changes: [plan.change(calendar)] }])
   } else {
     not (question.is_shared and plan.needs_hands_of(late))
+  }
+}
+
+// The plan competes with no other client's open question, unless that's shared.
+spec fn spares_the_unshared(plan: Plan, questions: [Question], now: Time) -> Bool {
+  every question in questions {
+    if question.is_in_time(now) and question.plan.request.client != plan.request.client {
+      question.is_shared or not question.plan.needs_hands_of(plan)
+    }
   }
 }
 
@@ -344,5 +353,40 @@ proof fn counting_keeps_the_open(questions: [Question], gaps: [Visit], now: Time
   claim every id: QuestionId {
     open_before(questions.filter(question => question.still_counts(gaps, now)), id)
       == open_before(questions, id)
+  }
+}
+
+// Grouping the questions by gap **leaves none out,** so what fits beside the holds competes with
+// none.
+proof fn holds_cover(questions: [Question], question: Question, plan: Plan, calendar: Calendar) {
+  require questions.size <= 1 << 48, questions.has(question)
+  require calendar.fits(plan.visit(), plan.move, held_by(questions, calendar))
+  claim not question.plan.needs_hands_of(plan)
+
+  first =
+    questions.filter(other => other.gap == question.gap).min_by(other => Int(other.id)) else return
+  prove every other in questions { other.gap != first.gap or Int(first.id) <= Int(other.id) }
+  change = question.plan.change(calendar)
+  prove any hold in held_by(questions, calendar) { hold.changes.has(change) }
+  prove always_has_stylist(plan.visit(), change.arriving)
+}
+
+proof fn late_yes_spares_the_unshared(
+  questions: [Question],
+  late: Plan,
+  calendar: Calendar,
+  now: Time,
+) {
+  require questions.size <= 1 << 48
+  require calendar.fits(late.visit(), late.move, promised(questions, late, calendar, now))
+  claim spares_the_unshared(late, questions, now)
+
+  ahead = questions.filter(
+    question => question.state == :open
+      and now < question.expires
+      and outranks(question, late, calendar)
+  )
+  prove every question in ahead { not question.plan.needs_hands_of(late) } by {
+    holds_cover(ahead, question, late, calendar)
   }
 }
