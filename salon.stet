@@ -288,11 +288,7 @@ fn Filler.fill_gaps(edit self, calendar: Calendar, policy: Policy, now: Time) ->
     invariant @has_none_overdue(now) and @is_filling(messages, old self, calendar, policy, now)
 
     for gap in copy @gaps {
-      invariant @has_none_overdue(now) and @is_filling(messages, old self, calendar, policy, now)
-
       while @is_due(gap, round, policy, now) {
-        invariant @has_none_overdue(now) and @is_filling(messages, old self, calendar, policy, now)
-
         spec before = self
         message = @fill(gap, calendar, policy, now) else break
         proof opening_another(self, before, old self, messages, message, calendar, policy, now)
