@@ -88,6 +88,7 @@ spec fn may_join(
   gap = question.gap
   held = held_by(open.filter(other => other.gap != gap), calendar)
   calendar.fits(question.plan.visit(), question.plan.move, held)
+    and question.plan.fills(gap)
     and question.is_shared == (policy.at_once > 1 and gap.start <= now + policy.near * 60)
     and open.count(other => other.is_about(gap)) < max(policy.at_once, 1)
     and every other in open {
