@@ -22,8 +22,8 @@
 8. Passing up one time doesn't cost me a different time outside that gap, even in a cancellation
    that overlaps it.
 9. My reply answers the text that I was sent, and no other question.
-10. Unless my offer says that it's shared, no other client's offer or yes takes its time or its chair
-    before it expires.
+10. Unless my offer says that it's shared, no other client's offer or yes takes its time or its
+    chair before it expires.
 
 ## Other rules
 - "Nearer", in rule 6, is measured to when someone has to set out. So an offer of a later gap can
@@ -88,9 +88,9 @@
 ## Shared questions
 - The policy says how many questions a gap may have open at once, from 0 to 10, and what's near,
   from 0 minutes to a day. A gap is near if it starts within that time, inclusive, or has begun.
-- With 2 or more at once, every question that's sent about a near gap is shared, even a lone one or a
-  request to move. Its texts say so, and neither the policy nor a restart changes that. Questions in
-  older saves aren't shared.
+- With 2 or more at once, every question that's sent about a near gap is shared, even a lone one or
+  a request to move. Its texts say so, and neither the policy nor a restart changes that. Questions
+  in older saves aren't shared.
 - While a near gap's open questions are all shared, and fewer than the policy allows, it gets extra
   offers. Lowering the number withdraws nothing.
 - Two visits compete if they need the same stylist's hands at the same moment. A question's visit is

@@ -1,7 +1,8 @@
 # Salon Cancellation Filler
 A library that offers a salon's canceled time to waiting clients, for a booking service in Go. It
 fits short services into the pauses while color develops, and asks one neighbor to move slightly
-when that lets someone in. The service keeps the calendar, the texts and the clock.
+when that lets someone in. At short notice it can ask several clients at once, and book the first
+yes. The service keeps the calendar, the texts and the clock.
 
 ## Try it
 You need Stet, Go 1.25 and a C compiler.
@@ -11,12 +12,14 @@ You need Stet, Go 1.25 and a C compiler.
     go run ./demo
     go test ./...
 
-The demo prints one morning's texts. A coloring is canceled, a neighbor agrees to come 10 minutes
+The demo prints one day's texts. A coloring is canceled, a neighbor agrees to come 10 minutes
 later, and the afternoon ends up like this (`#` is hands-on, and `.` is waiting):
 
     | Quinn 14:00 ##########.......#########
     | Olga  14:50           ####
     | Noor  16:10                           ############
+
+Then Noor cancels at short notice, and two clients get a shared offer.
 
 ## Call it from Go
 Import `salonfiller/salon`. go/demo/service.go is a caller to start from. It keeps everything in
@@ -68,12 +71,18 @@ A bad argument returns `ErrInvalid`, and changes nothing. A call that stops part
 15 minutes, and each person gets a quarter of the time that's left to reply in, from 5 minutes to 2
 hours. NOTES.md has the other rules.
 
+Set `AtOnce` from 2 to 10 to offer a near gap to that many clients together. A gap is near if it
+starts within `Near`, which is 180 minutes by default. Each text about it then has `Shared` set, so
+word the offer as "first to reply gets it". By default, a gap goes to one client at a time.
+
 `Advance` searches every unfilled gap again. With 6,000 bookings, 60 gaps and 500 waiting clients of
 whom none fits, it took 0.2 s, or 0.6 s if all those bookings are theirs. With no chair to spare it
-took 0.4 s, or 1.6 s on 1-minute steps.
+took 0.4 s, or 1.6 s on 1-minute steps. If they all fit, sending 500 offers at 10 to a gap took 1.2
+s.
 
 ## What's proved
-Whenever a yes is booked, on time or late, these hold for the calendar and the time that were passed:
+Whenever a yes is booked, on time or late, these hold for the calendar and the time that were
+passed:
 - The booking and its move never give a stylist two hands-on stages at once, or leave anyone without
   a chair, waiting or not. If the salon had overbooked itself already, they make it no worse.
 - The client can still get there, and a neighbor who moves hasn't yet had to set out.
@@ -86,16 +95,22 @@ Whenever a yes is booked, on time or late, these hold for the calendar and the t
 A yes in time is booked just when the request is still on the list, any move still has consent, and
 the plan fits. A plan fits if its visit and any moved one are each inside a shift, have their
 stylist's hands and a chair whenever they need them, and put no client in two places at once. A late
-yes also needs time to travel, and has to fit beside the open questions for other waiting clients.
-Each of those keeps its visits' time, and the chairs that booking it would add.
+yes also needs time to travel, and has to fit beside the open questions for other waiting clients,
+except the shared ones that it competes with. It has to fit beside an offer for another of its own
+client's requests too, if they could take both. Each of those keeps its visits' time, and each gap's
+keep the most chairs that booking one of them would add.
 
 A reply is told "already booked" only if its sender has a booking in the calendar at the time that
 they were asked about, and "agreed" only if the booking to move is there, unchanged.
 
 When an offer or a request to move is sent:
-- It fits the calendar, beside all the questions that are open already. It's for a request on the
-  list, with one of its stylists and in one of its windows, and has hands-on work in a gap. Nobody
-  would get a time that they canceled.
+- It fits the calendar, beside all the open questions of other gaps. It's for a request on the list,
+  with one of its stylists and in one of its windows, and has hands-on work in a gap. Nobody would
+  get a time that they canceled.
+- It's shared just if its gap is near and the policy allows 2 or more at once. No gap that overlaps
+  its own has an open question.
+- If its own gap has some, they're fewer than the policy allows, and all shared. It's then a shared
+  offer that needs the stylist's hands at the same moment as each of them, so no two fit together.
 - Its move is within the policy's limit. A neighbor is asked only if their booking allows it, and no
   earlier question about that booking is remembered. The offer goes out only once they've agreed.
 - It expires early enough to leave time to travel. The time to reply is a quarter of what's left
@@ -104,11 +119,12 @@ When an offer or a request to move is sent:
 - So of two offers sent together, the one that someone has to set out for first never expires later.
   If that's by a minute or more it expires sooner, unless both are at the same limit.
 
-Each text has the id, plan and expiry of its stored question, and goes to the client whose answer it
-needs. A reply answers that question only if it names that id and comes from that client. A question
-stays open until it's answered or expires, unless it can no longer be booked, and then `Advance`
-tells its client. It also tells a neighbor whose yes still stands, once no open question needs
-their move. No other client's reply ends that yes, short of making the move.
+Each text has the id, plan and expiry of its stored question, says whether that's shared, and goes
+to the client whose answer it needs. None of those ever changes. A reply answers that question only
+if it names that id and comes from that client. A question stays open until it's answered or
+expires, unless it can no longer be booked, and then `Advance` tells its client. It also tells a
+neighbor whose yes still stands, once no open question needs their move. No other client's reply
+ends that yes, short of making the move.
 
 No two questions share an id, and none is used again. `Restore` refuses a save whose ids repeat or
 are beyond its count. It can't tell that a save is an old one.
@@ -117,6 +133,7 @@ Once a client has said no to an offer or let it expire, no offer or request to m
 of that visit's time, with that stylist and for the same request. That lasts until the visit would
 have ended, unless their own late yes to it is booked or finds it unavailable. A request stays on
 the list until it's booked, changed or removed, or its last window ends, and a gap until it's over.
+No reply but a client's own no passes up their offer.
 
 ## What's only tested
 - That gaps get filled at all, and by the best plan, on the policy's steps. The search is compared
@@ -128,12 +145,16 @@ the list until it's booked, changed or removed, or its last window ends, and a g
   search, on 600 random days.
 - That a gap gets the best plan that fits whichever of the open questions get booked. That's
   compared with a search that tries every outcome, on 1,600 random days.
-- That a gap and a client each have one offer at a time, and that everyone with an open question
-  could say yes together, unless the desk has taken the room.
+- That near gaps get their first questions and extras in the right order, that each is the best
+  plan, and that an extra adds three quarters as much work as the others. Every text is compared
+  with that search as the replies come in, on 400 random days.
+- That a client has one offer at a time, and that one question from each gap could all be booked
+  together. So no yes takes the time or the chair of an offer that isn't shared, unless the desk has
+  booked someone since.
 - That a closed question is remembered for long enough to honor a late yes, to keep a no final, and
   not to ask a neighbor twice.
-- The rules together, as clients see them, on 160 random days with late replies, restarts, changing
-  policies, and requests that change, go or share a client.
+- The rules together, as clients see them, on 240 random days with late replies, restarts, changing
+  policies, and requests that change, go or share a client. On 80 of them, near gaps are shared.
 - All the Go code, including many replies at once, and that a refused call keeps no memory.
 
 That the search left time to reply is checked on every call.
