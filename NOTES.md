@@ -1,12 +1,10 @@
 # Notes
 
 ## Open questions
-1. Should rule 10 win over "with 0 or 1 at once, every answer is as today"? They clash in one case,
-   and it does for now. A client says a late yes while they have an open offer for another request,
-   they could take both, and the two would use up a chair that's kept for a third offer. That yes
-   used to be booked, and is now unavailable.
-2. Should rule 10 protect an offer once the desk has taken a chair? If that leaves one chair for two
-   gaps' offers, both stay open, and the first yes gets it, shared or not. That's as it was.
+1. Should rule 4 win over "quiet time doesn't use up the time to reply"? They clash for a gap early
+   in the morning, and it does for now. An offer of 09:00 that's sent at 20:30, to a client who
+   travels 20 minutes, would be put off to 09:30. It expires at 08:40, when they have to set out,
+   and that's too late to offer 09:00 to anyone who lives as far away.
 
 ## Rules that must always hold
 1. My stylist is never given two hands-on stages at once.
@@ -24,15 +22,20 @@
 9. My reply answers the text that I was sent, and no other question.
 10. Unless my offer says that it's shared, no other client's offer or yes takes its time or its
     chair before it expires.
+11. Quiet periods never leave me less time to reply than I'd have had without them.
+12. Quiet periods don't change who is asked about a gap, or for what time, when the service asks for
+    texts.
 
 ## Other rules
-- "Nearer", in rule 6, is measured to when someone has to set out. So an offer of a later gap can
-  expire first, if its client or its neighbor has to leave home sooner. Two offers that are both at
-  the policy's shortest or longest time expire together.
+- Rule 6 compares offers that are sent together, and "nearer" is measured to when someone has to set
+  out. So an offer of a later gap can expire first, if its client or its neighbor has to leave home
+  sooner. Two offers that are both at the policy's shortest or longest time expire together, unless
+  one can't be put off as far.
 - A late yes is honored if the time is still free, and the client can still get there. It wins over
   the shared questions that it competes with, whichever gap they're about, and gives way to all the
   other open ones. An open question for another of their own requests gives way to it, unless it's
-  an offer that they could take as well.
+  an offer that they could take as well. So an offer that isn't shared keeps its chair from a late
+  yes, even at 1 at once.
 - The salon has one pool of chairs, and any client can use any of them.
 - A gap is filled only with work for the stylist who lost it.
 - A whole visit has to be inside one shift, so color can't develop over a stylist's break.
@@ -46,8 +49,9 @@
 - A visit needs some hands-on work inside the gap, and may run on into time that was already free.
 - A gap goes first to whoever gives the stylist the most hands-on work in it. Between equal fits,
   one that needs no neighbor to be asked wins, and then the longest wait.
-- An open question keeps its time from other offers, but not from the desk. If the desk takes it,
-  the client is told.
+- An open question keeps its time and its chair from other offers, but not from the desk. If the
+  desk takes them, the client is told. If it leaves one chair for two gaps' offers, both stay open,
+  and the first yes gets it, shared or not. That's the desk's doing, and rule 10 doesn't cover it.
 - A new plan has to fit whichever of the open questions get booked. A neighbor who's asked to move
   keeps both of their times meanwhile, but only one chair at a time.
 - A client passes up an offer by saying no, even after it's withdrawn, or by letting it expire. They
@@ -109,3 +113,18 @@
   and keep their places.
 - Until that `Advance`, the others are open questions like any other. They keep their room from a
   late yes, one that expires is passed up, and a neighbor can still agree, and is then released.
+
+## Quiet periods
+- The policy has a list of quiet periods, which is empty by default. Each includes its start but not
+  its end. They may overlap or touch, and come in any order. One that doesn't end after it starts is
+  refused.
+- Quiet time counts toward the time that's left, from which the time to reply is worked out. But it
+  doesn't use up the time to reply, so the expiry is put off. That goes for offers, shared or not,
+  and for requests to move. Time that runs out just as a quiet period starts isn't put off.
+- No expiry is put off past the moment when someone has to set out, even if it's still quiet then.
+  A request to move expires at least the shortest time to reply before that, which leaves time for
+  the offer.
+- A text gives the expiry as it's been put off. Changing the quiet periods doesn't change a question
+  that's been sent.
+- Holding texts back is the service's job. If it asks for texts during a quiet period, it gets them,
+  and their clock starts when the quiet ends. Replies are handled at any hour.
