@@ -231,6 +231,18 @@ test "the last chair is offered for one gap only" {
   expect salon.texts(at(12)) == offers([a, b, c], at(12, 25))
 }
 
+test "if the desk leaves one chair for two gaps' offers, the first yes gets it" {
+  var salon = two_stylists()
+  salon.policy.at_once = each(1, 2)
+  expect salon.texts(at(12)).size == 2 * salon.policy.at_once
+  salon.day.bookings.push(booking_of(50, at(14), service([60]), StylistId(3)))
+  expect salon.texts(at(12, 5)) == []
+
+  (first, second) = each((a, b), (b, a))
+  expect salon.answer(first, :yes, at(12, 10)) is :booked(_)
+  expect salon.answer(second, :yes, at(12, 10)) == :unavailable
+}
+
 test "a gap that isn't near comes after the extras" {
   var salon = five_waiting()
   salon.filler.add_cancellation(hour_at(17).visit)
