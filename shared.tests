@@ -1,11 +1,10 @@
 // Offering a near gap to several clients at once.
 
-import ./calendar { Booking, Calendar }
+import ./one_gap { Gist, Salon, hour_at, salon_with_gap, wish }
 import ./plan { Policy, Request }
-import ./question { Answer, Message, MessageKind, Reply }
-import ./salon { Filler, Outcome }
-import ./samples { ana, at, bea, between, booking_of, day_with, request_of, service, visit_of }
-import ./visit { ClientId, StylistId, Time, Visit }
+import ./salon { Filler }
+import ./samples { ana, at, bea, between, booking_of, service, visit_of }
+import ./visit { StylistId, Time }
 
 // The waiting clients, in the order that they joined the list.
 const a = 1
@@ -14,89 +13,17 @@ const c = 3
 const d = 4
 const e = 5
 
-type Salon {
-  filler: Filler,
-  day: Calendar,
-  policy: Policy = Policy { at_once: 3 },
-  sent: List<Message> = [],
-}
-
-// What the tests compare of a text.
-data Gist {
-  kind: MessageKind,
-  to: Int,
-  stylist: StylistId,
-  start: Time,
-  expires: Time,
-  is_shared: Bool,
-}
-
 fn offer(to: Int, expires: Time, start: Time = at(14), stylist: StylistId = ana) -> Gist {
   Gist { kind: :offer, to, stylist, start, expires, is_shared: true }
 }
 
-fn Gist.unshared(self) -> Gist { Gist { ..self, is_shared: false } }
-fn Gist.withdrawn(self) -> Gist { Gist { ..self, kind: :offer_withdrawn } }
-
 fn offers(clients: [Int], expires: Time) -> List<Gist> { clients.map(to => offer(to, expires)) }
 
-fn wish(client: Int, minutes: Int = 60) -> Request {
-  Request { ..request_of(client, service([minutes])), travel: 20 }
-}
-
-// An hour with Ana. Its client has the same number as the hour, and may not be asked to move.
-fn hour_at(hour: Int) -> Booking {
-  Booking { ..booking_of(hour, at(hour), service([60])), may_ask: false }
-}
-
-// Ana's time from 14:00 has been canceled, and she's booked just before it and just after.
 fn salon_with(requests: [Request], hours: Int = 1) -> Salon {
-  day = day_with([hour_at(13), hour_at(14 + hours)], chairs: 2)
-  var salon = Salon { filler: Filler.new(), day }
-  for request in requests { salon.filler.add_request(request) }
-  salon.filler.add_cancellation(visit_of(99, at(14), service([60 * hours])))
-  salon
+  salon_with_gap(requests, Policy { at_once: 3 }, hours)
 }
 
 fn five_waiting() -> Salon { salon_with([a, b, c, d, e].map(client => wish(client))) }
-
-fn Salon.texts(edit self, now: Time) -> List<Gist> {
-  messages = @filler.advance(@day, @policy, now)
-  @sent.extend(messages)
-  messages.map(text => Gist {
-    kind: text.kind,
-    to: Int(text.to),
-    stylist: text.plan.stylist,
-    start: text.plan.start,
-    expires: text.expires,
-    is_shared: text.is_shared,
-  })
-}
-
-// Replies to the last question that the client was asked, and puts any plan in the calendar.
-fn Salon.answer(edit self, client: Int, answer: Answer, now: Time) -> Outcome {
-  from = ClientId(client)
-  text = @sent.last_where(text => text.to == from) else panic("they weren't asked")
-  outcome = @filler.reply(Reply { question: text.question, from, answer }, @day, now)
-  :booked(plan) = outcome else return outcome
-  for edit booking in @day.bookings {
-    if plan.move is some(move) and booking == move.booking { booking.visit.start = move.start }
-  }
-
-  booking = booking_of(client, plan.start, plan.request.service, plan.stylist)
-  @day.bookings.push(Booking { ..booking, may_ask: false })
-  outcome
-}
-
-fn Salon.cancel(edit self, client: Int) {
-  index = @day.bookings.find_where(booking => booking.visit.client == ClientId(client))
-    else panic("they aren't booked")
-  @filler.add_cancellation(@day.bookings.remove(index).visit)
-}
-
-fn Salon.restart(edit self) {
-  @filler = Filler.restore(@filler.save()) else panic("the save can't be read")
-}
 
 test "a lone offer is shared if its gap starts within the policy's minutes, or has begun" {
   var salon = salon_with([wish(a, 20)])
