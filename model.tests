@@ -121,6 +121,17 @@ pub fn outcomes(bookings: [Booking], open: [Plan]) -> List<List<Visit>> {
   })
 }
 
+// Returns when the seconds to reply have all been used up, by looking at each second in turn.
+pub fn runs_out(quiet: [Span], now: Int, wait: Int) -> Int {
+  var time = now, used = 0
+  while used < wait {
+    if not quiet.any(period => period.start <= time < period.end) { used += 1 }
+    time += 1
+  }
+
+  time
+}
+
 pub type DayKind =
   // Every time is a multiple of five minutes, so visits often just touch, and plans often tie.
   | tidy
