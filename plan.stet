@@ -3,6 +3,7 @@
 must only panic explicitly
 
 import ./calendar { Calendar, Move }
+import ./quiet { put_off }
 import ./room { Change }
 import ./visit { ClientId, Minutes, PositiveMinutes, Service, Span, StylistId, Time, Visit, minute }
 
@@ -116,6 +117,8 @@ pub data Policy {
   at_once: AtOnce = 1,
   // A gap is near if it starts within this long, or has begun.
   near: Minutes = 180,
+  // The times that don't use up the time to reply. They may overlap, and be in any order.
+  quiet: List<Span> = [],
 } where min_reply <= max_reply, "the shortest time to reply is over the longest"
 
 // Returns whether a question that's sent about the gap now is shared.
@@ -149,8 +152,8 @@ pub fn Policy.time_to_reply(self, time_left: Int) -> Int? {
   (time_left / reply_share).clamp(@min_reply * minute, @max_reply * minute)
 }
 
-// Returns how many seconds the next question about a plan stays open for. If that's to a neighbor,
-// it keeps back enough for the offer that follows their yes.
+// Returns how many seconds the next question about a plan gives to reply in, not counting quiet
+// time.
 pub fn Policy.time_for_question(self, plan: Plan, is_to_neighbor: Bool, now: Time) -> Int? {
   claim (result is not none)
     == plan.leaves_travel_time(now + @min_reply * if is_to_neighbor { 120 } else { 60 })
@@ -160,8 +163,20 @@ pub fn Policy.time_for_question(self, plan: Plan, is_to_neighbor: Bool, now: Tim
     plan.leaves_travel_time(now + wait + @min_reply * 60)
   }
 
-  kept_back = if is_to_neighbor { @min_reply * minute } else { 0 }
-  @time_to_reply(plan.time_left(now) - kept_back)
+  @time_to_reply(@time_to_spare(plan, is_to_neighbor, now))
+}
+
+// Returns the most seconds that a question could stay open for. If it's to a neighbor, this keeps
+// back enough for the offer that follows their yes.
+fn Policy.time_to_spare(self, plan: Plan, is_to_neighbor: Bool, now: Time) -> Int {
+  plan.time_left(now) - if is_to_neighbor { @min_reply * minute } else { 0 }
+}
+
+// Returns when the next question about a plan expires. Quiet time puts that off, but never so far
+// that a yes would come too late.
+pub fn Policy.expiry(self, plan: Plan, is_to_neighbor: Bool, now: Time) -> Time? {
+  wait = try @time_for_question(plan, is_to_neighbor, now)
+  put_off(@quiet, now, wait, latest: now + @time_to_spare(plan, is_to_neighbor, now))
 }
 
 // Asked later, the same question never gets longer to reply in.

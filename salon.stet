@@ -331,7 +331,7 @@ fn Filler.fill(edit self, gap: Visit, calendar: Calendar, policy: Policy, now: T
 
   plan = try @best_plan(gap, calendar, policy, now)
   must_ask = plan.move is some(move) and not @has_consent(move)
-  wait = policy.time_for_question(plan, must_ask, now) else panic("the search leaves time to reply")
+  expires = policy.expiry(plan, must_ask, now) else panic("the search leaves time to reply")
 
   spec open = @open_questions()
   @questions_sent += 1
@@ -341,7 +341,7 @@ fn Filler.fill(edit self, gap: Visit, calendar: Calendar, policy: Policy, now: T
     topic: if must_ask { :move } else { :offer },
     gap,
     plan,
-    expires: now + wait,
+    expires,
     state: :open,
     is_shared: policy.shares(gap, now),
   }

@@ -31,13 +31,16 @@ spec fn is_withdrawn_in(texts: [Message], question: Question) -> Bool {
   any text in texts { not text.asks() and question.matches(text) }
 }
 
-// A question expires when the policy says, and a yes at its last moment leaves time to travel.
+// A question expires when the policy says, which is no sooner than if nothing were quiet. A yes at
+// its last moment leaves time to travel.
 spec fn is_well_timed(message: Message, policy: Policy, now: Time) -> Bool {
   opaque
+  is_to_neighbor = message.kind == :move_request
   if message.asks() {
-    policy.time_for_question(message.plan, message.kind == :move_request, now)
-        == message.expires - now
-      and policy.min_reply * 60 <= message.expires - now <= policy.max_reply * 60
+    policy.expiry(message.plan, is_to_neighbor, now) == message.expires
+      and policy.time_for_question(message.plan, is_to_neighbor, now) is some(wait)
+      and policy.min_reply * 60 <= wait <= policy.max_reply * 60
+      and now + wait <= message.expires
       and message.plan.leaves_travel_time(message.expires)
   }
 }
