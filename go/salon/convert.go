@@ -30,8 +30,8 @@ func lendSpan(span Span) C.salon_Span {
 	return C.salon_Span{start: seconds(span.Start), end: seconds(span.End)}
 }
 
-func lendPolicy(policy Policy) C.salon_Policy {
-	return C.salon_Policy{
+func (l *lender) policy(policy Policy) *C.salon_Policy {
+	out := &C.salon_Policy{
 		step:      C.int64_t(policy.Step),
 		max_move:  C.int64_t(policy.MaxMove),
 		min_reply: C.int64_t(policy.MinReply),
@@ -39,6 +39,8 @@ func lendPolicy(policy Policy) C.salon_Policy {
 		at_once:   C.int64_t(policy.AtOnce),
 		near:      C.int64_t(policy.Near),
 	}
+	out.quiet.data, out.quiet.size = lend(l, policy.Quiet, lendSpan)
+	return out
 }
 
 func lendReply(reply Reply) C.salon_Reply {

@@ -83,9 +83,10 @@ func (f *Filler) Close() {
 	}
 }
 
-// DefaultPolicy returns the usual settings.
+// DefaultPolicy returns the usual settings, which have no quiet periods.
 func DefaultPolicy() Policy {
 	policy := C.salon_default_policy()
+	defer C.salon_drop_Policy(&policy)
 	return Policy{
 		Step:     Minutes(policy.step),
 		MaxMove:  Minutes(policy.max_move),
@@ -123,9 +124,8 @@ func (f *Filler) AddCancellation(visit Visit) error {
 // change to the calendar, and every minute or so.
 func (f *Filler) Advance(calendar Calendar, policy Policy, now time.Time) ([]Message, error) {
 	var list C.salon_MessageList
-	lentPolicy := lendPolicy(policy)
 	err := f.call(func(l *lender) C.salon_TryStatus {
-		return C.salon_try_Filler_advance(nil, f.handle, l.calendar(calendar), &lentPolicy, seconds(now), &list)
+		return C.salon_try_Filler_advance(nil, f.handle, l.calendar(calendar), l.policy(policy), seconds(now), &list)
 	})
 	if err != nil {
 		return nil, err

@@ -115,16 +115,54 @@ func TestAnOfferSaysWhetherItIsShared(t *testing.T) {
 	expect(t, DefaultPolicy(), sharing(1, 180))
 
 	plan := Plan{Request: requestOf(1, cut), Stylist: ana, Start: at(14, 0)}
-	for policy, isShared := range map[Policy]bool{
-		sharing(0, 0):     false,
-		sharing(1, 1440):  false,
-		sharing(2, 269):   false,
-		sharing(2, 270):   true,
-		sharing(10, 1440): true,
+	for _, test := range []struct {
+		policy   Policy
+		isShared bool
+	}{
+		{sharing(0, 0), false},
+		{sharing(1, 1440), false},
+		{sharing(2, 269), false},
+		{sharing(2, 270), true},
+		{sharing(10, 1440), true},
 	} {
-		messages, err := fillerWith(t, plan.Request).Advance(dayWith(), policy, at(9, 30))
+		messages, err := fillerWith(t, plan.Request).Advance(dayWith(), test.policy, at(9, 30))
 		expect(t, err, nil)
-		expect(t, messages, []Message{{Offer, 1, 1, plan, at(10, 30), isShared}})
+		expect(t, messages, []Message{{Offer, 1, 1, plan, at(10, 30), test.isShared}})
+	}
+}
+
+// night is from 21:00 on the day before.
+var night = Span{at(-3, 0), at(8, 0)}
+
+func quietFor(periods ...Span) Policy {
+	policy := DefaultPolicy()
+	policy.Quiet = periods
+	return policy
+}
+
+func TestQuietPeriodsPutOffAnExpiry(t *testing.T) {
+	expect(t, DefaultPolicy(), quietFor())
+
+	plan := Plan{Request: requestOf(1, cut), Stylist: ana, Start: at(14, 0)}
+	filler := fillerWith(t, plan.Request)
+	policy := quietFor(Span{at(9, 0), at(9, 15)}, night)
+	messages, err := filler.Advance(dayWith(), policy, at(-4, 30))
+	expect(t, err, nil)
+	expect(t, messages, []Message{{Offer, 1, 1, plan, at(9, 45), false}})
+	expect(t, policy.Quiet, []Span{{at(9, 0), at(9, 15)}, night})
+}
+
+func TestAQuietPeriodHasToEndAfterItStarts(t *testing.T) {
+	filler := fillerWith(t, requestOf(1, cut))
+	before, _ := filler.Save()
+	for _, bad := range []Span{{night.Start, night.Start}, {night.Start, at(-16, 0)}} {
+		for _, policy := range []Policy{quietFor(bad), quietFor(night, bad)} {
+			_, err := filler.Advance(dayWith(), policy, at(-4, 30))
+			expect(t, errors.Is(err, ErrInvalid), true)
+			after, err := filler.Save()
+			expect(t, err, nil)
+			expect(t, after, before)
+		}
 	}
 }
 

@@ -20,14 +20,16 @@ func TestNoRefusedArgumentIsKept(t *testing.T) {
 	request.Stylists = nil
 	visit := Visit{Start: at(14, 0), Stages: slices.Repeat(cut, longList)}
 	calendar := dayWith(Booking{Visit: visit})
+	policy := quietFor(append(slices.Repeat([]Span{night}, longList), Span{})...)
 	saved := []byte(`{"requests":[{"stylists":[` + strings.Repeat("1,", 2*longList) + `1]}]}`)
 
 	for name, call := range map[string]func() error{
-		"AddRequest":      func() error { return filler.AddRequest(request) },
-		"AddCancellation": func() error { return filler.AddCancellation(visit) },
-		"Advance":         func() error { _, err := filler.Advance(calendar, DefaultPolicy(), at(9, 0)); return err },
-		"Reply":           func() error { _, _, err := filler.Reply(Reply{}, calendar, at(9, 0)); return err },
-		"Restore":         func() error { _, err := Restore(saved); return err },
+		"AddRequest":       func() error { return filler.AddRequest(request) },
+		"AddCancellation":  func() error { return filler.AddCancellation(visit) },
+		"Advance":          func() error { _, err := filler.Advance(calendar, DefaultPolicy(), at(9, 0)); return err },
+		"Advance's policy": func() error { _, err := filler.Advance(dayWith(), policy, at(9, 0)); return err },
+		"Reply":            func() error { _, _, err := filler.Reply(Reply{}, calendar, at(9, 0)); return err },
+		"Restore":          func() error { _, err := Restore(saved); return err },
 	} {
 		t.Run(name, func(t *testing.T) { expectRefusalsToKeepNothing(t, call) })
 	}

@@ -76,8 +76,26 @@ func TestAWaitingClientsBookingIsNotMovedForEveryRequest(t *testing.T) {
 	}
 }
 
-// Here all 500 clients fit each of 60 gaps, which are all near, so every client gets an offer.
-func TestALargeSalonWithTenOffersAtOnce(t *testing.T) {
+func TestALargeSalonWithTenOffersAtOnce(t *testing.T) { offerToEveryone(t, nil) }
+
+// There are ten years of nights, latest first, and the morning is quiet every other minute.
+func TestALargeSalonWithManyQuietPeriods(t *testing.T) {
+	var quiet []Span
+	for day := 3650; day >= 0; day-- {
+		quiet = append(quiet, Span{night.Start.AddDate(0, 0, day), night.End.AddDate(0, 0, day)})
+	}
+	for minute := 240; minute > 0; minute -= 2 {
+		quiet = append(quiet, Span{at(8, minute), at(8, minute+1)})
+	}
+
+	if usual, took := offerToEveryone(t, nil), offerToEveryone(t, quiet); took > 3*usual {
+		t.Fatal("it took", took, "against", usual, "with no quiet periods")
+	}
+}
+
+// Here all 500 clients fit each of 60 gaps, which are all near, so every client gets an offer. It
+// returns the processor time that the offers take.
+func offerToEveryone(t *testing.T, quiet []Span) time.Duration {
 	filler, calendar := largeSalon(t, 14, func(stylist StylistID, day, hour int) bool { return day == 0 && hour%2 == 0 })
 	defer filler.Close()
 	for number := range 500 {
@@ -87,12 +105,15 @@ func TestALargeSalonWithTenOffersAtOnce(t *testing.T) {
 	}
 
 	policy := sharing(10, 1440)
+	policy.Quiet = quiet
 	began := processorTime(t)
 	messages, err := filler.Advance(calendar, policy, at(8, 0))
-	t.Logf("The offers took %v", processorTime(t)-began)
+	took := processorTime(t) - began
+	t.Logf("The offers took %v", took)
 	expect(t, err, nil)
 	expect(t, len(messages), 500)
 	timeAdvance(t, filler, calendar, policy, at(8, 1))
+	return took
 }
 
 // processorTime leaves out the time that a busy machine gives to other programs.
@@ -148,6 +169,6 @@ func timeAdvance(t *testing.T, filler *Filler, calendar Calendar, policy Policy,
 	took := processorTime(t) - began
 	expect(t, err, nil)
 	expect(t, messages, []Message{})
-	t.Logf("Advance took %v with %+v", took, policy)
+	t.Logf("Advance took %v with %d-minute steps and moves of up to %d", took, policy.Step, policy.MaxMove)
 	return took
 }

@@ -95,6 +95,7 @@ type Policy struct {
 	MaxReply Minutes // The most time that anyone gets to reply in.
 	AtOnce   int     // How many questions a near gap may have open, up to 10. Both 0 and 1 mean one at a time.
 	Near     Minutes // A gap is near if it starts within this long, or has begun.
+	Quiet    []Span  // The times that don't use up the time to reply. They may overlap, and be in any order.
 }
 
 // Message is a text for the booking service to word and send.
