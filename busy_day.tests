@@ -6,7 +6,7 @@ import random
 import ./calendar { Booking, BookingId, Calendar, Move }
 import ./model {
   DayKind, compete, is_clear_of, is_wanted, is_workable, outcomes, random_booking, random_day,
-  random_policy, random_request, shares_client, shares_time, visits_of,
+  random_policy, random_quiet, random_request, runs_out, shares_client, shares_time, visits_of,
 }
 import ./plan { Plan, Policy, Request, RequestId }
 import ./question { Message, MessageKind, QuestionId, Reply }
@@ -28,6 +28,10 @@ type Tally {
   late_first: Int = 0,
   // Unshared questions that stayed open while a shared offer was booked.
   kept: Int = 0,
+  // Questions that quiet time put off, and those of each kind that it put off as far as it could.
+  put_off: Int = 0,
+  last_moment_offers: Int = 0,
+  last_moment_moves: Int = 0,
 }
 
 type World {
@@ -38,6 +42,8 @@ type World {
   changes_policy: Bool,
   // Whether it offers near gaps to several clients at once, and changes those settings too.
   shares: Bool = false,
+  // Whether it has quiet periods, and changes them now and then.
+  has_quiet: Bool = false,
   policy: Policy = Policy {},
   filler: Filler = Filler.new(),
   now: Time = at(7),
@@ -66,8 +72,15 @@ fn is_sound(day: Calendar) -> Bool { is_workable(day.bookings.map(booking => boo
 
 fn World.step(edit self, edit tally: Tally) {
   if @changes_policy and (@sent.is_empty() or @rng.below(40) == 0) {
-    @policy = Policy { ..random_policy(edit @rng), at_once: @policy.at_once, near: @policy.near }
+    @policy = Policy {
+      ..random_policy(edit @rng),
+      at_once: @policy.at_once,
+      near: @policy.near,
+      quiet: @policy.quiet,
+    }
   }
+
+  if @has_quiet and @rng.below(20) == 0 { @policy.quiet = random_quiet(edit @rng, @kind, @now) }
 
   if @shares and (@sent.is_empty() or @rng.below(15) == 0) {
     @policy.at_once = [0, 1, 2, 3, 3, 3, 10][@rng.below(7)]
@@ -92,7 +105,7 @@ fn World.step(edit self, edit tally: Tally) {
 
   // A reply may get in before the service calls `advance`.
   if @rng.below(6) == 0 { @reply(edit tally) }
-  @advance()
+  @advance(edit tally)
 }
 
 // The clock often stops just as a question expires, or a second before.
@@ -160,8 +173,14 @@ fn World.book_at_desk(edit self) {
   if is_sound(@day) { @before_desk = @open } else { _ = @day.bookings.pop() }
 }
 
-fn World.advance(edit self) {
-  for message in @filler.advance(@day, @policy, @now) {
+fn World.advance(edit self, edit tally: Tally) {
+  texts = if @has_quiet {
+    @advance_with_twin(edit tally)
+  } else {
+    @filler.advance(@day, @policy, @now)
+  }
+
+  for message in texts {
     match message.kind {
       :offer | :move_request => @receive(message)
       :offer_withdrawn | :move_not_needed => @receive_withdrawal(message)
@@ -176,6 +195,27 @@ fn World.advance(edit self) {
   for move in @willing {
     expect @now + move.booking.travel * 60 < min(move.start, move.booking.visit.start)
   }
+}
+
+// Returns the texts, having checked that a twin with no quiet periods would send the very same
+// ones, with no later expiry.
+fn World.advance_with_twin(edit self, edit tally: Tally) -> List<Message> {
+  var twin = copy @filler
+  usual = twin.advance(@day, Policy { ..@policy, quiet: [] }, @now)
+  texts = @filler.advance(@day, @policy, @now)
+  expect texts.size == usual.size
+  for index, text in texts {
+    expires = usual[index].expires
+    expect text.expires >= expires and Message { ..text, expires } == usual[index]
+    if text.expires == expires { continue }
+
+    tally.put_off += 1
+    if text.expires == @last_moment(text) {
+      if text.kind == :offer { tally.last_moment_offers += 1 } else { tally.last_moment_moves += 1 }
+    }
+  }
+
+  texts
 }
 
 fn World.receive_withdrawal(edit self, message: Message) {
@@ -258,12 +298,19 @@ fn World.receive(edit self, message: Message) {
   @open.push(message.question)
 }
 
-// The recipient gets a quarter of the time that's left, within the policy's limits.
+// The recipient gets a quarter of the time that's left, within the policy's limits. Quiet time
+// doesn't use it up, but it ends at the last moment.
 fn World.expect_well_timed(self, message: Message) {
   shortest = @policy.min_reply * 60
-  left = sets_out(message.plan) - @now - if message.kind == :offer { 0 } else { shortest }
+  left = @last_moment(message) - @now
   expect left >= shortest
-  expect message.expires == @now + max(shortest, min(left / 4, @policy.max_reply * 60))
+  wait = max(shortest, min(left / 4, @policy.max_reply * 60))
+  expect message.expires == min(runs_out(@policy.quiet, @now, wait), @last_moment(message))
+}
+
+// A neighbor's reply has to leave the waiting client the shortest time for theirs.
+fn World.last_moment(self, text: Message) -> Int {
+  sets_out(text.plan) - if text.kind == :offer { 0 } else { @policy.min_reply * 60 }
 }
 
 // Returns when the first person that the plan involves has to leave for the salon.
@@ -469,4 +516,21 @@ test "the rules hold all day when near gaps are shared" {
 
   // The random days have to keep reaching each of these.
   expect tally.first >= 30 and tally.late_first >= 10 and tally.kept >= 10 and tally.moved >= 10
+}
+
+test "the rules hold all day when some of it is quiet" {
+  set_time_limit(120s)
+  kind = each(DayKind.all)
+  shares = each(false, true)
+  var tally = Tally {}
+  for seed in 0..30 {
+    var rng = random.new(u64(seed))
+    day = random_day(edit rng, kind)
+    var world = World { rng, kind, day, changes_policy: seed % 2 == 0, shares, has_quiet: true }
+    while world.now < at(18) { world.step(edit tally) }
+  }
+
+  // The random days have to keep reaching each of these.
+  expect tally.put_off >= 100 and tally.last_moment_offers >= 50 and tally.last_moment_moves >= 5
+  expect tally.on_time >= 100 and tally.late >= 1
 }

@@ -225,6 +225,20 @@ pub fn random_request(edit rng: random.Rng, kind: DayKind, client: Int) -> Reque
   request
 }
 
+// They're in no order, and one often starts just as another ends.
+pub fn random_quiet(edit rng: random.Rng, kind: DayKind, now: Time) -> List<Span> {
+  unit = if kind == :tidy { 300 } else { 1 }
+  var quiet = List<Span>()
+  for _ in 0..rng.below(5) {
+    drawn = now - 3600 + unit * rng.below(4 * 3600 / unit)
+    start = if rng.below(3) == 0 { quiet.last()?.end else drawn } else { drawn }
+    quiet.push(between(start, start + unit * (1 + rng.below(5400 / unit))))
+  }
+
+  rng.shuffle(edit quiet)
+  quiet
+}
+
 pub fn random_policy(edit rng: random.Rng) -> Policy {
   min_reply = [1, 2, 5, 13, 30][rng.below(5)]
   Policy {
