@@ -3,7 +3,7 @@
 must only panic explicitly
 
 import ./calendar { Calendar, Move }
-import ./quiet { put_off }
+import ./quiet { count_never_falls, is_put_off_to, put_off }
 import ./room { Change }
 import ./visit { ClientId, Minutes, PositiveMinutes, Service, Span, StylistId, Time, Visit, minute }
 
@@ -175,6 +175,18 @@ fn Policy.time_to_spare(self, plan: Plan, is_to_neighbor: Bool, now: Time) -> In
 // Returns when the next question about a plan expires. Quiet time puts that off, but never so far
 // that a yes would come too late.
 pub fn Policy.expiry(self, plan: Plan, is_to_neighbor: Bool, now: Time) -> Time? {
+  spec kept_back = if is_to_neighbor { @min_reply * 60 } else { 0 }
+
+  claim (result is none) == (@time_for_question(plan, is_to_neighbor, now) is none)
+  claim if result is some(expires) and @time_for_question(plan, is_to_neighbor, now) is some(wait) {
+    is_put_off_to(@quiet, now, wait, now + plan.time_left(now) - kept_back, expires)
+      and expires >= now + wait
+      and if @quiet.is_empty() { expires == now + wait }
+  }
+
+  // A yes at the last moment leaves time to travel, and a neighbor's leaves time for the offer too.
+  claim if result is some(expires) { plan.leaves_travel_time(expires + kept_back) }
+
   wait = try @time_for_question(plan, is_to_neighbor, now)
   put_off(@quiet, now, wait, latest: now + @time_to_spare(plan, is_to_neighbor, now))
 }
@@ -204,22 +216,42 @@ pub proof fn nearer_expires_sooner(
   now: Time,
 ) {
   require near.time_left(now) <= far.time_left(now)
-  claim if policy.time_for_question(near, is_to_neighbor, now) is some(short) {
-    policy.time_for_question(far, is_to_neighbor, now) is some(long)
-      and short <= long
+  claim if policy.expiry(near, is_to_neighbor, now) is some(first) {
+    policy.expiry(far, is_to_neighbor, now) is some(second)
+      and first <= second
       and if near.time_left(now) + 60 <= far.time_left(now) {
-        short < long or short == policy.max_reply * 60 or long == policy.min_reply * 60
+        first < second
+          or policy.time_for_question(near, is_to_neighbor, now) == policy.max_reply * 60
+          or policy.time_for_question(far, is_to_neighbor, now) == policy.min_reply * 60
       }
   }
+
+  first = policy.expiry(near, is_to_neighbor, now) else return
+  second = policy.expiry(far, is_to_neighbor, now) else return
+  if second < first { count_never_falls(policy.quiet, now, second, first - 1) }
 }
 
 // The same as one client sees it, from just the two starts that they could be offered.
 pub proof fn earlier_start_expires_sooner(policy: Policy, near: Plan, far: Plan, now: Time) {
   require near.request == far.request, near.move is none, far.move is none
   require near.start + 60 <= far.start
-  claim if policy.time_for_question(near, false, now) is some(short) {
-    policy.time_for_question(far, false, now) is some(long)
-      and (short < long
-        or short == long and (long == policy.min_reply * 60 or long == policy.max_reply * 60))
+  claim if policy.expiry(near, false, now) is some(first) {
+    policy.expiry(far, false, now) is some(second)
+      and first <= second
+      and if first == second {
+        policy.time_for_question(far, false, now) is some(wait)
+          and policy.time_for_question(near, false, now) == wait
+          and (wait == policy.min_reply * 60 or wait == policy.max_reply * 60)
+      }
+  }
+
+  nearer_expires_sooner(policy, near, far, false, now)
+}
+
+// Quiet periods never cost anyone time to reply, or decide whether there's time to ask them.
+pub proof fn quiet_costs_no_time(policy: Policy, plan: Plan, is_to_neighbor: Bool, now: Time) {
+  claim match (Policy { ..policy, quiet: [] }).expiry(plan, is_to_neighbor, now) {
+    some(usual) => policy.expiry(plan, is_to_neighbor, now) is some(expires) and expires >= usual
+    none => policy.expiry(plan, is_to_neighbor, now) is none
   }
 }
