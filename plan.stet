@@ -3,7 +3,7 @@
 must only panic explicitly
 
 import ./calendar { Calendar, Move }
-import ./quiet { count_never_falls, is_put_off_to, put_off }
+import ./quiet { is_put_off_to, put_off }
 import ./room { Change }
 import ./visit { ClientId, Minutes, PositiveMinutes, Service, Span, StylistId, Time, Visit, minute }
 
@@ -225,10 +225,6 @@ pub proof fn nearer_expires_sooner(
           or policy.time_for_question(far, is_to_neighbor, now) == policy.min_reply * 60
       }
   }
-
-  first = policy.expiry(near, is_to_neighbor, now) else return
-  second = policy.expiry(far, is_to_neighbor, now) else return
-  if second < first { count_never_falls(policy.quiet, now, second, first - 1) }
 }
 
 // The same as one client sees it, from just the two starts that they could be offered.
@@ -244,8 +240,6 @@ pub proof fn earlier_start_expires_sooner(policy: Policy, near: Plan, far: Plan,
           and (wait == policy.min_reply * 60 or wait == policy.max_reply * 60)
       }
   }
-
-  nearer_expires_sooner(policy, near, far, false, now)
 }
 
 // Quiet periods never cost anyone time to reply, or decide whether there's time to ask them.

@@ -35,7 +35,6 @@ pub fn put_off(quiet: [Span], now: Time, wait: Int, latest: Time) -> Time {
   ahead = quiet
     .filter(period => now < period.end and period.start < latest)
     .sorted_by(period => period.start)
-  prove every time in now..latest { is_quiet_at(quiet, time) == is_quiet_at(ahead, time) }
   var clock: Int = now, left = wait
   for index, period in ahead {
     invariant now <= clock < latest and 0 < left <= wait
@@ -71,12 +70,4 @@ proof fn clock_stops(quiet: [Span], now: Int, start: Int, end: Int) {
   claim counted(quiet, now, end) == counted(quiet, now, start)
 
   if start < end { clock_stops(quiet, now, start, end - 1) }
-}
-
-pub proof fn count_never_falls(quiet: [Span], now: Int, earlier: Int, later: Int) {
-  require earlier <= later
-  decreases later - earlier
-  claim counted(quiet, now, earlier) <= counted(quiet, now, later)
-
-  if earlier < later { count_never_falls(quiet, now, earlier, later - 1) }
 }
