@@ -75,10 +75,15 @@ Set `AtOnce` from 2 to 10 to offer a near gap to that many clients together. A g
 starts within `Near`, which is 180 minutes by default. Each text about it then has `Shared` set, so
 word the offer as "first to reply gets it". By default, a gap goes to one client at a time.
 
+Set `Quiet` to the times when clients may be asleep, such as each coming night from 21:00 to 08:00.
+They don't use up the time to reply, so two hours from 20:30 run out at 09:30, and a text should
+give the day of its expiry. No expiry is put off past the time to set out. Each period is a dated
+`Span`, so keep the list filled as far ahead as the gaps. It doesn't hold texts back.
+
 `Advance` searches every unfilled gap again. With 6,000 bookings, 60 gaps and 500 waiting clients of
 whom none fits, it took 0.2 s, or 0.6 s if all those bookings are theirs. With no chair to spare it
 took 0.4 s, or 1.6 s on 1-minute steps. If they all fit, sending 500 offers at 10 to a gap took 1.2
-s.
+s, and ten years of quiet nights made little difference.
 
 ## What's proved
 Whenever a yes is booked, on time or late, these hold for the calendar and the time that were
@@ -116,8 +121,11 @@ When an offer or a request to move is sent:
 - It expires early enough to leave time to travel. The time to reply is a quarter of what's left
   before anyone has to set out, within the policy's limits. For a neighbor, the shortest time to
   reply is first kept back for the offer.
-- So of two offers sent together, the one that someone has to set out for first never expires later.
-  If that's by a minute or more it expires sooner, unless both are at the same limit.
+- It expires as soon as that much time has passed outside the quiet periods, however they overlap or
+  are ordered. If the time to set out comes first, less what's kept back, it expires then. So quiet
+  periods never leave less time to reply, and with none, nothing is put off.
+- Of two offers sent together, the one that someone has to set out for first never expires later. If
+  that's by a minute or more it expires sooner, unless both times to reply are at the same limit.
 
 Each text has the id, plan and expiry of its stored question, says whether that's shared, and goes
 to the client whose answer it needs. None of those ever changes. A reply answers that question only
@@ -153,8 +161,12 @@ No reply but a client's own no passes up their offer.
   booked someone since.
 - That a closed question is remembered for long enough to honor a late yes, to keep a no final, and
   not to ask a neighbor twice.
-- The rules together, as clients see them, on 240 random days with late replies, restarts, changing
-  policies, and requests that change, go or share a client. On 80 of them, near gaps are shared.
-- All the Go code, including many replies at once, and that a refused call keeps no memory.
+- That quiet periods don't change who is asked, or for what time. Each `Advance` is compared with
+  that of a copy that has none, on 120 random days.
+- The rules together, as clients see them, on 360 random days with late replies, restarts, changing
+  policies, and requests that change, go or share a client. On 140 of them near gaps are shared, and
+  120 have quiet periods.
+- All the Go code, including many replies at once, that a backward or empty quiet period is refused,
+  and that a refused call keeps no memory.
 
 That the search left time to reply is checked on every call.
