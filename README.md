@@ -61,8 +61,9 @@ The rules depend on the service doing its part:
   it returns, with any move, is in it. Pass the reply's real sender as `From`.
 - **Call `Advance`** after every report, reply or change to the calendar, and every minute or so.
   Only it produces offers, so skip it during hours when you don't text clients.
-- **Store `Save()` before you send texts,** along with the calendar's change, and `Restore` it after
-  a restart. A new or older filler would use question ids again.
+- **Store `Save()` after every report or reply, and before you send texts,** along with the
+  calendar's change, and `Restore` it after a restart. A new or older filler would use question ids
+  again, and an older one could forget a neighbor's no.
 
 A bad argument returns `ErrInvalid`, and changes nothing. A call that stops partway returns
 `ErrClosed`, as do all later ones, so `Restore` the last save.
@@ -86,62 +87,71 @@ took 0.4 s, or 1.6 s on 1-minute steps. If they all fit, sending 500 offers at 1
 s, and ten years of quiet nights made little difference.
 
 ## What's proved
-Whenever a yes is booked, on time or late, these hold for the calendar and the time that were
-passed:
+A *question* is an offer, or a request that a neighbor move. Its *plan* is the waiting client's
+visit, with any move. A plan *fits* if each of its visits is inside a shift, has its stylist's hands
+and a chair whenever it needs them, and puts no client in two places at once. Two plans *compete* if
+their waiting clients need the same stylist's hands at the same moment.
+
+The proofs are about one running filler, and the calendar and time that it's given. That a restart
+keeps what it knew is only tested. `Restore` is proved to refuse a save whose question ids repeat or
+haven't been given out yet. But it trusts the consent in a save, and can't tell that one is old.
+
+Whenever a yes is booked, on time or late:
 - The booking and its move never give a stylist two hands-on stages at once, or leave anyone without
   a chair, waiting or not. If the salon had overbooked itself already, they make it no worse.
 - The client can still get there, and a neighbor who moves hasn't yet had to set out.
-- A booking moves only if its own client said yes to a question about that very move, hasn't since
-  said no to it, and the booking is unchanged. Nothing but a reply gives consent, though a restored
-  save is trusted.
-- The yes came from the client who's booked, for the plan of the offer that it names, and their
+- A booking moves only if its own client said yes to that very move, hasn't since said no to it, and
+  the booking is unchanged.
+- The yes came from the client who's booked. They get the plan that they were offered, and their
   request leaves the waiting list.
 
-A yes in time is booked just when the request is still on the list, any move still has consent, and
-the plan fits. A plan fits if its visit and any moved one are each inside a shift, have their
-stylist's hands and a chair whenever they need them, and put no client in two places at once. A late
-yes also needs time to travel, and has to fit beside the open questions for other waiting clients,
-except the shared ones that it competes with. It has to fit beside an offer for another of its own
-client's requests too, if they could take both. Each of those keeps its visits' time, and each gap's
-keep the most chairs that booking one of them would add.
+When a client replies:
+- Their reply answers a question only if it names that question's id, and they were the one asked.
+- A yes in time to an offer that's still open is booked just when the request is on the list
+  unchanged, any move still has consent, and the plan fits. That its chair is still free by then
+  isn't proved, and REVIEWS.md has a case where another client's yeses take it.
+- A late yes also needs time to travel, and has to leave room for other clients' open questions,
+  except the shared ones that it competes with. It leaves room for its own client's offer for
+  another request too, if they could take both. Leaving room means keeping out of each plan's way,
+  and leaving enough chairs for any one question from each gap.
+- They're told "already booked" only if they have a booking in the calendar at the time that they
+  were asked about, and "agreed" only if the booking to move is there, unchanged.
 
-A reply is told "already booked" only if its sender has a booking in the calendar at the time that
-they were asked about, and "agreed" only if the booking to move is there, unchanged.
-
-When an offer or a request to move is sent:
-- It fits the calendar, beside all the open questions of other gaps. It's for a request on the list,
-  with one of its stylists and in one of its windows, and has hands-on work in a gap. Nobody would
-  get a time that they canceled.
-- It's shared just if its gap is near and the policy allows 2 or more at once. No gap that overlaps
-  its own has an open question.
-- If its own gap has some, they're fewer than the policy allows, and all shared. It's then a shared
-  offer that needs the stylist's hands at the same moment as each of them, so no two fit together.
+When a question is sent:
+- Its plan fits, and leaves room for the open questions of other gaps. It's for a request on the
+  list, with one of its stylists and in one of its windows, and has hands-on work in a gap. Nobody
+  would get a time that they canceled.
+- It's shared just if its gap is near and the policy allows 2 or more at once.
+- If its gap has open questions already, they're all shared, and fewer than the policy allows. It's
+  then a shared offer that competes with each of them. No overlapping gap has an open question.
+  Finding the questions that are about a gap, or about one that overlaps it, is only tested.
 - Its move is within the policy's limit. A neighbor is asked only if their booking allows it, and no
   earlier question about that booking is remembered. The offer goes out only once they've agreed.
-- It expires early enough to leave time to travel. The time to reply is a quarter of what's left
-  before anyone has to set out, within the policy's limits. For a neighbor, the shortest time to
-  reply is first kept back for the offer.
-- It expires as soon as that much time has passed outside the quiet periods, however they overlap or
-  are ordered. If the time to set out comes first, less what's kept back, it expires then. So quiet
-  periods never leave less time to reply, and with none, nothing is put off.
+- Its text has its id, plan and expiry, says whether it's shared, and goes to the client whose
+  answer it needs. None of those ever changes, and no other question gets that id.
+
+When a question expires:
+- Its time to reply is within the policy's limits, and a yes at the last moment leaves time to
+  travel. A neighbor's also leaves the shortest time to reply, for the offer that follows. That the
+  time to reply is a quarter of what's left is only tested.
+- It expires once its time to reply has passed outside the quiet periods, however they overlap or
+  are ordered, or sooner if a yes would no longer leave the time above.
+- Quiet periods never make a question expire sooner than it would have without them, and with none,
+  nothing is put off. But the next client is asked later, so may get less time, or no offer at all.
 - Of two offers sent together, the one that someone has to set out for first never expires later. If
-  that's by a minute or more it expires sooner, unless both times to reply are at the same limit.
+  that's by a minute or more it expires sooner, unless both get the policy's shortest time to reply,
+  or both its longest.
 
-Each text has the id, plan and expiry of its stored question, says whether that's shared, and goes
-to the client whose answer it needs. None of those ever changes. A reply answers that question only
-if it names that id and comes from that client. A question stays open until it's answered or
-expires, unless it can no longer be booked, and then `Advance` tells its client. It also tells a
-neighbor whose yes still stands, once no open question needs their move. No other client's reply
-ends that yes, short of making the move.
-
-No two questions share an id, and none is used again. `Restore` refuses a save whose ids repeat or
-are beyond its count. It can't tell that a save is an old one.
-
-Once a client has said no to an offer or let it expire, no offer or request to move is for any part
-of that visit's time, with that stylist and for the same request. That lasts until the visit would
-have ended, unless their own late yes to it is booked or finds it unavailable. A request stays on
-the list until it's booked, changed or removed, or its last window ends, and a gap until it's over.
-No reply but a client's own no passes up their offer.
+As time goes on:
+- A question stays open until it's answered or expires, unless it can no longer be booked, and then
+  `Advance` tells its client.
+- `Advance` tells a neighbor who agreed once no open question needs their move. No other client's
+  reply ends their consent, short of making the move.
+- A client *passes up* an offer only by saying no to it or letting it expire. No question is then
+  sent for any part of that visit's time, with that stylist and for the same request. That lasts
+  until the visit would have ended, unless their own late yes is booked or finds it unavailable.
+- A request stays on the list until it's booked, changed or removed, or its last window ends. A gap
+  is kept until it's over.
 
 ## What's only tested
 - That gaps get filled at all, and by the best plan, on the policy's steps. The search is compared
@@ -157,8 +167,8 @@ No reply but a client's own no passes up their offer.
   plan, and that an extra adds three quarters as much work as the others. Every text is compared
   with that search as the replies come in, on 400 random days.
 - That a client has one offer at a time, and that one question from each gap could all be booked
-  together. So no yes takes the time or the chair of an offer that isn't shared, unless the desk has
-  booked someone since.
+  together. So no yes should take the time or the chair of an offer that isn't shared, unless the
+  desk has booked someone since. The tests miss the overnight case in REVIEWS.md.
 - That a closed question is remembered for long enough to honor a late yes, to keep a no final, and
   not to ask a neighbor twice.
 - That quiet periods don't change who is asked, or for what time. Each `Advance` is compared with
