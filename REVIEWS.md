@@ -74,3 +74,65 @@ salon, with its quiet night.
 5. **A neighbor's yes can be wasted.** A alone is waiting, and the neighbor agrees at 22:00 to make
    room at 14:00. An earlier cancellation comes in overnight, so at 08:00 A is offered that, and the
    neighbor is released. A says no at 08:05, and is never offered 14:00, as nobody is asked twice.
+
+## 2027-01-08, at 47fd14f
+This review looked where the one above didn't, again through a Go caller of the released library.
+It found one more bug, a slow call, and no wrong answer. Bugs 1 and 2 weren't tried again.
+
+Nothing was wrong on 16,000 random days with one to three chairs, shared offers, changed requests,
+clients with several requests and bookings, services that begin or end unattended, and a desk that
+books and moves visits. Nor was anything on 54,000 more with no `Advance` in three quiet hours.
+Those checked hands, chairs, consent, rules 7 and 10, and that no neighbor is asked twice. Also fine
+were 64-bit ids and the years 1970 and 9999 through a save, a save nested a million deep, and one
+filler passed among 30,000 short-lived threads, whose memory stayed level. After three weeks in
+which 8,820 offers went unanswered, `Advance` took under 3 s, and the 24 MB save was restored.
+
+### Bug 3: `Advance` takes minutes while one offer covers two cancellations
+Use bug 2's salon and its 500 waiting clients, but let every tenth want 120 hands-on minutes. On
+each of the next 30 days, one stylist's 13:00 and 14:00 are both canceled, which makes 60 gaps. Call
+`Advance` at 09:00 on the first day, and again at 09:01. Each pair gets one offer, for two hours.
+
+| Policy | Pairs | At 09:00, with the offers | At 09:01, with no text | Those two with `MaxMove` = 0 |
+|-|-|-|-|-|
+| The default | 30 | **5.9 s** | **5.5 s** | 0.14 s and 0.08 s |
+| `Step` = 1 | 1 | **4.8 s** | **4.4 s** | 0.02 s and 0.01 s |
+| `Step` = 1 | 30 | **200 s** | **180 s** | 0.6 s and 0.25 s |
+
+**The right answer** is the same texts, within a few seconds at most. They're just those that
+`MaxMove` = 0 gives. README.md gives 0.4 s and 1.6 s for 60 gaps in a salon of this size with no
+chair to spare, and asks for a call every minute. **The program** takes the times above, and replies
+have to wait for it. Unlike in bug 2, every gap is over a day away, so everyone has time to travel,
+and the offers stay open for two hours.
+
+The default policy is slow in README.md's own salon with no chair to spare, too, once some services
+are short. Take `withNoChairToSpare` from go/salon/size_test.go, put its 60 gaps a day later, and
+use bug 2's waiting clients. `Advance` at 09:00 took **36 s** to send 53 texts, and over a minute on
+a busy machine.
+
+### For the owner to decide
+NOTES.md allows each of these, but they could hurt someone. Each was seen with the default policy,
+apart from the quiet night in the first.
+
+6. **A neighbor can be moved overnight, and have to set out before they can be told.** N travels 45
+   minutes, and agrees at 20:10 to come at 08:30 instead of 08:45. The offer that follows is put off
+   to 07:45, and its client's yes at 07:00 moves N. N has to leave at 07:45, but no text goes out
+   until 08:00. The request to move promises "we'll confirm it before you set out".
+7. **A client who has been offered nothing can miss a near gap.** A alone is waiting. At 09:00 a
+   neighbor is asked to make room for A next week, and doesn't reply. At 09:05, today's 10:30 is
+   canceled. A fits it, but never hears of it, though they'd be offered it at once otherwise.
+   NOTES.md says this only of a client's open offer.
+8. **A neighbor who never said no is used up.** A and B both need the same 10-minute move. Five
+   minutes after the neighbor is asked, A leaves the list. The neighbor is told there's no need,
+   their yes a minute later is unavailable, and B is never offered the gap. If A just corrects their
+   travel time instead, A loses the gap in the same way.
+9. **The same request in another order counts as a changed one.** A says no to 14:00. The service
+   reports A's request again, with its stylists as 2, 1 instead of 1, 2, and A is offered 14:00
+   again. If A has an open offer, it's withdrawn. A service that lists them from a Go map would do
+   this by chance.
+10. **Windows that touch aren't joined.** A client who's free 09:00-14:30 and 14:30-18:00 isn't
+    offered 14:00-15:00.
+11. **One odd booking stops everything.** If a booking next week has no hands-on stage, as under a
+    dryer, `Advance` and `Reply` return `ErrInvalid`, even for a neighbor's no. A stage of 0 minutes
+    is refused too. The error doesn't say which booking it is.
+12. **One wrong clock reading empties the filler.** After one `Advance` with a time a year ahead, no
+    text is sent, and a yes in time to an open offer is an unknown question.
