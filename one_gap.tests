@@ -4,8 +4,8 @@ import ./calendar { Booking, Calendar }
 import ./plan { Policy, Request }
 import ./question { Answer, Message, MessageKind, Reply }
 import ./salon { Filler, Outcome }
-import ./samples { at, booking_of, day_with, request_of, service, visit_of }
-import ./visit { ClientId, StylistId, Time }
+import ./samples { at, between, booking_of, day_with, request_of, service, visit_of }
+import ./visit { ClientId, Span, StylistId, Time }
 
 pub data Salon { filler: Filler, day: Calendar, policy: Policy, sent: List<Message> = [] }
 
@@ -21,6 +21,10 @@ pub data Gist {
 
 pub fn Gist.unshared(self) -> Gist { Gist { ..self, is_shared: false } }
 pub fn Gist.withdrawn(self) -> Gist { Gist { ..self, kind: :offer_withdrawn } }
+
+pub fn thursday(hours: Int, minutes: Int = 0) -> Time { at(hours - 24, minutes) }
+pub fn friday(hours: Int, minutes: Int = 0) -> Time { at(hours, minutes) }
+pub fn night() -> Span { between(thursday(21), friday(8)) }
 
 pub fn wish(client: Int, minutes: Int = 60) -> Request {
   Request { ..request_of(client, service([minutes])), travel: 20 }
@@ -53,17 +57,22 @@ pub fn Salon.texts(edit self, now: Time) -> List<Gist> {
   })
 }
 
-// Replies to the last question that the client was asked, and puts any plan in the calendar.
+// Replies to the last question that the client was asked.
 pub fn Salon.answer(edit self, client: Int, answer: Answer, now: Time) -> Outcome {
   from = ClientId(client)
   text = @sent.last_where(text => text.to == from) else panic("they weren't asked")
-  outcome = @filler.reply(Reply { question: text.question, from, answer }, @day, now)
+  @reply(text, answer, now)
+}
+
+// Replies to the text, and puts any plan in the calendar.
+pub fn Salon.reply(edit self, text: Message, answer: Answer, now: Time) -> Outcome {
+  outcome = @filler.reply(Reply { question: text.question, from: text.to, answer }, @day, now)
   :booked(plan) = outcome else return outcome
   for edit booking in @day.bookings {
     if plan.move is some(move) and booking == move.booking { booking.visit.start = move.start }
   }
 
-  booking = booking_of(client, plan.start, plan.request.service, plan.stylist)
+  booking = booking_of(Int(text.to), plan.start, plan.request.service, plan.stylist)
   @day.bookings.push(Booking { ..booking, may_ask: false })
   outcome
 }

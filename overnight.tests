@@ -1,19 +1,15 @@
 // Stopping the clock overnight. The gap is on Friday, which is the day of `at`.
 
 import ./calendar { Booking }
-import ./one_gap { Gist, Salon, hour_at, salon_with_gap, wish }
+import ./one_gap { Gist, Salon, friday, hour_at, night, salon_with_gap, thursday, wish }
 import ./plan { Policy }
 import ./salon { Filler }
-import ./samples { ana, at, between, day_with }
-import ./visit { Span, Time }
+import ./samples { ana, between, day_with }
+import ./visit { Time }
 
 // The waiting clients, in the order that they joined the list.
 const a = 1
 const b = 2
-
-fn thursday(hours: Int, minutes: Int = 0) -> Time { at(hours - 24, minutes) }
-fn friday(hours: Int, minutes: Int = 0) -> Time { at(hours, minutes) }
-fn night() -> Span { between(thursday(21), friday(8)) }
 
 fn two_waiting(minutes: Int = 60) -> Salon {
   salon_with_gap([wish(a, minutes), wish(b, minutes)], Policy { quiet: [night()] })

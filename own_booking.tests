@@ -4,12 +4,13 @@ import ./calendar { Booking, Calendar, Move, Shift }
 import ./plan { Plan, Policy, Request, RequestId }
 import ./question { Answer, Message, Reply }
 import ./salon { Filler, Outcome }
-import ./samples { ana, at, bea, between, booking_of, day_with, request_of, service, visit_of }
-import ./visit { ClientId, StylistId, Time }
+import ./samples {
+  ana, at, bea, between, booking_of, cleo, day_with, request_of, service, visit_of,
+}
+import ./visit { ClientId, Time }
 
 const priya = 1
 const quinn = 2
-const cleo = StylistId(3)
 
 type Salon { filler: Filler, day: Calendar }
 

@@ -6,6 +6,7 @@ import ./visit { ClientId, Service, Span, Stage, StylistId, Time, Visit, minute 
 
 pub const ana = StylistId(1)
 pub const bea = StylistId(2)
+pub const cleo = StylistId(3)
 
 // A time of day on 7 January 2027.
 pub fn at(hours: Int, minutes: Int = 0) -> Time { 1_799_280_000 + (hours * 60 + minutes) * minute }
