@@ -1,7 +1,9 @@
 // An offer that isn't shared keeps its room, while replies and cancellations come in and the
 // service asks for no texts. The visits are on Friday, which is the day of `at`.
 
+import random
 import ./calendar { Booking, Shift }
+import ./model { is_clear_of }
 import ./one_gap { Salon, friday, night, thursday, wish }
 import ./plan { Policy, Request, RequestId }
 import ./question { Message, MessageKind }
@@ -143,4 +145,98 @@ test "a shared offer can still be taken if the winner was in time, moved nobody,
   expect salon.answer(a, :yes, thursday(22)) is :booked(_)
   salon.cancel(a)
   expect salon.answer(b, :yes, thursday(23)) is :booked(_)
+}
+
+fn Salon.book_if_free(edit self, booking: Booking) {
+  if is_clear_of(booking.visit, @day.bookings.map(other => other.visit), @day.chairs) {
+    @day.bookings.push(booking)
+  }
+}
+
+// Each stylist loses a short visit around 14:00, so their plans compete for the chairs. Neighbors
+// agree to move, and no offer gets a reply, so the earlier ones may have expired.
+fn random_evening(edit rng: random.Rng) -> Salon {
+  var salon = salon_with([])
+  var requests = List<Request>()
+  for index, stylist in [ana, bea, cleo] {
+    stages = [service([20]), service([30]), service([10, 10, 10])][rng.below(3)]
+    leaves = at(14, 5 * rng.below(3))
+    arrives = leaves - stages.seconds()
+
+    // The request needs that neighbor's first 10 minutes, or else it starts as they would leave.
+    needs_move = rng.below(3) == 0
+    if needs_move or rng.below(2) == 0 {
+      salon.book_if_free(booking_of(10 + index, arrives, stages, stylist))
+    }
+
+    minutes = 20 + 10 * rng.below(2)
+    start = if needs_move { arrives - (minutes - 10) * 60 } else { leaves }
+    requests.push(exact_wish(index, [a, a, c][index], stylist, start, minutes))
+  }
+
+  var now = thursday(17)
+  for request in requests {
+    salon.policy = Policy { ..salon.policy, at_once: [1, 1, 2][rng.below(3)], near: 1440 }
+    salon.open_gap_for(request, request.service.seconds() / 60 - 10)
+    for text in salon.texts(now) {
+      if text.kind == :move_request { _ = salon.answer(text.to, :yes, now) }
+    }
+
+    if salon.policy.at_once > 1 { salon.filler.add_request(rival_of(request, edit rng)) }
+    _ = salon.texts(now)
+    if rng.below(4) > 0 { now = thursday(20) }
+  }
+
+  salon
+}
+
+// Another client needs the stylist for just the gap, and then keeps their chair for a while.
+fn rival_of(request: Request, edit rng: random.Rng) -> Request {
+  number = 20 + Int(request.id)
+  stages = service([request.service.seconds() / 60 - 10, 10 + 10 * rng.below(4)])
+  start = request.windows[0].start
+  wanted = exact_wish(number, number, request.stylists[0], start, stages.seconds() / 60)
+  Request { ..wanted, service: stages }
+}
+
+fn Salon.would_book(take self, offer: Message) -> Bool {
+  @reply(offer, :yes, friday(0)) is :booked(_)
+}
+
+// Tries every run of yeses and cancellations that's at most `steps` long. Returns how many times
+// another client's yes left an offer its room.
+fn Salon.try_every_night(self, steps: Int) -> Int {
+  if steps == 0 { return 0 }
+
+  offers = @sent.filter(text => text.kind == :offer)
+  promised =
+    offers.filter(offer => not offer.is_shared and friday(0) < offer.expires and @would_book(offer))
+  var kept = 0
+  for offer in offers {
+    var next = copy self
+    if next.reply(offer, :yes, friday(0)) is not :booked(_) { continue }
+    others = promised.filter(other => other.to != offer.to)
+    expect others.all(other => next.would_book(other))
+    kept += others.size + next.try_every_night(steps - 1)
+  }
+
+  for index in 0..@day.bookings.size {
+    var next = copy self
+    next.filler.add_cancellation(next.day.bookings.remove(index).visit)
+    kept += next.try_every_night(steps - 1)
+  }
+
+  kept
+}
+
+test "no run of yeses and cancellations takes the room of an offer that isn't shared" {
+  set_time_limit(120s)
+  var kept = 0
+  for seed in 0..4000 {
+    var rng = random.new(u64(seed))
+    kept += random_evening(edit rng).try_every_night(4)
+  }
+
+  // The random evenings have to keep reaching this.
+  expect kept >= 10_000
 }
