@@ -20,8 +20,8 @@
 8. Passing up one time doesn't cost me a different time outside that gap, even in a cancellation
    that overlaps it.
 9. My reply answers the text that I was sent, and no other question.
-10. Unless my offer says that it's shared, no other client's offer or yes takes its time or its
-    chair before it expires.
+10. Unless my offer says that it's shared, no other client's offers or yeses take its time or its
+    chair before it expires, however seldom the service asks for texts.
 11. Quiet periods never leave me less time to reply than I'd have had without them.
 12. Quiet periods don't change who is asked about a gap, or for what time, when the service asks for
     texts.
@@ -36,6 +36,8 @@
   other open ones. An open question for another of their own requests gives way to it, unless it's
   an offer that they could take as well. So an offer that isn't shared keeps its chair from a late
   yes, even at 1 at once.
+- An open offer that gives way to a late yes is gone for good, even if room comes free or the filler
+  restarts. A yes to it is unavailable, and the next `Advance` withdraws it, unless it has expired.
 - The salon has one pool of chairs, and any client can use any of them.
 - A gap is filled only with work for the stylist who lost it.
 - A whole visit has to be inside one shift, so color can't develop over a stylist's break.
@@ -113,6 +115,8 @@
   and keep their places.
 - Until that `Advance`, the others are open questions like any other. They keep their room from a
   late yes, one that expires is passed up, and a neighbor can still agree, and is then released.
+- If a winner who replied in time cancels before that `Advance`, the other offers stand again. But
+  one is gone for good if the winner's move has a neighbor in the salon during any of its visits.
 
 ## Quiet periods
 - The policy has a list of quiet periods, which is empty by default. Each includes its start but not

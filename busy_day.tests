@@ -6,7 +6,8 @@ import random
 import ./calendar { Booking, BookingId, Calendar, Move }
 import ./model {
   DayKind, compete, is_clear_of, is_wanted, is_workable, outcomes, random_booking, random_day,
-  random_policy, random_quiet, random_request, runs_out, shares_client, shares_time, visits_of,
+  random_policy, random_quiet, random_request, runs_out, seconds_shared, shares_client, shares_time,
+  span_of, visits_of,
 }
 import ./plan { Plan, Policy, Request, RequestId }
 import ./question { Message, MessageKind, QuestionId, Reply }
@@ -44,6 +45,8 @@ type World {
   shares: Bool = false,
   // Whether it has quiet periods, and changes them now and then.
   has_quiet: Bool = false,
+  // Whether the service goes for many steps without asking for texts.
+  texts_seldom: Bool = false,
   policy: Policy = Policy {},
   filler: Filler = Filler.new(),
   now: Time = at(7),
@@ -60,6 +63,8 @@ type World {
   settled: List<QuestionId> = [],
   // The questions whose yes was booked, including a neighbor's.
   taken: List<QuestionId> = [],
+  // The offers that a yes has made impossible for good.
+  beaten: List<QuestionId> = [],
   // The questions that were sent before the desk last booked someone, and may have lost room to it.
   before_desk: List<QuestionId> = [],
   // The questions that expired, unless a late yes has since found their time unavailable.
@@ -105,7 +110,7 @@ fn World.step(edit self, edit tally: Tally) {
 
   // A reply may get in before the service calls `advance`.
   if @rng.below(6) == 0 { @reply(edit tally) }
-  @advance(edit tally)
+  if not @texts_seldom or @rng.below(6) == 0 { @advance(edit tally) }
 }
 
 // The clock often stops just as a question expires, or a second before.
@@ -238,7 +243,7 @@ fn World.receive_withdrawal(edit self, message: Message) {
 fn World.could_book(self, text: Message, others: [Plan]) -> Bool {
   plan = text.plan
   if text.kind == :offer and plan.move is some(move) and not @willing.has(move) { return false }
-  @waiting.has(plan.request) and fits(plan, @day, others)
+  not @beaten.has(text.question) and @waiting.has(plan.request) and fits(plan, @day, others)
 }
 
 fn World.receive(edit self, message: Message) {
@@ -377,6 +382,7 @@ fn World.reply(edit self, edit tally: Tally) {
       expect is_yes and message.kind == :offer and plan == message.plan
       others = @open_texts()
         .filter(text => text.plan.request.client != message.to and @could_book(text, []))
+      @note_beaten(plan, is_in_time)
       @book(plan)
 
       // It's the only one booked for its time, and takes nothing from a question that isn't shared.
@@ -442,6 +448,23 @@ fn World.outranks(self, open: Message, late: Plan) -> Bool {
   }
 
   open.kind == :offer and open.plan.request.id != late.request.id and fits(late, @day, [open.plan])
+}
+
+// A late yes beats the offers that give way to it. One in time beats its rivals for good only if it
+// moves a neighbor into some of their time.
+fn World.note_beaten(edit self, plan: Plan, is_in_time: Bool) {
+  moved = visits_of(plan)[1..].map(span_of)
+  for text in @open_texts().filter(text => text.kind == :offer) {
+    is_beaten = if is_in_time {
+      spans = visits_of(text.plan).map(span_of)
+      compete(text.plan, plan)
+        and moved.any(span => spans.any(other => seconds_shared(span, other) > 0))
+    } else {
+      not @outranks(text, plan)
+    }
+
+    if is_beaten { @beaten.push(text.question) }
+  }
 }
 
 fn World.book(edit self, plan: Plan) {
@@ -533,4 +556,19 @@ test "the rules hold all day when some of it is quiet" {
   // The random days have to keep reaching each of these.
   expect tally.put_off >= 100 and tally.last_moment_offers >= 50 and tally.last_moment_moves >= 5
   expect tally.on_time >= 100 and tally.late >= 1
+}
+
+test "the rules hold all day when the service seldom asks for texts" {
+  set_time_limit(120s)
+  kind = each(DayKind.all)
+  var tally = Tally {}
+  for seed in 0..80 {
+    var rng = random.new(u64(seed))
+    day = random_day(edit rng, kind)
+    var world = World { rng, kind, day, changes_policy: false, shares: true, texts_seldom: true }
+    while world.now < at(18) { world.step(edit tally) }
+  }
+
+  // The random days have to keep reaching each of these.
+  expect tally.late >= 100 and tally.late_first >= 5 and tally.kept >= 20
 }

@@ -34,11 +34,14 @@ pub data Question {
   state: State,
   // Whether its client was told that someone else's yes may take the time first.
   is_shared: Bool = false,
+  // Whether a yes to another offer has taken the room that this one kept. It can then never be
+  // booked, since any room that comes free may have been promised to someone else.
+  is_beaten: Bool = false,
 }
   where plan.time_left(expires) >= 0, "a question can't outlast the time to travel",
     topic == :offer or plan.move is not none, "only a plan with a move has a neighbor to ask"
 
-// They differ in their states at most.
+// They differ only in what has come of them.
 pub spec fn Question.is_same_as(self, other: Question) -> Bool {
   @id == other.id
     and @topic == other.topic
@@ -83,6 +86,16 @@ pub fn Question.gives_way_to(self, late: Plan, calendar: Calendar) -> Bool {
   @topic == :move
     or @plan.request.id == late.request.id
     or not calendar.allows(late.visit(), late.move, [Hold { changes: [@plan.change(calendar)] }])
+}
+
+// Returns whether this is an open offer that loses its room for good if `taken` is booked now.
+pub fn Question.is_beaten_by(self, taken: Question, calendar: Calendar, now: Time) -> Bool {
+  if @id == taken.id or @topic != :offer or not @is_in_time(now) { return false }
+  if not taken.is_in_time(now) { return @gives_way_to(taken.plan, calendar) }
+
+  // A gap keeps chairs for just one of its plans, and a move stays made if the winner cancels.
+  move = taken.plan.move else return false
+  @gap == taken.gap and @plan.change(calendar).arriving.any(visit => visit.overlaps(move.visit()))
 }
 
 // Returns whether this question's gap has some of the other's time. Gaps overlap when their visits

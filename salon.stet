@@ -45,6 +45,14 @@ pub type Filler {
       if @has_consent(move) { (old self).has_consent(move) }
     }
   }
+  // An offer that's been **beaten** stays so.
+  claim every method {
+    every earlier in old @questions {
+      every question in @questions {
+        if question.id == earlier.id and earlier.is_beaten { question.is_beaten }
+      }
+    }
+  }
   // No report makes it forget what was **passed up.** `advance` and `reply` say when they may.
   claim every pub method except [advance, reply] {
     every plan: Plan, now: Time {
@@ -261,6 +269,8 @@ fn Filler.close_questions(edit self, calendar: Calendar, now: Time) -> List<Mess
 // Returns whether a yes to this question could be acted on.
 fn Filler.is_possible(self, question: Question, calendar: Calendar, held: [Hold]) -> Bool {
   claim result == @could_book(question, calendar, held)
+
+  if question.is_beaten { return false }
 
   plan = question.plan
   if question.topic == :offer and plan.move is some(move) and not @has_consent(move) {
@@ -600,9 +610,17 @@ export fn Filler.reply(edit self, reply: Reply, calendar: Calendar, now: Time) -
 
   claim if asked is none { result == :unknown_question and self == old self }
 
-  // Every other **open question is kept.**
+  // Every other **open question is kept,** though a yes that's booked may beat it.
   claim every question in old @questions {
-    if question.state == :open and question.id != reply.question { @questions.has(question) }
+    if question.state == :open and question.id != reply.question {
+      if result is :booked(_)
+          and asked is some(taken)
+          and question.is_beaten_by(taken, calendar, now) {
+        @questions.has(Question { ..question, is_beaten: true })
+      } else {
+        @questions.has(question)
+      }
+    }
   }
 
   // **Nobody is displaced,** and everyone can get there.
@@ -749,19 +767,44 @@ export fn Filler.reply(edit self, reply: Reply, calendar: Calendar, now: Time) -
 }
 
 fn Filler.book(edit self, index: Size, calendar: Calendar, now: Time) -> Outcome {
-  require index < @questions.size
+  require index < @questions.size, @questions[index].topic == :offer
+  spec asked = (old @questions)[index]
+  spec is_booked = result == :booked(asked.plan)
+
+  claim is_booked or result == :unavailable
+  claim is_booked
+    == if asked.is_in_time(now) {
+      (old self).could_book(asked, calendar, [])
+    } else {
+      (old self).could_book(asked, calendar, promised(old @questions, asked.plan, calendar, now))
+    }
+
+  claim if is_booked and not asked.is_in_time(now) {
+    spares_the_unshared(asked.plan, old @questions, now)
+  }
+
+  claim every at, before in old @questions {
+    is_beaten = before.is_beaten or is_booked and before.is_beaten_by(asked, calendar, now)
+    if at != index and before.state == :open {
+      at < @questions.size and @questions[at] == Question { ..before, is_beaten }
+    }
+  }
+
+  claim every request: Request {
+    @requests.has(request)
+      == ((old @requests).has(request) and not (is_booked and request.id == asked.plan.request.id))
+  }
+
+  claim every move: Move {
+    if (old self).has_consent(move) { @has_consent(move) or is_booked and asked.plan.move == move }
+  }
+
   claim every plan: Plan {
     if @is_passed_up(plan, now) { (old self).is_passed_up(plan, now) }
   }
 
-  claim if result is :booked(plan) and not (old @questions)[index].is_in_time(now) {
-    spares_the_unshared(plan, old @questions, now)
-  }
-
   claim every plan: Plan {
-    if (old self).is_passed_up(plan, now) and plan != (old @questions)[index].plan {
-      @is_passed_up(plan, now)
-    }
+    if (old self).is_passed_up(plan, now) and plan != asked.plan { @is_passed_up(plan, now) }
   }
 
   // A late yes still fills the gap if it can, but the open questions may come first.
@@ -781,10 +824,26 @@ fn Filler.book(edit self, index: Size, calendar: Calendar, now: Time) -> Outcome
     late_yes_spares_the_unshared(@questions, offer.plan, calendar, now)
   }
 
+  @mark_beaten_by(offer, calendar, now)
   @questions[index].state = :confirmed
   if offer.plan.move is some(move) { @end_consent(move, :confirmed) }
   @remove_request(offer.plan.request.id)
   :booked(offer.plan)
+}
+
+fn Filler.mark_beaten_by(edit self, taken: Question, calendar: Calendar, now: Time) {
+  claim @questions.size == old @questions.size and every index, before in old @questions {
+    is_beaten = before.is_beaten or before.is_beaten_by(taken, calendar, now)
+    @questions[index] == Question { ..before, is_beaten }
+  }
+
+  claim every plan: Plan {
+    @is_passed_up(plan, now) == (old self).is_passed_up(plan, now)
+  }
+
+  for edit question in @questions {
+    if question.is_beaten_by(taken, calendar, now) { question.is_beaten = true }
+  }
 }
 
 fn Filler.end_consent(edit self, move: Move, state: State) {

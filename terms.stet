@@ -3,7 +3,7 @@
 part of salon
 
 // The count hasn't gone back, and each question is either one of the earlier filler's, in which
-// only the state may have changed, or has an id that it hadn't used.
+// only what came of it may have changed, or has an id that it hadn't used.
 spec fn Filler.keeps_ids_of(self, earlier: Filler) -> Bool {
   @questions_sent >= earlier.questions_sent and every question in @questions {
     Int(question.id) > earlier.questions_sent
@@ -123,10 +123,12 @@ spec fn open_before(questions: [Question], id: QuestionId) -> [Question] {
   questions.filter(question => question.state == :open and Int(question.id) < Int(id))
 }
 
-// The client is still waiting, the plan fits, and an offer has the consent that it needs.
+// It isn't beaten, the client is still waiting, the plan fits, and an offer has any consent that it
+// needs.
 spec fn Filler.could_book(self, question: Question, calendar: Calendar, held: [Hold]) -> Bool {
   plan = question.plan
-  @requests.has(plan.request)
+  not question.is_beaten
+    and @requests.has(plan.request)
     and calendar.fits(plan.visit(), plan.move, held)
     and if question.topic == :offer and plan.move is some(move) { @has_consent(move) }
 }
