@@ -3,7 +3,7 @@
 must only panic explicitly
 
 import ./calendar { Calendar, Move }
-import ./quiet { is_put_off_to, put_off }
+import ./quiet { counted, is_put_off_to, put_off }
 import ./room { Change }
 import ./visit { ClientId, Minutes, PositiveMinutes, Service, Span, StylistId, Time, Visit, minute }
 
@@ -247,5 +247,16 @@ pub proof fn quiet_costs_no_time(policy: Policy, plan: Plan, is_to_neighbor: Boo
   claim match (Policy { ..policy, quiet: [] }).expiry(plan, is_to_neighbor, now) {
     some(usual) => policy.expiry(plan, is_to_neighbor, now) is some(expires) and expires >= usual
     none => policy.expiry(plan, is_to_neighbor, now) is none
+  }
+}
+
+// A question that's put off leaves at least half of the time that isn't quiet, so that others can
+// be asked if its client stays silent.
+pub proof fn putting_off_leaves_half(policy: Policy, plan: Plan, is_to_neighbor: Bool, now: Time) {
+  spec last = now + plan.time_left(now) - if is_to_neighbor { policy.min_reply * 60 } else { 0 }
+
+  claim if policy.expiry(plan, is_to_neighbor, now) is some(expires) {
+    (Policy { ..policy, quiet: [] }).expiry(plan, is_to_neighbor, now) == expires
+      or 2 * counted(policy.quiet, now, expires) <= counted(policy.quiet, now, last)
   }
 }
