@@ -1,10 +1,7 @@
 # Notes
 
 ## Open questions
-1. Should rule 4 win over "quiet time doesn't use up the time to reply"? They clash for a gap early
-   in the morning, and it does for now. An offer of 09:00 that's sent at 20:30, to a client who
-   travels 20 minutes, would be put off to 09:30. It expires at 08:40, when they have to set out,
-   and that's too late to offer 09:00 to anyone who lives as far away.
+None.
 
 ## Rules that must always hold
 1. My stylist is never given two hands-on stages at once.
@@ -30,7 +27,7 @@
 - Rule 6 compares offers that are sent together, and "nearer" is measured to when someone has to set
   out. So an offer of a later gap can expire first, if its client or its neighbor has to leave home
   sooner. Two offers that are both at the policy's shortest or longest time expire together, unless
-  one can't be put off as far.
+  one can't be put off as far. Two that the limit on putting off cuts short may expire together too.
 - A late yes is honored if the time is still free, and the client can still get there. It wins over
   the shared questions that it competes with, whichever gap they're about, and gives way to all the
   other open ones. An open question for another of their own requests gives way to it, unless it's
@@ -125,9 +122,10 @@
 - Quiet time counts toward the time that's left, from which the time to reply is worked out. But it
   doesn't use up the time to reply, so the expiry is put off. That goes for offers, shared or not,
   and for requests to move. Time that runs out just as a quiet period starts isn't put off.
-- No expiry is put off past the moment when someone has to set out, even if it's still quiet then.
-  A request to move expires at least the shortest time to reply before that, which leaves time for
-  the offer.
+- There's a limit on putting off. Count the time that isn't quiet, from when the question is sent
+  until someone has to set out, or for a request to move, until the shortest time to reply before
+  that. The expiry goes no further than the first moment at which half of that has passed, rounded
+  down to a second. Rule 11 wins over the limit, so a question may expire while it's quiet.
 - A text gives the expiry as it's been put off. Changing the quiet periods doesn't change a question
   that's been sent.
 - Holding texts back is the service's job. If it asks for texts during a quiet period, it gets them,

@@ -6,8 +6,8 @@ import random
 import ./calendar { Booking, BookingId, Calendar, Move }
 import ./model {
   DayKind, compete, is_clear_of, is_wanted, is_workable, outcomes, random_booking, random_day,
-  random_policy, random_quiet, random_request, runs_out, seconds_shared, shares_client, shares_time,
-  span_of, visits_of,
+  random_policy, random_quiet, random_request, runs_out, seconds_not_quiet, seconds_shared,
+  shares_client, shares_time, span_of, visits_of,
 }
 import ./plan { Plan, Policy, Request, RequestId }
 import ./question { Message, MessageKind, QuestionId, Reply }
@@ -29,10 +29,10 @@ type Tally {
   late_first: Int = 0,
   // Unshared questions that stayed open while a shared offer was booked.
   kept: Int = 0,
-  // Questions that quiet time put off, and those of each kind that it put off as far as it could.
+  // Questions that quiet time put off, and those of each kind that the limit cut short.
   put_off: Int = 0,
-  last_moment_offers: Int = 0,
-  last_moment_moves: Int = 0,
+  limited_offers: Int = 0,
+  limited_moves: Int = 0,
 }
 
 type World {
@@ -212,11 +212,9 @@ fn World.advance_with_twin(edit self, edit tally: Tally) -> List<Message> {
   for index, text in texts {
     expires = usual[index].expires
     expect text.expires >= expires and Message { ..text, expires } == usual[index]
-    if text.expires == expires { continue }
-
-    tally.put_off += 1
-    if text.expires == @last_moment(text) {
-      if text.kind == :offer { tally.last_moment_offers += 1 } else { tally.last_moment_moves += 1 }
+    if text.expires > expires { tally.put_off += 1 }
+    if text.expires < runs_out(@policy.quiet, @now, expires - @now) {
+      if text.kind == :offer { tally.limited_offers += 1 } else { tally.limited_moves += 1 }
     }
   }
 
@@ -304,13 +302,15 @@ fn World.receive(edit self, message: Message) {
 }
 
 // The recipient gets a quarter of the time that's left, within the policy's limits. Quiet time
-// doesn't use it up, but it ends at the last moment.
+// doesn't use it up, but it's put off only until half of the other time has passed.
 fn World.expect_well_timed(self, message: Message) {
   shortest = @policy.min_reply * 60
   left = @last_moment(message) - @now
   expect left >= shortest
   wait = max(shortest, min(left / 4, @policy.max_reply * 60))
-  expect message.expires == min(runs_out(@policy.quiet, @now, wait), @last_moment(message))
+  half = seconds_not_quiet(@policy.quiet, @now, @last_moment(message)) / 2
+  limit = runs_out(@policy.quiet, @now, half)
+  expect message.expires == max(@now + wait, min(runs_out(@policy.quiet, @now, wait), limit))
 }
 
 // A neighbor's reply has to leave the waiting client the shortest time for theirs.
@@ -554,7 +554,7 @@ test "the rules hold all day when some of it is quiet" {
   }
 
   // The random days have to keep reaching each of these.
-  expect tally.put_off >= 100 and tally.last_moment_offers >= 50 and tally.last_moment_moves >= 5
+  expect tally.put_off >= 100 and tally.limited_offers >= 50 and tally.limited_moves >= 5
   expect tally.on_time >= 100 and tally.late >= 1
 }
 

@@ -132,6 +132,15 @@ pub fn runs_out(quiet: [Span], now: Int, wait: Int) -> Int {
   time
 }
 
+pub fn seconds_not_quiet(quiet: [Span], start: Int, end: Int) -> Int {
+  var seconds = 0
+  for time in start..end {
+    if not quiet.any(period => period.start <= time < period.end) { seconds += 1 }
+  }
+
+  seconds
+}
+
 pub type DayKind =
   // Every time is a multiple of five minutes, so visits often just touch, and plans often tie.
   | tidy

@@ -177,3 +177,11 @@ test "shared offers have the same limit" {
   expect salon.texts(thursday(20, 30))
     == [a, b].map(to => Gist { ..offer(to, friday(8, 5), friday(9)), is_shared: true })
 }
+
+test "two offers that the limit cuts short may expire together" {
+  var salon = first_thing(travel: 70)
+  salon.policy = Policy { ..salon.policy, at_once: 2, near: 1440 }
+  salon.policy.quiet.push(between(thursday(16), thursday(19)))
+  salon.filler.add_request(Request { ..wish(b), travel: 90 })
+  expect salon.texts(thursday(16)).map(text => text.expires) == [thursday(20), thursday(20)]
+}

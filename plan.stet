@@ -3,7 +3,7 @@
 must only panic explicitly
 
 import ./calendar { Calendar, Move }
-import ./quiet { counted, is_put_off_to, put_off }
+import ./quiet { count_never_falls, count_seconds, counted, put_off }
 import ./room { Change }
 import ./visit { ClientId, Minutes, PositiveMinutes, Service, Span, StylistId, Time, Visit, minute }
 
@@ -172,15 +172,27 @@ fn Policy.time_to_spare(self, plan: Plan, is_to_neighbor: Bool, now: Time) -> In
   plan.time_left(now) - if is_to_neighbor { @min_reply * minute } else { 0 }
 }
 
-// Returns when the next question about a plan expires. Quiet time puts that off, but never so far
-// that a yes would come too late.
+// Half of the seconds that aren't quiet, until someone has to set out. For a neighbor, they stop
+// the shortest time to reply before that.
+spec fn Policy.half_of_time(self, plan: Plan, is_to_neighbor: Bool, now: Time) -> Int {
+  last = now + plan.time_left(now) - if is_to_neighbor { @min_reply * 60 } else { 0 }
+  counted(@quiet, now, last) / 2
+}
+
+// Returns when the next question about a plan expires. Quiet time puts that off, but only until
+// half of the other time has passed, so that a silent client doesn't cost the gap.
 pub fn Policy.expiry(self, plan: Plan, is_to_neighbor: Bool, now: Time) -> Time? {
   spec kept_back = if is_to_neighbor { @min_reply * 60 } else { 0 }
 
   claim (result is none) == (@time_for_question(plan, is_to_neighbor, now) is none)
+
+  // It's the first moment, from the usual one on, by which the time to reply or that half has
+  // passed.
   claim if result is some(expires) and @time_for_question(plan, is_to_neighbor, now) is some(wait) {
-    is_put_off_to(@quiet, now, wait, now + plan.time_left(now) - kept_back, expires)
-      and expires >= now + wait
+    due = min(wait, @half_of_time(plan, is_to_neighbor, now))
+    expires >= now + wait
+      and counted(@quiet, now, expires) >= due
+      and (expires == now + wait or counted(@quiet, now, expires - 1) < due)
       and if @quiet.is_empty() { expires == now + wait }
   }
 
@@ -188,7 +200,10 @@ pub fn Policy.expiry(self, plan: Plan, is_to_neighbor: Bool, now: Time) -> Time?
   claim if result is some(expires) { plan.leaves_travel_time(expires + kept_back) }
 
   wait = try @time_for_question(plan, is_to_neighbor, now)
-  put_off(@quiet, now, wait, latest: now + @time_to_spare(plan, is_to_neighbor, now))
+  latest = now + @time_to_spare(plan, is_to_neighbor, now)
+  half = count_seconds(@quiet, now, latest) / 2
+  if half == 0 { return now + wait }
+  max(now + wait, put_off(@quiet, now, min(wait, half), latest))
 }
 
 // Asked later, the same question never gets longer to reply in.
@@ -207,7 +222,7 @@ pub proof fn later_is_never_longer(
 
 // Of two questions of a kind that are sent together, the one that someone has to set out for sooner
 // never expires later. If that's by a minute or more it expires sooner, unless it already gets the
-// longest time to reply, or the other gets the shortest.
+// longest time to reply, the other gets the shortest, or neither can be put off any further.
 pub proof fn nearer_expires_sooner(
   policy: Policy,
   near: Plan,
@@ -223,8 +238,28 @@ pub proof fn nearer_expires_sooner(
         first < second
           or policy.time_for_question(near, is_to_neighbor, now) == policy.max_reply * 60
           or policy.time_for_question(far, is_to_neighbor, now) == policy.min_reply * 60
+          or policy.reaches_limit(near, is_to_neighbor, now)
+            and policy.reaches_limit(far, is_to_neighbor, now)
       }
   }
+
+  kept_back = if is_to_neighbor { policy.min_reply * 60 } else { 0 }
+  count_never_falls(
+    policy.quiet,
+    now,
+    now + near.time_left(now) - kept_back,
+    now + far.time_left(now) - kept_back,
+  )
+  sooner = policy.expiry(near, is_to_neighbor, now) else return
+  later = policy.expiry(far, is_to_neighbor, now) else return
+  count_never_falls(policy.quiet, now, later, sooner - 1)
+}
+
+// Some time is quiet, and the question's time to reply is at least half of the rest.
+spec fn Policy.reaches_limit(self, plan: Plan, is_to_neighbor: Bool, now: Time) -> Bool {
+  not @quiet.is_empty()
+    and @time_for_question(plan, is_to_neighbor, now) is some(wait)
+    and wait >= @half_of_time(plan, is_to_neighbor, now)
 }
 
 // The same as one client sees it, from just the two starts that they could be offered.
@@ -236,10 +271,13 @@ pub proof fn earlier_start_expires_sooner(policy: Policy, near: Plan, far: Plan,
       and first <= second
       and if first == second {
         policy.time_for_question(far, false, now) is some(wait)
-          and policy.time_for_question(near, false, now) == wait
-          and (wait == policy.min_reply * 60 or wait == policy.max_reply * 60)
+            and policy.time_for_question(near, false, now) == wait
+            and (wait == policy.min_reply * 60 or wait == policy.max_reply * 60)
+          or policy.reaches_limit(near, false, now) and policy.reaches_limit(far, false, now)
       }
   }
+
+  nearer_expires_sooner(policy, near, far, false, now)
 }
 
 // Quiet periods never cost anyone time to reply, or decide whether there's time to ask them.
@@ -253,10 +291,8 @@ pub proof fn quiet_costs_no_time(policy: Policy, plan: Plan, is_to_neighbor: Boo
 // A question that's put off leaves at least half of the time that isn't quiet, so that others can
 // be asked if its client stays silent.
 pub proof fn putting_off_leaves_half(policy: Policy, plan: Plan, is_to_neighbor: Bool, now: Time) {
-  spec last = now + plan.time_left(now) - if is_to_neighbor { policy.min_reply * 60 } else { 0 }
-
   claim if policy.expiry(plan, is_to_neighbor, now) is some(expires) {
     (Policy { ..policy, quiet: [] }).expiry(plan, is_to_neighbor, now) == expires
-      or 2 * counted(policy.quiet, now, expires) <= counted(policy.quiet, now, last)
+      or counted(policy.quiet, now, expires) <= policy.half_of_time(plan, is_to_neighbor, now)
   }
 }

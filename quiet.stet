@@ -18,7 +18,7 @@ pub spec fn counted(quiet: [Span], start: Int, end: Int) -> Int {
 }
 
 // The time is the first by which `wait` seconds have been counted, or `latest` if that's sooner.
-pub spec fn is_put_off_to(quiet: [Span], now: Int, wait: Int, latest: Int, time: Int) -> Bool {
+spec fn is_put_off_to(quiet: [Span], now: Int, wait: Int, latest: Int, time: Int) -> Bool {
   time <= latest
     and counted(quiet, now, time - 1) < wait
     and (counted(quiet, now, time) == wait or time == latest)
@@ -32,9 +32,7 @@ pub fn put_off(quiet: [Span], now: Time, wait: Int, latest: Time) -> Time {
   claim now + wait <= result <= latest
   claim if quiet.is_empty() { result == now + wait }
 
-  ahead = quiet
-    .filter(period => now < period.end and period.start < latest)
-    .sorted_by(period => period.start)
+  ahead = periods_between(quiet, now, latest)
   var clock: Int = now, left = wait
   for index, period in ahead {
     invariant now <= clock < latest and 0 < left <= wait
@@ -54,6 +52,46 @@ pub fn put_off(quiet: [Span], now: Time, wait: Int, latest: Time) -> Time {
 
   proof clock_runs(quiet, now, clock, min(clock + left, latest))
   min(clock + left, latest)
+}
+
+// Returns how many of the seconds from `now` up to `latest` aren't quiet.
+pub fn count_seconds(quiet: [Span], now: Time, latest: Time) -> Int {
+  require now < latest
+  claim result == counted(quiet, now, latest)
+
+  ahead = periods_between(quiet, now, latest)
+  var clock: Int = now, seconds = 0
+  for index, period in ahead {
+    invariant now <= clock < latest and 0 <= seconds <= clock - now
+    invariant seconds == counted(quiet, now, clock)
+    invariant every at in 0..index { ahead[at].end <= clock }
+
+    if period.end <= clock { continue }
+
+    stops = max(period.start, clock)
+    proof clock_runs(quiet, now, clock, stops)
+    proof clock_stops(quiet, now, stops, min(period.end, latest))
+    seconds += stops - clock
+    if period.end >= latest { return seconds }
+    clock = period.end
+  }
+
+  proof clock_runs(quiet, now, clock, latest)
+  seconds + latest - clock
+}
+
+// Returns the periods that have some of this time, with the earliest first.
+fn periods_between(quiet: [Span], start: Time, end: Time) -> List<Span> {
+  quiet
+    .filter(period => start < period.end and period.start < end)
+    .sorted_by(period => period.start)
+}
+
+pub proof fn count_never_falls(quiet: [Span], now: Int, earlier: Int, later: Int) {
+  decreases later - earlier
+  claim if earlier <= later { counted(quiet, now, earlier) <= counted(quiet, now, later) }
+
+  if earlier < later { count_never_falls(quiet, now, earlier, later - 1) }
 }
 
 proof fn clock_runs(quiet: [Span], now: Int, start: Int, end: Int) {

@@ -1,5 +1,5 @@
 import random
-import ./model { runs_out }
+import ./model { runs_out, seconds_not_quiet }
 import ./samples { between }
 
 test "time that runs out just as a period starts isn't put off" {
@@ -17,6 +17,8 @@ test "a period may reach as far as a number can" {
   expect put_off([between(Int.min_value(), 200)], 100, 10, 1000) == 210
   expect put_off([between(each(Int.min_value(), 109), Int.max_value())], 100, 10, 1000) == 1000
   expect put_off([between(Int.max_value() - 1, Int.max_value())], 100, 10, 1000) == 110
+  expect count_seconds([between(Int.min_value(), 200), between(900, Int.max_value())], 100, 1000)
+    == 700
 }
 
 // The numbers are small, so that periods often touch, repeat and lie inside each other.
@@ -32,5 +34,6 @@ test "it agrees with a clock that's watched second by second" {
     wait = 1 + rng.below(15)
     latest = now + wait + rng.below(30)
     expect put_off(quiet, now, wait, latest) == min(runs_out(quiet, now, wait), latest)
+    expect count_seconds(quiet, now, latest) == seconds_not_quiet(quiet, now, latest)
   }
 }
