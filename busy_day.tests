@@ -5,9 +5,9 @@
 import random
 import ./calendar { Booking, BookingId, Calendar, Move }
 import ./model {
-  DayKind, compete, is_clear_of, is_wanted, is_workable, outcomes, random_booking, random_day,
-  random_policy, random_quiet, random_request, runs_out, seconds_not_quiet, seconds_shared,
-  shares_client, shares_time, span_of, visits_of,
+  DayKind, compete, is_clear_of, is_wanted, is_workable, jumbled, outcomes, random_booking,
+  random_day, random_policy, random_quiet, random_request, runs_out, seconds_not_quiet,
+  seconds_shared, shares_client, shares_time, span_of, visits_of,
 }
 import ./plan { Plan, Policy, Request, RequestId }
 import ./question { Message, MessageKind, QuestionId, Reply }
@@ -95,6 +95,11 @@ fn World.step(edit self, edit tally: Tally) {
   // Extra offers take a longer waiting list.
   if @shares and @waiting.size < 6 { @add_request() }
 
+  // The service reports requests again, and lists them in any order.
+  for request in @waiting {
+    @filler.add_request(jumbled(request, @now + Int(request.id)))
+  }
+
   match @rng.below(14) {
     0 => @cancel()
     1 | 2 => @add_request()
@@ -146,7 +151,7 @@ fn World.add_request(edit self) {
 
   if @rng.choice(known) is some(client) { request.client = client }
   @waiting.push(request)
-  @filler.add_request(request)
+  @filler.add_request(jumbled(request, @last_number))
 }
 
 // Removes or changes a request, which is often one that has an open question.
@@ -168,7 +173,7 @@ fn World.change_request(edit self) {
   }
 
   @waiting.push(changed)
-  @filler.add_request(changed)
+  @filler.add_request(jumbled(changed, @last_number))
 }
 
 // The desk doesn't know what's on offer.

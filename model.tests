@@ -212,6 +212,7 @@ pub fn random_day(edit rng: random.Rng, kind: DayKind) -> Calendar {
   day
 }
 
+// Its stylists and windows are in order.
 pub fn random_request(edit rng: random.Rng, kind: DayKind, client: Int) -> Request {
   var request = request_of(client, random_service(edit rng, kind))
   request.travel = random_travel(edit rng, kind)
@@ -225,13 +226,23 @@ pub fn random_request(edit rng: random.Rng, kind: DayKind, client: Int) -> Reque
     request.windows = match kind {
       :tidy => [between(at(9), at(11 + rng.below(3))), between(at(14 + rng.below(3)), at(18))]
       :ragged => [
-        between(ragged_time(edit rng, 13, 180), ragged_time(edit rng, 17, 60)),
         between(at(9), ragged_time(edit rng, 11, 180)),
+        between(ragged_time(edit rng, 13, 180), ragged_time(edit rng, 17, 60)),
       ]
     }
   }
 
   request
+}
+
+// Returns the same request, with its stylists and windows shuffled, and some of them repeated.
+pub fn jumbled(take request: Request, seed: Int) -> Request {
+  var rng = random.new(u64(seed))
+  var stylists = request.stylists + request.stylists.first_items(rng.below(3))
+  var windows = request.windows + request.windows.last_items(rng.below(3))
+  rng.shuffle(edit stylists)
+  rng.shuffle(edit windows)
+  Request { ..request, stylists, windows }
 }
 
 // They're in no order, and one often starts just as another ends.
