@@ -22,6 +22,7 @@ None.
 11. Quiet periods never leave me less time to reply than I'd have had without them.
 12. Quiet periods don't change who is asked about a gap, or for what time, when the service asks for
     texts.
+13. Listing my stylists or my windows in another order changes nothing.
 
 ## Other rules
 - Rule 6 compares offers that are sent together, and "nearer" is measured to when someone has to set
@@ -65,6 +66,8 @@ None.
   that overlap it, a reply to its offer is treated as one to an unknown question.
 - A changed request starts afresh, and a client whose late yes found the time unavailable may be
   offered it again.
+- Order and repeats among a request's stylists, or among its windows, aren't a change, even in an
+  older save. Texts and booked plans give them sorted, with no repeats.
 - Nobody is offered, or asked to move into, a time that they canceled.
 - A request is dropped, with no text, once its last window has ended.
 - A neighbor is asked only if the client doesn't fit otherwise, for the smallest move that adds work

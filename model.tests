@@ -225,10 +225,10 @@ pub fn random_request(edit rng: random.Rng, kind: DayKind, client: Int) -> Reque
   if rng.below(3) == 0 {
     request.windows = match kind {
       :tidy => [between(at(9), at(11 + rng.below(3))), between(at(14 + rng.below(3)), at(18))]
-      :ragged => [
-        between(at(9), ragged_time(edit rng, 11, 180)),
-        between(ragged_time(edit rng, 13, 180), ragged_time(edit rng, 17, 60)),
-      ]
+      :ragged => {
+        afternoon = between(ragged_time(edit rng, 13, 180), ragged_time(edit rng, 17, 60))
+        [between(at(9), ragged_time(edit rng, 11, 180)), afternoon]
+      }
     }
   }
 

@@ -76,19 +76,31 @@ export fn Filler.save(self) -> Text {
 }
 
 // Returns none unless `saved` is a whole filler that meets the claims above.
-export fn Filler.restore(saved: [u8]) -> Filler? { json.try_decode<Filler>(try saved.utf8()) }
+export fn Filler.restore(saved: [u8]) -> Filler? {
+  var filler = try json.try_decode<Filler>(try saved.utf8())
+
+  // An older save has each request as it was reported.
+  for edit request in filler.requests { request = request.normalized() }
+  for edit question in filler.questions {
+    question.plan.request = question.plan.request.normalized()
+  }
+
+  for edit plan in filler.still_passed_up { plan.request = plan.request.normalized() }
+  filler
+}
 
 export fn default_policy() -> Policy { Policy {} }
 
 // Puts a request on the waiting list. If its id is there already, it takes that one's place.
 // No export has a `take` parameter, since its copy would leak whenever the host's value is refused.
 export fn Filler.add_request(edit self, request: Request) {
-  claim @requests.has(request)
+  claim @requests.has(request.normalized())
+  claim every other in @requests { other == request.normalized() or (old @requests).has(other) }
   claim every other in old @requests { other.id == request.id or @requests.has(other) }
 
   match @requests.find_where(other => other.id == request.id) {
-    some(index) => @requests[index] = request
-    none => @requests.push(request)
+    some(index) => @requests[index] = request.normalized()
+    none => @requests.push(request.normalized())
   }
 }
 

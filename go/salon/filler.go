@@ -98,6 +98,7 @@ func DefaultPolicy() Policy {
 }
 
 // AddRequest puts a request on the waiting list. If its ID is there already, it takes that one's place.
+// Order and repeats among its Stylists or Windows make no difference, and a Plan has them sorted.
 func (f *Filler) AddRequest(request Request) error {
 	return f.call(func(l *lender) C.salon_TryStatus {
 		lent := l.request(request)
