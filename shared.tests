@@ -227,6 +227,24 @@ test "nothing moves if the offer that's taken has no move" {
     == offers([a, b], at(12, 28) + 45).map(text => text.withdrawn()) + [release]
 }
 
+test "an extra offer doesn't take along an agreed move that it has no need of" {
+  var salon = Salon { ..salon_with([]), filler: Filler.new(), policy: Policy { at_once: 2 } }
+  salon.day.bookings[1].visit.start = at(15, 10)
+  salon.day.bookings.push(booking_of(50, at(14, 45), service([20])))
+  salon.filler.add_cancellation(visit_of(99, at(14), service([45])))
+  salon.filler.add_request(Request { ..wish(a), service: service([30, 20, 20]) })
+  salon.filler.add_request(wish(b, 20))
+
+  ask = Gist { ..move_request(at(12, 23) + 45), to: 50 }
+  expect salon.texts(at(12)) == [ask]
+  expect salon.answer(50, :yes, at(12, 1)) == :agreed
+  expect salon.texts(at(12, 1)) == [offer(a, at(12, 25) + 45)]
+  expect salon.answer(a, :no, at(12, 5)) == :declined
+  expect salon.texts(at(12, 5))
+    == [offer(b, at(12, 28) + 45), Gist { ..ask, kind: :move_not_needed }]
+  expect salon.sent.map(text => text.plan.move?.start) == [at(14, 30), at(14, 30), none, at(14, 30)]
+}
+
 test "a neighbor's no withdraws just the offers that need their move" {
   var salon = after_the_neighbors_yes()
   expect salon.answer(neighbor, :no, at(12, 10)) == :declined
