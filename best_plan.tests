@@ -87,9 +87,13 @@ fn Case.judge(self, plan: Plan) -> (Int, Int)? {
     return none
   }
 
+  if not @fits(plan) or plan.move is not none and @fits(Plan { ..plan, move: none }) { return none }
+  (distance, gain)
+}
+
+fn Case.fits(self, plan: Plan) -> Bool {
   staying = @day.bookings.filter(booking => booking != plan.move?.booking)
-  fits = outcomes(staying, @open).all(visits => is_workable(visits + visits_of(plan), @day))
-  if fits { (distance, gain) } else { none }
+  outcomes(staying, @open).all(visits => is_workable(visits + visits_of(plan), @day))
 }
 
 // Returns the request's best plan, as its distance, its gain negated, and its start.

@@ -282,11 +282,12 @@ fn World.receive(edit self, message: Message) {
     distance = (move.start - move.booking.visit.start).abs()
     expect 0 < distance <= @policy.max_move * 60 and distance % (@policy.step * 60) == 0
 
+    unaided = Plan { ..plan, move: none }
+    expect not fits(unaided, @day, others)
+
     // Someone else's booking with another stylist moves only if a chair is all that's missing.
     moved = move.booking.visit
     if moved.client != plan.request.client and moved.stylist != plan.stylist {
-      unaided = Plan { ..plan, move: none }
-      expect not fits(unaided, @day, others)
       expect fits(unaided, Calendar { ..@day, chairs: @day.chairs + 1 }, others)
     }
   }

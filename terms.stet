@@ -78,8 +78,9 @@ spec fn Filler.has_room_for(
   }
 }
 
-// The question fits the calendar beside those of other gaps, and is shared just if its gap is near
-// and the policy allows several. It has its gap to itself, or is a rival of each one that's there.
+// The question fits the calendar beside those of other gaps, and **needs any move** that it has.
+// It's shared just if its gap is near and the policy allows several. It has its gap to itself, or
+// is a rival of each one that's there.
 spec fn may_join(
   question: Question,
   open: [Question],
@@ -91,6 +92,7 @@ spec fn may_join(
   gap = question.gap
   held = held_by(open.filter(other => other.gap != gap), calendar)
   calendar.fits(question.plan.visit(), question.plan.move, held)
+    and (question.plan.move is none or not calendar.fits(question.plan.visit(), none, held))
     and question.plan.fills(gap)
     and question.is_shared == (policy.at_once > 1 and gap.start <= now + policy.near * 60)
     and open.count(other => other.is_about(gap)) < max(policy.at_once, 1)
