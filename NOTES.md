@@ -23,6 +23,7 @@ None.
 12. Quiet periods don't change who is asked about a gap, or for what time, when the service asks for
     texts.
 13. Listing my stylists or my windows in another order changes nothing.
+14. Nobody is offered a time that moves my booking, if they'd fit at that time with me where I am.
 
 ## Other rules
 - Rule 6 compares offers that are sent together, and "nearer" is measured to when someone has to set
@@ -72,6 +73,9 @@ None.
 - A request is dropped, with no text, once its last window has ended.
 - A neighbor is asked only if the client doesn't fit otherwise, for the smallest move that adds work
   to the gap. Someone else's booking with another stylist is moved only to free a chair.
+- Rule 14 goes for every question, even if its move is agreed already. It's judged when the question
+  is sent, counting the room that other gaps' questions keep. Room that comes free later doesn't
+  take the move out of it.
 - The waiting client's own booking may be the one that's asked to move, whichever stylist it's with,
   and whether or not chairs are short. It's a neighbor like any other: they agree to the move, and
   then get the offer. If they pass that up, their yes to the move can still serve a later client.

@@ -158,8 +158,8 @@ pub proof fn part_decides_visit(
   held: [Hold],
 ) {
   require part.is_part_of(whole, span), visit.is_inside(span)
-  require fits_among(visit, part.booked_after(move), held, whole.chairs)
-  claim fits_among(visit, whole.booked_after(move), held, whole.chairs)
+  claim fits_among(visit, part.booked_after(move), held, whole.chairs)
+    == fits_among(visit, whole.booked_after(move), held, whole.chairs)
 
   match move {
     none => {

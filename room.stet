@@ -243,8 +243,9 @@ pub proof fn distant_visits_take_no_room(
   held: [Hold],
   chairs: Int,
 ) {
-  require visit.is_inside(span), fits_among(visit, overlapping(booked, span) + rest, held, chairs)
-  claim fits_among(visit, booked + rest, held, chairs)
+  require visit.is_inside(span)
+  claim fits_among(visit, overlapping(booked, span) + rest, held, chairs)
+    == fits_among(visit, booked + rest, held, chairs)
 
   near = overlapping(booked, span)
   prove every time in span.start..span.end {

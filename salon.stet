@@ -375,12 +375,11 @@ fn Filler.fill(edit self, gap: Visit, calendar: Calendar, policy: Policy, now: T
 }
 
 fn Filler.best_plan(self, gap: Visit, calendar: Calendar, policy: Policy, now: Time) -> Plan? {
+  spec kept = held_by(@open_questions().filter(question => question.gap != gap), calendar)
+
   claim if result is some(plan) {
-    calendar.fits(
-      plan.visit(),
-      plan.move,
-      held_by(@open_questions().filter(question => question.gap != gap), calendar),
-    )
+    calendar.fits(plan.visit(), plan.move, kept)
+      and (plan.move is none or not calendar.fits(plan.visit(), none, kept))
   }
 
   claim if result is some(plan) {

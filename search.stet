@@ -73,7 +73,9 @@ pub fn Search.best_plan(self, calendar: Calendar, requests: [Request]) -> Plan? 
   claim if result is some(plan) { @is_fresh(plan) and @competes(plan) }
   claim if result is some(plan) { calendar.fits(plan.visit(), plan.move, @held) }
   claim if result is some(plan) { requests.has(plan.request) and @suits(plan) }
-  claim if result is some(plan) and plan.move is some(move) { @may_use(move) }
+  claim if result is some(plan) and plan.move is some(move) {
+    @may_use(move) and not calendar.fits(plan.visit(), none, @held)
+  }
 
   suited = requests.filter(request => request.stylists.has(@gap.stylist))
   longest = try suited.map(request => request.service.seconds()).max()
@@ -87,6 +89,7 @@ pub fn Search.best_plan(self, calendar: Calendar, requests: [Request]) -> Plan? 
   // So the bookings that the search didn't look at can't be in its way.
   prove plan.visit().is_inside(reach)
   proof part_decides_visit(nearby, calendar, reach, plan.visit(), plan.move, @held)
+  proof part_decides_visit(nearby, calendar, reach, plan.visit(), none, @held)
   plan
 }
 
@@ -276,6 +279,7 @@ fn Search.best_for(
         }
 
         if not has_room(visit, layout.visits, @held, setting.own.chairs) { continue }
+        if layout.move is not none and nearby.allows(visit, none, @held) { continue }
 
         plan = Plan { request, stylist: @gap.stylist, start, move: layout.move }
         if @policy.time_for_question(plan, layout.must_ask, @now) is none { continue }
@@ -308,6 +312,8 @@ spec fn Search.is_for(
     and @suits(plan)
     and nearby.has_shift_for(plan.visit())
     and fits_among(plan.visit(), nearby.booked_after(plan.move), @held, nearby.chairs)
+    and (plan.move is none
+      or not fits_among(plan.visit(), nearby.booked_after(none), @held, nearby.chairs))
     and if plan.move is some(move) { @may_use(move) and calendar.fits_move(move, @held) }
 }
 
