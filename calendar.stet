@@ -6,7 +6,7 @@ import ./room {
   Hold, adding_does_no_harm, distant_visits_take_no_room, fits_among, has_room, is_no_worse,
   overlapping,
 }
-import ./visit { ClientId, Minutes, Span, StylistId, Time, Visit }
+import ./visit { ClientId, Minutes, Span, StylistId, Time, Visit, minute }
 
 pub type BookingId = distinct Int
 
@@ -28,6 +28,11 @@ pub data Calendar { chairs: Size, shifts: List<Shift>, bookings: List<Booking> }
 pub data Move { booking: Booking, start: Time }
 
 pub fn Move.visit(self) -> Visit { Visit { ..@booking.visit, start: @start } }
+
+// Returns the seconds until its client has to set out, for whichever of the two times is earlier.
+pub fn Move.time_left(self, now: Time) -> Int {
+  min(@start, @booking.visit.start) - @booking.travel * minute - now
+}
 
 // Returns whether the visit can be booked, once the move is made. `held` has the changes that
 // aren't in the calendar but have been promised to someone.

@@ -65,6 +65,9 @@ pub fn Request.is_free_for(self, visit: Visit) -> Bool {
   @windows.any(window => window.contains(visit.span()))
 }
 
+// Returns the seconds until the client has to set out, for a visit at `start`.
+pub fn Request.time_left(self, start: Time, now: Time) -> Int { start - @travel * minute - now }
+
 pub data Plan { request: Request, stylist: StylistId, start: Time, move: Move? }
 
 pub fn Plan.visit(self) -> Visit {
@@ -136,9 +139,9 @@ pub spec fn Plan.leaves_travel_time(self, time: Int) -> Bool {
 pub fn Plan.time_left(self, now: Time) -> Int {
   claim every wait: Int { @leaves_travel_time(now + wait) == (wait <= result) }
 
-  for_client = @start - @request.travel * minute - now
+  for_client = @request.time_left(@start, now)
   move = @move else return for_client
-  min(for_client, min(move.start, move.booking.visit.start) - move.booking.travel * minute - now)
+  min(for_client, move.time_left(now))
 }
 
 pub type AtOnce = Int where 0 <= it <= 10
@@ -202,6 +205,15 @@ pub fn Policy.time_for_question(self, plan: Plan, is_to_neighbor: Bool, now: Tim
   }
 
   @time_to_reply(@time_to_spare(plan, is_to_neighbor, now))
+}
+
+// Returns the fewest seconds that have to be left for a question to be sent.
+pub fn Policy.notice(self, is_to_neighbor: Bool) -> Int {
+  claim every plan: Plan, now: Time {
+    (@time_for_question(plan, is_to_neighbor, now) is not none) == (plan.time_left(now) >= result)
+  }
+
+  @min_reply * minute * if is_to_neighbor { 2 } else { 1 }
 }
 
 // Returns the most seconds that a question could stay open for. If it's to a neighbor, this keeps

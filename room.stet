@@ -21,7 +21,7 @@ spec fn hands_needed(visits: [Visit], stylist: StylistId, time: Int) -> Int {
   visits.count(visit => visit.stylist == stylist and visit.is_hands_on_at(time))
 }
 
-spec fn chairs_needed(visits: [Visit], time: Int) -> Int {
+pub spec fn chairs_needed(visits: [Visit], time: Int) -> Int {
   visits.count(visit => visit.is_seated_at(time))
 }
 
@@ -37,7 +37,7 @@ spec fn Hold.chairs_kept(self, time: Int) -> Int {
   @changes.map(change => change.chairs_added(time)).max() else 0
 }
 
-spec fn chairs_taken(booked: [Visit], held: [Hold], time: Int) -> Int {
+pub spec fn chairs_taken(booked: [Visit], held: [Hold], time: Int) -> Int {
   chairs_needed(booked, time) + held.sum(hold => hold.chairs_kept(time))
 }
 
@@ -136,11 +136,129 @@ fn is_chair_free(visit: Visit, booked: [Visit], held: [Hold], chairs: Size) -> B
   true
 }
 
-// Returns the times at which the last free chair may be taken or kept for someone.
-pub fn filling_times(booked: [Visit], held: [Hold], chairs: Size) -> List<Int> {
-  Set.of(rising_times(booked, held))
-    .keys()
-    .filter(time => count_taken(booked, held, time) >= chairs)
+// A time in which nobody comes or goes, and how many chairs are neither taken nor kept. That's
+// negative if the salon has overbooked itself.
+pub data Stretch { span: Span, free: Int }
+
+// The stretches have the right counts, and cover each time in `reach` with at most one chair free.
+pub spec fn is_crowding_of(
+  crowded: [Stretch],
+  booked: [Visit],
+  held: [Hold],
+  chairs: Int,
+  reach: Span,
+) -> Bool {
+  every stretch in crowded {
+    every time in stretch.span.start..stretch.span.end {
+      stretch.free == chairs - chairs_taken(booked, held, time)
+    }
+  }
+    and every time in reach.start..reach.end {
+      chairs - chairs_taken(booked, held, time) > 1
+        or any stretch in crowded { stretch.span.has(time) }
+    }
+}
+
+// Returns the stretches of `reach` with at most one chair free, in order. At any other time there's
+// a chair to spare, whichever booking is moved.
+pub fn crowded_stretches(
+  booked: [Visit],
+  held: [Hold],
+  chairs: Size,
+  reach: Span,
+) -> List<Stretch> {
+  claim is_crowding_of(result, booked, held, chairs, reach)
+
+  stays = booked.map(visit => visit.span())
+    + held.flat_map(hold => hold.changes.flat_map(change => change.spans()))
+  var crowded = List<Stretch>(), start = reach.start
+  while start < reach.end {
+    decreases reach.end - start
+    invariant reach.start <= start
+    invariant every stretch in crowded {
+      every time in stretch.span.start..stretch.span.end {
+        stretch.free == chairs - chairs_taken(booked, held, time)
+      }
+    }
+
+    invariant every time in reach.start..start {
+      chairs - chairs_taken(booked, held, time) > 1
+        or any stretch in crowded { stretch.span.has(time) }
+    }
+
+    span = until_any_change(stays, Span { start, end: reach.end })
+    prove every time in span.start..span.end {
+      chairs_taken(booked, held, time) == chairs_taken(booked, held, start)
+    } by {
+      prove every stay in stays { stay.has(time) == stay.has(start) }
+      prove every visit in booked { visit.is_seated_at(time) == visit.is_seated_at(start) }
+      prove every hold in held {
+        every change in hold.changes {
+          every stay in change.spans() { stays.has(stay) }
+        }
+      }
+
+      same_visits_same_chairs(booked, held, time, start)
+    }
+
+    free = chairs - count_taken(booked, held, start)
+    if free <= 1 { crowded.push(Stretch { span, free }) }
+    start = span.end
+  }
+
+  crowded
+}
+
+fn Change.spans(self) -> List<Span> {
+  claim every visit in @arriving { result.has(visit.span()) }
+  claim if @leaving is some(visit) { result.has(visit.span()) }
+
+  var spans = @arriving.map(visit => visit.span())
+  if @leaving is some(visit) { spans.push(visit.span()) }
+  spans
+}
+
+// Returns the first part of `rest` in which none of the stays starts or ends.
+fn until_any_change(stays: [Span], rest: Span) -> Span {
+  claim result.start == rest.start
+  claim every stay in stays { stay.contains(result) or not stay.overlaps(result) }
+
+  var end = rest.end
+  for index, stay in stays {
+    invariant rest.start < end
+    invariant every done in stays[..index] {
+      not rest.start < done.start < end and not rest.start < done.end < end
+    }
+
+    if stay.start > rest.start { end = min(end, stay.start) }
+    if stay.end > rest.start { end = min(end, stay.end) }
+  }
+
+  Span { ..rest, end }
+}
+
+// Each visit is one that the holds would add, and none of those that overlap `reach` is left out.
+pub spec fn are_promised_by(visits: [Visit], held: [Hold], reach: Span) -> Bool {
+  every visit in visits {
+    any hold in held {
+      any change in hold.changes { change.arriving.has(visit) }
+    }
+  }
+    and every hold in held {
+      every change in hold.changes {
+        every visit in change.arriving { visits.has(visit) or not visit.span().overlaps(reach) }
+      }
+    }
+}
+
+pub fn promised_during(held: [Hold], reach: Span) -> List<Visit> {
+  claim are_promised_by(result, held, reach)
+
+  held.flat_map(
+    hold => hold.changes.flat_map(
+      change => change.arriving.filter(visit => visit.span().overlaps(reach))
+    )
+  )
 }
 
 // Returns the only times at which the salon can get fuller.
@@ -206,6 +324,27 @@ fn count_seated(visits: [Visit], time: Int) -> Int {
   claim result == chairs_needed(visits, time)
 
   visits.count(visit => visit.span().has(time))
+}
+
+proof fn same_visits_same_chairs(booked: [Visit], held: [Hold], time: Int, other: Int) {
+  require every visit in booked { visit.is_seated_at(time) == visit.is_seated_at(other) }
+  require every hold in held {
+    every change in hold.changes {
+      every visit in change.arriving { visit.is_seated_at(time) == visit.is_seated_at(other) }
+        and if change.leaving is some(visit) {
+          visit.is_seated_at(time) == visit.is_seated_at(other)
+        }
+    }
+  }
+
+  claim chairs_taken(booked, held, time) == chairs_taken(booked, held, other)
+
+  prove chairs_needed(booked, time) == chairs_needed(booked, other)
+  prove every hold in held {
+    every change in hold.changes { change.chairs_added(time) == change.chairs_added(other) }
+  }
+
+  prove every hold in held { hold.chairs_kept(time) == hold.chairs_kept(other) }
 }
 
 proof fn peaks_at_a_rise(booked: [Visit], held: [Hold], chairs: Int, from: Int, time: Int) {

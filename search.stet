@@ -3,8 +3,12 @@
 must only panic explicitly
 
 import ./calendar { Booking, BookingId, Calendar, Move, part_decides_move, part_decides_visit }
+import ./obstacles { Obstacles, Surroundings, obstacles_decide }
 import ./plan { Plan, Policy, Request }
-import ./room { Hold, filling_times, fits_among, has_room, is_never_elsewhere }
+import ./room {
+  Hold, Stretch, are_promised_by, crowded_stretches, fits_among, is_crowding_of, is_never_elsewhere,
+  promised_during,
+}
 import ./visit { DaySeconds, Span, Time, Visit, minute, steps_around }
 
 // A time that was passed up. No visit that overlaps it is offered for this request.
@@ -29,39 +33,36 @@ pub data Search {
   now: Time,
 }
 
-// How the calendar would look after one move, or after none.
+// One move, or none, and what it costs.
 type Layout {
-  move: Move?,
-  must_ask: Bool,
+  move: Move? = none,
+  must_ask: Bool = false,
   // It's 0 for no move, 1 for one that's agreed, and otherwise the seconds that it moves by.
-  bother: Int,
+  bother: Int = 0,
   // The seconds of the stylist's work that the move takes out of the gap. It may be negative.
-  work_lost: i32,
-  visits: List<Visit>,
+  work_lost: i32 = 0,
 }
 
-// Returns whether the layout moves each of these bookings, and frees a chair at each of these
-// times. It's a quick way to skip most layouts, and `has_room` has the last word.
-fn Layout.clears(self, in_the_way: [BookingId], full_at: [Int]) -> Bool {
-  move = @move else return in_the_way.is_empty() and full_at.is_empty()
-  if in_the_way.any(id => id != move.booking.id) { return false }
-
-  before = move.booking.visit.span()
-  after = Span { start: move.start, end: move.start + move.booking.visit.service.seconds() }
-  full_at.all(time => before.has(time) and not after.has(time))
-}
+// A booking that could be in someone's way, with a layout for each move that it could make.
+type Neighbor { id: BookingId, span: Span, layouts: List<Layout> }
 
 // What's worked out once for a gap, and used for every request.
 type Setting {
+  // Any visit that touches the gap is inside this.
+  reach: Span,
   // The stylist's part of the calendar, near the gap.
   own: Calendar,
-  // When someone takes the last chair.
-  full_at: List<Int>,
-  layouts: List<Layout>,
-  // The nearby bookings that no layout moves, since each can only be in its own client's way.
-  bystanders: List<Booking>,
+  promised: List<Visit>,
+  crowded: List<Stretch>,
+  neighbors: List<Neighbor>,
   // The most seconds of work that a rival adds to the gap.
   rival_work: i32,
+}
+
+// Returns whether a plan that adds this much work is worth a question. An extra offer adds three
+// quarters as much as any rival, so a trim can't beat a coloring.
+fn Setting.is_enough(self, work: Int) -> Bool {
+  work > 0 and work >= (3 * Int(@rival_work)).ceil_div(4)
 }
 
 // A plan, and the seconds of work that it adds to the gap.
@@ -77,13 +78,15 @@ pub fn Search.best_plan(self, calendar: Calendar, requests: [Request]) -> Plan? 
     @may_use(move) and not calendar.fits(plan.visit(), none, @held)
   }
 
-  suited = requests.filter(request => request.stylists.has(@gap.stylist))
+  suited = requests.filter(
+    request => request.stylists.has(@gap.stylist)
+      and @now + request.travel * minute < @gap.span().end
+  )
   longest = try suited.map(request => request.service.seconds()).max()
 
-  // Any visit that touches the gap is inside this.
-  reach = Span { start: @gap.start - longest, end: @gap.span().end + longest }
+  reach = @reach(longest)
   nearby = calendar.during(reach)
-  plan = try @best_among(suited, calendar, nearby)
+  plan = try @best_among(suited, calendar, nearby, reach)
   prove plan.fills(@gap)
 
   // So the bookings that the search didn't look at can't be in its way.
@@ -93,14 +96,26 @@ pub fn Search.best_plan(self, calendar: Calendar, requests: [Request]) -> Plan? 
   plan
 }
 
+// Returns the time that a visit of this length is inside, if it touches the gap.
+fn Search.reach(self, seconds: DaySeconds) -> Span {
+  Span { start: @gap.start - seconds, end: @gap.span().end + seconds }
+}
+
 // Returns the best plan for these requests, going by the nearby bookings alone.
-fn Search.best_among(self, suited: [Request], calendar: Calendar, nearby: Calendar) -> Plan? {
-  proved require every request in suited { request.stylists.has(@gap.stylist) }
+fn Search.best_among(
+  self,
+  suited: [Request],
+  calendar: Calendar,
+  nearby: Calendar,
+  reach: Span,
+) -> Plan? {
+  proved require nearby.is_part_of(calendar, reach)
+  proved require every request in suited { @is_within_reach(request, reach) }
   claim if result is some(plan) {
     any request in suited { @is_for(request, calendar, nearby, plan) }
   }
 
-  setting = @setting(calendar, nearby)
+  setting = @setting(suited, calendar, nearby, reach)
   candidates = suited.filter_map(request => @best_for(request, setting, calendar, nearby))
   best = try candidates.min_by(candidate => (-candidate.work, candidate.must_ask))
   best.plan
@@ -134,67 +149,104 @@ pub spec fn Search.may_use(self, move: Move) -> Bool {
       or @rivals.is_empty() and move.booking.may_ask and not @asked.has(move.booking.id))
 }
 
-fn Search.setting(self, calendar: Calendar, nearby: Calendar) -> Setting {
-  claim @is_setting_of(result, calendar, nearby)
-
-  visits = nearby.visits_after(none)
-  full_at = filling_times(visits, @held, nearby.chairs)
-
-  // These are the bookings that could keep anyone from the stylist's hands or from a chair.
-  var neighbors = List<Booking>(), bystanders = List<Booking>()
-  for booking in nearby.bookings {
-    if booking.visit.stylist == @gap.stylist
-        or full_at.any(time => booking.visit.span().has(time)) {
-      neighbors.push(booking)
-    } else {
-      bystanders.push(booking)
-    }
-  }
-
-  var layouts: List<Layout> = [
-    Layout { move: none, must_ask: false, bother: 0, work_lost: 0, visits },
-  ]
-  layouts.append(@layouts_moving(neighbors, calendar, nearby))
-  rival_work = @rivals.map(rival => @work_added_by(rival)).max() else 0
-  Setting { own: nearby.of_stylist(@gap.stylist), full_at, layouts, bystanders, rival_work }
-}
-
-// Returns a layout for each move that one of these bookings could make.
-fn Search.layouts_moving(
+fn Search.setting(
   self,
-  bookings: [Booking],
+  suited: [Request],
   calendar: Calendar,
   nearby: Calendar,
-) -> List<Layout> {
-  claim every layout in result { @is_sound(layout, calendar, nearby) }
+  reach: Span,
+) -> Setting {
+  proved require nearby.is_part_of(calendar, reach)
+  claim result.reach == reach and @is_setting_of(result, calendar, nearby)
 
-  bookings.flat_map(booking => @moves_of(booking, calendar)).map(move => {
+  crowded = crowded_stretches(nearby.visits_after(none), @held, nearby.chairs, reach)
+  neighbors = nearby.bookings
+    .filter(booking => @may_hinder(booking.visit, suited, crowded))
+    .map(booking => @neighbor(booking, calendar))
+  prove every booking in nearby.bookings {
+    if calendar.has_exactly(booking) { nearby.has_exactly(booking) }
+  } by {
+    prove nearby.bookings.count(other => other.id == booking.id)
+      <= calendar.bookings.count(other => other.id == booking.id)
+  }
+
+  Setting {
+    reach,
+    own: nearby.of_stylist(@gap.stylist),
+    promised: promised_during(@held, reach),
+    crowded,
+    neighbors,
+    rival_work: @rivals.map(rival => @work_added_by(rival)).max() else 0,
+  }
+}
+
+// Returns whether the booked visit could keep anyone from the stylist's hands or from a chair, or
+// be in its own client's way.
+fn Search.may_hinder(self, booked: Visit, suited: [Request], crowded: [Stretch]) -> Bool {
+  span = booked.span()
+  booked.stylist == @gap.stylist
+    or crowded.any(stretch => stretch.free <= 0 and stretch.span.overlaps(span))
+    or suited.any(
+      request => request.client == booked.client
+        and @reach(request.service.seconds()).overlaps(span)
+    )
+}
+
+fn Search.neighbor(self, booking: Booking, calendar: Calendar) -> Neighbor {
+  claim every layout in result.layouts {
+    layout.move is some(move)
+      and move.booking == booking
+      and @may_use(move)
+      and calendar.fits_move(move, @held)
+  }
+
+  layouts = @moves_of(booking, calendar).map(move => {
     must_ask = not @agreed.has(move)
     Layout {
       move,
       must_ask,
       bother: if must_ask { (move.start - move.booking.visit.start).abs() } else { 1 },
       work_lost: @work_lost_by(move),
-      visits: nearby.visits_after(move),
     }
   })
+
+  Neighbor { id: booking.id, span: booking.visit.span(), layouts }
 }
 
 spec fn Search.is_setting_of(self, setting: Setting, calendar: Calendar, nearby: Calendar) -> Bool {
-  every layout in setting.layouts { @is_sound(layout, calendar, nearby) }
-    and setting.own.chairs == nearby.chairs
-    and every shift in setting.own.shifts { nearby.shifts.has(shift) }
+  every shift in setting.own.shifts { nearby.shifts.has(shift) }
+    and is_crowding_of(
+      setting.crowded,
+      nearby.booked_after(none),
+      @held,
+      nearby.chairs,
+      setting.reach,
+    )
+    and are_promised_by(setting.promised, @held, setting.reach)
+    and every neighbor in setting.neighbors {
+      every layout in neighbor.layouts { @is_sound(layout, calendar, nearby) }
+    }
 }
 
-// The layout shows the nearby bookings after its move, which may be used and has room.
+// The layout moves a nearby booking, in a way that may be used and has room.
 spec fn Search.is_sound(self, layout: Layout, calendar: Calendar, nearby: Calendar) -> Bool {
-  layout.visits == nearby.booked_after(layout.move)
-    and if layout.move is some(move) { @may_use(move) and calendar.fits_move(move, @held) }
+  opaque
+  layout.move is some(move)
+    and nearby.has_exactly(move.booking)
+    and @may_use(move)
+    and calendar.fits_move(move, @held)
 }
 
-// Returns the slight moves that this booking has room for, and has agreed to or may be asked for.
+// The request is for the gap's stylist, and any of its visits that touch the gap are inside
+// `reach`.
+spec fn Search.is_within_reach(self, request: Request, reach: Span) -> Bool {
+  request.stylists.has(@gap.stylist) and reach.contains(@reach(request.service.seconds()))
+}
+
+// Returns the slight moves that this booking has room and time for, and has agreed to or may be
+// asked for.
 fn Search.moves_of(self, booking: Booking, calendar: Calendar) -> List<Move> {
-  claim every move in result { @may_use(move) }
+  claim every move in result { move.booking == booking and @may_use(move) }
   claim every move in result { calendar.fits_move(move, @held) }
 
   may_ask = @rivals.is_empty() and booking.may_ask and not @asked.has(booking.id)
@@ -203,6 +255,7 @@ fn Search.moves_of(self, booking: Booking, calendar: Calendar) -> List<Move> {
     .filter(start => start != booking.visit.start)
     .map(start => Move { booking, start })
     .filter(move => (may_ask or @agreed.has(move)) and not @was_given_up(move.visit()))
+    .filter(move => move.time_left(@now) >= @policy.notice(not @agreed.has(move)))
   if moves.is_empty() or not calendar.has_exactly(booking) { return [] }
 
   reach = Span { start: booking.visit.start - limit, end: booking.visit.span().end + limit }
@@ -224,20 +277,22 @@ fn Search.best_for(
   calendar: Calendar,
   nearby: Calendar,
 ) -> Candidate? {
-  proved require request.stylists.has(@gap.stylist), @is_setting_of(setting, calendar, nearby)
+  proved require @is_within_reach(request, setting.reach), @is_setting_of(setting, calendar, nearby)
   claim if result is some(found) { @is_for(request, calendar, nearby, found.plan) }
 
-  // The client's own bookings may have to move, whichever stylist they're with.
-  booked = setting.bystanders.filter(booking => booking.visit.client == request.client)
-  personal = @layouts_moving(booked, calendar, nearby)
-  usable: [[Layout]; 2] = [setting.layouts, personal]
-
+  bookings = nearby.bookings.filter(
+    booking => booking.visit.client == request.client or booking.visit.stylist == @gap.stylist
+  )
+  around = Surroundings { bookings, promised: setting.promised, crowded: setting.crowded }
   starts = steps_around(@gap.start, request.service.seconds(), @gap.service.seconds(), @policy.step)
   unwanted = @passed_up.filter(passed => passed.request == request).map(passed => passed.span)
   var best: Candidate? = none
   var visit = Visit { ..@gap, client: request.client, service: request.service }
   for start in starts {
     invariant if best is some(found) { @is_for(request, calendar, nearby, found.plan) }
+
+    time_left = request.time_left(start, @now)
+    if time_left < @policy.notice(false) { continue }
 
     visit.start = start
     own_work = @work_in_gap(visit)
@@ -253,50 +308,66 @@ fn Search.best_for(
       continue
     }
 
-    full_at = setting.full_at.filter(time => span.has(time))
-    in_the_way = setting.own.bookings.filter_map(
-      booking => if visit.is_hands_on_with(booking.visit) { booking.id } else { none }
-    )
-
-    if not @one_move_could_clear(in_the_way, full_at) { continue }
-
-    for layouts in usable {
-      invariant if best is some(found) { @is_for(request, calendar, nearby, found.plan) }
-
-      for layout in layouts {
-        invariant if best is some(found) { @is_for(request, calendar, nearby, found.plan) }
-
-        if not layout.clears(in_the_way, full_at) { continue }
-
-        // A move is no help if it takes as much work out of the gap as it lets in.
-        work = own_work - layout.work_lost
-        if work <= 0 { continue }
-
-        // An extra offer adds three quarters as much as any rival, so a trim can't beat a coloring.
-        if 4 * work < 3 * Int(setting.rival_work) { continue }
-        if best is some(found) and (layout.bother, -work) >= (found.bother, -found.work) {
-          continue
-        }
-
-        if not has_room(visit, layout.visits, @held, setting.own.chairs) { continue }
-        if layout.move is not none and nearby.allows(visit, none, @held) { continue }
-
-        plan = Plan { request, stylist: @gap.stylist, start, move: layout.move }
-        if @policy.time_for_question(plan, layout.must_ask, @now) is none { continue }
-        best = Candidate { plan, work, must_ask: layout.must_ask, bother: layout.bother }
-      }
+    obstacles = around.obstacles_to(visit) else continue
+    layout = if obstacles.leave_room(visit, none) {
+      Layout {}
+    } else {
+      // No move beats a plan that needs none.
+      if best?.bother == 0 { continue }
+      @best_move(visit, obstacles, time_left, setting) else continue
     }
+
+    work = own_work - layout.work_lost
+    if not setting.is_enough(work) { continue }
+    if best is some(found) and (layout.bother, -work) >= (found.bother, -found.work) { continue }
+
+    prove visit.is_inside(setting.reach)
+    prove around.are_those_of(visit, nearby, @held)
+    prove layout.move is none or @is_sound(layout, calendar, nearby)
+    proof obstacles_decide(around, obstacles, visit, none, nearby, @held)
+    proof obstacles_decide(around, obstacles, visit, layout.move, nearby, @held)
+    plan = Plan { request, stylist: @gap.stylist, start, move: layout.move }
+    prove plan.visit() == visit
+    prove @is_for(request, calendar, nearby, plan)
+    best = Candidate { plan, work, must_ask: layout.must_ask, bother: layout.bother }
   }
 
   best
 }
 
-// Returns false if no layout could clear all of this, which saves trying each. A move takes just
-// one booking out of the way, and frees a chair only for as long as it moves by.
-fn Search.one_move_could_clear(self, in_the_way: [BookingId], full_at: [Int]) -> Bool {
-  if in_the_way.size > 1 { return false }
-  first = full_at.min() else return true
-  full_at.all(time => i128(time) - i128(first) < i128(@policy.max_move * minute))
+// Returns the move that makes room for the visit with the least bother, and then the least work
+// lost. It has to leave enough work in the gap, and the client enough of their `time_left`.
+fn Search.best_move(
+  self,
+  visit: Visit,
+  obstacles: Obstacles,
+  time_left: Int,
+  setting: Setting,
+) -> Layout? {
+  claim if result is some(layout) {
+    obstacles.leave_room(visit, layout.move)
+      and any neighbor in setting.neighbors { neighbor.layouts.has(layout) }
+  }
+
+  if not obstacles.may_yield_to_a_move(@policy.max_move * minute) { return none }
+
+  own_work = @work_in_gap(visit)
+  var best: Layout? = none
+  for neighbor in setting.neighbors {
+    if not obstacles.may_yield_to(neighbor.id, neighbor.span) { continue }
+    for layout in neighbor.layouts {
+      if best is some(found)
+          and (layout.bother, layout.work_lost) >= (found.bother, found.work_lost) {
+        continue
+      }
+
+      is_useful = setting.is_enough(own_work - layout.work_lost)
+        and time_left >= @policy.notice(layout.must_ask)
+      if is_useful and obstacles.leave_room(visit, layout.move) { best = layout }
+    }
+  }
+
+  best
 }
 
 spec fn Search.is_for(

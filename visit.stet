@@ -21,6 +21,12 @@ pub fn Span.has(self, time: Int) -> Bool { @start <= time < @end }
 pub fn Span.overlaps(self, other: Span) -> Bool { @start < other.end and other.start < @end }
 pub fn Span.contains(self, other: Span) -> Bool { @start <= other.start and other.end <= @end }
 
+// Returns the time that's in both.
+pub fn Span.shared_with(self, other: Span) -> Span? {
+  if not @overlaps(other) { return none }
+  Span { start: max(@start, other.start), end: min(@end, other.end) }
+}
+
 pub type Attention = hands_on | unattended
 pub data Stage { attention: Attention, minutes: PositiveMinutes }
 
@@ -109,6 +115,12 @@ pub fn Visit.is_hands_on_with(self, other: Visit) -> Bool {
   }
 
   false
+}
+
+// Returns whether the two would need one stylist's hands at once, or put one client in two places.
+pub fn Visit.clashes_with(self, other: Visit) -> Bool {
+  @stylist == other.stylist and @is_hands_on_with(other)
+    or @client == other.client and @overlaps(other)
 }
 
 // Returns how many seconds of `span` the stylist spends working on this client.

@@ -49,9 +49,8 @@ func TestMovesThatCannotHelpAreNotTried(t *testing.T) {
 	}
 }
 
-// Here 500 clients would fit each of 12 gaps, but it's too late to get there. If every booking
-// belongs to one of them, each has only their own bookings' moves to try besides. Trying everyone's
-// would take 8 times as long, or more.
+// Here 500 clients fit each of 12 gaps. If every booking belongs to one of them, each has only their
+// own bookings' moves to try besides.
 func TestAWaitingClientsBookingIsNotMovedForEveryRequest(t *testing.T) {
 	advance := func(areBooked bool) time.Duration {
 		filler, calendar := largeSalon(t, 14, func(stylist StylistID, day, hour int) bool { return day == 0 && hour == 4 })
@@ -68,10 +67,20 @@ func TestAWaitingClientsBookingIsNotMovedForEveryRequest(t *testing.T) {
 				calendar.Bookings[index].Client = ClientID(10_000 + index%500)
 			}
 		}
-		return timeAdvance(t, filler, calendar, DefaultPolicy(), at(13, 30))
+
+		// At 13:30 it's too late to get there, and at 08:00 it isn't.
+		began := processorTime(t)
+		timeAdvance(t, filler, calendar, DefaultPolicy(), at(13, 30))
+		expect(t, len(advanceQuickly(t, filler, calendar, DefaultPolicy(), at(8, 0))), 12)
+		return processorTime(t) - began
 	}
 
-	if usual, took := advance(false), advance(true); took > 3*usual {
+	// One round is too quick to time.
+	var usual, took time.Duration
+	for range 10 {
+		usual, took = usual+advance(false), took+advance(true)
+	}
+	if took > 3*usual {
 		t.Fatal("it took", took, "against", usual, "when no waiting client is booked")
 	}
 }
