@@ -293,13 +293,6 @@ pub proof fn nearer_expires_sooner(
       }
   }
 
-  kept_back = if is_to_neighbor { policy.min_reply * 60 } else { 0 }
-  count_never_falls(
-    policy.quiet,
-    now,
-    now + near.time_left(now) - kept_back,
-    now + far.time_left(now) - kept_back,
-  )
   sooner = policy.expiry(near, is_to_neighbor, now) else return
   later = policy.expiry(far, is_to_neighbor, now) else return
   count_never_falls(policy.quiet, now, later, sooner - 1)

@@ -224,12 +224,7 @@ fn until_any_change(stays: [Span], rest: Span) -> Span {
   claim every stay in stays { stay.contains(result) or not stay.overlaps(result) }
 
   var end = rest.end
-  for index, stay in stays {
-    invariant rest.start < end
-    invariant every done in stays[..index] {
-      not rest.start < done.start < end and not rest.start < done.end < end
-    }
-
+  for stay in stays {
     if stay.start > rest.start { end = min(end, stay.start) }
     if stay.end > rest.start { end = min(end, stay.end) }
   }
@@ -339,12 +334,9 @@ proof fn same_visits_same_chairs(booked: [Visit], held: [Hold], time: Int, other
 
   claim chairs_taken(booked, held, time) == chairs_taken(booked, held, other)
 
-  prove chairs_needed(booked, time) == chairs_needed(booked, other)
   prove every hold in held {
     every change in hold.changes { change.chairs_added(time) == change.chairs_added(other) }
   }
-
-  prove every hold in held { hold.chairs_kept(time) == hold.chairs_kept(other) }
 }
 
 proof fn peaks_at_a_rise(booked: [Visit], held: [Hold], chairs: Int, from: Int, time: Int) {
@@ -385,9 +377,4 @@ pub proof fn distant_visits_take_no_room(
   require visit.is_inside(span)
   claim fits_among(visit, overlapping(booked, span) + rest, held, chairs)
     == fits_among(visit, booked + rest, held, chairs)
-
-  near = overlapping(booked, span)
-  prove every time in span.start..span.end {
-    chairs_needed(booked, time) == chairs_needed(near, time)
-  }
 }
