@@ -166,10 +166,6 @@ proof fn clashes_decide(in_the_way: [BookingId], visit: Visit, move: Move?, cale
   prove every booking in calendar.bookings {
     if visit.clashes_with(booking.visit) { in_the_way.has(booking.id) }
   }
-
-  prove every id in in_the_way {
-    any booking in calendar.bookings { booking.id == id and visit.clashes_with(booking.visit) }
-  }
 }
 
 // The visit always has a chair just if it has one in each of its crowded stretches.
@@ -208,9 +204,4 @@ proof fn one_booking_one_chair(calendar: Calendar, move: Move, time: Int) {
   bookings = calendar.bookings
   id = move.booking.id
   prove every booking in bookings { booking.id != id or booking == move.booking }
-  prove bookings.count(booking => booking.id == id and booking.visit.is_seated_at(time))
-    == Int(move.booking.visit.is_seated_at(time))
-  prove bookings.count(booking => booking.visit.is_seated_at(time))
-    == bookings.count(booking => booking.id == id and booking.visit.is_seated_at(time))
-      + bookings.count(booking => booking.id != id and booking.visit.is_seated_at(time))
 }

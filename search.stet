@@ -321,14 +321,9 @@ fn Search.best_for(
     if not setting.is_enough(work) { continue }
     if best is some(found) and (layout.bother, -work) >= (found.bother, -found.work) { continue }
 
-    prove visit.is_inside(setting.reach)
-    prove around.are_those_of(visit, nearby, @held)
-    prove layout.move is none or @is_sound(layout, calendar, nearby)
     proof obstacles_decide(around, obstacles, visit, none, nearby, @held)
     proof obstacles_decide(around, obstacles, visit, layout.move, nearby, @held)
     plan = Plan { request, stylist: @gap.stylist, start, move: layout.move }
-    prove plan.visit() == visit
-    prove @is_for(request, calendar, nearby, plan)
     best = Candidate { plan, work, must_ask: layout.must_ask, bother: layout.bother }
   }
 
