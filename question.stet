@@ -95,7 +95,9 @@ pub fn Question.is_beaten_by(self, taken: Question, calendar: Calendar, now: Tim
 
   // A gap keeps chairs for just one of its plans, and a move stays made if the winner cancels.
   move = taken.plan.move else return false
-  @gap == taken.gap and @plan.change(calendar).arriving.any(visit => visit.overlaps(move.visit()))
+  @is_shared
+    and @gap == taken.gap
+    and @plan.change(calendar).arriving.any(visit => visit.overlaps(move.visit()))
 }
 
 // Returns whether this question's gap has some of the other's time. Gaps overlap when their visits

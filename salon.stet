@@ -634,6 +634,14 @@ export fn Filler.reply(edit self, reply: Reply, calendar: Calendar, now: Time) -
     }
   }
 
+  // But it never beats another client's question that isn't shared.
+  claim every question in old @questions {
+    is_anothers = question.id != reply.question and question.plan.request.client != reply.from
+    if question.state == :open and is_anothers and not question.is_shared {
+      @questions.has(question)
+    }
+  }
+
   // **Nobody is displaced,** and everyone can get there.
   claim if result is :booked(plan) {
     calendar.is_unharmed_by(plan.visit(), plan.move) and plan.leaves_travel_time(now)
