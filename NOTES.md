@@ -35,15 +35,16 @@ None.
   other open ones. An open question for another of their own requests gives way to it, unless it's
   an offer that they could take as well. So an offer that isn't shared keeps its chair from a late
   yes, even at 1 at once.
-- An open offer that gives way to a late yes is gone for good, even if room comes free or the filler
-  restarts. A yes to it is unavailable, and the next `Advance` withdraws it, unless it has expired.
+- An open offer that gives way to a late yes is beaten for good, even if room comes free or there's
+  a restart. A yes to it is unavailable, and the next `Advance` withdraws it, unless it has expired.
 - The salon has one pool of chairs, and any client can use any of them.
 - A gap is filled only with work for the stylist who lost it.
 - A whole visit has to be inside one shift, so color can't develop over a stylist's break.
 - A gap is offered to one client at a time, unless its questions are shared. A client has one offer
   at a time. Earlier gaps go first. What's left of a gap, including a new booking's pauses, is
   offered until the gap is over.
-- A client's open offer of a far gap isn't withdrawn to make way for a nearer one.
+- A client's open offer of a far gap isn't withdrawn to make way for a nearer one, even overnight.
+  Nor are they offered one while a neighbor is being asked to move for them.
 - Two cancellations with one stylist are the same gap only for the time that they share. If they
   overlap, they take turns, the earlier first: neither is offered while the other has an open
   question.
@@ -83,7 +84,7 @@ None.
   agrees, and the neighbor moves only when a client is booked. Their yes serves later clients for
   whom the same move works.
 - A neighbor who agreed is released as soon as no open question needs their move. They're told so,
-  and aren't asked again.
+  and aren't asked again. Nor is one whose question was withdrawn before they replied.
 - A booking that the desk has put off may be asked to move again, once the time that it was asked
   about has passed and that gap is over. The service can prevent it with `MayAsk`.
 - A neighbor's late yes counts, if there's still time to travel. On time or late, their yes is
@@ -120,7 +121,7 @@ None.
 - Until that `Advance`, the others are open questions like any other. They keep their room from a
   late yes, one that expires is passed up, and a neighbor can still agree, and is then released.
 - If a winner who replied in time cancels before that `Advance`, the other offers stand again. But
-  one is gone for good if the winner's move has a neighbor in the salon during any of its visits.
+  one is beaten for good if the winner's move has a neighbor in the salon during any of its visits.
 
 ## Quiet periods
 - The policy has a list of quiet periods, which is empty by default. Each includes its start but not

@@ -59,11 +59,17 @@ if outcome == salon.Booked {
 The rules depend on the service doing its part:
 - **Pass the current calendar and time.** Keep the calendar locked from `Reply` until the plan that
   it returns, with any move, is in it. Pass the reply's real sender as `From`.
+- **Pass the true time.** One that's too far ahead makes the filler forget its gaps and requests.
+- **Confirm a booking and its move at once,** even during quiet hours. A neighbor who's moved
+  earlier may have to set out before those end.
 - **Call `Advance`** after every report, reply or change to the calendar, and every minute or so.
   Only it produces offers, so skip it during hours when you don't text clients.
 - **Store `Save()` after every report or reply, and before you send texts,** along with the
   calendar's change, and `Restore` it after a restart. A new or older filler would use question ids
   again, and an older one could forget a neighbor's no.
+- **Join windows that touch,** since a visit has to be inside one.
+- **Give every booking a hands-on stage, and no stage of 0 minutes,** or the whole calendar is
+  refused.
 
 A bad argument returns `ErrInvalid`, and changes nothing. A call that stops partway returns
 `ErrClosed`, as do all later ones, so `Restore` the last save.
@@ -78,19 +84,30 @@ word the offer as "first to reply gets it". By default, a gap goes to one client
 
 Set `Quiet` to the times when clients may be asleep, such as each coming night from 21:00 to 08:00.
 They don't use up the time to reply, so two hours from 20:30 run out at 09:30, and a text should
-give the day of its expiry. No expiry is put off past the time to set out. Each period is a dated
-`Span`, so keep the list filled as far ahead as the gaps. It doesn't hold texts back.
+give the day of its expiry. To leave time for the next client, an expiry is put off only until half
+of the waking time before someone has to set out has passed. So at 20:30, an offer of 09:00 to a
+client who travels 20 minutes lasts until 08:05. Each period is a dated `Span`, so keep the list
+filled as far ahead as the gaps. It doesn't hold texts back.
 
-`Advance` searches every unfilled gap again. With 6,000 bookings, 60 gaps and 500 waiting clients of
-whom none fits, it took 0.2 s, or 0.6 s if all those bookings are theirs. With no chair to spare it
-took 0.4 s, or 1.6 s on 1-minute steps. If they all fit, sending 500 offers at 10 to a gap took 1.2
-s, and ten years of quiet nights made little difference.
+`Advance` searches every unfilled gap again, and replies wait for it. With 6,000 bookings, 500
+waiting clients and up to 60 gaps, one call took:
+
+| The salon | By default | On 1-minute steps |
+|-|-|-|
+| It's too late for anyone to get to the gaps | 0.01 s | 0.01 s |
+| There's no chair to spare, and nobody fits | 0.3 s | 0.9 s |
+| 30 offers each cover two cancellations | 0.2 s | 0.8 s |
+| Everyone fits, and 500 offers go out at 10 to a gap | 0.5 s | 1.5 s |
+| The slowest of 300 random ones | 0.8 s | 1.8 s |
+
+Ten years of quiet nights made little difference.
 
 ## What's proved
 A *question* is an offer, or a request that a neighbor move. Its *plan* is the waiting client's
 visit, with any move. A plan *fits* if each of its visits is inside a shift, has its stylist's hands
 and a chair whenever it needs them, and puts no client in two places at once. Two plans *compete* if
-their waiting clients need the same stylist's hands at the same moment.
+their waiting clients need the same stylist's hands at the same moment. An open offer is *beaten* if
+it loses its room for good to another yes. NOTES.md says when that happens.
 
 The proofs are about one running filler, and the calendar and time that it's given. That a restart
 keeps what it knew is only tested. `Restore` is proved to refuse a save whose question ids repeat or
@@ -108,8 +125,10 @@ Whenever a yes is booked, on time or late:
 When a client replies:
 - Their reply answers a question only if it names that question's id, and they were the one asked.
 - A yes in time to an offer that's still open is booked just when the request is on the list
-  unchanged, any move still has consent, and the plan fits. That its chair is still free by then
-  isn't proved, and REVIEWS.md has a case where another client's yeses take it.
+  unchanged, any move still has consent, the plan fits, and the offer isn't beaten. That its chair
+  is still free by then is only tested.
+- A beaten offer stays so, and is never booked. No reply beats another client's offer that isn't
+  shared. That the right offers are beaten is only tested.
 - A late yes also needs time to travel, and has to leave room for other clients' open questions,
   except the shared ones that it competes with. It leaves room for its own client's offer for
   another request too, if they could take both. Leaving room means keeping out of each plan's way,
@@ -121,6 +140,7 @@ When a question is sent:
 - Its plan fits, and leaves room for the open questions of other gaps. It's for a request on the
   list, with one of its stylists and in one of its windows, and has hands-on work in a gap. Nobody
   would get a time that they canceled.
+- It has a move only if its visit doesn't fit without one, beside those questions.
 - It's shared just if its gap is near and the policy allows 2 or more at once.
 - If its gap has open questions already, they're all shared, and fewer than the policy allows. It's
   then a shared offer that competes with each of them. No overlapping gap has an open question.
@@ -135,12 +155,13 @@ When a question expires:
   travel. A neighbor's also leaves the shortest time to reply, for the offer that follows. That the
   time to reply is a quarter of what's left is only tested.
 - It expires once its time to reply has passed outside the quiet periods, however they overlap or
-  are ordered, or sooner if a yes would no longer leave the time above.
-- Quiet periods never make a question expire sooner than it would have without them, and with none,
-  nothing is put off. But the next client is asked later, so may get less time, or no offer at all.
+  are ordered. But it's put off only to the *limit*, which is when half of the time that isn't quiet
+  has passed, of all until a yes would no longer leave the time above.
+- Even so, quiet periods never make a question expire sooner than it would have without them, and
+  with none, nothing is put off. The next client is asked later, so may get less time, or no offer.
 - Of two offers sent together, the one that someone has to set out for first never expires later. If
   that's by a minute or more it expires sooner, unless both get the policy's shortest time to reply,
-  or both its longest.
+  or both its longest, or there are quiet periods and both times to reply reach the limit.
 
 As time goes on:
 - A question stays open until it's answered or expires, unless it can no longer be booked, and then
@@ -152,6 +173,8 @@ As time goes on:
   until the visit would have ended, unless their own late yes is booked or finds it unavailable.
 - A request stays on the list until it's booked, changed or removed, or its last window ends. A gap
   is kept until it's over.
+- Two reports count as the same request just if they differ in nothing but order and repeats, among
+  their stylists or their windows. That this goes for an older save's requests is only tested.
 
 ## What's only tested
 - That gaps get filled at all, and by the best plan, on the policy's steps. The search is compared
@@ -167,15 +190,19 @@ As time goes on:
   plan, and that an extra adds three quarters as much work as the others. Every text is compared
   with that search as the replies come in, on 400 random days.
 - That a client has one offer at a time, and that one question from each gap could all be booked
-  together. So no yes should take the time or the chair of an offer that isn't shared, unless the
-  desk has booked someone since. The tests miss the overnight case in REVIEWS.md.
+  together.
+- That no other client's yeses take the time or the chair of an offer that isn't shared, unless the
+  desk has booked someone since. Every run of up to four yeses and cancellations is tried, with no
+  `Advance`, after each of 4,000 random evenings.
 - That a closed question is remembered for long enough to honor a late yes, to keep a no final, and
   not to ask a neighbor twice.
 - That quiet periods don't change who is asked, or for what time. Each `Advance` is compared with
   that of a copy that has none, on 120 random days.
-- The rules together, as clients see them, on 360 random days with late replies, restarts, changing
-  policies, and requests that change, go or share a client. On 140 of them near gaps are shared, and
-  120 have quiet periods.
+- The rules together, as clients see them, on 520 random days with late replies, restarts, changing
+  policies, and requests that change, go or share a client. On 300 of them near gaps are shared, 120
+  have quiet periods, and on 160 the service seldom asks for texts.
+- That `Advance` takes at most 3 s in a salon of the size above, or 10 s on 1-minute steps. That's
+  timed in 24 random ones.
 - All the Go code, including many replies at once, that a backward or empty quiet period is refused,
   and that a refused call keeps no memory.
 

@@ -1,4 +1,7 @@
 # Reviews
+Nothing below is open. Bugs 1 to 3 are fixed, and questions 1 and 9 led to new rules in NOTES.md.
+The owner has decided that the other questions stay as built, and README.md tells the service what
+to do about 6, 10, 11 and 12.
 
 ## 2027-01-08, at 661cf9f
 Two bugs were found, through a Go caller of the released library.
