@@ -4,13 +4,15 @@ import random
 import ./calendar { BookingId, Calendar, Move }
 import ./model {
   DayKind, compete, is_wanted, is_workable, outcomes, random_booking, random_day, random_policy,
-  random_request, random_service, seconds_shared, shares_time, span_of, visits_of, work_of,
+  random_request, random_service, seconds_shared, shares_time, span_of, visits_of, with_plan,
+  work_of,
 }
 import ./plan { Plan, Policy, Request, RequestId }
 import ./question { Message, Reply }
 import ./salon { Filler }
-import ./samples { at, between, booking_of, request_of, service }
+import ./samples { at, between, request_of, service }
 import ./search { Search }
+import ./test_salon { restored }
 import ./visit { Time, Visit }
 
 type Case {
@@ -303,7 +305,7 @@ fn FussyDay.next_case(self) -> Case? {
 
 // Checks the next question, and says no to it or lets it expire. Returns false if there's none.
 fn FussyDay.pass_up_next(edit self, says_no: Bool) -> Bool {
-  @filler = Filler.restore(@filler.save()) else panic("the save can't be read")
+  @filler = restored(@filler.save())
   texts = @filler.advance(@day, Policy {}, @now)
   case = @next_case() else {
     expect texts == []
@@ -488,11 +490,7 @@ fn SharedDay.answer(edit self, index: Int, is_yes: Bool) {
   @beaten = @open.filter(asked => asked.gap == gap).map(asked => asked.text)
   @open.retain(asked => asked.gap != gap)
   @agreed.retain(move => move != plan.move)
-  for edit booking in @day.bookings {
-    if plan.move is some(move) and booking == move.booking { booking.visit.start = move.start }
-  }
-
-  @day.bookings.push(booking_of(Int(text.to), plan.start, plan.request.service, plan.stylist))
+  @day = with_plan(@day, plan, BookingId(Int(text.to)))
   expect is_workable(@day.bookings.map(booking => booking.visit), @day)
 }
 

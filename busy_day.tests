@@ -3,16 +3,17 @@
 // from outside, as the clients would.
 
 import random
-import ./calendar { Booking, BookingId, Calendar, Move }
+import ./calendar { BookingId, Calendar, Move }
 import ./model {
   DayKind, compete, is_clear_of, is_wanted, is_workable, jumbled, outcomes, random_booking,
   random_day, random_policy, random_quiet, random_request, runs_out, seconds_not_quiet,
-  seconds_shared, shares_client, shares_time, span_of, visits_of,
+  seconds_shared, shares_client, shares_time, span_of, visits_of, with_plan,
 }
 import ./plan { Plan, Policy, Request, RequestId }
 import ./question { Message, MessageKind, QuestionId, Reply }
 import ./salon { Filler }
 import ./samples { at }
+import ./test_salon { restored }
 import ./visit { ClientId, Time, Visit }
 
 type Tally {
@@ -105,7 +106,7 @@ fn World.step(edit self, edit tally: Tally) {
     1 | 2 => @add_request()
     3 => @book_at_desk()
     4 | 5 => @wait()
-    6 => @filler = Filler.restore(@filler.save()) else panic("the save can't be read")
+    6 => @filler = restored(@filler.save())
     7 => {
       @change_request()
       @reply(edit tally)
@@ -491,24 +492,6 @@ fn World.book(edit self, plan: Plan) {
   @last_number += 1
   @day = with_plan(@day, plan, BookingId(@last_number))
   expect is_sound(@day)
-}
-
-// Does what the booking service does with a plan.
-fn with_plan(take day: Calendar, plan: Plan, id: BookingId = BookingId(-1)) -> Calendar {
-  for edit booking in day.bookings {
-    if plan.move is some(move) and booking.id == move.booking.id {
-      booking.visit.start = move.start
-    }
-  }
-
-  day.bookings.push(Booking {
-    id,
-    visit: visits_of(plan)[0],
-    travel: plan.request.travel,
-    may_ask: true,
-  })
-
-  day
 }
 
 test "the rules hold all day" {

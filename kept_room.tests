@@ -1,15 +1,16 @@
 // An offer that isn't shared keeps its room, while replies and cancellations come in and the
-// service asks for no texts. The visits are on Friday, which is the day of `at`.
+// service asks for no texts.
 
 import random
-import ./calendar { Booking, Shift }
+import ./calendar { Booking }
 import ./model { is_clear_of }
-import ./one_gap { Salon, friday, night, thursday, wish }
-import ./plan { Policy, Request, RequestId }
-import ./question { Message, MessageKind }
-import ./salon { Filler }
-import ./samples { ana, at, bea, between, booking_of, cleo, day_with, service, visit_of }
-import ./visit { StylistId, Time }
+import ./plan { Policy, Request }
+import ./question { Message }
+import ./samples {
+  ana, at, bea, booking_of, cleo, day_before, day_with_cleo, exact_wish, night, service, visit_of,
+  wish,
+}
+import ./test_salon { Salon }
 
 const a = 1
 const b = 2
@@ -17,16 +18,8 @@ const c = 3
 const d = 4
 const n = 5
 
-fn salon_with(bookings: [Booking], chairs: Size = 2) -> Salon {
-  var day = day_with(bookings, chairs)
-  day.shifts.push(Shift { stylist: cleo, span: between(at(9), at(18)) })
-  Salon { filler: Filler.new(), day, policy: Policy { quiet: [night()] } }
-}
-
-// Its window is just the time that it wants.
-fn exact_wish(id: Int, client: Int, stylist: StylistId, start: Time, minutes: Int) -> Request {
-  windows = [between(start, start + minutes * 60)]
-  Request { ..wish(client, minutes), id: RequestId(id), stylists: [stylist], windows }
+fn quiet_overnight(bookings: [Booking]) -> Salon {
+  Salon { day: day_with_cleo(bookings), policy: Policy { quiet: [night()] } }
 }
 
 // The request joins the list, and the first minutes that it wants are canceled.
@@ -36,115 +29,112 @@ fn Salon.open_gap_for(edit self, request: Request, minutes: Int = 60) {
   @filler.add_request(request)
 }
 
-fn Salon.kinds(edit self, now: Time) -> List<(MessageKind, Int)> {
-  @texts(now).map(text => (text.kind, text.to))
-}
-
 // A's late yes has left no chair for the move in their open offer, and then D has canceled.
 fn after_a_late_yes() -> Salon {
   fixed = Booking { ..booking_of(d, at(14, 35), service([30]), cleo), may_ask: false }
-  var salon = salon_with([booking_of(n, at(14), service([60])), fixed])
+  var salon = quiet_overnight([booking_of(n, at(14), service([60])), fixed])
   salon.open_gap_for(exact_wish(1, a, bea, at(15), 60))
-  expect salon.kinds(thursday(17)) == [(:offer, a)] and salon.kinds(thursday(19)) == []
+  expect salon.kinds(day_before(17)) == [(:offer, a)] and salon.kinds(day_before(19)) == []
 
   salon.open_gap_for(exact_wish(2, a, ana, at(13), 75))
-  expect salon.kinds(thursday(20)) == [(:move_request, n)]
-  expect salon.answer(n, :yes, thursday(20, 10)) == :agreed
-  expect salon.kinds(thursday(20, 10)) == [(:offer, a)]
+  expect salon.kinds(day_before(20)) == [(:move_request, n)]
+  expect salon.answer(n, :yes, day_before(20, 10)) == :agreed
+  expect salon.kinds(day_before(20, 10)) == [(:offer, a)]
 
   salon.open_gap_for(exact_wish(3, c, cleo, at(15, 5), 60))
-  expect salon.kinds(thursday(20, 30)) == [(:offer, c)]
+  expect salon.kinds(day_before(20, 30)) == [(:offer, c)]
   expect salon.sent.filter(text => text.kind == :offer).map(text => text.expires)
-    == [thursday(19), friday(9, 10), friday(9, 30)]
+    == [day_before(19), at(9, 10), at(9, 30)]
 
-  expect salon.reply(salon.sent[0], :yes, thursday(21, 30)) is :booked(_)
+  expect salon.reply_to(salon.sent[0], :yes, day_before(21, 30)) is :booked(_)
   salon.cancel(d)
   salon
 }
 
 test "an offer that gave way to its client's late yes can't be taken when room comes free" {
   var salon = after_a_late_yes()
-  expect salon.answer(a, :yes, thursday(22, 30)) == :unavailable
-  expect salon.answer(c, :yes, friday(7, 30)) is :booked(_)
-  expect salon.kinds(friday(8)) == [(:move_not_needed, n)]
+  expect salon.answer(a, :yes, day_before(22, 30)) == :unavailable
+  expect salon.answer(c, :yes, at(7, 30)) is :booked(_)
+  expect salon.kinds(at(8)) == [(:move_not_needed, n)]
 }
 
 test "an offer that gave way to a late yes is withdrawn with the next texts, even after a restart" {
   var salon = after_a_late_yes()
   salon.restart()
-  expect salon.kinds(friday(8)) == [(:offer_withdrawn, a), (:move_not_needed, n)]
-  expect salon.answer(a, :yes, friday(8, 10)) == :unavailable
-  expect salon.answer(c, :yes, friday(9)) is :booked(_)
+  expect salon.kinds(at(8)) == [(:offer_withdrawn, a), (:move_not_needed, n)]
+  expect salon.answer(a, :yes, at(8, 10)) == :unavailable
+  expect salon.answer(c, :yes, at(9)) is :booked(_)
 }
 
 test "an offer that gave way to a late yes can't be taken once it has expired, either" {
   var salon = after_a_late_yes()
-  expect salon.answer(a, :yes, friday(10)) == :unavailable
+  expect salon.answer(a, :yes, at(10)) == :unavailable
 }
 
 test "a shared offer that a late yes beat doesn't come back when the winner cancels" {
-  var salon = salon_with([])
+  var salon = quiet_overnight([])
   salon.policy = Policy { ..salon.policy, at_once: 2, near: 1440 }
   salon.open_gap_for(exact_wish(1, a, ana, at(14), 60))
-  expect salon.kinds(thursday(17)) == [(:offer, a)]
+  expect salon.kinds(day_before(17)) == [(:offer, a)]
   salon.filler.add_request(wish(b))
-  expect salon.kinds(thursday(20)) == [(:offer, b)]
+  expect salon.kinds(day_before(20)) == [(:offer, b)]
 
-  expect salon.answer(a, :yes, thursday(22)) is :booked(_)
+  expect salon.answer(a, :yes, day_before(22)) is :booked(_)
   salon.cancel(a)
-  expect salon.answer(b, :yes, thursday(23)) == :unavailable
+  expect salon.answer(b, :yes, day_before(23)) == :unavailable
 
   // B has passed nothing up.
-  expect salon.kinds(friday(8)) == [(:offer, b)]
+  expect salon.kinds(at(8)) == [(:offer, b)]
 }
 
 test "an offer for a request that a late yes booked doesn't come back with the request" {
-  var salon = salon_with([])
+  var salon = quiet_overnight([])
   salon.filler.add_request(wish(a))
   for hour in [11, 14] {
     salon.filler.add_cancellation(visit_of(99, at(hour), service([60])))
   }
 
-  expect salon.kinds(thursday(17)) == [(:offer, a)] and salon.kinds(thursday(20)) == [(:offer, a)]
+  expect salon.kinds(day_before(17)) == [(:offer, a)]
+    and salon.kinds(day_before(20)) == [(:offer, a)]
 
-  expect salon.reply(salon.sent[0], :yes, thursday(22)) is :booked(_)
+  expect salon.reply_to(salon.sent[0], :yes, day_before(22)) is :booked(_)
   salon.filler.add_request(wish(a))
-  expect salon.answer(a, :yes, thursday(23)) == :unavailable
+  expect salon.answer(a, :yes, day_before(23)) == :unavailable
 }
 
 test "a winner's move and the shared offer that it beat don't take a chair between them" {
   // N waits from 14:10 to 15:00. A needs Ana until 14:10, and B needs a chair until 15:20.
-  var salon = salon_with([booking_of(n, at(14), service([10, 50, 10]))])
+  var salon = quiet_overnight([booking_of(n, at(14), service([10, 50, 10]))])
   salon.policy = Policy { ..salon.policy, at_once: 2, near: 18 * 60 }
   salon.open_gap_for(exact_wish(1, a, ana, at(13), 70))
-  expect salon.kinds(thursday(20)) == [(:move_request, n)]
-  expect salon.answer(n, :yes, thursday(20)) == :agreed
+  expect salon.kinds(day_before(20)) == [(:move_request, n)]
+  expect salon.answer(n, :yes, day_before(20)) == :agreed
   salon.filler.add_request(Request {
     ..exact_wish(2, b, ana, at(13), 140),
     service: service([60, 80]),
   })
 
   salon.open_gap_for(exact_wish(3, c, cleo, at(15, 10), 60))
-  expect salon.texts(thursday(20)).map(text => (text.to, text.is_shared))
+  expect salon.gists(day_before(20)).map(text => (text.to, text.is_shared))
     == [(a, true), (b, true), (c, false)]
 
   // N now stays until 15:20, whether A comes or not.
-  expect salon.answer(a, :yes, thursday(22)) is :booked(_)
+  expect salon.answer(a, :yes, day_before(22)) is :booked(_)
   salon.cancel(a)
-  expect salon.answer(b, :yes, thursday(23)) == :unavailable
-  expect salon.answer(c, :yes, friday(7)) is :booked(_)
+  expect salon.answer(b, :yes, day_before(23)) == :unavailable
+  expect salon.answer(c, :yes, at(7)) is :booked(_)
 }
 
 test "a shared offer can still be taken if the winner was in time, moved nobody, and has canceled" {
-  var salon = salon_with([])
+  var salon = quiet_overnight([])
   salon.policy = Policy { ..salon.policy, at_once: 2, near: 1440 }
   salon.open_gap_for(exact_wish(1, a, ana, at(14), 60))
   salon.filler.add_request(wish(b))
-  expect salon.kinds(thursday(20)) == [(:offer, a), (:offer, b)]
+  expect salon.kinds(day_before(20)) == [(:offer, a), (:offer, b)]
 
-  expect salon.answer(a, :yes, thursday(22)) is :booked(_)
+  expect salon.answer(a, :yes, day_before(22)) is :booked(_)
   salon.cancel(a)
-  expect salon.answer(b, :yes, thursday(23)) is :booked(_)
+  expect salon.answer(b, :yes, day_before(23)) is :booked(_)
 }
 
 fn Salon.book_if_free(edit self, booking: Booking) {
@@ -156,7 +146,7 @@ fn Salon.book_if_free(edit self, booking: Booking) {
 // Each stylist loses a short visit around 14:00, so their plans compete for the chairs. Neighbors
 // agree to move, and no offer gets a reply, so the earlier ones may have expired.
 fn random_evening(edit rng: random.Rng) -> Salon {
-  var salon = salon_with([])
+  var salon = quiet_overnight([])
   var requests = List<Request>()
   for index, stylist in [ana, bea, cleo] {
     stages = [service([20]), service([30]), service([10, 10, 10])][rng.below(3)]
@@ -174,17 +164,17 @@ fn random_evening(edit rng: random.Rng) -> Salon {
     requests.push(exact_wish(index, [a, a, c][index], stylist, start, minutes))
   }
 
-  var now = thursday(17)
+  var now = day_before(17)
   for request in requests {
     salon.policy = Policy { ..salon.policy, at_once: [1, 1, 2][rng.below(3)], near: 1440 }
     salon.open_gap_for(request, request.service.seconds() / 60 - 10)
     for text in salon.texts(now) {
-      if text.kind == :move_request { _ = salon.answer(text.to, :yes, now) }
+      if text.kind == :move_request { _ = salon.reply_to(text, :yes, now) }
     }
 
     if salon.policy.at_once > 1 { salon.filler.add_request(rival_of(request, edit rng)) }
     _ = salon.texts(now)
-    if rng.below(4) > 0 { now = thursday(20) }
+    if rng.below(4) > 0 { now = day_before(20) }
   }
 
   salon
@@ -200,7 +190,7 @@ fn rival_of(request: Request, edit rng: random.Rng) -> Request {
 }
 
 fn Salon.would_book(take self, offer: Message) -> Bool {
-  @reply(offer, :yes, friday(0)) is :booked(_)
+  @reply_to(offer, :yes, at(0)) is :booked(_)
 }
 
 // Tries every run of yeses and cancellations that's at most `steps` long. Returns how many times
@@ -210,11 +200,11 @@ fn Salon.try_every_night(self, steps: Int) -> Int {
 
   offers = @sent.filter(text => text.kind == :offer)
   promised =
-    offers.filter(offer => not offer.is_shared and friday(0) < offer.expires and @would_book(offer))
+    offers.filter(offer => not offer.is_shared and at(0) < offer.expires and @would_book(offer))
   var kept = 0
   for offer in offers {
     var next = copy self
-    if next.reply(offer, :yes, friday(0)) is not :booked(_) { continue }
+    if next.reply_to(offer, :yes, at(0)) is not :booked(_) { continue }
     others = promised.filter(other => other.to != offer.to)
     expect others.all(other => next.would_book(other))
     kept += others.size + next.try_every_night(steps - 1)

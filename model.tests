@@ -2,7 +2,7 @@
 // library's logic.
 
 import random
-import ./calendar { Booking, Calendar, Shift }
+import ./calendar { Booking, BookingId, Calendar, Shift }
 import ./plan { Plan, Policy, Request }
 import ./samples { ana, at, bea, between, booking_of, day_with, request_of, service }
 import ./visit { Attention, Service, Span, Stage, StylistId, Time, Visit }
@@ -97,6 +97,24 @@ pub fn visits_of(plan: Plan) -> List<Visit> {
 
   move = plan.move else return [visit]
   [visit, Visit { ..move.booking.visit, start: move.start }]
+}
+
+// Does what the booking service does with a plan.
+pub fn with_plan(take day: Calendar, plan: Plan, id: BookingId = BookingId(-1)) -> Calendar {
+  for edit booking in day.bookings {
+    if plan.move is some(move) and booking.id == move.booking.id {
+      booking.visit.start = move.start
+    }
+  }
+
+  day.bookings.push(Booking {
+    id,
+    visit: visits_of(plan)[0],
+    travel: plan.request.travel,
+    may_ask: true,
+  })
+
+  day
 }
 
 // Returns whether the two waiting clients would need the same stylist's hands at the same moment.

@@ -1,9 +1,8 @@
 // A request that's reported again, with its stylists or windows in another order.
 
-import ./one_gap { Salon, salon_with_gap, wish }
-import ./plan { Policy, Request }
-import ./salon { Filler }
-import ./samples { ana, at, bea, between, cleo, service, visit_of }
+import ./plan { Request }
+import ./samples { ana, at, bea, between, cleo, day_with, service, visit_of, wish }
+import ./test_salon { Salon, restored, salon_with_gap }
 import ./visit { StylistId, Time }
 
 const a = 1
@@ -15,11 +14,11 @@ fn listing(stylists: [StylistId], client: Int = a) -> Request {
 fn Salon.offers(edit self, now: Time) -> List<(Int, Time)> {
   texts = @texts(now)
   expect texts.all(text => text.kind == :offer)
-  texts.map(text => (text.to, text.start))
+  texts.map(text => (Int(text.to), text.plan.start))
 }
 
 fn after_an_offer() -> Salon {
-  var salon = salon_with_gap([listing([ana, bea])], Policy {})
+  var salon = salon_with_gap([listing([ana, bea])])
   expect salon.offers(at(9)) == [(a, at(14))]
   salon
 }
@@ -67,9 +66,7 @@ test "an offer stays open when the stylists come in another order" {
 const unsorted_requests: [u8] = embed "golden/unsorted_requests.json"
 
 test "order makes no difference to the requests in an older save" {
-  var salon = salon_with_gap([], Policy {})
-  salon.day.bookings = []
-  salon.filler = Filler.restore(unsorted_requests) else panic("the save can't be read")
+  var salon = Salon { day: day_with([], chairs: 2), filler: restored(unsorted_requests) }
   stylists: List<StylistId> = each([ana, bea], [bea, ana, bea])
   if each(false, true) {
     for client in [2, 3] { salon.filler.add_request(listing(stylists, client)) }
@@ -77,7 +74,7 @@ test "order makes no difference to the requests in an older save" {
 
   expect salon.texts(at(14, 10)) == []
   salon.filler.remove_request(wish(3).id)
-  expect salon.texts(at(14, 10)).map(text => (text.kind, text.to)) == [(:offer_withdrawn, 3)]
+  expect salon.kinds(at(14, 10)) == [(:offer_withdrawn, 3)]
 
   salon.filler.remove_request(wish(2).id)
   salon.filler.add_request(listing(stylists))
