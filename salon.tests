@@ -1,19 +1,30 @@
-import ./calendar { Booking }
+import ./calendar { Booking, Shift }
 import ./samples {
-  at, bea, between, booking_of, color, cut, day_with, request_of, service, trim, visit_of,
+  ana, at, bea, between, booking_of, cleo, color, cut, day_with, day_with_cleo, hour_at, request_of,
+  service, trim, visit_of, wish,
 }
-import ./test_salon { Salon, salon_with }
-import ./visit { ClientId }
+import ./test_salon { Salon, move_request, offer, salon_with }
+import ./visit { ClientId, Service, Span }
 
 // Client 9 has canceled a coloring from 14:00 to 16:00.
 fn coloring_canceled(requests: [Request], bookings: [Booking] = []) -> Salon {
   salon_with(day_with(bookings), requests, [visit_of(9, at(14), color())])
 }
 
+// Ana's hour from 14:00 has been canceled. There are two chairs, and three stylists.
+fn hour_canceled(request: Request, bookings: [Booking] = []) -> Salon {
+  salon_with(day_with_cleo(bookings), [request], [hour_at(14).visit])
+}
+
+// Client 1 wants Ana, and is free all the working day unless `windows` says otherwise.
+fn wanting(wanted: Service, windows: [Span] = [between(at(9), at(18))]) -> Request {
+  Request { ..wish(1, wanted), windows }
+}
+
 test "a gap is offered to one client at a time, and once to each" {
   var salon = coloring_canceled([request_of(1, trim()), request_of(2, cut())])
-  [offer] = salon.texts(at(9, 30)) else panic("one offer")
-  expect offer.plan.visit() == visit_of(2, at(14), cut()) and offer.expires == at(10, 30)
+  [text] = salon.texts(at(9, 30)) else panic("one offer")
+  expect text.plan.visit() == visit_of(2, at(14), cut()) and text.expires == at(10, 30)
 
   expect salon.kinds(at(10, 30) - 1) == []
   expect salon.kinds(at(10, 30)) == [(:offer, 1)]
@@ -26,7 +37,7 @@ test "of the offers that are sent together, those of nearer gaps expire sooner" 
   salon.filler.add_cancellation(visit_of(8, at(10, 30), cut()))
   salon.policy.max_reply = 90
   offers = salon.texts(at(9, 30))
-  expect offers.map(offer => (offer.plan.start, offer.expires))
+  expect offers.map(text => (text.plan.start, text.expires))
     == [(at(10, 30), at(9, 37) + 30), (at(14), at(10, 30)), (at(17), at(11))]
 }
 
@@ -35,7 +46,7 @@ test "an offer of a later gap expires first, if its client has to set out sooner
     coloring_canceled([request_of(1, cut()), Request { ..request_of(2, trim()), travel: 240 }])
   salon.filler.add_cancellation(visit_of(8, at(17), cut()))
   offers = salon.texts(at(9))
-  expect offers.map(offer => (offer.plan.start, offer.expires))
+  expect offers.map(text => (text.plan.start, text.expires))
     == [(at(14), at(10, 7) + 30), (at(17), at(10))]
 }
 
@@ -71,7 +82,7 @@ test "an offer is withdrawn when its client stops waiting, or wants something el
 test "a client has one offer at a time, for the earliest gap first" {
   var salon = coloring_canceled([request_of(1, cut())])
   salon.filler.add_cancellation(visit_of(8, at(11), cut()))
-  expect salon.texts(at(9)).map(offer => offer.plan.start) == [at(11)]
+  expect salon.texts(at(9)).map(text => text.plan.start) == [at(11)]
 }
 
 test "an open offer isn't withdrawn to make way for a nearer gap" {
@@ -80,7 +91,7 @@ test "an open offer isn't withdrawn to make way for a nearer gap" {
   salon.filler.add_cancellation(visit_of(8, at(11), cut()))
   expect salon.kinds(at(9, 10)) == []
   expect salon.reply(1, 1, :no, at(9, 20)) == :declined
-  expect salon.texts(at(9, 20)).map(offer => offer.plan.start) == [at(11)]
+  expect salon.texts(at(9, 20)).map(text => text.plan.start) == [at(11)]
 }
 
 test "two cancellations that overlap are offered to one client at a time" {
@@ -95,6 +106,39 @@ test "the last chair isn't offered twice" {
   salon.filler.add_cancellation(visit_of(8, at(14, 30), cut(), bea))
   salon.day.chairs = each(1, 2)
   expect salon.texts(at(9)).size == salon.day.chairs
+}
+
+test "windows that touch aren't joined" {
+  halves = [between(at(14), at(14, 30)), between(at(14, 30), at(15))]
+  var salon = hour_canceled(wanting(service([60]), halves))
+  expect salon.gists(at(9)) == []
+  salon.filler.add_request(wanting(service([60]), [between(at(14), at(15))]))
+  expect salon.gists(at(9)) == [offer(1, at(10, 10))]
+}
+
+fn Salon.set_shifts_of_ana(edit self, spans: [Span]) {
+  @day.shifts.retain(shift => shift.stylist != ana)
+  @day.shifts.append(spans.map(span => Shift { stylist: ana, span }))
+}
+
+test "color can't develop over a break, or across two shifts that touch" {
+  var salon =
+    salon_with(day_with_cleo([]), [wanting(color())], [visit_of(9, at(14), service([120]))])
+  salon.set_shifts_of_ana([
+    between(at(14), at(14, 30)),
+    between(each(at(15, 10), at(14, 30)), at(16)),
+  ])
+  expect salon.gists(at(9)) == []
+  salon.set_shifts_of_ana([between(at(14), at(16))])
+  expect salon.gists(at(9)) == [offer(1, at(10, 10))]
+}
+
+test "a time that's far ahead makes it forget an open offer, and its gap" {
+  var salon = hour_canceled(wanting(service([60])))
+  expect salon.gists(at(9)) == [offer(1, at(10, 10))]
+  expect salon.gists(at(9 + 365 * 24)) == []
+  expect salon.answer(1, :yes, at(9, 10)) == :unknown_question
+  expect salon.gists(at(9, 10)) == []
 }
 
 test "nothing is kept once its time has passed" {
@@ -344,11 +388,11 @@ test "a neighbor who's asked to move doesn't keep a second chair from another ga
 test "a neighbor who's asked to move doesn't keep a second chair from a late yes" {
   var salon = coloring_canceled([], [neighbor()])
   salon.add_gap_with_bea()
-  [offer] = salon.texts(at(9)) else panic("one offer")
+  [text] = salon.texts(at(9)) else panic("one offer")
 
   salon.filler.add_request(long_request(1))
   expect salon.kinds(at(11)) == [(:move_request, 5)]
-  expect salon.reply_to(offer, :yes, at(11)) == :booked(offer.plan)
+  expect salon.reply_to(text, :yes, at(11)) == :booked(text.plan)
 }
 
 test "a neighbor is told if the client stops waiting" {
@@ -372,6 +416,33 @@ test "a neighbor's late yes is used if it still helps" {
   expect salon.kinds(at(12)) == []
   expect salon.reply(1, 5, :yes, at(12)) == :agreed
   expect salon.kinds(at(12)) == [(:offer, 1)]
+}
+
+test "a client for whom a neighbor is being asked isn't offered a nearer gap meanwhile" {
+  var salon =
+    hour_canceled(wanting(service([70])), [hour_at(13), booking_of(5, at(15), service([60]))])
+  expect salon.gists(at(9)) == [move_request(5, at(10, 8) + 45)]
+  expect salon.sent[0].plan.move?.start == at(15, 10)
+
+  salon.filler.add_cancellation(visit_of(8, at(11), service([70])))
+  expect salon.gists(at(9, 5)) == []
+  expect salon.answer(5, :no, at(9, 10)) == :declined
+  expect salon.gists(at(9, 10)) == [offer(1, at(9, 32) + 30, at(11))]
+}
+
+test "an offer keeps its move when room comes free after it's sent" {
+  moving = booking_of(5, at(14, 50), service([30]), bea)
+  fixed = Booking { ..booking_of(4, at(14, 30), service([60]), cleo), may_ask: false }
+  var salon = hour_canceled(wanting(service([60]), [between(at(14), at(15))]), [moving, fixed])
+  move = Move { booking: moving, start: at(15) }
+  expect salon.kinds(at(9)) == [(:move_request, 5)]
+  expect salon.answer(5, :yes, at(9, 10)) == :agreed
+  expect salon.kinds(at(9, 10)) == [(:offer, 1)]
+  expect salon.sent.all(text => text.plan.start == at(14) and text.plan.move == move)
+
+  salon.cancel(4)
+  expect salon.kinds(at(9, 15)) == []
+  expect salon.answer(1, :yes, at(9, 20)) is :booked(plan) and plan.move == move
 }
 
 test "a no to each of two overlapping gaps still counts, once the first is over" {

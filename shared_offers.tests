@@ -1,7 +1,9 @@
 // Offering a near gap to several clients at once.
 
 import ./plan { Policy, Request }
-import ./samples { ana, at, bea, between, booking_of, hour_at, service, visit_of, wish }
+import ./samples {
+  ana, at, bea, between, booking_of, day_with_cleo, hour_at, service, visit_of, wish,
+}
 import ./test_salon {
   Gist, Salon, day_with_gap, move_request, offer, restored, salon_with, salon_with_gap,
 }
@@ -79,6 +81,22 @@ test "a no brings in the next client, the first yes wins, and the others keep th
 
   salon.cancel(c)
   expect salon.gists(at(12, 20)) == shared_offers([a, d, e], at(12, 40))
+}
+
+test "the runner-up passes the offer up only if it expires before it's withdrawn" {
+  requests = [a, b].map(client => wish(client).between(at(9), at(18)))
+  var salon = salon_with(day_with_cleo([]), requests, [hour_at(14).visit], Policy { at_once: 2 })
+  expect salon.gists(at(12)) == shared_offers([a, b], at(12, 25))
+  expect salon.answer(a, :yes, at(12, 10)) is :booked(_)
+
+  var sooner = copy salon
+  expect sooner.gists(at(12, 24)) == [offer(b, at(12, 25)).shared().withdrawn()]
+  sooner.cancel(a)
+  expect sooner.gists(at(12, 30)) == shared_offers([b], at(12, 47) + 30)
+
+  expect salon.gists(at(12, 25)) == []
+  salon.cancel(a)
+  expect salon.gists(at(12, 30)) == []
 }
 
 test "a gap that has become near gets no extras until its unshared offer is closed" {

@@ -40,6 +40,17 @@ func fillerWith(t *testing.T, requests ...Request) *Filler {
 	return filler
 }
 
+// hourCanceled returns a Filler in which stylist 1's hour from 14:00 has been canceled, and a
+// calendar in which stylists 1, 2 and 3 work all day.
+func hourCanceled(t *testing.T, request Request, bookings ...Booking) (*Filler, Calendar) {
+	filler := New()
+	t.Cleanup(filler.Close)
+	expect(t, filler.AddRequest(request), nil)
+	expect(t, filler.AddCancellation(Visit{9, 1, at(14, 0), []Stage{HandsOn(60)}}), nil)
+	day := Span{at(9, 0), at(18, 0)}
+	return filler, Calendar{2, []Shift{{1, day}, {2, day}, {3, day}}, bookings}
+}
+
 func expect[T any](t *testing.T, got, want T) {
 	t.Helper()
 	if !reflect.DeepEqual(got, want) {
@@ -103,6 +114,17 @@ func TestANeighborIsAskedToMove(t *testing.T) {
 			expectMessages(t, filler, day, at(10, 30), Message{MoveNotNeeded, 5, 1, plan, at(10, 25), false})
 		}
 	}
+}
+
+func TestAPlanHasItsStylistsAndWindowsSorted(t *testing.T) {
+	morning, afternoon := Span{at(9, 0), at(12, 0)}, Span{at(13, 0), at(18, 0)}
+	request := Request{1, 1, []Stage{HandsOn(60)}, []StylistID{2, 1, 2}, []Span{afternoon, morning, afternoon}, 20}
+	filler, day := hourCanceled(t, request)
+
+	plan := Plan{Request: request, Stylist: 1, Start: at(14, 0)}
+	plan.Request.Stylists, plan.Request.Windows = []StylistID{1, 2}, []Span{morning, afternoon}
+	expectMessages(t, filler, day, at(9, 0), Message{Offer, 1, 1, plan, at(10, 10), false})
+	expect(t, expectOutcome(t, filler, Reply{1, 1, true}, day, at(9, 10), Booked), &plan)
 }
 
 func sharing(atOnce int, near Minutes) Policy {
@@ -230,6 +252,30 @@ func TestABadArgumentChangesNothing(t *testing.T) {
 		}
 	}
 	expectMessages(t, filler, dayWith(), at(9, 30), Message{Offer, 1, 1, plan, at(10, 30), false})
+}
+
+func TestOneOddBookingHasTheWholeCalendarRefused(t *testing.T) {
+	hour := []Stage{HandsOn(60)}
+	request := Request{1, 1, []Stage{HandsOn(70)}, []StylistID{1}, []Span{{at(9, 0), at(18, 0)}}, 20}
+	neighbor := Booking{50, Visit{5, 1, at(15, 0), hour}, 20, true}
+	filler, day := hourCanceled(t, request, Booking{40, Visit{4, 1, at(13, 0), hour}, 20, false}, neighbor)
+	plan := Plan{request, 1, at(14, 0), &Move{neighbor, at(15, 10)}}
+	expectMessages(t, filler, day, at(9, 0), Message{MoveRequest, 5, 1, plan, at(10, 8).Add(45 * time.Second), false})
+	before, _ := filler.Save()
+
+	no := Reply{1, 5, false}
+	for _, stages := range [][]Stage{{Unattended(30)}, {HandsOn(20), HandsOn(0)}, {HandsOn(20), Unattended(0)}} {
+		odd := day
+		odd.Bookings = append(odd.Bookings, Booking{60, Visit{6, 1, at(14, 0).AddDate(0, 0, 7), stages}, 20, false})
+		_, err := filler.Advance(odd, DefaultPolicy(), at(9, 5))
+		expect(t, errors.Is(err, ErrInvalid), true)
+		_, _, err = filler.Reply(no, odd, at(9, 5))
+		expect(t, errors.Is(err, ErrInvalid), true)
+		after, err := filler.Save()
+		expect(t, err, nil)
+		expect(t, after, before)
+	}
+	expectOutcome(t, filler, no, day, at(9, 5), Declined)
 }
 
 // withIDsLeft returns a Filler with two offers to make, which can only number so many questions.
