@@ -1,9 +1,12 @@
 // Offers a salon's canceled time to waiting clients. The booking service reports what happens, and
 // calls `advance` to learn which texts to send. It passes in its calendar and the time.
+//
+// This file has all that Go can call. The steps behind `advance` and `reply` are in filler/.
 
 must only panic explicitly
 
-part terms
+part filler/closing, filler/filling, filler/holds, filler/neighbors, filler/passed_up
+part filler/replies, filler/terms
 
 import json { Json }
 import ./calendar { BookingId, Calendar, Move }
@@ -224,368 +227,6 @@ export fn Filler.advance(
   withdrawals + openings + releases
 }
 
-fn Filler.close_questions(edit self, calendar: Calendar, now: Time) -> List<Message> {
-  claim every message in result {
-    not message.asks() and (old self).is_pending(message) and not @is_pending(message)
-  }
-
-  claim every text: Message {
-    if @is_pending(text) { (old self).is_pending(text) }
-  }
-
-  claim every question in old @questions {
-    if question.state == :agreed { @questions.has(question) }
-  }
-
-  claim every plan: Plan {
-    if (old self).is_passed_up(plan, now) { @is_known_passed_up(plan) }
-  }
-
-  claim @has_none_overdue(now)
-
-  claim every question in old @questions {
-    if question.state == :open and now < question.expires {
-      if (old self).could_book(question, calendar, []) {
-        @questions.has(question)
-      } else {
-        is_withdrawn_in(result, question)
-      }
-    }
-  }
-
-  var messages = List<Message>()
-  for index in 0..@questions.size {
-    invariant every move: Move { @has_consent(move) == (old self).has_consent(move) }
-    invariant every at in 0..index {
-      before = (old @questions)[at]
-      if before.state == :open and now < before.expires {
-        if (old self).could_book(before, calendar, []) {
-          @questions[at] == before
-        } else {
-          is_withdrawn_in(messages, before)
-        }
-      }
-    }
-
-    if @questions[index].state != :open { continue }
-    if now >= @questions[index].expires {
-      @questions[index].state = :lapsed
-    } else if not @is_possible(@questions[index], calendar, []) {
-      messages.push(@questions[index].withdraw())
-    }
-  }
-
-  messages
-}
-
-// Returns whether a yes to this question could be acted on.
-fn Filler.is_possible(self, question: Question, calendar: Calendar, held: [Hold]) -> Bool {
-  claim result == @could_book(question, calendar, held)
-
-  if question.is_beaten { return false }
-
-  plan = question.plan
-  if question.topic == :offer and plan.move is some(move) and not @has_consent(move) {
-    return false
-  }
-
-  @requests.has(plan.request) and calendar.allows(plan.visit(), plan.move, held)
-}
-
-fn Filler.has_consent(self, move: Move) -> Bool {
-  claim result == any question in @questions {
-    question.topic == :move and question.plan.move == move and question.state == :agreed
-  }
-
-  @questions.any(question => question.is_consent_to(move))
-}
-
-fn Filler.fill_gaps(edit self, calendar: Calendar, policy: Policy, now: Time) -> List<Message> {
-  proved require @has_none_overdue(now)
-  claim @has_none_overdue(now) and @has_opened(result, old self, calendar, policy, now)
-  claim every message in result { (old self).may_send(message, policy, now) }
-
-  var messages = List<Message>()
-  for round in Round.all {
-    invariant @has_none_overdue(now) and @is_filling(messages, old self, calendar, policy, now)
-
-    for gap in copy @gaps {
-      while @is_due(gap, round, policy, now) {
-        spec before = self
-        message = @fill(gap, calendar, policy, now) else break
-        proof opening_another(self, before, old self, messages, message, calendar, policy, now)
-        messages.push(message)
-      }
-    }
-  }
-
-  messages
-}
-
-// The order in which gaps are served. If the policy shares nothing, they're all in the last round.
-type Round = first_shared | extras | unshared
-
-// Returns whether the gap should get another question in this round. Unless they're shared, they go
-// one at a time, so that a short service doesn't break up the gap while a long one may still take
-// it.
-fn Filler.is_due(self, gap: Visit, round: Round, policy: Policy, now: Time) -> Bool {
-  claim if result { @takes_another(gap, policy, now) }
-
-  open = @questions.filter(question => question.state == :open and question.is_about(gap))
-  match round {
-    :first_shared => policy.shares(gap, now) and open.is_empty()
-    :extras => policy.shares(gap, now)
-      and 0 < open.size < policy.at_once
-      and open.all(question => question.is_shared and question.gap == gap)
-    :unshared => not policy.shares(gap, now) and open.is_empty()
-  }
-}
-
-// Asks the next question about a gap.
-fn Filler.fill(edit self, gap: Visit, calendar: Calendar, policy: Policy, now: Time) -> Message? {
-  proved require @gaps.has(gap), @has_none_overdue(now), @takes_another(gap, policy, now)
-  claim @has_none_overdue(now)
-  claim if result is some(message) {
-    @has_opened_one(message, old self, calendar, policy, now)
-  } else {
-    self == old self
-  }
-
-  plan = try @best_plan(gap, calendar, policy, now)
-  must_ask = plan.move is some(move) and not @has_consent(move)
-  expires = policy.expiry(plan, must_ask, now) else panic("the search leaves time to reply")
-
-  spec open = @open_questions()
-  @questions_sent += 1
-  id = QuestionId(@questions_sent)
-  question = Question {
-    id,
-    topic: if must_ask { :move } else { :offer },
-    gap,
-    plan,
-    expires,
-    state: :open,
-    is_shared: policy.shares(gap, now),
-  }
-
-  prove may_join(question, open, calendar, policy, now)
-  prove open_before(@questions, id) == open
-  @questions.push(question)
-  question.opening_message()
-}
-
-fn Filler.best_plan(self, gap: Visit, calendar: Calendar, policy: Policy, now: Time) -> Plan? {
-  spec kept = held_by(@open_questions().filter(question => question.gap != gap), calendar)
-
-  claim if result is some(plan) {
-    calendar.fits(plan.visit(), plan.move, kept)
-      and (plan.move is none or not calendar.fits(plan.visit(), none, kept))
-  }
-
-  claim if result is some(plan) {
-    every question in @questions {
-      if question.state == :open and question.gap == gap {
-        plan.needs_hands_of(question.plan) and if plan.move is some(move) { @has_consent(move) }
-      }
-    }
-  }
-
-  claim if result is some(plan) {
-    every other: Plan {
-      if @is_known_passed_up(other) { not plan.repeats(other) }
-    }
-  }
-
-  claim if result is some(plan) {
-    @requests.has(plan.request)
-      and plan.is_wanted()
-      and plan.fills(gap)
-      and is_never_elsewhere(plan.visit(), @gaps)
-  }
-
-  claim if result is some(plan) and plan.move is some(move) {
-    policy.is_slight(move)
-      and is_never_elsewhere(move.visit(), @gaps)
-      and (@has_consent(move) or move.booking.may_ask and not @has_asked(move.booking.id))
-  }
-
-  open = @open_questions()
-  held = holds_of(open.filter(question => question.gap != gap), calendar)
-  rivals = open.filter(question => question.gap == gap).map(question => question.plan)
-  asked = @asked_bookings()
-  agreed = @agreed_moves()
-  requests =
-    @requests.filter(request => not @questions.any(question => question.rules_out(request, gap)))
-  passed_up = @passed_up_for(gap)
-  search = Search { gap, canceled: @gaps, held, rivals, asked, agreed, passed_up, policy, now }
-  search.best_plan(calendar, requests)
-}
-
-fn Filler.open_questions(self) -> List<Question> {
-  @questions.filter(question => question.state == :open)
-}
-
-fn Filler.asked_bookings(self) -> List<BookingId> {
-  claim every id: BookingId {
-    if @has_asked(id) { result.has(id) }
-  }
-
-  @questions.filter_map(question => question.asked_move()?.booking.id)
-}
-
-fn Filler.agreed_moves(self) -> List<Move> {
-  claim every move in result { @has_consent(move) }
-
-  @questions
-    .filter(question => question.state == :agreed)
-    .filter_map(question => question.asked_move())
-}
-
-// Returns the times that a visit for this gap has to stay out of. They're the visits with its
-// stylist that were passed up, and the passed-up gaps that overlap it.
-fn Filler.passed_up_for(self, gap: Visit) -> List<PassedUp> {
-  claim every plan: Plan {
-    if @is_known_passed_up(plan) and plan.stylist == gap.stylist {
-      any passed in result {
-        passed.request == plan.request and passed.span == plan.visit().span()
-      }
-    }
-  }
-
-  visits = @passed_up_with(gap.stylist)
-    .map(plan => PassedUp { request: plan.request, span: plan.visit().span() })
-  gaps = @questions
-    .filter(question => question.is_passed_up() and question.is_about(gap))
-    .map(question => PassedUp { request: question.plan.request, span: question.gap.span() })
-  visits + gaps
-}
-
-fn Filler.passed_up_with(self, stylist: StylistId) -> List<Plan> {
-  claim every plan: Plan {
-    if @is_known_passed_up(plan) and plan.stylist == stylist { result.has(plan) }
-  }
-
-  recent = @questions
-    .filter(question => question.is_passed_up() and question.plan.stylist == stylist)
-    .map(question => question.plan)
-  recent + @still_passed_up.filter(plan => plan.stylist == stylist)
-}
-
-// Tells each neighbor who agreed to move that there's no need, unless an offer depends on it.
-fn Filler.release_neighbors(edit self) -> List<Message> {
-  claim every id: QuestionId {
-    open_before(@questions, id) == open_before(old @questions, id)
-  }
-
-  claim every message in result {
-    not message.asks()
-      and not @is_pending(message)
-      and any question in old @questions { question.state == :agreed and question.matches(message) }
-  }
-
-  claim every text: Message {
-    if @is_pending(text) { (old self).is_pending(text) }
-  }
-
-  claim every question in old @questions {
-    if question.state == :agreed { @still_needs(question) or is_withdrawn_in(result, question) }
-  }
-
-  claim every plan: Plan {
-    if (old self).is_known_passed_up(plan) { @is_known_passed_up(plan) }
-  }
-
-  claim every question in old @questions {
-    if question.state == :open { @questions.has(question) }
-  }
-
-  claim every question in @questions {
-    if question.state == :open { (old @questions).has(question) }
-  }
-
-  needed =
-    @questions.filter(question => question.state == :open).map(question => question.plan.move)
-  var messages = List<Message>()
-  for index, edit question in @questions {
-    invariant every at in 0..index {
-      before = (old @questions)[at]
-      if before.state == :agreed and not needed.has(before.plan.move) {
-        is_withdrawn_in(messages, before)
-      } else {
-        @questions[at] == before
-      }
-    }
-
-    if question.state == :agreed and not needed.has(question.plan.move) {
-      messages.push(question.withdraw())
-    }
-  }
-
-  prove every move in needed {
-    any question in @questions { question.state == :open and question.plan.move == move }
-  }
-
-  messages
-}
-
-// Returns the room that a late yes to this plan has to leave for the open questions.
-fn Filler.holds_against(self, late: Plan, calendar: Calendar, now: Time) -> List<Hold> {
-  claim result == promised(@questions, late, calendar, now)
-
-  holds_of(
-    @questions.filter(
-      question => question.is_in_time(now) and not question.gives_way_to(late, calendar)
-    ),
-    calendar,
-  )
-}
-
-// Returns a hold for each gap that these questions are about.
-fn holds_of(questions: [Question], calendar: Calendar) -> List<Hold> {
-  claim result == held_by(questions, calendar)
-
-  questions
-    .filter(question => not questions.any(other => other.precedes(question)))
-    .map(first => Hold {
-      changes: questions
-        .filter(other => other.gap == first.gap)
-        .map(other => other.plan.change(calendar)),
-    })
-}
-
-fn Filler.forget_the_past(edit self, now: Time) {
-  proved require @has_none_overdue(now)
-  claim every id: QuestionId {
-    open_before(@questions, id) == open_before(old @questions, id)
-  }
-
-  claim every plan: Plan {
-    if (old self).is_known_passed_up(plan) and now < plan.visit().span().end {
-      @is_known_passed_up(plan)
-    }
-  }
-
-  claim every question in old @questions {
-    if now < question.expires { @questions.has(question) }
-  }
-
-  claim every question in @questions { (old @questions).has(question) }
-  claim every question in old @questions {
-    if question.topic == :move and (old self).still_needs(question) { @still_needs(question) }
-  }
-
-  @gaps.retain(gap => now < gap.span().end)
-  @requests.retain(request => request.windows.any(window => now < window.end))
-
-  // A passed-up visit can outlast its gap, and then only its plan is kept.
-  leaving =
-    @questions.filter(question => question.is_passed_up() and not question.still_counts(@gaps, now))
-  @still_passed_up.append(leaving.map(question => question.plan))
-  @still_passed_up.retain(plan => now < plan.visit().span().end)
-  proof counting_keeps_the_open(@questions, @gaps, now)
-  @questions.retain(question => question.still_counts(@gaps, now))
-}
-
 pub type Outcome =
   // The service has to put this plan in its calendar before it calls again.
   | booked(Plan)
@@ -600,20 +241,6 @@ pub type Outcome =
   | unavailable
   // No such question was sent to this client, or its gap is over.
   | unknown_question
-
-// A reply answers the question whose **text** it names, and only if that text went to its sender.
-pub proof fn reply_answers_its_text(filler: Filler, reply: Reply, text: Message) {
-  claim if filler.answered_by(reply) is some(question) { question.id == reply.question }
-  claim every question in filler.questions {
-    if question.matches(text) and text.question == reply.question {
-      if text.to == reply.from {
-        filler.answered_by(reply) == question
-      } else {
-        filler.answered_by(reply) is none
-      }
-    }
-  }
-}
 
 // Handles a client's reply. Call `advance` next, so that the gap goes on to someone else.
 export fn Filler.reply(edit self, reply: Reply, calendar: Calendar, now: Time) -> Outcome {
@@ -783,93 +410,4 @@ export fn Filler.reply(edit self, reply: Reply, calendar: Calendar, now: Time) -
 
   @questions[index].state = :agreed
   :agreed
-}
-
-fn Filler.book(edit self, index: Size, calendar: Calendar, now: Time) -> Outcome {
-  require index < @questions.size, @questions[index].topic == :offer
-  spec asked = (old @questions)[index]
-  spec is_booked = result == :booked(asked.plan)
-
-  claim is_booked or result == :unavailable
-  claim is_booked
-    == if asked.is_in_time(now) {
-      (old self).could_book(asked, calendar, [])
-    } else {
-      (old self).could_book(asked, calendar, promised(old @questions, asked.plan, calendar, now))
-    }
-
-  claim if is_booked and not asked.is_in_time(now) {
-    spares_the_unshared(asked.plan, old @questions, now)
-  }
-
-  claim every at, before in old @questions {
-    is_beaten = before.is_beaten or is_booked and before.is_beaten_by(asked, calendar, now)
-    if at != index and before.state == :open {
-      at < @questions.size and @questions[at] == Question { ..before, is_beaten }
-    }
-  }
-
-  claim every request: Request {
-    @requests.has(request)
-      == ((old @requests).has(request) and not (is_booked and request.id == asked.plan.request.id))
-  }
-
-  claim every move: Move {
-    if (old self).has_consent(move) { @has_consent(move) or is_booked and asked.plan.move == move }
-  }
-
-  claim every plan: Plan {
-    if @is_passed_up(plan, now) { (old self).is_passed_up(plan, now) }
-  }
-
-  claim every plan: Plan {
-    if (old self).is_passed_up(plan, now) and plan != asked.plan { @is_passed_up(plan, now) }
-  }
-
-  // A late yes still fills the gap if it can, but the open questions may come first.
-  offer = @questions[index]
-  held: List<Hold> = if offer.is_in_time(now) {
-    []
-  } else {
-    @holds_against(offer.plan, calendar, now)
-  }
-
-  if not @is_possible(offer, calendar, held) {
-    @questions[index].state = :withdrawn
-    return :unavailable
-  }
-
-  prove if not offer.is_in_time(now) { spares_the_unshared(offer.plan, @questions, now) } by {
-    late_yes_spares_the_unshared(@questions, offer.plan, calendar, now)
-  }
-
-  @mark_beaten_by(offer, calendar, now)
-  @questions[index].state = :confirmed
-  if offer.plan.move is some(move) { @end_consent(move, :confirmed) }
-  @remove_request(offer.plan.request.id)
-  :booked(offer.plan)
-}
-
-fn Filler.mark_beaten_by(edit self, taken: Question, calendar: Calendar, now: Time) {
-  claim @questions.size == old @questions.size and every index, before in old @questions {
-    is_beaten = before.is_beaten or before.is_beaten_by(taken, calendar, now)
-    @questions[index] == Question { ..before, is_beaten }
-  }
-
-  claim every plan: Plan {
-    @is_passed_up(plan, now) == (old self).is_passed_up(plan, now)
-  }
-
-  for edit question in @questions {
-    if question.is_beaten_by(taken, calendar, now) { question.is_beaten = true }
-  }
-}
-
-fn Filler.end_consent(edit self, move: Move, state: State) {
-  require state != :agreed
-  claim not @has_consent(move)
-
-  for edit question in @questions {
-    if question.is_consent_to(move) { question.state = state }
-  }
 }
