@@ -3,7 +3,7 @@
 must only panic explicitly
 
 import ./calendar { Calendar, Move }
-import ./plan { Plan, Request }
+import ./plan { Plan }
 import ./room { Hold }
 import ./visit { ClientId, Time, Visit }
 
@@ -112,15 +112,6 @@ pub fn Question.precedes(self, other: Question) -> Bool {
 }
 
 pub fn Question.is_passed_up(self) -> Bool { @topic == :offer and @state is :lapsed | :declined }
-
-// Returns whether this question is a reason to offer no part of the gap for this request.
-pub fn Question.rules_out(self, request: Request, gap: Visit) -> Bool {
-  if @state == :open { return @plan.request.client == request.client }
-  @is_passed_up()
-    and @plan.request == request
-    and @gap.stylist == gap.stylist
-    and @gap.span().contains(gap.span())
-}
 
 // A question counts while its gap, or any that overlaps it, is being filled. One to a neighbor is
 // kept until their visit has begun too, so that they aren't asked again.

@@ -78,10 +78,7 @@ pub fn Search.best_plan(self, calendar: Calendar, requests: [Request]) -> Plan? 
     @may_use(move) and not calendar.fits(plan.visit(), none, @held)
   }
 
-  suited = requests.filter(
-    request => request.stylists.has(@gap.stylist)
-      and @now + request.travel * minute < @gap.span().end
-  )
+  suited = requests.filter(request => @is_worth_trying(request))
   longest = try suited.map(request => request.service.seconds()).max()
 
   reach = @reach(longest)
@@ -94,6 +91,16 @@ pub fn Search.best_plan(self, calendar: Calendar, requests: [Request]) -> Plan? 
   proof part_decides_visit(nearby, calendar, reach, plan.visit(), plan.move, @held)
   proof part_decides_visit(nearby, calendar, reach, plan.visit(), none, @held)
   plan
+}
+
+// Returns false if the request isn't for the gap's stylist. It also does if the client couldn't get
+// there before the gap ends, or has passed all of it up. Those two only save time, since `best_for`
+// would refuse each start.
+fn Search.is_worth_trying(self, request: Request) -> Bool {
+  gap = @gap.span()
+  request.stylists.has(@gap.stylist)
+    and @now + request.travel * minute < gap.end
+    and not @passed_up.any(passed => passed.span.contains(gap) and passed.request == request)
 }
 
 // Returns the time that a visit of this length is inside, if it touches the gap.

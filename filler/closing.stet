@@ -93,12 +93,7 @@ fn Filler.forget_the_past(edit self, now: Time) {
 
   @gaps.retain(gap => now < gap.span().end)
   @requests.retain(request => request.windows.any(window => now < window.end))
-
-  // A passed-up visit can outlast its gap, and then only its plan is kept.
-  leaving =
-    @questions.filter(question => question.is_passed_up() and not question.still_counts(@gaps, now))
-  @still_passed_up.append(leaving.map(question => question.plan))
-  @still_passed_up.retain(plan => now < plan.visit().span().end)
+  @keep_passed_up_visits(now)
   proof counting_keeps_the_open(@questions, @gaps, now)
   @questions.retain(question => question.still_counts(@gaps, now))
 }

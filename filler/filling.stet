@@ -116,11 +116,14 @@ fn Filler.best_plan(self, gap: Visit, calendar: Calendar, policy: Policy, now: T
   rivals = open.filter(question => question.gap == gap).map(question => question.plan)
   asked = @asked_bookings()
   agreed = @agreed_moves()
-  requests =
-    @requests.filter(request => not @questions.any(question => question.rules_out(request, gap)))
   passed_up = @passed_up_for(gap)
   search = Search { gap, canceled: @gaps, held, rivals, asked, agreed, passed_up, policy, now }
-  search.best_plan(calendar, requests)
+
+  // A client has one offer at a time, and none while a neighbor is being asked to move for them.
+  unasked = @requests.filter(
+    request => not open.any(question => question.plan.request.client == request.client)
+  )
+  search.best_plan(calendar, unasked)
 }
 
 fn Filler.open_questions(self) -> List<Question> {

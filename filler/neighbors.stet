@@ -58,8 +58,7 @@ fn Filler.release_neighbors(edit self) -> List<Message> {
     if question.state == :open { (old @questions).has(question) }
   }
 
-  needed =
-    @questions.filter(question => question.state == :open).map(question => question.plan.move)
+  needed = @open_questions().map(question => question.plan.move)
   var messages = List<Message>()
   for index, edit question in @questions {
     invariant every at in 0..index {
