@@ -6,7 +6,7 @@
 must only panic explicitly
 
 part filler/closing, filler/filling, filler/holds, filler/neighbors, filler/passed_up
-part filler/replies, filler/terms
+part filler/booking, filler/reply_rules, filler/terms
 
 import json { Json }
 import ./calendar { BookingId, Calendar, Move }
@@ -244,141 +244,30 @@ pub type Outcome =
 
 // Handles a client's reply. Call `advance` next, so that the gap goes on to someone else.
 export fn Filler.reply(edit self, reply: Reply, calendar: Calendar, now: Time) -> Outcome {
-  spec asked = (old self).answered_by(reply)
+  // filler/reply_rules.stet spells these out.
+  spec call = Exchange { before: old self, reply, calendar, now, outcome: result }
 
-  claim if asked is none { result == :unknown_question and self == old self }
+  claim call.ignores_strangers(self)
+  claim call.books_what_was_offered(self)
+  claim call.keeps_others_waiting(self)
+  claim call.says_booked_just_if_so()
+  claim call.says_agreed_only_of_a_booking()
 
-  // Every other **open question is kept,** though a yes that's booked may beat it.
-  claim every question in old @questions {
-    if question.state == :open and question.id != reply.question {
-      if result is :booked(_)
-          and asked is some(taken)
-          and question.is_beaten_by(taken, calendar, now) {
-        @questions.has(Question { ..question, is_beaten: true })
-      } else {
-        @questions.has(question)
-      }
-    }
-  }
+  claim call.books_safely()
+  claim call.gives_way_when_late()
+  claim call.honors_a_yes_to_an_offer()
+  claim call.honors_a_yes_to_a_move(self)
+  claim call.keeps_open_questions(self)
+  claim call.beats_no_unshared_question(self)
 
-  // But it never beats another client's question that isn't shared.
-  claim every question in old @questions {
-    is_anothers = question.id != reply.question and question.plan.request.client != reply.from
-    if question.state == :open and is_anothers and not question.is_shared {
-      @questions.has(question)
-    }
-  }
+  claim call.moves_only_with_consent()
+  claim call.takes_consent_only_from_a_yes(self)
+  claim call.lets_a_no_end_consent(self)
+  claim call.keeps_others_consent(self)
 
-  // **Nobody is displaced,** and everyone can get there.
-  claim if result is :booked(plan) {
-    calendar.is_unharmed_by(plan.visit(), plan.move) and plan.leaves_travel_time(now)
-  }
-
-  // **Consent.** A booking moves only as its client agreed, and only if it hasn't changed since.
-  claim if result is :booked(plan) and plan.move is some(move) {
-    (old self).has_consent(move)
-      and calendar.bookings.has(move.booking)
-      and calendar.bookings.count(booking => booking.id == move.booking.id) == 1
-  }
-
-  // That consent is their own yes, to a question about that very move, and their no takes it back.
-  claim every move: Move {
-    if @has_consent(move) and not (old self).has_consent(move) {
-      reply.answer == :yes
-        and reply.from == move.booking.visit.client
-        and asked?.topic == :move
-        and asked?.plan.move == move
-    }
-  }
-
-  claim if reply.answer == :no and asked is some(question) and question.state != :confirmed {
-    if question.topic == :move and question.plan.move is some(move) { not @has_consent(move) }
-  }
-
-  // No other client's reply ends that consent, short of making the move.
-  claim every move: Move {
-    if (old self).has_consent(move) and not @has_consent(move) {
-      reply.from == move.booking.visit.client or result is :booked(plan) and plan.move == move
-    }
-  }
-
-  // A client is booked only by their own yes, for what they were offered, and then stops waiting.
-  claim if result is :booked(plan) {
-    reply.answer == :yes
-      and reply.from == plan.request.client
-      and asked?.topic == :offer
-      and asked?.plan == plan
-      and (old @requests).has(plan.request)
-      and not @requests.has(plan.request)
-  }
-
-  // Nothing else takes anyone off the list.
-  claim every request in old @requests {
-    @requests.has(request) or result is :booked(plan) and plan.request.id == request.id
-  }
-
-  // A **yes is honored** if it's in time, unless something that the offer depends on has changed.
-  // A late one also needs time to travel, and has to leave other clients what they were promised.
-  claim if asked is some(offer) and offer.topic == :offer and reply.answer == :yes {
-    (result is :booked(_))
-      == if offer.state == :open and now < offer.expires {
-        (old self).could_book(offer, calendar, [])
-      } else {
-        offer.state is :open | :lapsed
-          and offer.plan.leaves_travel_time(now + 1)
-          and (old self).could_book(
-            offer,
-            calendar,
-            promised(old @questions, offer.plan, calendar, now),
-          )
-      }
-  }
-
-  // So a late yes never takes the time of someone whose question **isn't shared.**
-  claim if result is :booked(plan) and asked is some(offer) and not offer.is_in_time(now) {
-    spares_the_unshared(plan, old @questions, now)
-  }
-
-  // A neighbor's yes counts, on time or late, if their booking is unchanged and there's still time
-  // to travel.
-  claim if asked is some(question)
-      and question.topic == :move
-      and question.plan.move is some(move) {
-    if reply.answer == :yes
-        and question.state is :open | :lapsed
-        and calendar.bookings.has(move.booking)
-        and question.plan.leaves_travel_time(now + 1) {
-      result == :agreed and @has_consent(move)
-    }
-  }
-
-  // Nobody is told that they **have a booking** unless it's in the calendar.
-  claim (result == :already_booked)
-    == (asked is some(question) and question.state == :confirmed and is_kept(question, calendar))
-  claim if result == :agreed {
-    asked?.plan.move is some(move) and calendar.bookings.has(move.booking)
-  }
-
-  // A no **passes up** an offer. Only a yes to an offer of that very plan can undo that.
-  claim if reply.answer == :no and asked is some(offer) and offer.topic == :offer {
-    offer.state == :confirmed or @is_passed_up(offer.plan, now)
-  }
-
-  claim every plan: Plan {
-    if (old self).is_passed_up(plan, now) and not @is_passed_up(plan, now) {
-      reply.answer == :yes
-        and reply.from == plan.request.client
-        and asked?.plan == plan
-        and result is :booked(_) | :unavailable
-    }
-  }
-
-  // Nobody passes one up because someone else replied first, or by a yes that came second.
-  claim every plan: Plan {
-    if @is_passed_up(plan, now) and not (old self).is_passed_up(plan, now) {
-      reply.answer == :no and reply.from == plan.request.client and asked?.plan == plan
-    }
-  }
+  claim call.remembers_a_no(self)
+  claim call.passes_up_only_by_a_no(self)
+  claim call.keeps_what_was_passed_up(self)
 
   index =
     @questions.find_where(question => question.is_answered_by(reply)) else return :unknown_question

@@ -81,17 +81,3 @@ fn Filler.mark_beaten_by(edit self, taken: Question, calendar: Calendar, now: Ti
     if question.is_beaten_by(taken, calendar, now) { question.is_beaten = true }
   }
 }
-
-// A reply answers the question whose **text** it names, and only if that text went to its sender.
-pub proof fn reply_answers_its_text(filler: Filler, reply: Reply, text: Message) {
-  claim if filler.answered_by(reply) is some(question) { question.id == reply.question }
-  claim every question in filler.questions {
-    if question.matches(text) and text.question == reply.question {
-      if text.to == reply.from {
-        filler.answered_by(reply) == question
-      } else {
-        filler.answered_by(reply) is none
-      }
-    }
-  }
-}
