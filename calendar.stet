@@ -22,6 +22,10 @@ pub data Booking {
 // A stretch that a stylist works without a break.
 pub data Shift { stylist: StylistId, span: Span }
 
+pub fn Shift.covers(self, visit: Visit) -> Bool {
+  @stylist == visit.stylist and @span.contains(visit.span())
+}
+
 pub data Calendar { chairs: Size, shifts: List<Shift>, bookings: List<Booking> }
 
 // A new start for a booking. It holds the whole booking, so that it stops applying if that changes.
@@ -79,7 +83,7 @@ pub fn Calendar.expects(self, client: ClientId, start: Time) -> Bool {
 pub fn Calendar.is_in_shift(self, visit: Visit) -> Bool {
   claim result == @has_shift_for(visit)
 
-  @shifts.any(shift => shift.stylist == visit.stylist and shift.span.contains(visit.span()))
+  @shifts.any(shift => shift.covers(visit))
 }
 
 // Returns the part of the calendar that matters to a visit inside `span`.
@@ -90,14 +94,6 @@ pub fn Calendar.during(self, span: Span) -> Calendar {
     chairs: @chairs,
     shifts: @shifts.filter(shift => shift.span.overlaps(span)),
     bookings: @bookings.filter(booking => booking.visit.span().overlaps(span)),
-  }
-}
-
-pub fn Calendar.of_stylist(self, stylist: StylistId) -> Calendar {
-  Calendar {
-    chairs: @chairs,
-    shifts: @shifts.filter(shift => shift.stylist == stylist),
-    bookings: @bookings.filter(booking => booking.visit.stylist == stylist),
   }
 }
 

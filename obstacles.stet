@@ -92,6 +92,7 @@ spec fn is_free_at(stretch: Stretch, before: Span, after: Span, time: Int) -> Bo
 // Returns false if no move of up to this many seconds could leave room, which saves trying each. A
 // move takes one booking out of the way, and frees a chair only for as long as it moves by.
 pub fn Obstacles.may_yield_to_a_move(self, seconds: Int) -> Bool {
+  // A Span's ends may be any Ints, so it takes an i128 to be sure that its length can't overflow.
   @in_the_way.size <= 1
     and (@full.map(full => i128(full.end) - i128(full.start) <= i128(seconds)) else true)
 }

@@ -98,7 +98,7 @@ pub fn Plan.change(self, calendar: Calendar) -> Change {
 pub fn Plan.competes_with(self, other: Plan) -> Bool {
   claim result == @needs_hands_of(other)
 
-  @stylist == other.stylist and @visit().is_hands_on_with(other.visit())
+  @visit().competes_with(other.visit())
 }
 
 pub spec fn Plan.needs_hands_of(self, other: Plan) -> Bool {

@@ -100,7 +100,7 @@ pub fn has_room(visit: Visit, booked: [Visit], held: [Hold], chairs: Size) -> Bo
 fn is_stylist_free(visit: Visit, others: [Visit]) -> Bool {
   claim result == always_has_stylist(visit, others)
 
-  not others.any(other => other.stylist == visit.stylist and visit.is_hands_on_with(other))
+  not others.any(other => visit.competes_with(other))
 }
 
 fn is_client_free(visit: Visit, others: [Visit]) -> Bool {

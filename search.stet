@@ -2,7 +2,9 @@
 
 must only panic explicitly
 
-import ./calendar { Booking, BookingId, Calendar, Move, part_decides_move, part_decides_visit }
+import ./calendar {
+  Booking, BookingId, Calendar, Move, Shift, part_decides_move, part_decides_visit,
+}
 import ./obstacles { Obstacles, Surroundings, obstacles_decide }
 import ./plan { Plan, Policy, Request }
 import ./room {
@@ -33,28 +35,45 @@ pub data Search {
   now: Time,
 }
 
-// One move, or none, and what it costs.
-type Layout {
-  move: Move? = none,
-  must_ask: Bool = false,
-  // It's 0 for no move, 1 for one that's agreed, and otherwise the seconds that it moves by.
-  bother: Int = 0,
-  // The seconds of the stylist's work that the move takes out of the gap. It may be negative.
-  work_lost: i32 = 0,
+// What a plan asks of a neighbor.
+type Bother =
+  | no_move
+  | agreed_move
+  // They'd have to be asked to move by this many seconds.
+  | new_move(Int)
+
+fn Bother.must_ask(self) -> Bool { self is :new_move(_) }
+
+fn Bother.is_less_than(self, other: Bother) -> Bool {
+  match self {
+    :no_move => other != :no_move
+    :agreed_move => other.must_ask()
+    :new_move(seconds) => other is :new_move(further) and seconds < further
+  }
 }
 
-// A booking that could be in someone's way, with a layout for each move that it could make.
-type Neighbor { id: BookingId, span: Span, layouts: List<Layout> }
+// A move that has room at its new time, and that may be used.
+type PossibleMove {
+  move: Move,
+  bother: Bother,
+  // The seconds of the stylist's work that it takes out of the gap. It may be negative.
+  work_lost: i32,
+}
+
+// A booking that could be in someone's way.
+type Neighbor { id: BookingId, span: Span, moves: List<PossibleMove> }
 
 // What's worked out once for a gap, and used for every request.
 type Setting {
   // Any visit that touches the gap is inside this.
   reach: Span,
-  // The stylist's part of the calendar, near the gap.
-  own: Calendar,
+  // The shifts of the gap's stylist, near the gap.
+  shifts: List<Shift>,
   promised: List<Visit>,
   crowded: List<Stretch>,
   neighbors: List<Neighbor>,
+  // The rivals' visits.
+  rivals: List<Visit>,
   // The most seconds of work that a rival adds to the gap.
   rival_work: i32,
 }
@@ -65,8 +84,14 @@ fn Setting.is_enough(self, work: Int) -> Bool {
   work > 0 and work >= (3 * Int(@rival_work)).ceil_div(4)
 }
 
-// A plan, and the seconds of work that it adds to the gap.
-type Candidate { plan: Plan, work: Size, must_ask: Bool, bother: Int }
+// A start at which a request has room, and the seconds of work that it would add to the gap.
+type Fit { start: Time, move: Move?, bother: Bother, work: Size }
+
+// Of two fits for one request, the better bothers a neighbor less, or else adds more work.
+fn would_beat(bother: Bother, work: Int, best: Fit?) -> Bool {
+  found = best else return true
+  if bother == found.bother { work > found.work } else { bother.is_less_than(found.bother) }
+}
 
 // Returns the plan that puts the most work into the gap. In a tie, it's one that can be offered
 // without asking a neighbor, and then the one for the earlier request.
@@ -94,7 +119,7 @@ pub fn Search.best_plan(self, calendar: Calendar, requests: [Request]) -> Plan? 
 }
 
 // Returns false if the request isn't for the gap's stylist. It also does if the client couldn't get
-// there before the gap ends, or has passed all of it up. Those two only save time, since `best_for`
+// there before the gap ends, or has passed all of it up. Those two only save time, since `best_fit`
 // would refuse each start.
 fn Search.is_worth_trying(self, request: Request) -> Bool {
   gap = @gap.span()
@@ -123,9 +148,15 @@ fn Search.best_among(
   }
 
   setting = @setting(suited, calendar, nearby, reach)
-  candidates = suited.filter_map(request => @best_for(request, setting, calendar, nearby))
-  best = try candidates.min_by(candidate => (-candidate.work, candidate.must_ask))
-  best.plan
+  fits = suited.filter_map(
+    request => @best_fit(request, setting, calendar, nearby).map(fit => (request, fit))
+  )
+  (request, fit) = try fits.min_by(((_, fit)) => (-fit.work, fit.bother.must_ask()))
+  @plan_for(request, fit)
+}
+
+fn Search.plan_for(self, request: Request, fit: Fit) -> Plan {
+  Plan { request, stylist: @gap.stylist, start: fit.start, move: fit.move }
 }
 
 // The plan is with the gap's stylist, at a time that wasn't passed up.
@@ -179,10 +210,11 @@ fn Search.setting(
 
   Setting {
     reach,
-    own: nearby.of_stylist(@gap.stylist),
+    shifts: nearby.shifts.filter(shift => shift.stylist == @gap.stylist),
     promised: promised_during(@held, reach),
     crowded,
     neighbors,
+    rivals: @rivals.map(rival => rival.visit()),
     rival_work: @rivals.map(rival => @work_added_by(rival)).max() else 0,
   }
 }
@@ -200,28 +232,24 @@ fn Search.may_hinder(self, booked: Visit, suited: [Request], crowded: [Stretch])
 }
 
 fn Search.neighbor(self, booking: Booking, calendar: Calendar) -> Neighbor {
-  claim every layout in result.layouts {
-    layout.move is some(move)
-      and move.booking == booking
-      and @may_use(move)
-      and calendar.fits_move(move, @held)
+  claim every possible in result.moves {
+    possible.move.booking == booking
+      and @may_use(possible.move)
+      and calendar.fits_move(possible.move, @held)
   }
 
-  layouts = @moves_of(booking, calendar).map(move => {
-    must_ask = not @agreed.has(move)
-    Layout {
-      move,
-      must_ask,
-      bother: if must_ask { (move.start - move.booking.visit.start).abs() } else { 1 },
-      work_lost: @work_lost_by(move),
-    }
-  })
+  moves = @moves_of(booking, calendar)
+    .map(move => PossibleMove { move, bother: @bother_of(move), work_lost: @work_lost_by(move) })
+  Neighbor { id: booking.id, span: booking.visit.span(), moves }
+}
 
-  Neighbor { id: booking.id, span: booking.visit.span(), layouts }
+fn Search.bother_of(self, move: Move) -> Bother {
+  if @agreed.has(move) { return :agreed_move }
+  :new_move((move.start - move.booking.visit.start).abs())
 }
 
 spec fn Search.is_setting_of(self, setting: Setting, calendar: Calendar, nearby: Calendar) -> Bool {
-  every shift in setting.own.shifts { nearby.shifts.has(shift) }
+  every shift in setting.shifts { nearby.shifts.has(shift) }
     and is_crowding_of(
       setting.crowded,
       nearby.booked_after(none),
@@ -229,19 +257,17 @@ spec fn Search.is_setting_of(self, setting: Setting, calendar: Calendar, nearby:
       nearby.chairs,
       setting.reach,
     )
+    and every rival in @rivals { setting.rivals.has(rival.visit()) }
     and are_promised_by(setting.promised, @held, setting.reach)
     and every neighbor in setting.neighbors {
-      every layout in neighbor.layouts { @is_sound(layout, calendar, nearby) }
+      every possible in neighbor.moves { @is_sound(possible.move, calendar, nearby) }
     }
 }
 
-// The layout moves a nearby booking, in a way that may be used and has room.
-spec fn Search.is_sound(self, layout: Layout, calendar: Calendar, nearby: Calendar) -> Bool {
+// The move is of a nearby booking, may be used, and has room.
+spec fn Search.is_sound(self, move: Move, calendar: Calendar, nearby: Calendar) -> Bool {
   opaque
-  layout.move is some(move)
-    and nearby.has_exactly(move.booking)
-    and @may_use(move)
-    and calendar.fits_move(move, @held)
+  nearby.has_exactly(move.booking) and @may_use(move) and calendar.fits_move(move, @held)
 }
 
 // The request is for the gap's stylist, and any of its visits that touch the gap are inside
@@ -262,12 +288,13 @@ fn Search.moves_of(self, booking: Booking, calendar: Calendar) -> List<Move> {
     .filter(start => start != booking.visit.start)
     .map(start => Move { booking, start })
     .filter(move => (may_ask or @agreed.has(move)) and not @was_given_up(move.visit()))
-    .filter(move => move.time_left(@now) >= @policy.notice(not @agreed.has(move)))
+    .filter(move => move.time_left(@now) >= @policy.notice(@bother_of(move).must_ask()))
   if moves.is_empty() or not calendar.has_exactly(booking) { return [] }
 
   reach = Span { start: booking.visit.start - limit, end: booking.visit.span().end + limit }
   around = calendar.during(reach)
   allowed = moves.filter(move => around.allows_move(move, @held))
+  prove every move in allowed { move.visit().is_inside(reach) }
   prove every move in allowed { calendar.fits_move(move, @held) } by {
     part_decides_move(around, calendar, reach, move, @held)
   }
@@ -275,101 +302,128 @@ fn Search.moves_of(self, booking: Booking, calendar: Calendar) -> List<Move> {
   allowed
 }
 
-// Returns the plan for this request that bothers a neighbor least, and then puts the most work into
-// the gap. In a tie it's the earliest, which leaves the rest of the gap in one piece.
-fn Search.best_for(
+// Returns the best fit for this request. In a tie it's the earliest, which leaves the rest of the
+// gap in one piece.
+fn Search.best_fit(
   self,
   request: Request,
   setting: Setting,
   calendar: Calendar,
   nearby: Calendar,
-) -> Candidate? {
+) -> Fit? {
   proved require @is_within_reach(request, setting.reach), @is_setting_of(setting, calendar, nearby)
-  claim if result is some(found) { @is_for(request, calendar, nearby, found.plan) }
+  claim if result is some(fit) { @is_for(request, calendar, nearby, @plan_for(request, fit)) }
 
   bookings = nearby.bookings.filter(
     booking => booking.visit.client == request.client or booking.visit.stylist == @gap.stylist
   )
   around = Surroundings { bookings, promised: setting.promised, crowded: setting.crowded }
   starts = steps_around(@gap.start, request.service.seconds(), @gap.service.seconds(), @policy.step)
-  unwanted = @passed_up.filter(passed => passed.request == request).map(passed => passed.span)
-  var best: Candidate? = none
+  passed_up = @passed_up.filter(passed => passed.request == request).map(passed => passed.span)
+  var best: Fit? = none
   var visit = Visit { ..@gap, client: request.client, service: request.service }
   for start in starts {
-    invariant if best is some(found) { @is_for(request, calendar, nearby, found.plan) }
-
-    time_left = request.time_left(start, @now)
-    if time_left < @policy.notice(false) { continue }
+    invariant if best is some(fit) { @is_for(request, calendar, nearby, @plan_for(request, fit)) }
 
     visit.start = start
-    own_work = @work_in_gap(visit)
-    is_wanted = own_work > 0 and request.is_free_for(visit) and not @was_given_up(visit)
-    if not is_wanted or not setting.own.is_in_shift(visit) { continue }
+    if not @suits_client(visit, request, passed_up) or not @suits_gap(visit, setting) { continue }
 
-    span = visit.span()
-    if unwanted.any(other => other.overlaps(span)) { continue }
-
-    if not @rivals.all(
-      rival => rival.stylist == visit.stylist and visit.is_hands_on_with(rival.visit())
-    ) {
-      continue
-    }
-
+    // No move beats a fit that needs none, so once there's one, it saves time to try no moves.
+    tries_moves = best?.bother != :no_move
     obstacles = around.obstacles_to(visit) else continue
-    layout = if obstacles.leave_room(visit, none) {
-      Layout {}
-    } else {
-      // No move beats a plan that needs none.
-      if best?.bother == 0 { continue }
-      @best_move(visit, obstacles, time_left, setting) else continue
-    }
-
-    work = own_work - layout.work_lost
-    if not setting.is_enough(work) { continue }
-    if best is some(found) and (layout.bother, -work) >= (found.bother, -found.work) { continue }
-
+    fit = @fit_around(obstacles, visit, request, setting, tries_moves) else continue
     proof obstacles_decide(around, obstacles, visit, none, nearby, @held)
-    proof obstacles_decide(around, obstacles, visit, layout.move, nearby, @held)
-    plan = Plan { request, stylist: @gap.stylist, start, move: layout.move }
-    best = Candidate { plan, work, must_ask: layout.must_ask, bother: layout.bother }
+    proof obstacles_decide(around, obstacles, visit, fit.move, nearby, @held)
+    if would_beat(fit.bother, fit.work, best) { best = fit }
   }
 
   best
 }
 
-// Returns the move that makes room for the visit with the least bother, and then the least work
-// lost. It has to leave enough work in the gap, and the client enough of their `time_left`.
-fn Search.best_move(
+// Returns whether the client has time to reply and to travel, is free, and has neither passed up
+// nor canceled any of the visit's time.
+fn Search.suits_client(self, visit: Visit, request: Request, passed_up: [Span]) -> Bool {
+  request.time_left(visit.start, @now) >= @policy.notice(false)
+    and request.is_free_for(visit)
+    and not passed_up.any(span => span.overlaps(visit.span()))
+    and not @was_given_up(visit)
+}
+
+// Returns whether the visit has work in the gap, is inside a shift, and competes with every rival.
+fn Search.suits_gap(self, visit: Visit, setting: Setting) -> Bool {
+  @work_in_gap(visit) > 0
+    and setting.shifts.any(shift => shift.covers(visit))
+    and setting.rivals.all(rival => visit.competes_with(rival))
+}
+
+// Returns how the visit can have room and add enough work, with no move if it needs none.
+fn Search.fit_around(
   self,
-  visit: Visit,
   obstacles: Obstacles,
-  time_left: Int,
+  visit: Visit,
+  request: Request,
   setting: Setting,
-) -> Layout? {
-  claim if result is some(layout) {
-    obstacles.leave_room(visit, layout.move)
-      and any neighbor in setting.neighbors { neighbor.layouts.has(layout) }
+  tries_moves: Bool,
+) -> Fit? {
+  claim if result is some(fit) {
+    fit.start == visit.start
+      and obstacles.leave_room(visit, fit.move)
+      and if fit.move is some(move) {
+        not obstacles.leave_room(visit, none) and setting.has_move(move)
+      }
+  }
+
+  if not obstacles.leave_room(visit, none) {
+    return if tries_moves { @fit_with_move(obstacles, visit, request, setting) } else { none }
+  }
+
+  work = @work_in_gap(visit)
+  if not setting.is_enough(work) { return none }
+  Fit { start: visit.start, move: none, bother: :no_move, work }
+}
+
+// Returns the best fit that a move makes room for. The move has to leave enough work in the gap,
+// and the client time to wait for any neighbor's reply.
+fn Search.fit_with_move(
+  self,
+  obstacles: Obstacles,
+  visit: Visit,
+  request: Request,
+  setting: Setting,
+) -> Fit? {
+  claim if result is some(fit) {
+    fit.start == visit.start
+      and obstacles.leave_room(visit, fit.move)
+      and fit.move is some(move)
+      and setting.has_move(move)
   }
 
   if not obstacles.may_yield_to_a_move(@policy.max_move * minute) { return none }
 
   own_work = @work_in_gap(visit)
-  var best: Layout? = none
+  time_left = request.time_left(visit.start, @now)
+  var best: Fit? = none
   for neighbor in setting.neighbors {
     if not obstacles.may_yield_to(neighbor.id, neighbor.span) { continue }
-    for layout in neighbor.layouts {
-      if best is some(found)
-          and (layout.bother, layout.work_lost) >= (found.bother, found.work_lost) {
-        continue
-      }
+    for possible in neighbor.moves {
+      PossibleMove { move, bother, work_lost } = possible
+      work = own_work - work_lost
+      if not would_beat(bother, work, best) { continue }
 
-      is_useful = setting.is_enough(own_work - layout.work_lost)
-        and time_left >= @policy.notice(layout.must_ask)
-      if is_useful and obstacles.leave_room(visit, layout.move) { best = layout }
+      is_useful = setting.is_enough(work) and time_left >= @policy.notice(bother.must_ask())
+      if is_useful and obstacles.leave_room(visit, move) {
+        best = Fit { start: visit.start, move, bother, work }
+      }
     }
   }
 
   best
+}
+
+spec fn Setting.has_move(self, move: Move) -> Bool {
+  any neighbor in @neighbors {
+    any possible in neighbor.moves { possible.move == move }
+  }
 }
 
 spec fn Search.is_for(

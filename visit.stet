@@ -117,10 +117,14 @@ pub fn Visit.is_hands_on_with(self, other: Visit) -> Bool {
   false
 }
 
-// Returns whether the two would need one stylist's hands at once, or put one client in two places.
-pub fn Visit.clashes_with(self, other: Visit) -> Bool {
+// Returns whether the two would need one stylist's hands at once.
+pub fn Visit.competes_with(self, other: Visit) -> Bool {
   @stylist == other.stylist and @is_hands_on_with(other)
-    or @client == other.client and @overlaps(other)
+}
+
+// Returns whether the two compete, or would put one client in two places.
+pub fn Visit.clashes_with(self, other: Visit) -> Bool {
+  @competes_with(other) or @client == other.client and @overlaps(other)
 }
 
 // Returns how many seconds of `span` the stylist spends working on this client.
