@@ -7,8 +7,10 @@ import ./model {
   random_request, random_service, seconds_shared, shares_time, span_of, visits_of, with_plan,
   work_of,
 }
-import ./plan { Plan, Policy, Request, RequestId }
+import ./plan { Plan }
+import ./policy { Policy }
 import ./question { Message, Reply }
+import ./request { Request, RequestId }
 import ./salon { Filler }
 import ./samples { at, between, request_of, service }
 import ./search { Search }

@@ -9,8 +9,10 @@ import ./model {
   random_day, random_policy, random_quiet, random_request, runs_out, seconds_not_quiet,
   seconds_shared, shares_client, shares_time, span_of, visits_of, with_plan,
 }
-import ./plan { Plan, Policy, Request, RequestId }
+import ./plan { Plan }
+import ./policy { Policy }
 import ./question { Message, MessageKind, QuestionId, Reply }
+import ./request { Request, RequestId }
 import ./salon { Filler }
 import ./samples { at }
 import ./test_salon { restored }

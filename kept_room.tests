@@ -4,8 +4,9 @@
 import random
 import ./calendar { Booking }
 import ./model { is_clear_of }
-import ./plan { Policy, Request }
+import ./policy { Policy }
 import ./question { Message }
+import ./request { Request }
 import ./samples {
   ana, at, bea, booking_of, cleo, day_before, day_with_cleo, exact_wish, night, service, visit_of,
   wish,

@@ -3,7 +3,9 @@
 
 import random
 import ./calendar { Booking, BookingId, Calendar, Shift }
-import ./plan { Plan, Policy, Request }
+import ./plan { Plan }
+import ./policy { Policy }
+import ./request { Request }
 import ./samples { ana, at, bea, between, booking_of, day_with, request_of, service }
 import ./visit { Attention, Service, Span, Stage, StylistId, Time, Visit }
 

@@ -1,7 +1,8 @@
 // Stopping the clock for the night before the gap.
 
 import ./calendar { Booking }
-import ./plan { Policy, Request }
+import ./policy { Policy }
+import ./request { Request }
 import ./samples { at, between, day_before, day_with, hour_at, night, service, wish }
 import ./test_salon { Salon, move_request, offer, salon_with, salon_with_gap }
 import ./visit { Minutes, Visit }

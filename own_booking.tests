@@ -1,8 +1,9 @@
 // A waiting client whose own booking is in the way of the visit that they want.
 
 import ./calendar { Booking, Move }
-import ./plan { Plan, Request }
+import ./plan { Plan }
 import ./question { Message }
+import ./request { Request }
 import ./samples { ana, at, bea, booking_of, cleo, day_with_cleo, exact_wish, service, visit_of }
 import ./test_salon { Salon, salon_with }
 import ./visit { ClientId, Time }

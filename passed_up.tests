@@ -1,8 +1,8 @@
 // What a client is offered after they've said no to an offer, or let it expire.
 
 import ./calendar { Move }
-import ./plan { Request }
 import ./question { Message }
+import ./request { Request }
 import ./samples { ana, at, bea, booking_of, color, day_with, hour_at, service, visit_of, wish }
 import ./test_salon { Salon, day_with_gap, restored, salon_with }
 import ./visit { Time, Visit }

@@ -1,4 +1,5 @@
 import ./samples { ana, at, booking_of, cut, request_of }
+import ./visit { minute }
 
 fn plan_at_two(move: Move?) -> Plan {
   Plan { request: request_of(1, cut()), stylist: ana, start: at(14), move }
@@ -13,13 +14,4 @@ test "a neighbor has to know before setting out, whichever way they move" {
   booking = booking_of(2, at(13, 30), cut())
   expect plan_at_two(Move { booking, start: at(13, 15) }).time_left(at(12)) == 55 * minute
   expect plan_at_two(Move { booking, start: at(13, 45) }).time_left(at(12)) == 70 * minute
-}
-
-test "the time to reply shrinks as the gap approaches" {
-  for (left, wait) in [(2000, 120), (480, 120), (240, 60), (60, 15), (20, 5), (5, 5)] {
-    expect Policy {}.time_to_reply(left * minute) == wait * minute
-  }
-
-  expect Policy {}.time_to_reply(5 * minute - 1) is none
-  expect Policy {}.time_to_reply(-1) is none
 }

@@ -10,8 +10,10 @@ part filler/booking, filler/reply_rules, filler/terms
 
 import json { Json }
 import ./calendar { BookingId, Calendar, Move }
-import ./plan { Plan, Policy, Request, RequestId }
+import ./plan { Plan }
+import ./policy { Policy }
 import ./question { Message, Question, QuestionId, Reply, State }
+import ./request { Request, RequestId }
 import ./room { Hold, always_has_stylist, is_never_elsewhere }
 import ./search { PassedUp, Search }
 import ./visit { ClientId, StylistId, Time, Visit }

@@ -1,6 +1,6 @@
 // A request that's reported again, with its stylists or windows in another order.
 
-import ./plan { Request }
+import ./request { Request }
 import ./samples { ana, at, bea, between, cleo, day_with, service, visit_of, wish }
 import ./test_salon { Salon, restored, salon_with_gap }
 import ./visit { StylistId, Time }

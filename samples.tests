@@ -1,7 +1,7 @@
 // The clients, services and times that the tests share.
 
 import ./calendar { Booking, BookingId, Calendar, Shift }
-import ./plan { Request, RequestId }
+import ./request { Request, RequestId }
 import ./visit { ClientId, Service, Span, Stage, StylistId, Time, Visit, minute }
 
 pub const ana = StylistId(1)

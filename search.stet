@@ -6,7 +6,9 @@ import ./calendar {
   Booking, BookingId, Calendar, Move, Shift, part_decides_move, part_decides_visit,
 }
 import ./obstacles { Obstacles, Surroundings, obstacles_decide }
-import ./plan { Plan, Policy, Request }
+import ./plan { Plan }
+import ./policy { Policy }
+import ./request { Request }
 import ./room {
   Hold, Stretch, are_promised_by, crowded_stretches, fits_among, is_crowding_of, is_never_elsewhere,
   promised_during,

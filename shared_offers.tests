@@ -1,6 +1,7 @@
 // Offering a near gap to several clients at once.
 
-import ./plan { Policy, Request }
+import ./policy { Policy }
+import ./request { Request }
 import ./samples {
   ana, at, bea, between, booking_of, day_with_cleo, hour_at, service, visit_of, wish,
 }

@@ -3,8 +3,9 @@
 
 import ./calendar { BookingId, Calendar }
 import ./model { with_plan }
-import ./plan { Policy, Request }
+import ./policy { Policy }
 import ./question { Answer, Message, MessageKind, QuestionId, Reply }
+import ./request { Request }
 import ./salon { Filler, Outcome }
 import ./samples { ana, at, day_with, hour_at, service, visit_of }
 import ./visit { ClientId, StylistId, Time, Visit }
