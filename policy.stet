@@ -6,6 +6,7 @@ part expiry, expiry_rules
 
 import ./calendar { Move }
 import ./plan { Plan }
+import ./question { Topic }
 import ./quiet { count_never_falls, count_seconds, counted, put_off }
 import ./visit { Minutes, PositiveMinutes, Span, Time, Visit, minute }
 

@@ -12,7 +12,7 @@ import json { Json }
 import ./calendar { BookingId, Calendar, Move }
 import ./plan { Plan }
 import ./policy { Policy }
-import ./question { Message, Question, QuestionId, Reply, State }
+import ./question { Message, Question, QuestionId, Reply, State, Topic }
 import ./request { Request, RequestId }
 import ./room { Hold, always_has_stylist, is_never_elsewhere }
 import ./search { PassedUp, Search }

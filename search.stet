@@ -8,6 +8,7 @@ import ./calendar {
 import ./obstacles { Obstacles, Surroundings, obstacles_decide }
 import ./plan { Plan }
 import ./policy { Policy }
+import ./question { Topic }
 import ./request { Request }
 import ./room {
   Hold, Stretch, are_promised_by, crowded_stretches, fits_among, is_crowding_of, is_never_elsewhere,
@@ -44,12 +45,15 @@ type Bother =
   // They'd have to be asked to move by this many seconds.
   | new_move(Int)
 
-fn Bother.must_ask(self) -> Bool { self is :new_move(_) }
+// Returns what the plan's next question would be about.
+fn Bother.topic(self) -> Topic {
+  if self is :new_move(_) { :move } else { :offer }
+}
 
 fn Bother.is_less_than(self, other: Bother) -> Bool {
   match self {
     :no_move => other != :no_move
-    :agreed_move => other.must_ask()
+    :agreed_move => other is :new_move(_)
     :new_move(seconds) => other is :new_move(further) and seconds < further
   }
 }
@@ -153,7 +157,7 @@ fn Search.best_among(
   fits = suited.filter_map(
     request => @best_fit(request, setting, calendar, nearby).map(fit => (request, fit))
   )
-  (request, fit) = try fits.min_by(((_, fit)) => (-fit.work, fit.bother.must_ask()))
+  (request, fit) = try fits.min_by(((_, fit)) => (-fit.work, fit.bother.topic() == :move))
   @plan_for(request, fit)
 }
 
@@ -290,7 +294,7 @@ fn Search.moves_of(self, booking: Booking, calendar: Calendar) -> List<Move> {
     .filter(start => start != booking.visit.start)
     .map(start => Move { booking, start })
     .filter(move => (may_ask or @agreed.has(move)) and not @was_given_up(move.visit()))
-    .filter(move => move.time_left(@now) >= @policy.notice(@bother_of(move).must_ask()))
+    .filter(move => move.time_left(@now) >= @policy.notice(@bother_of(move).topic()))
   if moves.is_empty() or not calendar.has_exactly(booking) { return [] }
 
   reach = Span { start: booking.visit.start - limit, end: booking.visit.span().end + limit }
@@ -345,7 +349,7 @@ fn Search.best_fit(
 // Returns whether the client has time to reply and to travel, is free, and has neither passed up
 // nor canceled any of the visit's time.
 fn Search.suits_client(self, visit: Visit, request: Request, passed_up: [Span]) -> Bool {
-  request.time_left(visit.start, @now) >= @policy.notice(false)
+  request.time_left(visit.start, @now) >= @policy.notice(:offer)
     and request.is_free_for(visit)
     and not passed_up.any(span => span.overlaps(visit.span()))
     and not @was_given_up(visit)
@@ -412,7 +416,7 @@ fn Search.fit_with_move(
       work = own_work - work_lost
       if not would_beat(bother, work, best) { continue }
 
-      is_useful = setting.is_enough(work) and time_left >= @policy.notice(bother.must_ask())
+      is_useful = setting.is_enough(work) and time_left >= @policy.notice(bother.topic())
       if is_useful and obstacles.leave_room(visit, move) {
         best = Fit { start: visit.start, move, bother, work }
       }

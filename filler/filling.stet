@@ -54,15 +54,15 @@ fn Filler.fill(edit self, gap: Visit, calendar: Calendar, policy: Policy, now: T
   }
 
   plan = try @best_plan(gap, calendar, policy, now)
-  must_ask = plan.move is some(move) and not @has_consent(move)
-  expires = policy.expiry(plan, must_ask, now) else panic("the search leaves time to reply")
+  topic: Topic = if plan.move is some(move) and not @has_consent(move) { :move } else { :offer }
+  expires = policy.expiry(plan, topic, now) else panic("the search leaves time to reply")
 
   spec open = @open_questions()
   @questions_sent += 1
   id = QuestionId(@questions_sent)
   question = Question {
     id,
-    topic: if must_ask { :move } else { :offer },
+    topic,
     gap,
     plan,
     expires,

@@ -35,10 +35,10 @@ spec fn is_withdrawn_in(texts: [Message], question: Question) -> Bool {
 // its last moment leaves time to travel.
 spec fn is_well_timed(message: Message, policy: Policy, now: Time) -> Bool {
   opaque
-  is_to_neighbor = message.kind == :move_request
+  topic: Topic = if message.kind == :move_request { :move } else { :offer }
   if message.asks() {
-    policy.expiry(message.plan, is_to_neighbor, now) == message.expires
-      and policy.time_for_question(message.plan, is_to_neighbor, now) is some(wait)
+    policy.expiry(message.plan, topic, now) == message.expires
+      and policy.time_for_question(message.plan, topic, now) is some(wait)
       and policy.min_reply * 60 <= wait <= policy.max_reply * 60
       and now + wait <= message.expires
       and message.plan.leaves_travel_time(message.expires)
