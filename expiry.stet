@@ -88,8 +88,6 @@ pub fn Policy.expiry(self, plan: Plan, topic: Topic, now: Time) -> Time? {
   claim if result is some(expires) { plan.leaves_travel_time(expires + for_the_offer) }
 
   wait = try @time_for_question(plan, topic, now)
-  latest = now + @time_to_spare(plan, topic, now)
-  half = count_seconds(@quiet, now, latest) / 2
-  if half == 0 { return now + wait }
-  max(now + wait, put_off(@quiet, now, min(wait, half), latest))
+  clock = ReplyClock(@quiet, now, now + @time_to_spare(plan, topic, now))
+  max(now + wait, clock.put_off(min(wait, clock.seconds / 2)))
 }

@@ -7,7 +7,7 @@ part expiry, expiry_rules
 import ./calendar { Move }
 import ./plan { Plan }
 import ./question { Topic }
-import ./quiet { count_never_falls, count_seconds, counted, put_off }
+import ./quiet { ReplyClock, count_never_falls, counted }
 import ./visit { Minutes, PositiveMinutes, Span, Time, Visit, minute }
 
 pub type AtOnce = Int where 0 <= it <= 10

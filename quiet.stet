@@ -17,67 +17,83 @@ pub spec fn counted(quiet: [Span], start: Int, end: Int) -> Int {
   counted(quiet, start, end - 1) + if is_quiet_at(quiet, end - 1) { 0 } else { 1 }
 }
 
-// The time is the first by which `wait` seconds have been counted, or `latest` if that's sooner.
-spec fn is_put_off_to(quiet: [Span], now: Int, wait: Int, latest: Int, time: Int) -> Bool {
-  time <= latest
-    and counted(quiet, now, time - 1) < wait
-    and (counted(quiet, now, time) == wait or time == latest)
+// It's the first time, from `now` on, by which `wait` seconds have been counted.
+spec fn is_put_off_to(quiet: [Span], now: Int, wait: Int, time: Int) -> Bool {
+  counted(quiet, now, time) == wait
+    and if wait == 0 { time == now } else { counted(quiet, now, time - 1) < wait }
 }
 
-// Returns when `wait` seconds from `now` run out, not counting quiet time, or `latest` if that's
-// sooner. The periods may overlap, and be in any order.
-pub fn put_off(quiet: [Span], now: Time, wait: Int, latest: Time) -> Time {
-  require 0 < wait <= latest - now
-  claim is_put_off_to(quiet, now, wait, latest, result)
-  claim now + wait <= result <= latest
-  claim if quiet.is_empty() { result == now + wait }
-
-  ahead = periods_between(quiet, now, latest)
-  var clock: Int = now, left = wait
-  for index, period in ahead {
-    invariant now <= clock < latest and 0 < left <= wait
-    invariant counted(quiet, now, clock) == wait - left
-    invariant every at in 0..index { ahead[at].end <= clock }
-
-    if period.start >= clock + left { break }
-    if period.end <= clock { continue }
-
-    stops = max(period.start, clock)
-    proof clock_runs(quiet, now, clock, stops)
-    proof clock_stops(quiet, now, stops, min(period.end, latest))
-    if period.end >= latest { return latest }
-    left -= stops - clock
-    clock = period.end
-  }
-
-  proof clock_runs(quiet, now, clock, min(clock + left, latest))
-  min(clock + left, latest)
+// How the clock runs between two times.
+pub type ReplyClock {
+  now: Time,
+  // Each time that it starts, with the earliest first.
+  runs: List<Run>,
+  // How many seconds it counts in all.
+  pub readonly seconds: Size,
 }
 
-// Returns how many of the seconds from `now` up to `latest` aren't quiet.
-pub fn count_seconds(quiet: [Span], now: Time, latest: Time) -> Int {
-  require now < latest
-  claim result == counted(quiet, now, latest)
+// The clock starts at this time, having counted `before` seconds.
+data Run { start: Time, before: Size }
 
-  ahead = periods_between(quiet, now, latest)
-  var clock: Int = now, seconds = 0
-  for index, period in ahead {
-    invariant now <= clock < latest and 0 <= seconds <= clock - now
-    invariant seconds == counted(quiet, now, clock)
-    invariant every at in 0..index { ahead[at].end <= clock }
-
-    if period.end <= clock { continue }
-
-    stops = max(period.start, clock)
-    proof clock_runs(quiet, now, clock, stops)
-    proof clock_stops(quiet, now, stops, min(period.end, latest))
-    seconds += stops - clock
-    if period.end >= latest { return seconds }
-    clock = period.end
+// Runs the clock from `now` up to `end`. The periods may overlap, and be in any order.
+pub fn ReplyClock.new(quiet: [Span], now: Time, end: Time) -> ReplyClock {
+  require now < end
+  claim result.seconds == counted(quiet, now, end)
+  claim every wait in 0..=result.seconds {
+    is_put_off_to(quiet, now, wait, result.put_off(wait))
+      and now + wait <= result.put_off(wait) <= end
   }
 
-  proof clock_runs(quiet, now, clock, latest)
-  seconds + latest - clock
+  claim every wait in 0..=result.seconds {
+    if quiet.is_empty() { result.put_off(wait) == now + wait }
+  }
+
+  ahead = periods_between(quiet, now, end)
+  var clock = ReplyClock { now, runs: [], seconds: 0 }, time = now
+  for index, period in ahead {
+    invariant now <= time <= end and clock.now == now
+    invariant every at in 0..index { min(ahead[at].end, end) <= time }
+    invariant clock.follows(quiet, time)
+
+    stops = max(period.start, time)
+    resumes = max(min(period.end, end), time)
+    proof clock_runs(quiet, now, time, stops)
+    proof clock_stops(quiet, now, stops, resumes)
+    clock.run(time, stops)
+    time = resumes
+  }
+
+  proof clock_runs(quiet, now, time, end)
+  clock.run(time, end)
+  clock
+}
+
+// The clock has counted just the seconds up to `time` that aren't quiet.
+spec fn ReplyClock.follows(self, quiet: [Span], time: Int) -> Bool {
+  @seconds == counted(quiet, @now, time) and every wait in 0..=@seconds {
+    is_put_off_to(quiet, @now, wait, @put_off(wait)) and @now + wait <= @put_off(wait) <= time
+  }
+}
+
+// Lets the clock count all of this time.
+fn ReplyClock.run(edit self, start: Time, end: Time) {
+  require start <= end, @seconds <= start
+  claim @now == old @now and @seconds == old @seconds + end - start
+  claim every wait in 0..=@seconds {
+    @put_off(wait)
+      == if wait <= old @seconds { (old self).put_off(wait) } else { start + wait - old @seconds }
+  }
+
+  @runs.push(Run { start, before: @seconds })
+  @seconds += end - start
+}
+
+// Returns the first moment by which the clock has counted `wait` seconds.
+pub fn ReplyClock.put_off(self, wait: Size) -> Int {
+  require wait <= @seconds
+
+  run = @runs.last_where(run => run.before < wait) else return @now
+  run.start + wait - run.before
 }
 
 // Returns the periods that have some of this time, with the earliest first.
@@ -97,7 +113,9 @@ pub proof fn count_never_falls(quiet: [Span], now: Int, earlier: Int, later: Int
 proof fn clock_runs(quiet: [Span], now: Int, start: Int, end: Int) {
   require now <= start <= end, every time in start..end { not is_quiet_at(quiet, time) }
   decreases end - start
-  claim counted(quiet, now, end) == counted(quiet, now, start) + end - start
+  claim every time in start..=end {
+    counted(quiet, now, time) == counted(quiet, now, start) + time - start
+  }
 
   if start < end { clock_runs(quiet, now, start, end - 1) }
 }

@@ -2,23 +2,29 @@ import random
 import ./model { runs_out, seconds_not_quiet }
 import ./samples { between }
 
+fn clock_with(quiet: [Span]) -> ReplyClock { ReplyClock(quiet, 100, 1000) }
+
 test "time that runs out just as a period starts isn't put off" {
-  expect put_off([between(110, 200)], 100, 10, 1000) == 110
-  expect put_off([between(110, 200)], 100, 11, 1000) == 201
-  expect put_off([between(205, 300), between(105, 200)], 100, 10, 1000) == 205
+  expect clock_with([between(110, 200)]).put_off(10) == 110
+  expect clock_with([between(110, 200)]).put_off(11) == 201
+  expect clock_with([between(205, 300), between(105, 200)]).put_off(10) == 205
 }
 
 test "a period includes its start but not its end" {
-  expect put_off([between(100, 101)], 100, 10, 1000) == 111
-  expect put_off([between(50, 100)], 100, 10, 1000) == 110
+  expect clock_with([between(100, 101)]).put_off(10) == 111
+  expect clock_with([between(50, 100)]).put_off(10) == 110
+}
+
+test "no time at all runs out at once, even if it's quiet" {
+  expect clock_with([between(50, 200)]).put_off(0) == 100
 }
 
 test "a period may reach as far as a number can" {
-  expect put_off([between(Int.min_value(), 200)], 100, 10, 1000) == 210
-  expect put_off([between(each(Int.min_value(), 109), Int.max_value())], 100, 10, 1000) == 1000
-  expect put_off([between(Int.max_value() - 1, Int.max_value())], 100, 10, 1000) == 110
-  expect count_seconds([between(Int.min_value(), 200), between(900, Int.max_value())], 100, 1000)
-    == 700
+  expect clock_with([between(Int.min_value(), 200)]).put_off(10) == 210
+  expect clock_with([between(Int.min_value(), Int.max_value())]).seconds == 0
+  expect clock_with([between(109, Int.max_value())]).seconds == 9
+  expect clock_with([between(Int.max_value() - 1, Int.max_value())]).put_off(10) == 110
+  expect clock_with([between(Int.min_value(), 200), between(900, Int.max_value())]).seconds == 700
 }
 
 // The numbers are small, so that periods often touch, repeat and lie inside each other.
@@ -33,7 +39,9 @@ test "it agrees with a clock that's watched second by second" {
     now = rng.below(20)
     wait = 1 + rng.below(15)
     latest = now + wait + rng.below(30)
-    expect put_off(quiet, now, wait, latest) == min(runs_out(quiet, now, wait), latest)
-    expect count_seconds(quiet, now, latest) == seconds_not_quiet(quiet, now, latest)
+    clock = ReplyClock(quiet, now, latest)
+    expect clock.seconds == seconds_not_quiet(quiet, now, latest)
+    expect (wait <= clock.seconds) == (runs_out(quiet, now, wait) <= latest)
+    for part in 0..=clock.seconds { expect clock.put_off(part) == runs_out(quiet, now, part) }
   }
 }
