@@ -33,16 +33,20 @@ pub type Filler {
     Int(@questions[index - 1].id) < Int(@questions[index].id)
   }
   claim every question in @questions { 1 <= Int(question.id) <= @questions_sent }
-  // So no two questions **share an id,** and none is used again after its question is forgotten.
+  // So no two questions **share an id.**
   claim every first: Int, second: Int {
     if 0 <= first < second < @questions.size {
       Int(@questions[first].id) < Int(@questions[second].id)
     }
   }
+  // A question that's been **sent** changes only in what comes of it, and its id isn't used again,
+  // even after it's forgotten.
   claim every method { @keeps_ids_of(old self) }
   // Each visit starts before its gap is over, so an open question is never forgotten.
   claim every question in @questions { question.plan.start < question.gap.span().end }
+  // No report changes a question.
   claim every pub method except [advance, reply] { @questions == old @questions }
+  // Only a cancellation or `advance` changes the gaps.
   claim every pub method except [advance, add_cancellation] { @gaps == old @gaps }
   // **Consent** only ever comes from a reply.
   claim every method except [reply] {
@@ -127,8 +131,8 @@ export fn Filler.add_cancellation(edit self, visit: Visit) {
 }
 
 // Closes the questions that have expired or no longer fit, and asks the next ones. Returns the
-// texts to send, in order. Call it after each report or change to the calendar, and every minute or
-// so.
+// texts to send, in order. Call it after every report, reply or change to the calendar, and every
+// minute or so. Only it produces offers, so skip it during hours when clients aren't texted.
 export fn Filler.advance(
   edit self,
   calendar: Calendar,
@@ -244,7 +248,7 @@ pub type Outcome =
   // No such question was sent to this client, or its gap is over.
   | unknown_question
 
-// Handles a client's reply. Call `advance` next, so that the gap goes on to someone else.
+// Handles a client's reply. The gap goes on to someone else only with the next `advance`.
 export fn Filler.reply(edit self, reply: Reply, calendar: Calendar, now: Time) -> Outcome {
   // filler/reply_rules.stet spells these out.
   spec call = Exchange { before: old self, reply, calendar, now, outcome: result }

@@ -1,4 +1,4 @@
-// The terms that salon.stet's claims are worded in, and lemmas about them. None of this runs.
+// The terms that the filler's claims are worded in, and lemmas about them. None of this runs.
 
 part of salon
 

@@ -80,7 +80,10 @@ func (s *service) Receive(reply salon.Reply) error {
 func (s *service) book(plan salon.Plan) {
 	if move := plan.Move; move != nil {
 		moved := &s.calendar.Bookings[s.find(move.Booking.ID)]
-		moved.Start, moved.MayAsk = move.Start, false
+		moved.Start = move.Start
+		// The filler forgets that it asked once this time has passed, so it could ask again if the desk
+		// puts the booking off. Having moved once, this client isn't bothered again.
+		moved.MayAsk = false
 		s.send(moved.Client, fmt.Sprintf("Thank you. Your booking has moved to %s.", clock(move.Start)))
 	}
 	s.add(plan.Visit(), plan.Request.Travel)

@@ -61,8 +61,9 @@ func Restore(saved []byte) (*Filler, error) {
 	return filler, nil
 }
 
-// Save returns all that the Filler knows. Store it along with any change to the calendar, and before
-// sending any texts, since an older save would give new questions the ids that those texts have.
+// Save returns all that the Filler knows. Store it after every report or reply, and before sending
+// any texts, along with any change to the calendar. An older save could forget a neighbor's no, and
+// would give new questions the ids of texts that have been sent.
 func (f *Filler) Save() ([]byte, error) {
 	var text C.salon_Text
 	err := f.call(func(*lender) C.salon_TryStatus { return C.salon_try_Filler_save(nil, f.handle, &text) })
@@ -121,8 +122,9 @@ func (f *Filler) AddCancellation(visit Visit) error {
 	})
 }
 
-// Advance returns the texts to send now, in order. Call it after each of the other calls, after each
-// change to the calendar, and every minute or so.
+// Advance returns the texts to send now, in order. Call it after every report, reply or change to the
+// calendar, and every minute or so. Only it produces offers, so skip it during hours when you don't
+// text clients.
 func (f *Filler) Advance(calendar Calendar, policy Policy, now time.Time) ([]Message, error) {
 	var list C.salon_MessageList
 	err := f.call(func(l *lender) C.salon_TryStatus {
