@@ -5,15 +5,72 @@ when that lets someone in. At short notice it can ask several clients at once, a
 yes. The service keeps the calendar, the texts and the clock.
 
 ## Try it
-You need Stet, Go 1.25 and a C compiler.
+You need Stet, Go 1.25 and a C compiler. Build the library, and then run the example:
 
     stet release --lib c salon.stet -o go/salon/lib
     cd go
-    go run ./demo
-    go test ./...
+    go run ./example
 
-The demo prints one day's texts. A coloring is canceled, a neighbor agrees to come 10 minutes
-later, and the afternoon ends up like this (`#` is hands-on, and `.` is waiting):
+That runs go/example/main.go, which fills one cancellation:
+
+```go
+package main
+
+import (
+	"fmt"
+	"log"
+	"time"
+
+	"salonfiller/salon"
+)
+
+func main() {
+	afternoon := salon.Span{Start: at(12), End: at(18)}
+	calendar := salon.Calendar{Chairs: 2, Shifts: []salon.Shift{{Stylist: 1, Span: afternoon}}}
+	color := []salon.Stage{salon.HandsOn(30), salon.Unattended(40), salon.HandsOn(50)}
+
+	// Client 7 is waiting for a coloring, and client 3 cancels theirs.
+	filler := salon.New()
+	defer filler.Close()
+	check(filler.AddRequest(salon.Request{
+		ID: 1, Client: 7, Stages: color, Travel: 30,
+		Stylists: []salon.StylistID{1}, Windows: []salon.Span{afternoon},
+	}))
+	check(filler.AddCancellation(salon.Visit{Client: 3, Stylist: 1, Start: at(14), Stages: color}))
+
+	// At 09:00, the service asks which texts to send.
+	messages, err := filler.Advance(calendar, salon.DefaultPolicy(), at(9))
+	check(err)
+	offer := messages[0]
+	fmt.Println("Offer", clock(offer.Plan.Start), "to client", offer.To, "until", clock(offer.Expires))
+
+	// The client says yes at 10:00. A real service locks its calendar from here until the plan, and
+	// its Move if it has one, are in it.
+	yes := salon.Reply{Question: offer.Question, From: 7, Yes: true}
+	outcome, plan, err := filler.Reply(yes, calendar, at(10))
+	check(err)
+	if outcome == salon.Booked {
+		fmt.Println("Book client", plan.Request.Client, "at", clock(plan.Start))
+	}
+}
+
+func at(hour int) time.Time    { return time.Date(2027, 1, 7, hour, 0, 0, 0, time.UTC) }
+func clock(t time.Time) string { return t.Format("15:04") }
+
+func check(err error) {
+	if err != nil {
+		log.Fatal(err)
+	}
+}
+```
+
+It prints:
+
+    Offer 14:00 to client 7 until 10:07
+    Book client 7 at 14:00
+
+`go run ./demo` prints a whole day's texts. A coloring is canceled, a neighbor agrees to come 10
+minutes later, and the afternoon ends up like this (`#` is hands-on, and `.` is waiting):
 
     | Quinn 14:00 ##########.......#########
     | Olga  14:50           ####
@@ -21,40 +78,9 @@ later, and the afternoon ends up like this (`#` is hands-on, and `.` is waiting)
 
 Then Noor cancels at short notice, and two clients get a shared offer.
 
-## Call it from Go
-Import `salonfiller/salon`. go/demo/service.go is a caller to start from. It keeps everything in
-memory, so you have to add the saving that's described below.
-
-```go
-at := func(hour int) time.Time { return time.Date(2027, 1, 7, hour, 0, 0, 0, time.UTC) }
-check := func(err error) {
-	if err != nil {
-		log.Fatal(err)
-	}
-}
-afternoon := salon.Span{Start: at(12), End: at(18)}
-calendar := salon.Calendar{Chairs: 2, Shifts: []salon.Shift{{Stylist: 1, Span: afternoon}}}
-color := []salon.Stage{salon.HandsOn(30), salon.Unattended(40), salon.HandsOn(50)}
-
-filler := salon.New()
-defer filler.Close()
-check(filler.AddRequest(salon.Request{
-	ID: 1, Client: 7, Stages: color, Travel: 30,
-	Stylists: []salon.StylistID{1}, Windows: []salon.Span{afternoon},
-}))
-check(filler.AddCancellation(salon.Visit{Client: 3, Stylist: 1, Start: at(14), Stages: color}))
-
-messages, err := filler.Advance(calendar, salon.DefaultPolicy(), at(9))
-check(err)
-offer := messages[0] // Text this to offer.To.
-
-// Hold the calendar's lock from here until the plan, and its Move if it has one, are in it.
-outcome, plan, err := filler.Reply(salon.Reply{Question: offer.Question, From: 7, Yes: true}, calendar, at(10))
-check(err)
-if outcome == salon.Booked {
-	fmt.Println("book client", plan.Request.Client, "at", plan.Start.Format("15:04"))
-}
-```
+## What your service has to do
+go/demo/service.go is a caller to start from. It keeps everything in memory, so you have to add the
+saving.
 
 The rules depend on the service doing its part:
 - **Pass the current calendar and time.** Keep the calendar locked from `Reply` until the plan that
