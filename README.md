@@ -1,8 +1,11 @@
 # Salon Cancellation Filler
-A library that offers a salon's canceled time to waiting clients, for a booking service in Go. It
-fits short services into the pauses while color develops, and asks one neighbor to move slightly
-when that lets someone in. At short notice it can ask several clients at once, and book the first
-yes. The service keeps the calendar, the texts and the clock.
+This library offers a salon's canceled time to waiting clients, for a booking service written in Go.
+It fits short services into the pauses while color develops. It may ask a *neighbor*, a client who's
+booked next to the gap, to move slightly so that someone fits. At short notice it can ask several
+clients at once, and book the first yes.
+
+Your service keeps the calendar, the texts and the clock. It reports cancellations, waiting clients
+and replies, and the library tells it what to text and whom to book.
 
 ## Try it
 You need Stet, Go 1.25 and a C compiler. Build the library, and then run the example:
@@ -80,9 +83,7 @@ Then Noor cancels at short notice, and two clients get a shared offer.
 
 ## What your service has to do
 go/demo/service.go is a caller to start from. It keeps everything in memory, so you have to add the
-saving.
-
-The rules depend on the service doing its part:
+saving. The library's promises depend on your service doing these things:
 - **Pass the current calendar and time.** Keep the calendar locked from `Reply` until the plan that
   it returns, with any move, is in it. Pass the reply's real sender as `From`.
 - **Pass the true time.** One that's too far ahead makes the filler forget its gaps and requests.
@@ -100,21 +101,29 @@ The rules depend on the service doing its part:
 A bad argument returns `ErrInvalid`, and changes nothing. A call that stops partway returns
 `ErrClosed`, as do all later ones, so `Restore` the last save.
 
-`Policy` has the settings. By default, offers start on 5-minute steps, a neighbor moves by at most
-15 minutes, and each person gets a quarter of the time that's left to reply in, from 5 minutes to 2
-hours. NOTES.md has the other rules.
+## Settings
+Start from `DefaultPolicy()`. NOTES.md has the finer rules, such as who is offered a gap first.
 
-Set `AtOnce` from 2 to 10 to offer a near gap to that many clients together. A gap is near if it
-starts within `Near`, which is 180 minutes by default. Each text about it then has `Shared` set, so
-word the offer as "first to reply gets it". By default, a gap goes to one client at a time.
+| Field | Default | What it sets |
+|-|-|-|
+| `Step` | 5 minutes | Offers start on these steps from the gap's start, and neighbors move by them. |
+| `MaxMove` | 15 minutes | A neighbor is asked to move by at most this much, either way. |
+| `MinReply`, `MaxReply` | 5 minutes, 2 hours | Each person gets a quarter of the time that's left to reply in, within these limits. |
+| `AtOnce` | 1 | A near gap is offered to this many clients together, up to 10. Both 0 and 1 mean one at a time, which is how other gaps always go. |
+| `Near` | 180 minutes | A gap is near if it starts in this long or less, or has begun. |
+| `Quiet` | None | These periods don't use up the time to reply. |
+
+With `AtOnce` at 2 or more, each text about a near gap has `Shared` set, so word the offer as "first
+to reply gets it".
 
 Set `Quiet` to the times when clients may be asleep, such as each coming night from 21:00 to 08:00.
-They don't use up the time to reply, so two hours from 20:30 run out at 09:30, and a text should
-give the day of its expiry. To leave time for the next client, an expiry is put off only until half
-of the waking time before someone has to set out has passed. So at 20:30, an offer of 09:00 to a
-client who travels 20 minutes lasts until 08:05. Each period is a dated `Span`, so keep the list
-filled as far ahead as the gaps. It doesn't hold texts back.
+Two hours from 20:30 then run out at 09:30, so a text should give the day of its expiry. To leave
+time for the next client, an expiry is put off only until half of the waking time before someone has
+to set out has passed. So at 20:30, an offer of 09:00 to a client who travels 20 minutes lasts until
+08:05. Each period is a dated `Span`, so keep the list filled as far ahead as the gaps. Quiet
+periods don't hold texts back.
 
+## How long it takes
 `Advance` searches every unfilled gap again, and replies wait for it. With 6,000 bookings, 500
 waiting clients and up to 60 gaps, one call took:
 
@@ -129,107 +138,61 @@ waiting clients and up to 60 gaps, one call took:
 Ten years of quiet nights made little difference.
 
 ## What's proved
-A *question* is an offer, or a request that a neighbor move. Its *plan* is the waiting client's
-visit, with any move. A plan *fits* if each of its visits is inside a shift, has its stylist's hands
-and a chair whenever it needs them, and puts no client in two places at once. Two plans *compete* if
-their waiting clients need the same stylist's hands at the same moment. An open offer is *beaten* if
-it loses its room for good to another yes. NOTES.md says when that happens.
+These hold for one running filler, going by the calendar and the time that your service gives it.
 
-The proofs are about one running filler, and the calendar and time that it's given. That a restart
-keeps what it knew is only tested. `Restore` is proved to refuse a save whose question ids repeat or
-haven't been given out yet. But it trusts the consent in a save, and can't tell that one is old.
+- **A stylist never has two hands-on stages at once, and a waiting client keeps a chair.** No booked
+  yes breaks that, with or without a move. If the salon had overbooked itself, it gets no worse.
+- **Nobody's booking moves without their consent.** Its own client said yes to that very move and
+  hasn't since said no, and the booking hasn't changed.
+- **An offer leaves enough travel time,** for the client and for any neighbor, even if the yes comes
+  at the last moment. A late yes is booked only if they can still get there.
+- **A late yes never displaces a confirmed booking.** Nor does it take the stylist from another
+  client whose offer is still open and isn't shared.
+- **Nearer offers expire first.** Of two that are sent together, the one that someone has to set out
+  for first never expires later. If that's by a minute or more it expires sooner, unless both have
+  the shortest time to reply, both have the longest, or both reach the limit on putting off.
 
-Whenever a yes is booked, on time or late:
-- The booking and its move never give a stylist two hands-on stages at once, or leave anyone without
-  a chair, waiting or not. If the salon had overbooked itself already, they make it no worse.
-- The client can still get there, and a neighbor who moves hasn't yet had to set out.
-- A booking moves only if its own client said yes to that very move, hasn't since said no to it, and
-  the booking is unchanged.
-- The yes came from the client who's booked. They get the plan that they were offered, and their
-  request leaves the waiting list.
-
-When a client replies:
-- Their reply answers a question only if it names that question's id, and they were the one asked.
-- A yes in time to an offer that's still open is booked just when the request is on the list
-  unchanged, any move still has consent, the plan fits, and the offer isn't beaten. That its chair
-  is still free by then is only tested.
-- A beaten offer stays so, and is never booked. No reply beats another client's offer that isn't
-  shared. That the right offers are beaten is only tested.
-- A late yes also needs time to travel, and has to leave room for other clients' open questions,
-  except the shared ones that it competes with. It leaves room for its own client's offer for
-  another request too, if they could take both. Leaving room means keeping out of each plan's way,
-  and leaving enough chairs for any one question from each gap.
-- They're told "already booked" only if they have a booking in the calendar at the time that they
-  were asked about, and "agreed" only if the booking to move is there, unchanged.
-
-When a question is sent:
-- Its plan fits, and leaves room for the open questions of other gaps. It's for a request on the
-  list, with one of its stylists and in one of its windows, and has hands-on work in a gap. Nobody
-  would get a time that they canceled.
-- It has a move only if its visit doesn't fit without one, beside those questions.
-- It's shared just if its gap is near and the policy allows 2 or more at once.
-- If its gap has open questions already, they're all shared, and fewer than the policy allows. It's
-  then a shared offer that competes with each of them. No overlapping gap has an open question.
-  Finding the questions that are about a gap, or about one that overlaps it, is only tested.
-- Its move is within the policy's limit. A neighbor is asked only if their booking allows it, and no
-  earlier question about that booking is remembered. The offer goes out only once they've agreed.
-- Its text has its id, plan and expiry, says whether it's shared, and goes to the client whose
-  answer it needs. None of those ever changes, and no other question gets that id.
-
-When a question expires:
-- Its time to reply is within the policy's limits, and a yes at the last moment leaves time to
-  travel. A neighbor's also leaves the shortest time to reply, for the offer that follows. That the
-  time to reply is a quarter of what's left is only tested.
-- It expires once its time to reply has passed outside the quiet periods, however they overlap or
-  are ordered. But it's put off only to the *limit*, which is when half of the time that isn't quiet
-  has passed, of all until a yes would no longer leave the time above.
-- Even so, quiet periods never make a question expire sooner than it would have without them, and
-  with none, nothing is put off. The next client is asked later, so may get less time, or no offer.
-- Of two offers sent together, the one that someone has to set out for first never expires later. If
-  that's by a minute or more it expires sooner, unless both get the policy's shortest time to reply,
-  or both its longest, or there are quiet periods and both times to reply reach the limit.
-
-As time goes on:
-- A question stays open until it's answered or expires, unless it can no longer be booked, and then
-  `Advance` tells its client.
-- `Advance` tells a neighbor who agreed once no open question needs their move. No other client's
-  reply ends their consent, short of making the move.
-- A client *passes up* an offer only by saying no to it or letting it expire. No question is then
-  sent for any part of that visit's time, with that stylist and for the same request. That lasts
-  until the visit would have ended, unless their own late yes is booked or finds it unavailable.
-- A request stays on the list until it's booked, changed or removed, or its last window ends. A gap
-  is kept until it's over.
-- Two reports count as the same request just if they differ in nothing but order and repeats, among
-  their stylists or their windows. That this goes for an older save's requests is only tested.
-
-## What's only tested
-- That gaps get filled at all, and by the best plan, on the policy's steps. The search is compared
-  with one that tries every client, start and move, on 4,000 random days. Half of them have breaks,
-  odd times and a drawn policy. On half, the waiting clients have bookings of their own by the gap.
-- That someone else's booking with another stylist is moved only to free a chair.
-- That a client who passes up an offer isn't offered the same gap again, and gets the best of the
-  times that remain in other gaps, including those that overlap it. That's compared with the same
-  search, on 600 random days.
-- That a gap gets the best plan that fits whichever of the open questions get booked. That's
-  compared with a search that tries every outcome, on 1,600 random days.
-- That near gaps get their first questions and extras in the right order, that each is the best
-  plan, and that an extra adds three quarters as much work as the others. Every text is compared
-  with that search as the replies come in, on 400 random days.
-- That a client has one offer at a time, and that one question from each gap could all be booked
-  together.
-- That no other client's yeses take the time or the chair of an offer that isn't shared, unless the
-  desk has booked someone since. Every run of up to four yeses and cancellations is tried, with no
-  `Advance`, after each of 4,000 random evenings.
-- That a closed question is remembered for long enough to honor a late yes, to keep a no final, and
-  not to ask a neighbor twice.
-- That quiet periods don't change who is asked, or for what time. Each `Advance` is compared with
-  that of a copy that has none, on 120 random days.
-- The rules together, as clients see them, on 520 random days with late replies, restarts, changing
-  policies, and requests that change, go or share a client. On 300 of them near gaps are shared, 120
-  have quiet periods, and on 160 the service seldom asks for texts.
-- That `Advance` takes at most 3 s in a salon of the size above, or 10 s on 1-minute steps. That's
-  timed in 24 random ones.
-- All the Go code, including many replies at once, that a backward or empty quiet period is refused,
-  and that a refused call keeps no memory.
+So are these:
+- An offer is for a request on the list, with one of its stylists and in one of its windows. It has
+  work in a gap, and is inside a shift. Nobody is offered, or asked to move into, a time that they
+  canceled.
+- A neighbor is asked only if their booking allows it, the move is within `MaxMove`, no earlier
+  request to move that booking is remembered, and the client doesn't fit without it beside the other
+  gaps' open offers. The offer waits for their yes, and they're told if it's then not needed.
+- A reply counts only from the client who was asked, and only for the text that it names. They're
+  booked for just what they were offered, and then leave the waiting list.
+- An offer stays open until it's answered or expires, unless it can no longer be booked, and then
+  `Advance` tells its client. A yes in time is booked if the request is unchanged, the visit still
+  fits, any move still has consent, and the offer hasn't been marked as beaten (see NOTES.md).
+- A client who says no to a visit, or lets its offer expire, is offered no part of it again for that
+  request and stylist. That lasts until it would have ended, unless their own late yes books it or
+  finds it unavailable.
+- A request stays on the list until it's booked, changed or removed, or its last window ends.
+  Reporting its stylists or windows in another order doesn't change it.
+- The time to reply is within the policy's limits. Quiet periods never shorten it, and put an expiry
+  off just as the settings above say.
+- An offer is shared just if its gap is near and `AtOnce` is 2 or more. It joins the open offers
+  that were found for its gap only if they're all shared, and fewer than `AtOnce`.
 
 That the search left time to reply is checked on every call.
+
+## What's only tested
+- Gaps get filled at all, by the best fit, and in the right order. The search is compared with one
+  that tries every client, start and move, on more than 6,000 random days. Those cover a client's
+  own bookings, other gaps' open offers, shared offers and times that were passed up.
+- A client has one offer at a time, and isn't offered a gap again after passing it up. All of a
+  gap's open offers are found, and overlapping gaps take turns.
+- No other client's yeses take the chair of an offer that isn't shared, and the right offers are
+  beaten. Every run of up to four yeses and cancellations is tried after 4,000 random evenings.
+- Someone else's booking with another stylist is moved only to free a chair.
+- An old text is remembered for long enough to honor a late yes, to keep a no final, and not to ask
+  a neighbor twice.
+- The time to reply is a quarter of what's left, and quiet periods don't change who is asked.
+- The rules hold together, as clients see them, on 520 random days with late replies, restarts, and
+  changing policies and requests.
+- A restart keeps what the filler knew, and older saves still open. `Restore` refuses a damaged
+  save, but it trusts the consent in one, and can't tell that one is old.
+- `Advance` takes at most 3 s in 24 random salons of the size above, or 10 s on 1-minute steps.
+- The Go code works, even with many replies at once, and a refused call keeps no memory.
+
+To check all of this, run `stet prove --thorough` and then `stet test --thorough --scripts`.
