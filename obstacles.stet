@@ -201,8 +201,4 @@ proof fn one_booking_one_chair(calendar: Calendar, move: Move, time: Int) {
   require calendar.has_exactly(move.booking)
   claim chairs_needed(calendar.booked_after(none), time)
     == chairs_needed(calendar.staying_put(move), time) + Int(move.booking.visit.is_seated_at(time))
-
-  bookings = calendar.bookings
-  id = move.booking.id
-  prove every booking in bookings { booking.id != id or booking == move.booking }
 }

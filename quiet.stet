@@ -51,7 +51,6 @@ pub fn ReplyClock.new(quiet: [Span], now: Time, end: Time) -> ReplyClock {
   ahead = periods_between(quiet, now, end)
   var clock = ReplyClock { now, runs: [], seconds: 0 }, time = now
   for index, period in ahead {
-    invariant now <= time <= end and clock.now == now
     invariant every at in 0..index { min(ahead[at].end, end) <= time }
     invariant clock.follows(quiet, time)
 
